@@ -1,0 +1,134 @@
+// A rulebook, and where it sends an issue when some of the facts may be missing.
+
+// What's known of a case. Each fact has a list of values, such as the clubs that a player belongs
+// to. An empty list says that there are known to be none. A fact with no entry is missing.
+pub type Facts = Map<Text, List<Text>>
+
+// Tests whether a fact has a value, as in `:has("venue", "Lyon")`. If the fact is missing, neither
+// `has` nor `lacks` is taken to be true or false.
+pub type Condition = has(Text, Text) | lacks(Text, Text)
+
+// The issues that a rule is about.
+pub type Scope = all | only(List<Text>) | all_but(List<Text>)
+
+// Where a rule sends an issue: to a fixed book, or to the one that a fact names, such as an agreed
+// choice. If that fact is known to have no value, the rule doesn't apply.
+pub type Target = book(Text) | named_by(Text)
+
+// Refers the issues in its scope to its target, if all of its conditions hold.
+pub data Rule { issues: Scope = :all, when: List<Condition> = [], refer_to: Target }
+
+pub data Book {
+  name: Text,
+  // The first rule that applies decides. If none does, the book keeps the issue.
+  rules: List<Rule> = [],
+  // The issues that the book never gives up, whatever its rules say.
+  reserves: List<Text> = [],
+}
+
+// What one book does with one issue.
+pub type Direction =
+  | reserves
+  | keeps
+  // Names another book, and gives the position of a rule that certainly sends the issue there.
+  | refers(Text, Size)
+  // Names the fact that should have picked one book.
+  | several_books(Text)
+  | missing_facts(List<Text>)
+
+// Whether a rule applies, as far as the known facts can tell.
+type Truth = yes | no | unknown
+
+// What a rule's target comes to in one case.
+type Destination = book(Text) | several_books(Text) | nowhere | unknown
+
+internal fn Book.direction(self, issue: Str, facts: Facts) -> Direction {
+  if @reserves.has(issue) { return :reserves }
+
+  certain = @rules.find_where(rule => rule.applies(issue, facts) == :yes)
+  destination: Destination = match certain {
+    some(at) => @rules[at].refer_to.destination(facts)
+    none => :book(@name)
+  }
+
+  // An earlier rule that may apply only matters if it, or one after it, leads somewhere else.
+  earlier = @rules[..(certain else @rules.size)]
+  last_rival = earlier.find_last_where(rule => {
+    rule.applies(issue, facts) == :unknown and rule.refer_to.destination(facts) != destination
+  })
+
+  if last_rival is some(last) {
+    return :missing_facts(missing_from(@rules[..=last], issue, facts))
+  }
+
+  at = certain else return :keeps
+  match destination {
+    :book(name) => if name == @name { :keeps } else { :refers(name, at) }
+    :several_books(fact) => :several_books(fact)
+    :nowhere | :unknown => panic("a rule that certainly applies has a destination")
+  }
+}
+
+// Returns the facts that leave these rules in doubt, each once.
+fn missing_from(rules: [Rule], issue: Str, facts: Facts) -> List<Text> {
+  var missing = Set<Text>()
+  for rule in rules {
+    if rule.applies(issue, facts) != :unknown { continue }
+    for condition in rule.when {
+      if not facts.has(condition.fact()) { missing.add(condition.fact()) }
+    }
+
+    if rule.refer_to is :named_by(fact) and not facts.has(fact) { missing.add(fact) }
+  }
+
+  missing.keys()
+}
+
+fn Rule.applies(self, issue: Str, facts: Facts) -> Truth {
+  if not @issues.covers(issue) or @when.any(condition => condition.truth(facts) == :no) {
+    return :no
+  }
+
+  match @refer_to.destination(facts) {
+    :nowhere => :no
+    :unknown => :unknown
+    :book(_) | :several_books(_) => {
+      if @when.all(condition => condition.truth(facts) == :yes) { :yes } else { :unknown }
+    }
+  }
+}
+
+fn Scope.covers(self, issue: Str) -> Bool {
+  match self {
+    :all => true
+    :only(issues) => issues.has(issue)
+    :all_but(issues) => not issues.has(issue)
+  }
+}
+
+fn Condition.fact(self) -> Str {
+  match self {
+    :has(fact, _) | :lacks(fact, _) => fact
+  }
+}
+
+fn Condition.truth(self, facts: Facts) -> Truth {
+  values = facts.get(@fact()) else return :unknown
+  holds = match self {
+    :has(_, value) => values.has(value)
+    :lacks(_, value) => not values.has(value)
+  }
+
+  if holds { :yes } else { :no }
+}
+
+fn Target.destination(self, facts: Facts) -> Destination {
+  match self {
+    :book(name) => :book(name)
+    :named_by(fact) => {
+      names = facts.get(fact) else return :unknown
+      first = names.first() else return :nowhere
+      if names.all(name => name == first) { :book(first) } else { :several_books(fact) }
+    }
+  }
+}
