@@ -1,5 +1,7 @@
 // A rulebook, and where it sends an issue when some of the facts may be missing.
 
+part meaning, proofs/book
+
 // What's known of a case. Each fact has a list of values, such as the clubs that a player belongs
 // to. An empty list says that there are known to be none. A fact with no entry is missing.
 pub type Facts = Map<Text, List<Text>>
@@ -43,6 +45,23 @@ type Truth = yes | no | unknown
 type Destination = book(Text) | several_books(Text) | nowhere | unknown
 
 internal fn Book.direction(self, issue: Str, facts: Facts) -> Direction {
+  claim (result is :reserves) == @reserves.has(issue)
+
+  // Whatever the missing facts turn out to be, the book does as the result says.
+  claim every world: Facts {
+    if completes(world, facts) { is_true_of(result, self, issue, world) }
+  }
+
+  // It leaves out no fact that matters: those that it asks for settle where the issue goes.
+  claim if result is :missing_facts(missing) { settles(missing, self, issue, facts) }
+
+  // It only asks for facts that are missing, and that a rule on this issue reads.
+  claim if result is :missing_facts(missing) {
+    missing.size > 0 and every fact in missing {
+      not facts.has(fact) and any rule in @rules { is_about(rule, issue) and mentions(rule, fact) }
+    }
+  }
+
   if @reserves.has(issue) { return :reserves }
 
   certain = @rules.find_where(rule => rule.applies(issue, facts) == :yes)
@@ -58,8 +77,13 @@ internal fn Book.direction(self, issue: Str, facts: Facts) -> Direction {
   })
 
   if last_rival is some(last) {
-    return :missing_facts(missing_from(@rules[..=last], issue, facts))
+    missing = missing_from(@rules[..=last], issue, facts)
+    proof doubt_has_a_cause(@rules[last], issue, facts)
+    proof rivals_settle(self, issue, facts, last, earlier.size, destination, missing)
+    return :missing_facts(missing)
   }
+
+  proof holds_in_every_world(self, issue, facts, earlier.size, destination)
 
   at = certain else return :keeps
   match destination {
@@ -71,17 +95,30 @@ internal fn Book.direction(self, issue: Str, facts: Facts) -> Direction {
 
 // Returns the facts that leave these rules in doubt, each once.
 fn missing_from(rules: [Rule], issue: Str, facts: Facts) -> List<Text> {
+  claim every fact: Text {
+    result.has(fact) == any rule in rules { is_held_up_by(rule, issue, facts, fact) }
+  }
+
   var missing = Set<Text>()
-  for rule in rules {
-    if rule.applies(issue, facts) != :unknown { continue }
-    for condition in rule.when {
-      if not facts.has(condition.fact()) { missing.add(condition.fact()) }
+  for at, rule in rules {
+    invariant every fact: Text {
+      missing.has(fact) == any done in rules[..at] { is_held_up_by(done, issue, facts, fact) }
     }
 
-    if rule.refer_to is :named_by(fact) and not facts.has(fact) { missing.add(fact) }
+    if rule.applies(issue, facts) == :unknown { missing.extend(rule.missing_facts(facts)) }
   }
 
   missing.keys()
+}
+
+fn Rule.missing_facts(self, facts: Facts) -> List<Text> {
+  claim every fact: Text {
+    result.has(fact) == (mentions(self, fact) and not facts.has(fact))
+  }
+
+  var mentioned: List<Text> = @when.map(condition => copy condition.fact())
+  if @refer_to is :named_by(fact) { mentioned.push(fact) }
+  mentioned.filter(fact => not facts.has(fact))
 }
 
 fn Rule.applies(self, issue: Str, facts: Facts) -> Truth {

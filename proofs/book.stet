@@ -1,0 +1,184 @@
+// The lemmas behind the claims of Book.direction.
+
+part of book
+
+spec fn is_held_up_by(rule: Rule, issue: Str, known: Facts, fact: Str) -> Bool {
+  rule.applies(issue, known) == :unknown and mentions(rule, fact) and not known.has(fact)
+}
+
+spec fn goes_to(destination: Destination, book: Book, issue: Str, world: Facts) -> Bool {
+  every to: Text {
+    sends(book, issue, world, to) == (destination is :book(name) and name == to)
+  }
+}
+
+// From `from` on, every rule that may apply leads to the destination, up to the first one that
+// certainly applies. That one is at `certain`, which is past the end if there's none.
+spec fn has_no_rival(
+  book: Book,
+  issue: Str,
+  known: Facts,
+  from: Int,
+  certain: Int,
+  destination: Destination,
+) -> Bool {
+  0 <= from <= certain <= book.rules.size
+    and not book.reserves.has(issue)
+    and (every at in 0..certain { book.rules[at].applies(issue, known) != :yes })
+    and (every at in from..certain {
+      book.rules[at].applies(issue, known) == :no
+        or book.rules[at].refer_to.destination(known) == destination
+    })
+    and if certain < book.rules.size {
+      book.rules[certain].applies(issue, known) == :yes
+        and book.rules[certain].refer_to.destination(known) == destination
+    } else {
+      destination is :book(name) and name == book.name
+    }
+}
+
+proof fn truth_is_sound(rule: Rule, issue: Str, known: Facts, world: Facts) {
+  require completes(world, known)
+
+  claim if rule.applies(issue, known) == :yes { fires(rule, issue, world) }
+  claim if rule.applies(issue, known) == :no { not fires(rule, issue, world) }
+}
+
+proof fn destination_is_sound(target: Target, known: Facts, world: Facts, to: Text) {
+  require completes(world, known), target.destination(known) is :book(_) | :several_books(_)
+
+  claim names_only(target, world, to) == (target.destination(known) is :book(name) and name == to)
+}
+
+proof fn doubt_has_a_cause(rule: Rule, issue: Str, known: Facts) {
+  require rule.applies(issue, known) == :unknown
+
+  claim is_about(rule, issue)
+  claim any fact: Text { is_held_up_by(rule, issue, known, fact) }
+}
+
+proof fn no_rival_wins(
+  book: Book,
+  issue: Str,
+  known: Facts,
+  from: Int,
+  certain: Int,
+  destination: Destination,
+  world: Facts,
+) {
+  require completes(world, known), has_no_rival(book, issue, known, from, certain, destination)
+  require every at in 0..from { not fires(book.rules[at], issue, world) }
+
+  claim goes_to(destination, book, issue, world)
+
+  if certain < book.rules.size { truth_is_sound(book.rules[certain], issue, known, world) }
+  if book.rules.find_where(rule => fires(rule, issue, world)) is some(first) {
+    truth_is_sound(book.rules[first], issue, known, world)
+    prove from <= first <= certain
+    target = book.rules[first].refer_to
+    prove target.destination(known) == destination
+    prove every to: Text {
+      names_only(target, world, to) == (destination is :book(name) and name == to)
+    } by {
+      destination_is_sound(target, known, world, to)
+    }
+  }
+}
+
+proof fn same_rule(rule: Rule, issue: Str, known: Facts, asked: [Text], one: Facts, other: Facts) {
+  require completes(one, known), completes(other, known), agree_on(asked, one, other)
+  require rule.applies(issue, known) != :yes
+  require every fact: Text {
+    if is_held_up_by(rule, issue, known, fact) { asked.has(fact) }
+  }
+
+  claim fires(rule, issue, one) == fires(rule, issue, other)
+  claim if fires(rule, issue, one) {
+    every to: Text {
+      names_only(rule.refer_to, one, to) == names_only(rule.refer_to, other, to)
+    }
+  }
+
+  truth_is_sound(rule, issue, known, one)
+  truth_is_sound(rule, issue, known, other)
+  if rule.applies(issue, known) == :unknown {
+    prove every fact: Text {
+      if mentions(rule, fact) { one.get(fact) == other.get(fact) }
+    } by {
+      if not known.has(fact) { prove is_held_up_by(rule, issue, known, fact) }
+    }
+
+    prove every condition in rule.when { is_met(condition, one) == is_met(condition, other) } by {
+      prove mentions(rule, condition.fact())
+    }
+
+    if rule.refer_to is :named_by(fact) { prove mentions(rule, fact) }
+  }
+}
+
+proof fn rivals_settle(
+  book: Book,
+  issue: Str,
+  known: Facts,
+  last: Int,
+  certain: Int,
+  destination: Destination,
+  asked: [Text],
+) {
+  require has_no_rival(book, issue, known, last + 1, certain, destination)
+  require every at in 0..last + 1 {
+    every fact: Text {
+      if is_held_up_by(book.rules[at], issue, known, fact) { asked.has(fact) }
+    }
+  }
+
+  claim settles(asked, book, issue, known)
+
+  prove every one: Facts {
+    every other: Facts {
+      every to: Text {
+        if completes(one, known) and completes(other, known) and agree_on(asked, one, other) {
+          sends(book, issue, one, to) == sends(book, issue, other, to)
+        }
+      }
+    }
+  } by {
+    prove every at in 0..last + 1 {
+      fires(book.rules[at], issue, one) == fires(book.rules[at], issue, other)
+    } by {
+      same_rule(book.rules[at], issue, known, asked, one, other)
+    }
+
+    if book.rules.find_where(rule => fires(rule, issue, one)) is some(first) and first <= last {
+      same_rule(book.rules[first], issue, known, asked, one, other)
+      prove book.rules.find_where(rule => fires(rule, issue, other)) == first
+    } else {
+      no_rival_wins(book, issue, known, last + 1, certain, destination, one)
+      no_rival_wins(book, issue, known, last + 1, certain, destination, other)
+    }
+  }
+}
+
+proof fn holds_in_every_world(
+  book: Book,
+  issue: Str,
+  known: Facts,
+  certain: Int,
+  destination: Destination,
+) {
+  require has_no_rival(book, issue, known, 0, certain, destination)
+
+  claim every world: Facts {
+    if completes(world, known) { goes_to(destination, book, issue, world) }
+  } by {
+    no_rival_wins(book, issue, known, 0, certain, destination, world)
+  }
+
+  claim every world: Facts {
+    if completes(world, known) and certain < book.rules.size {
+      fires(book.rules[certain], issue, world)
+    }
+  } by {
+    truth_is_sound(book.rules[certain], issue, known, world)
+  }
+}
