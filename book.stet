@@ -20,8 +20,21 @@ pub type Target = book(Text) | named_by(Text)
 // Refers the issues in its scope to its target, if all of its conditions hold.
 pub data Rule { issues: Scope = :all, when: List<Condition> = [], refer_to: Target }
 
+// Who governs when the referrals come back to a book that they've already left. Only the starting
+// book's policy counts, even if that book isn't part of the circle.
+pub type CirclePolicy =
+  // The starting book itself.
+  | keep
+  // The book that the starting book referred the issue to.
+  | first_referred
+  // The first book to be reached twice.
+  | first_repeated
+  // This book, without a look at its rules.
+  | fall_back_to(Text)
+
 pub data Book {
   name: Text,
+  on_circle: CirclePolicy,
   // The first rule that applies decides. If none does, the book keeps the issue.
   rules: List<Rule> = [],
   // The issues that the book never gives up, whatever its rules say.

@@ -4,7 +4,7 @@ const for_members = Rule { when: [:has("member of", "league")], refer_to: :book(
 
 // Returns what a club with these rules does with a dispute over fees.
 fn direction(rules: List<Rule>, facts: List<(Text, List<Text>)>) -> Direction {
-  Book { name: "club", rules }.direction("fees", Map.of_pairs(facts))
+  Book { name: "club", on_circle: :keep, rules }.direction("fees", Map.of_pairs(facts))
 }
 
 test "the first rule that applies decides" {
@@ -43,7 +43,13 @@ test "knowing that nothing was agreed isn't the same as not knowing" {
 }
 
 test "a reserved issue stays, and needs no facts" {
-  book = Book { name: "club", rules: [by_agreement, abroad], reserves: ["safety"] }
+  book = Book {
+    name: "club",
+    on_circle: :keep,
+    rules: [by_agreement, abroad],
+    reserves: ["safety"],
+  }
+
   expect book.direction("safety", Map.of_pairs([("agreed", ["host"])])) == :reserves
   expect book.direction("safety", Map()) == :reserves
 }

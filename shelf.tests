@@ -1,0 +1,44 @@
+import ./book { Rule, Scope }
+
+const club = Book { name: "club", on_circle: :keep }
+const league = Book { name: "league", on_circle: :keep }
+
+test "a book may point to one that's listed after it" {
+  deferring = Book {
+    ..club,
+    on_circle: :fall_back_to("league"),
+    rules: [Rule { issues: :only(["fees"]), refer_to: :book("league") }],
+    reserves: ["safety"],
+  }
+
+  shelf = Shelf(["fees", "safety"], [deferring, league])
+  expect shelf.book("club") == deferring and shelf.book("host") is none
+}
+
+test "two books can't have one name" {
+  expect Shelf([], [club, league, club]) fails :duplicate_book("club")
+}
+
+test "a rule or a circle policy can't point to a book that isn't there" {
+  book = each(
+    Book { ..club, rules: [Rule { refer_to: :book("host") }] },
+    Book { ..club, on_circle: :fall_back_to("host") },
+  )
+
+  expect Shelf([], [league, book]) fails :unknown_book("club", "host")
+}
+
+test "a misspelled issue is refused" {
+  expect Shelf(["safety"], [Book { ..club, reserves: ["Safety"] }]) fails :unknown_issue(
+    "club",
+    "Safety",
+  )
+
+  scope: Scope = each(:only(["fees", "fess"]), :all_but(["fess"]))
+  book = Book { ..club, rules: [Rule { issues: scope, refer_to: :book("league") }] }
+  expect Shelf(["fees"], [book, league]) fails :unknown_issue("club", "fess")
+}
+
+expect "{ShelfError.duplicate_book("club")}" == `two books are named "club"`
+expect "{ShelfError.unknown_book("a", "b")}" == `"a" points to "b", which isn't on the shelf`
+expect "{ShelfError.unknown_issue("a", "b")}" == `"a" mentions "b", which isn't a listed issue`
