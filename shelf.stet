@@ -50,6 +50,8 @@ pub fn Shelf.new(issues: [Text], books: [Book]) -> Shelf fails ShelfError {
 
 pub fn Shelf.book(self, name: Str) -> read Book? { @books.get(name) }
 
+internal fn Shelf.has_issue(self, issue: Str) -> Bool { @issues.has(issue) }
+
 fn check_names(book: Book, issues: Set<Text>, books: Map<Text, Book>) fails ShelfError {
   if book.on_circle is :fall_back_to(name) and not books.has(name) {
     fail :unknown_book(book.name, name)

@@ -1,0 +1,88 @@
+import rulebook { Book, CaseError, CirclePolicy, Referral, Rule, Shelf, decide }
+import ./helpers { book, by_agreement, fees, stops, to, to_if }
+
+test "the path has each referral, and the rule that made it" {
+  books: List<Book> = [book("a", [to_if("c", "far"), to("b")]), book("b", [to("c")]), book("c")]
+  finding = fees(books, [("far", ["no"])])
+  expect finding.outcome == :governed("c", :kept) and finding.outcome.book() == "c"
+  expect finding.path
+    == [Referral { from: "a", to: "b", rule: 1 }, Referral { from: "b", to: "c", rule: 0 }]
+}
+
+test "a book that refers to itself keeps the issue, and makes no circle" {
+  finding = fees([book("a", [to("a")], :fall_back_to("b")), book("b")])
+  expect finding.outcome == :governed("a", :kept) and finding.path.is_empty()
+}
+
+test "a referral back ends under the starting book's policy" {
+  case: (CirclePolicy, Text) =
+    each((:keep, "a"), (:first_referred, "b"), (:first_repeated, "a"), (:fall_back_to("c"), "c"))
+
+  // The policy's choice is final, so c's own rule isn't followed.
+  finding = fees([book("a", [to("b")], case.0), book("b", [to("a")]), book("c", [to("b")])])
+  expect finding.outcome == :governed(case.1, :circle) and stops(finding) == ["b", "a"]
+}
+
+test "so does a circle that leaves the starting book out" {
+  case: (CirclePolicy, Text) =
+    each((:keep, "a"), (:first_referred, "b"), (:first_repeated, "c"), (:fall_back_to("d"), "d"))
+
+  finding = fees([
+    book("a", [to("b")], case.0),
+    book("b", [to("c")]),
+    book("c", [to("d")]),
+    book("d", [to("c")]),
+  ])
+
+  expect finding.outcome == :governed(case.1, :circle) and stops(finding) == ["b", "c", "d", "c"]
+}
+
+test "an agreement moves the other issues, but not a reserved one" {
+  reserving = Book { ..book("a", [by_agreement]), reserves: ["safety"] }
+  shelf = Shelf(["fees", "safety"], [reserving, book("b")])
+  findings = decide(shelf, "a", ["safety", "fees"], Map.of_pairs([("agreed", ["b"])]))
+  expect findings.map(finding => finding.issue) == ["safety", "fees"]
+  expect findings[0].outcome == :governed("a", :reserved) and findings[0].path.is_empty()
+  expect findings[1].outcome == :governed("b", :kept)
+}
+
+test "a reserved issue can't reach an agreement by way of another book" {
+  reserving = Book { ..book("a", [to("b")]), reserves: ["fees"] }
+  finding = fees([reserving, book("b", [by_agreement]), book("c")], [("agreed", ["c"])])
+  expect finding.outcome == :governed("a", :reserved)
+}
+
+test "another book's reservation counts only if the issue reaches it" {
+  reserving = Book { ..book("b", [to("a")]), reserves: ["fees"] }
+  expect fees([book("a", [to("b")]), reserving]).outcome == :governed("b", :reserved)
+  expect fees([book("a"), reserving]).outcome == :governed("a", :kept)
+}
+
+test "a missing fact stops the path at the book that needs it" {
+  finding = fees([book("a", [to("b")]), book("b", [to_if("a", "far")])])
+  expect finding.outcome == :missing_facts(["far"]) and stops(finding) == ["b"]
+  expect finding.outcome.book() is none
+}
+
+test "an agreed choice that can't be followed leaves the issue undecided" {
+  books: List<Book> = [book("a", [by_agreement, to("b")]), book("b")]
+  expect fees(books, [("agreed", ["z"])]).outcome == :unknown_book("z")
+  expect fees(books, [("agreed", ["a", "b"])]).outcome == :several_books("agreed")
+}
+
+test "one undecided issue doesn't hold up another" {
+  rule = Rule { ..by_agreement, issues: :only(["fees"]) }
+  findings = decide(Shelf(["fees", "safety"], [book("a", [rule])]), "a", ["fees", "safety"], Map())
+  expect findings.map(finding => finding.outcome)
+    == [:missing_facts(["agreed"]), :governed("a", :kept)]
+}
+
+test "a case has to name a book and issues that the shelf knows" {
+  shelf = Shelf(["fees"], [book("a")])
+  expect decide(shelf, "z", ["fees"], Map()) fails :unknown_start("z")
+  expect decide(shelf, "a", ["fees", "Fees"], Map()) fails :unknown_issue("Fees")
+  expect decide(shelf, "a", [], Map()).is_empty()
+}
+
+expect "{CaseError.unknown_start("z")}" == `the starting book "z" isn't on the shelf`
+expect "{CaseError.unknown_issue("z")}" == `"z" isn't a listed issue`
