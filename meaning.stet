@@ -31,6 +31,13 @@ spec fn is_true_of(direction: Direction, book: Book, issue: Str, world: Facts) -
   }
 }
 
+// Whether the book sends the issue to `to`, whatever the missing facts turn out to be.
+internal spec fn always_sends(book: Book, issue: Str, known: Facts, to: Str) -> Bool {
+  every world: Facts {
+    if completes(world, known) { sends(book, issue, world, to) }
+  }
+}
+
 // Whether the book sends the issue to `to`. That's its own name if it keeps the issue.
 internal spec fn sends(book: Book, issue: Str, world: Facts, to: Str) -> Bool {
   if book.reserves.has(issue) { return to == book.name }

@@ -1,6 +1,6 @@
 // Follows one issue from book to book.
 
-import ./book { Book, Facts }
+import ./book { Book, Facts, always_sends, settles }
 import ./shelf { Shelf }
 
 // One step of a path. `rule` is the position, counting from 0, of the first of `from`'s rules that
@@ -34,8 +34,22 @@ pub fn Outcome.book(self) -> Str? {
 internal data Trail { path: List<Referral>, outcome: Outcome }
 
 internal fn follow(shelf: Shelf, start: Book, issue: Str, facts: Facts) -> Trail {
+  proved require shelf.book(start.name) == start
+
+  claim is_path(result.path, shelf, start.name, issue, facts)
+  claim is_ending(result.outcome, result.path, shelf, start, issue, facts)
+  claim if start.reserves.has(issue) {
+    result.outcome == :governed(start.name, :reserved) and result.path.is_empty()
+  }
+
   var path = List<Referral>(), left = Set<Text>(), at = start.name
   while not left.has(at) {
+    invariant at == end_of(path, start.name) and is_path(path, shelf, start.name, issue, facts)
+    invariant every name: Text { left.has(name) == has_left(path, name) }
+    invariant if start.reserves.has(issue) { path.is_empty() }
+    decreases shelf.names().size - path.size
+
+    proof pigeonhole(path, referral => referral.from, shelf.names())
     book = shelf.book(at) else return Trail { path, outcome: :unknown_book(at) }
     match book.direction(issue, facts) {
       :refers(to, rule) => {
@@ -58,4 +72,70 @@ internal fn follow(shelf: Shelf, start: Book, issue: Str, facts: Facts) -> Trail
   }
 
   Trail { path, outcome: :governed(governing, :circle) }
+}
+
+// The claims are written in these terms.
+
+// Whether the referrals lead on from the start, leave no book twice, and are each what that book's
+// rules say, whatever the missing facts turn out to be.
+internal spec fn is_path(
+  path: [Referral],
+  shelf: Shelf,
+  start: Str,
+  issue: Str,
+  known: Facts,
+) -> Bool {
+  (path.size == 0 or path[0].from == start)
+    and (every i in 1..path.size { path[i].from == path[i - 1].to })
+    and path.all_distinct(referral => referral.from)
+    and every referral in path {
+      referral.to != referral.from
+        and shelf.book(referral.from) is some(book)
+        and always_sends(book, issue, known, referral.to)
+    }
+}
+
+// Whether it's right for the path to end with this outcome.
+internal spec fn is_ending(
+  outcome: Outcome,
+  path: [Referral],
+  shelf: Shelf,
+  start: Book,
+  issue: Str,
+  known: Facts,
+) -> Bool {
+  end = end_of(path, start.name)
+  if has_left(path, end) {
+    return outcome is :governed(name, :circle) and match start.on_circle {
+      :keep => name == start.name
+      :first_referred => name == path[0].to
+      :first_repeated => name == end
+      :fall_back_to(fallback) => name == fallback
+    }
+  }
+
+  book = shelf.book(end) else return outcome is :unknown_book(name) and name == end
+  match outcome {
+    :governed(name, reason) => {
+      name == end
+        and always_sends(book, issue, known, end)
+        and reason == if book.reserves.has(issue) { :reserved } else { :kept }
+    }
+    :missing_facts(missing) => {
+      missing.size > 0
+        and settles(missing, book, issue, known)
+        and every fact in missing { not known.has(fact) }
+    }
+    :several_books(fact) => known.get(fact) is some(names)
+      and any name in names { name != names[0] }
+    :unknown_book(_) => false
+  }
+}
+
+internal spec fn end_of(path: [Referral], start: Text) -> Text {
+  if path.size == 0 { start } else { path[path.size - 1].to }
+}
+
+spec fn has_left(path: [Referral], name: Str) -> Bool {
+  any referral in path { referral.from == name }
 }

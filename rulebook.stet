@@ -4,7 +4,7 @@
 pub module
 
 import ./book
-import ./referrals { follow }
+import ./referrals { follow, is_ending, is_path }
 import ./shelf
 
 pub type Book = book.Book
@@ -44,6 +44,34 @@ CaseError is Shown {
 // the same order. An issue that can't be decided doesn't hold up the others.
 pub fn decide(shelf: Shelf, start: Str, issues: [Text], facts: Facts) -> List<Finding>
     fails CaseError {
+  claim terminates
+  claim succeeds
+    == (shelf.book(start) is not none and every issue in issues { shelf.has_issue(issue) })
+  claim if succeeds { result.map(finding => finding.issue) == issues }
+
+  // Each path and its outcome follow the books' rules, and a circle follows the starting book's
+  // policy, whatever the missing facts turn out to be.
+  claim if succeeds and shelf.book(start) is some(first) {
+    every finding in result {
+      is_path(finding.path, shelf, start, finding.issue, facts)
+        and is_ending(finding.outcome, finding.path, shelf, first, finding.issue, facts)
+    }
+  }
+
+  // Nothing takes a reserved issue away from the starting book.
+  claim if succeeds and shelf.book(start) is some(first) {
+    every finding in result {
+      if first.reserves.has(finding.issue) { finding.outcome == :governed(start, :reserved) }
+    }
+  }
+
+  // Only a book that's on the shelf can govern.
+  claim if succeeds {
+    every finding in result {
+      if finding.outcome is :governed(name, _) { shelf.book(name) is not none }
+    }
+  }
+
   first = shelf.book(start) else fail :unknown_start(start)
   for issue in issues {
     if not shelf.has_issue(issue) { fail :unknown_issue(issue) }
@@ -53,6 +81,8 @@ pub fn decide(shelf: Shelf, start: Str, issues: [Text], facts: Facts) -> List<Fi
 }
 
 fn examine(shelf: Shelf, start: Book, issue: Str, facts: Facts) -> Finding {
+  proved require shelf.book(start.name) == start
+
   trail = follow(shelf, start, issue, facts)
   Finding { issue, outcome: trail.outcome, path: trail.path }
 }

@@ -50,6 +50,9 @@ pub fn Shelf.new(issues: [Text], books: [Book]) -> Shelf fails ShelfError {
 
 pub fn Shelf.book(self, name: Str) -> read Book? { @books.get(name) }
 
+// Returns the books' names, in the order that they were given.
+pub fn Shelf.names(self) -> List<Text> { @books.keys() }
+
 internal fn Shelf.has_issue(self, issue: Str) -> Bool { @issues.has(issue) }
 
 fn check_names(book: Book, issues: Set<Text>, books: Map<Text, Book>) fails ShelfError {
