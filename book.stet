@@ -106,6 +106,26 @@ internal fn Book.direction(self, issue: Str, facts: Facts) -> Direction {
   }
 }
 
+// Returns the books that the issue may go to next, or none if a missing fact could name any book.
+internal fn Book.possible_targets(self, issue: Str, facts: Facts) -> List<Text>? {
+  var targets = List<Text>()
+  if @reserves.has(issue) { return targets }
+
+  for rule in @rules {
+    truth = rule.applies(issue, facts)
+    if truth == :no { continue }
+    match rule.refer_to.destination(facts) {
+      :book(name) => targets.push(name)
+      :unknown => return none
+      :several_books(_) | :nowhere => {}
+    }
+
+    if truth == :yes { break }
+  }
+
+  targets
+}
+
 // Returns the facts that leave these rules in doubt, each once.
 fn missing_from(rules: [Rule], issue: Str, facts: Facts) -> List<Text> {
   claim every fact: Text {

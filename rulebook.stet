@@ -4,6 +4,7 @@
 pub module
 
 import ./book
+import ./missing { missing_facts }
 import ./referrals { follow, is_ending, is_path }
 import ./shelf
 
@@ -27,6 +28,9 @@ pub data Finding {
   // The referrals that were followed, in order. It's empty if the issue never left the starting
   // book. After a circle, the last one leads back to a book that came earlier.
   path: List<Referral>,
+  // Every missing fact that could change a referral: first those that stopped the path, and then
+  // those that the books beyond it may need. It's empty unless the outcome is :missing_facts.
+  all_missing: List<Text>,
 }
 
 pub type CaseError = unknown_start(Text) | unknown_issue(Text)
@@ -84,5 +88,6 @@ fn examine(shelf: Shelf, start: Book, issue: Str, facts: Facts) -> Finding {
   proved require shelf.book(start.name) == start
 
   trail = follow(shelf, start, issue, facts)
-  Finding { issue, outcome: trail.outcome, path: trail.path }
+  all_missing = missing_facts(shelf, start.name, issue, facts)
+  Finding { issue, outcome: trail.outcome, path: trail.path, all_missing }
 }

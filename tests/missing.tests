@@ -1,0 +1,42 @@
+import rulebook { Book }
+import ./helpers { book, by_agreement, fees, to, to_if }
+
+test "the facts that every branch may need are reported, nearest first" {
+  finding = fees([
+    book("a", [to_if("b", "far"), to("c")]),
+    book("b", [to_if("d", "member")]),
+    book("c", [to_if("a", "junior"), to_if("d", "far")]),
+    book("d", [to_if("a", "paid")]),
+  ])
+
+  expect finding.outcome == :missing_facts(["far"])
+  expect finding.all_missing == ["far", "member", "junior", "paid"]
+}
+
+test "a book that the issue can't reach adds no facts" {
+  finding = fees(
+    [
+      book("a", [to_if("c", "member"), to_if("b", "far"), to("a"), to("c")]),
+      Book { ..book("b", [to("c")]), reserves: ["fees"] },
+      book("c", [to_if("a", "paid")]),
+    ],
+    [("member", ["no"])],
+  )
+
+  expect finding.all_missing == ["far"]
+}
+
+test "a missing choice could name any book" {
+  finding = fees([book("a", [by_agreement]), book("b", [to_if("a", "paid")])])
+  expect finding.all_missing == ["agreed", "paid"]
+}
+
+test "a decided issue needs no facts, even after a circle" {
+  books: List<Book> = [
+    book("a", [to("b")], :fall_back_to("c")),
+    book("b", [to("a")]),
+    book("c", [by_agreement]),
+  ]
+
+  expect fees(books).all_missing.is_empty()
+}
