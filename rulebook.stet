@@ -31,7 +31,13 @@ pub data Finding {
   // Every missing fact that could change a referral: first those that stopped the path, and then
   // those that the books beyond it may need. It's empty unless the outcome is :missing_facts.
   all_missing: List<Text>,
+  // The other starting books, in the shelf's order, apart from those that are known to lead to the
+  // same governing book. So if this finding is undecided, they're all here.
+  elsewhere: List<Alternative>,
 }
+
+// What starting from another book would give. To see its path, call `decide` with that start.
+pub data Alternative { start: Text, outcome: Outcome }
 
 pub type CaseError = unknown_start(Text) | unknown_issue(Text)
 
@@ -89,5 +95,27 @@ fn examine(shelf: Shelf, start: Book, issue: Str, facts: Facts) -> Finding {
 
   trail = follow(shelf, start, issue, facts)
   all_missing = missing_facts(shelf, start.name, issue, facts)
-  Finding { issue, outcome: trail.outcome, path: trail.path, all_missing }
+  elsewhere = alternatives(shelf, start.name, issue, facts, trail.outcome)
+  Finding { issue, outcome: trail.outcome, path: trail.path, all_missing, elsewhere }
+}
+
+fn alternatives(
+  shelf: Shelf,
+  start: Str,
+  issue: Str,
+  facts: Facts,
+  found: Outcome,
+) -> List<Alternative> {
+  var different = List<Alternative>()
+  for name in shelf.names() {
+    if name == start { continue }
+    other = shelf.book(name) else panic("the shelf has a book for each of its names")
+    outcome = follow(shelf, other, issue, facts).outcome
+
+    // Two undecided outcomes may still come apart once the facts are known.
+    is_same = found.book() is not none and outcome.book() == found.book()
+    if not is_same { different.push(Alternative { start: name, outcome }) }
+  }
+
+  different
 }
