@@ -1,0 +1,171 @@
+// Compares the package with a plain model that only knows complete facts. Where some are missing,
+// the model tries every way to fill them in.
+
+import random
+import rulebook {
+  Book, CirclePolicy, Condition, Facts, Finding, Outcome, Rule, Scope, Shelf, Target, decide,
+}
+import ./helpers { stops }
+
+const names: List<Text> = ["a", "b", "c", "d"]
+const issues: List<Text> = ["fees", "safety"]
+const fact_names: List<Text> = ["venue", "member", "agreed"]
+const fact_values: List<List<Text>> = [[], ["a"], ["b"], ["c"], ["d"], ["a", "b"], ["z"]]
+
+// The books that an issue was referred to, and the one that governs it, if any does.
+data Answer { stops: List<Text>, governing: Text? }
+
+// Returns the books that the first applicable rule names, or else the book's own name.
+fn next_books(book: Book, issue: Str, world: Facts) -> List<Text> {
+  if book.reserves.has(issue) { return [book.name] }
+  for rule in book.rules {
+    if rule.issues is :only(listed) and not listed.has(issue) { continue }
+    if rule.issues is :all_but(listed) and listed.has(issue) { continue }
+    if rule.when.any(test => test is :has(fact, value) and not world[fact].has(value)) { continue }
+    if rule.when.any(test => test is :lacks(fact, value) and world[fact].has(value)) { continue }
+    match rule.refer_to {
+      :book(name) => return [name]
+      :named_by(fact) => if not world[fact].is_empty() { return world[fact] }
+    }
+  }
+
+  [book.name]
+}
+
+fn model(books: [Book], start: Book, issue: Str, world: Facts) -> Answer {
+  var route: List<Text> = [start.name]
+  loop {
+    here = route[route.size - 1]
+    undecided = Answer { stops: copy route[1..], governing: none }
+    book = books.first_where(book => book.name == here) else return undecided
+    [next] = next_books(book, issue, world) else return undecided
+    if next == here { return Answer { ..undecided, governing: here } }
+
+    is_circle = route.has(next)
+    route.push(next)
+    if is_circle {
+      governing = match start.on_circle {
+        :keep => route[0]
+        :first_referred => route[1]
+        :first_repeated => next
+        :fall_back_to(name) => name
+      }
+
+      return Answer { stops: copy route[1..], governing }
+    }
+  }
+}
+
+fn completions(known: Facts) -> List<Facts> {
+  var worlds: List<Facts> = [known]
+  for fact in fact_names {
+    if known.has(fact) { continue }
+    worlds = worlds.flat_map(world => fact_values.map(values => with_fact(world, fact, values)))
+  }
+
+  worlds
+}
+
+fn with_fact(take facts: Facts, fact: Str, values: List<Text>) -> Facts {
+  facts[fact] = values
+  facts
+}
+
+fn pick(edit rng: random.Rng, choices: [Text]) -> Text { choices[rng.below(choices.size)] }
+
+fn random_rule(edit rng: random.Rng) -> Rule {
+  var when = List<Condition>()
+  for _ in 0..rng.below(3) {
+    fact = pick(edit rng, fact_names)
+    value = pick(edit rng, names)
+    when.push(if rng.below(2) == 0 { :has(fact, value) } else { :lacks(fact, value) })
+  }
+
+  scope: Scope = match rng.below(5) {
+    0 => :only([pick(edit rng, issues)])
+    1 => :all_but([pick(edit rng, issues)])
+    else => :all
+  }
+
+  refer_to: Target = if rng.below(4) == 0 {
+    :named_by(pick(edit rng, fact_names))
+  } else {
+    :book(pick(edit rng, names))
+  }
+
+  Rule { issues: scope, when, refer_to }
+}
+
+fn random_book(edit rng: random.Rng, name: Str) -> Book {
+  on_circle: CirclePolicy = match rng.below(4) {
+    0 => :keep
+    1 => :first_referred
+    2 => :first_repeated
+    else => :fall_back_to(pick(edit rng, names))
+  }
+
+  var book = Book { name, on_circle }
+  for _ in 0..rng.below(5) { book.rules.push(random_rule(edit rng)) }
+  if rng.below(5) == 0 { book.reserves.push(pick(edit rng, issues)) }
+  book
+}
+
+fn random_facts(edit rng: random.Rng) -> Facts {
+  var facts = Facts()
+  for fact in fact_names {
+    if rng.below(3) > 0 { facts[fact] = fact_values[rng.below(fact_values.size)] }
+  }
+
+  facts
+}
+
+fn check_finding(finding: Finding, books: [Book], start: Book, known: Facts) {
+  expect finding.all_missing.all(fact => not known.has(fact))
+  if finding.outcome is :missing_facts(needed) {
+    expect not needed.is_empty() and finding.all_missing.first_items(needed.size) == needed
+  } else {
+    expect finding.all_missing.is_empty()
+  }
+
+  var answers = Map<List<List<Text>>, Answer>()
+  for world in completions(known) {
+    answer = model(books, start, finding.issue, world)
+
+    // No missing fact overturns what was found.
+    expect answer.stops.first_items(finding.path.size) == stops(finding)
+    if finding.outcome is not :missing_facts(_) {
+      expect answer == Answer { stops: stops(finding), governing: finding.outcome.book() }
+    }
+
+    // The answer depends on no missing fact but those that were reported.
+    reported = finding.all_missing.map(fact => world[fact])
+    expect answers.get_or_insert(reported, answer) == answer
+
+    // A start that isn't shown makes no difference.
+    for other in books {
+      if finding.elsewhere.any(shown => shown.start == other.name) { continue }
+      expect model(books, other, finding.issue, world).governing == answer.governing
+    }
+  }
+}
+
+fn check_alternatives(finding: Finding, shelf: Shelf, start: Str, known: Facts) {
+  for shown in finding.elsewhere {
+    expect shown.start != start
+    expect shown.outcome == decide(shelf, shown.start, [finding.issue], known)[0].outcome
+    expect shown.outcome.book() is none or shown.outcome.book() != finding.outcome.book()
+  }
+}
+
+test "every finding agrees with the model, however the missing facts are filled in" (seed: u64) {
+  var rng = random.new(seed), books = List<Book>()
+  for name in names { books.push(random_book(edit rng, name)) }
+  known = random_facts(edit rng)
+  shelf = Shelf(issues, books)
+  for start in books {
+    for finding in decide(shelf, start.name, issues, known) {
+      check_finding(finding, books, start, known)
+      check_alternatives(finding, shelf, start.name, known)
+    }
+  }
+}
