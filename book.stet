@@ -66,7 +66,7 @@ internal fn Book.direction(self, issue: Str, facts: Facts) -> Direction {
   }
 
   // It leaves out no fact that matters: those that it asks for settle where the issue goes.
-  claim if result is :missing_facts(missing) { settles(missing, self, issue, facts) }
+  claim settles(asked_for(result), self, issue, facts)
 
   // It only asks for facts that are missing, and that a rule on this issue reads.
   claim if result is :missing_facts(missing) {
@@ -108,10 +108,14 @@ internal fn Book.direction(self, issue: Str, facts: Facts) -> Direction {
 
 // Returns the books that the issue may go to next, or none if a missing fact could name any book.
 internal fn Book.possible_targets(self, issue: Str, facts: Facts) -> List<Text>? {
+  claim if result is some(targets) { only_sends_to(targets, self, issue, facts) }
+
   var targets = List<Text>()
   if @reserves.has(issue) { return targets }
 
-  for rule in @rules {
+  for at, rule in @rules {
+    invariant lists_targets(targets, @rules[..at], issue, facts)
+
     truth = rule.applies(issue, facts)
     if truth == :no { continue }
     match rule.refer_to.destination(facts) {
@@ -120,9 +124,13 @@ internal fn Book.possible_targets(self, issue: Str, facts: Facts) -> List<Text>?
       :several_books(_) | :nowhere => {}
     }
 
-    if truth == :yes { break }
+    if truth == :yes {
+      proof targets_are_complete(self, issue, facts, targets, at + 1)
+      return targets
+    }
   }
 
+  proof targets_are_complete(self, issue, facts, targets, @rules.size)
   targets
 }
 

@@ -1,23 +1,85 @@
 // Looks past the book where a path stops, so that a caller can collect all the facts in one round.
 
-import ./book { Facts }
+part proofs/missing
+
+import ./book { Book, Facts, agree_on, asked_for, completes, sends, settles }
 import ./shelf { Shelf }
 
 // Returns the missing facts of every book that the issue may reach, nearest first.
 internal fn missing_facts(shelf: Shelf, start: Str, issue: Str, facts: Facts) -> List<Text> {
+  claim every fact in result { not facts.has(fact) }
+  claim settles_routes(result, shelf, start, issue, facts)
+
   var unseen = Set.of(shelf.names()), queue = Deque<Text>(), missing = Set<Text>()
+  spec var done: [Text] = []
   if unseen.swap_remove(start) { queue.push_back(start) }
   while queue.pop_front() is some(name) {
     decreases queue.size + unseen.size
+    invariant every fact in missing { not facts.has(fact) }
+    invariant not unseen.has(start) and every each in queue.items() { not unseen.has(each) }
+    invariant every each in unseen { shelf.book(each) is not none }
+    invariant every each: Text {
+      if shelf.book(each) is not none {
+        unseen.has(each) or queue.items().has(each) or done.has(each)
+      }
+    }
+
+    invariant every each in done { is_explored(each, missing, unseen, shelf, issue, facts) }
 
     book = shelf.book(name) else panic("only the shelf's books are queued")
-    if book.direction(issue, facts) is :missing_facts(needed) { missing.extend(needed) }
+    spec was_missing = missing
+    spec was_unseen = unseen
+
+    direction = book.direction(issue, facts)
+    if direction is :missing_facts(needed) { missing.extend(needed) }
 
     targets = book.possible_targets(issue, facts) else unseen.keys()
-    for target in targets {
+    for at, target in targets {
+      invariant every each in unseen { was_unseen.has(each) and not targets[..at].has(each) }
+
       if unseen.swap_remove(target) { queue.push_back(target) }
     }
+
+    prove every each in done { is_explored(each, missing, unseen, shelf, issue, facts) } by {
+      stays_explored(each, was_missing, was_unseen, missing, unseen, shelf, issue, facts)
+    }
+
+    proof now_explored(name, book, asked_for(direction), missing, unseen, shelf, issue, facts)
+    spec done = done + [name]
   }
 
+  proof explored_books_settle(missing, unseen, shelf, start, issue, facts)
   missing.keys()
+}
+
+// Whether these facts, together with the known ones, settle every referral from the start on. That
+// is, two worlds that agree on them take the issue along the same routes.
+internal spec fn settles_routes(
+  asked: [Text],
+  shelf: Shelf,
+  start: Str,
+  issue: Str,
+  known: Facts,
+) -> Bool {
+  every one: Facts {
+    every other: Facts {
+      every route: List<Text> {
+        if completes(one, known)
+            and completes(other, known)
+            and agree_on(asked, one, other)
+            and route.size > 0
+            and route[0] == start
+            and is_route(route, shelf, issue, one) {
+          is_route(route, shelf, issue, other)
+        }
+      }
+    }
+  }
+}
+
+// Whether each book sends the issue to the next. A book that keeps it sends it to itself.
+spec fn is_route(route: [Text], shelf: Shelf, issue: Str, world: Facts) -> Bool {
+  every i in 1..route.size {
+    shelf.book(route[i - 1]) is some(book) and sends(book, issue, world, route[i])
+  }
 }

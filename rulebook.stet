@@ -4,7 +4,7 @@
 pub module
 
 import ./book
-import ./missing { missing_facts }
+import ./missing { missing_facts, settles_routes }
 import ./referrals { follow, is_ending, is_path }
 import ./shelf
 
@@ -72,6 +72,14 @@ pub fn decide(shelf: Shelf, start: Str, issues: [Text], facts: Facts) -> List<Fi
   claim if succeeds and shelf.book(start) is some(first) {
     every finding in result {
       if first.reserves.has(finding.issue) { finding.outcome == :governed(start, :reserved) }
+    }
+  }
+
+  // The facts that are reported are missing, and no other missing fact can change a referral.
+  claim if succeeds {
+    every finding in result {
+      settles_routes(finding.all_missing, shelf, start, finding.issue, facts)
+        and every fact in finding.all_missing { not facts.has(fact) }
     }
   }
 

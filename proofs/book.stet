@@ -182,3 +182,53 @@ proof fn holds_in_every_world(
     truth_is_sound(book.rules[certain], issue, known, world)
   }
 }
+
+internal spec fn asked_for(direction: Direction) -> [Text] {
+  if direction is :missing_facts(missing) { missing } else { [] }
+}
+
+// Whether the book can only keep the issue, or send it to one of the targets.
+internal spec fn only_sends_to(targets: [Text], book: Book, issue: Str, known: Facts) -> Bool {
+  every world: Facts {
+    every to: Text {
+      if completes(world, known) and sends(book, issue, world, to) {
+        to == book.name or targets.has(to)
+      }
+    }
+  }
+}
+
+spec fn lists_targets(targets: [Text], rules: [Rule], issue: Str, known: Facts) -> Bool {
+  every rule in rules {
+    rule.applies(issue, known) == :no or match rule.refer_to.destination(known) {
+      :book(name) => targets.has(name)
+      :several_books(_) => true
+      :nowhere | :unknown => false
+    }
+  }
+}
+
+proof fn targets_are_complete(book: Book, issue: Str, known: Facts, targets: [Text], count: Int) {
+  require 0 <= count <= book.rules.size, lists_targets(targets, book.rules[..count], issue, known)
+  require count == book.rules.size
+    or (count > 0 and book.rules[count - 1].applies(issue, known) == :yes)
+
+  claim only_sends_to(targets, book, issue, known)
+
+  prove every world: Facts {
+    every to: Text {
+      if completes(world, known) and sends(book, issue, world, to) {
+        to == book.name or targets.has(to)
+      }
+    }
+  } by {
+    if not book.reserves.has(issue)
+        and book.rules.find_where(rule => fires(rule, issue, world)) is some(first) {
+      if count > 0 { truth_is_sound(book.rules[count - 1], issue, known, world) }
+      prove first < count
+      prove book.rules[..count][first] == book.rules[first]
+      truth_is_sound(book.rules[first], issue, known, world)
+      destination_is_sound(book.rules[first].refer_to, known, world, to)
+    }
+  }
+}

@@ -1,0 +1,130 @@
+// The lemmas behind the claims of missing_facts.
+
+part of missing
+
+// Whether the search has the facts that this book asks for, and has seen each book that it may
+// send the issue to.
+spec fn is_explored(
+  name: Str,
+  missing: Set<Text>,
+  unseen: Set<Text>,
+  shelf: Shelf,
+  issue: Str,
+  known: Facts,
+) -> Bool {
+  opaque
+
+  book = shelf.book(name) else return true
+  (every one: Facts {
+    every other: Facts {
+      every to: Text {
+        if completes(one, known) and completes(other, known) and sends(book, issue, one, to) {
+          not unseen.has(to)
+            and (sends(book, issue, other, to)
+              or any fact in missing { one.get(fact) != other.get(fact) })
+        }
+      }
+    }
+  })
+}
+
+proof fn explored_books_settle(
+  missing: Set<Text>,
+  unseen: Set<Text>,
+  shelf: Shelf,
+  start: Str,
+  issue: Str,
+  known: Facts,
+) {
+  require not unseen.has(start)
+  require every name: Text {
+    unseen.has(name) or is_explored(name, missing, unseen, shelf, issue, known)
+  }
+
+  claim settles_routes(missing.keys(), shelf, start, issue, known)
+
+  prove every one: Facts {
+    every other: Facts {
+      every route: List<Text> {
+        if completes(one, known)
+            and completes(other, known)
+            and agree_on(missing.keys(), one, other)
+            and route.size > 0
+            and route[0] == start
+            and is_route(route, shelf, issue, one) {
+          is_route(route, shelf, issue, other)
+        }
+      }
+    }
+  } by {
+    prove every i in 0..route.size { not unseen.has(route[i]) } by {
+      stays_seen(missing, unseen, shelf, issue, known, one, route, i)
+    }
+
+    prove every i in 1..route.size {
+      is_explored(route[i - 1], missing, unseen, shelf, issue, known)
+    }
+  }
+}
+
+proof fn stays_seen(
+  missing: Set<Text>,
+  unseen: Set<Text>,
+  shelf: Shelf,
+  issue: Str,
+  known: Facts,
+  world: Facts,
+  route: [Text],
+  at: Int,
+) {
+  require 0 <= at < route.size, not unseen.has(route[0])
+  require completes(world, known), is_route(route, shelf, issue, world)
+  require every name: Text {
+    unseen.has(name) or is_explored(name, missing, unseen, shelf, issue, known)
+  }
+
+  claim not unseen.has(route[at])
+
+  if at > 0 {
+    stays_seen(missing, unseen, shelf, issue, known, world, route, at - 1)
+    prove is_explored(route[at - 1], missing, unseen, shelf, issue, known)
+  }
+}
+
+proof fn stays_explored(
+  name: Str,
+  was_missing: Set<Text>,
+  was_unseen: Set<Text>,
+  missing: Set<Text>,
+  unseen: Set<Text>,
+  shelf: Shelf,
+  issue: Str,
+  known: Facts,
+) {
+  require is_explored(name, was_missing, was_unseen, shelf, issue, known)
+  require every fact in was_missing { missing.has(fact) }
+  require every each in unseen { was_unseen.has(each) }
+
+  claim is_explored(name, missing, unseen, shelf, issue, known)
+}
+
+proof fn now_explored(
+  name: Str,
+  book: Book,
+  asked: [Text],
+  missing: Set<Text>,
+  unseen: Set<Text>,
+  shelf: Shelf,
+  issue: Str,
+  known: Facts,
+) {
+  require shelf.book(name) == book, settles(asked, book, issue, known)
+  require every fact in asked { missing.has(fact) }
+  require every world: Facts {
+    every to: Text {
+      if completes(world, known) and sends(book, issue, world, to) { not unseen.has(to) }
+    }
+  }
+
+  claim is_explored(name, missing, unseen, shelf, issue, known)
+}
