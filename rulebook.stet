@@ -83,6 +83,23 @@ pub fn decide(shelf: Shelf, start: Str, issues: [Text], facts: Facts) -> List<Fi
     }
   }
 
+  // An outcome is what `follow` gives, so an alternative's is what a call with that start gives.
+  claim if succeeds and shelf.book(start) is some(first) {
+    every finding in result {
+      finding.outcome == follow(shelf, first, finding.issue, facts).outcome
+    }
+  }
+
+  // Another start is shown, with its own outcome, unless the same book governs from there.
+  claim if succeeds {
+    every finding in result {
+      every shown: Alternative {
+        finding.elsewhere.has(shown)
+          == is_alternative(shown, shelf, start, finding.issue, facts, finding.outcome)
+      }
+    }
+  }
+
   // Only a book that's on the shelf can govern.
   claim if succeeds {
     every finding in result {
@@ -114,8 +131,19 @@ fn alternatives(
   facts: Facts,
   found: Outcome,
 ) -> List<Alternative> {
+  claim every shown: Alternative {
+    result.has(shown) == is_alternative(shown, shelf, start, issue, facts, found)
+  }
+
+  names = shelf.names()
   var different = List<Alternative>()
-  for name in shelf.names() {
+  for at, name in names {
+    invariant every shown: Alternative {
+      different.has(shown)
+        == (names[..at].has(shown.start)
+          and is_alternative(shown, shelf, start, issue, facts, found))
+    }
+
     if name == start { continue }
     other = shelf.book(name) else panic("the shelf has a book for each of its names")
     outcome = follow(shelf, other, issue, facts).outcome
@@ -126,4 +154,21 @@ fn alternatives(
   }
 
   different
+}
+
+// Whether this is another start, with the outcome that it gives, and that outcome isn't known to
+// have the same governing book as the one that was found.
+spec fn is_alternative(
+  shown: Alternative,
+  shelf: Shelf,
+  start: Str,
+  issue: Str,
+  facts: Facts,
+  found: Outcome,
+) -> Bool {
+  other = shelf.book(shown.start) else return false
+  is_same = found is :governed(here, _) and shown.outcome is :governed(there, _) and here == there
+  shown.start != start
+    and shown.outcome == follow(shelf, other, issue, facts).outcome
+    and not is_same
 }
