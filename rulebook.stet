@@ -3,6 +3,8 @@
 
 pub module
 
+must only panic explicitly
+
 import ./book
 import ./missing { missing_facts, settles_routes }
 import ./referrals { follow, is_ending, is_path }
