@@ -37,6 +37,14 @@ test "so does a circle that leaves the starting book out" {
   expect finding.outcome == :governed(case.1, :circle) and stops(finding) == ["b", "c", "d", "c"]
 }
 
+test "a long circle is followed all the way round, from every start" {
+  size = 300
+  finding = fees(List.filled_by(size, n => book("{n}", [to("{(n + 1) % size}")])))
+  expect finding.outcome == :governed("0", :circle) and finding.path.size == size
+  expect finding.elsewhere.size == size - 1
+  expect finding.elsewhere.all(other => other.outcome == :governed(other.start, :circle))
+}
+
 test "an agreement moves the other issues, but not a reserved one" {
   reserving = Book { ..book("a", [by_agreement]), reserves: ["safety"] }
   shelf = Shelf(["fees", "safety"], [reserving, book("b")])
