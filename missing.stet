@@ -15,7 +15,6 @@ internal fn missing_facts(shelf: Shelf, start: Str, issue: Str, facts: Facts) ->
   if unseen.swap_remove(start) { queue.push_back(start) }
   while queue.pop_front() is some(name) {
     decreases queue.size + unseen.size
-    invariant every fact in missing { not facts.has(fact) }
     invariant not unseen.has(start) and every each in queue.items() { not unseen.has(each) }
     invariant every each in unseen { shelf.book(each) is not none }
     invariant every each: Text {

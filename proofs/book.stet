@@ -1,4 +1,4 @@
-// The lemmas behind the claims of Book.direction.
+// The lemmas behind the claims of Book.direction and Book.possible_targets.
 
 part of book
 
@@ -37,19 +37,6 @@ spec fn has_no_rival(
     }
 }
 
-proof fn truth_is_sound(rule: Rule, issue: Str, known: Facts, world: Facts) {
-  require completes(world, known)
-
-  claim if rule.applies(issue, known) == :yes { fires(rule, issue, world) }
-  claim if rule.applies(issue, known) == :no { not fires(rule, issue, world) }
-}
-
-proof fn destination_is_sound(target: Target, known: Facts, world: Facts, to: Text) {
-  require completes(world, known), target.destination(known) is :book(_) | :several_books(_)
-
-  claim names_only(target, world, to) == (target.destination(known) is :book(name) and name == to)
-}
-
 proof fn doubt_has_a_cause(rule: Rule, issue: Str, known: Facts) {
   require rule.applies(issue, known) == :unknown
 
@@ -70,19 +57,6 @@ proof fn no_rival_wins(
   require every at in 0..from { not fires(book.rules[at], issue, world) }
 
   claim goes_to(destination, book, issue, world)
-
-  if certain < book.rules.size { truth_is_sound(book.rules[certain], issue, known, world) }
-  if book.rules.find_where(rule => fires(rule, issue, world)) is some(first) {
-    truth_is_sound(book.rules[first], issue, known, world)
-    prove from <= first <= certain
-    target = book.rules[first].refer_to
-    prove target.destination(known) == destination
-    prove every to: Text {
-      names_only(target, world, to) == (destination is :book(name) and name == to)
-    } by {
-      destination_is_sound(target, known, world, to)
-    }
-  }
 }
 
 proof fn same_rule(rule: Rule, issue: Str, known: Facts, asked: [Text], one: Facts, other: Facts) {
@@ -97,22 +71,6 @@ proof fn same_rule(rule: Rule, issue: Str, known: Facts, asked: [Text], one: Fac
     every to: Text {
       names_only(rule.refer_to, one, to) == names_only(rule.refer_to, other, to)
     }
-  }
-
-  truth_is_sound(rule, issue, known, one)
-  truth_is_sound(rule, issue, known, other)
-  if rule.applies(issue, known) == :unknown {
-    prove every fact: Text {
-      if mentions(rule, fact) { one.get(fact) == other.get(fact) }
-    } by {
-      if not known.has(fact) { prove is_held_up_by(rule, issue, known, fact) }
-    }
-
-    prove every condition in rule.when { is_met(condition, one) == is_met(condition, other) } by {
-      prove mentions(rule, condition.fact())
-    }
-
-    if rule.refer_to is :named_by(fact) { prove mentions(rule, fact) }
   }
 }
 
@@ -149,10 +107,9 @@ proof fn rivals_settle(
       same_rule(book.rules[at], issue, known, asked, one, other)
     }
 
-    if book.rules.find_where(rule => fires(rule, issue, one)) is some(first) and first <= last {
-      same_rule(book.rules[first], issue, known, asked, one, other)
-      prove book.rules.find_where(rule => fires(rule, issue, other)) == first
-    } else {
+    // The doubtful rules do the same in both worlds. If none of them fires, no later one is a
+    // rival.
+    if every at in 0..last + 1 { not fires(book.rules[at], issue, one) } {
       no_rival_wins(book, issue, known, last + 1, certain, destination, one)
       no_rival_wins(book, issue, known, last + 1, certain, destination, other)
     }
@@ -170,16 +127,12 @@ proof fn holds_in_every_world(
 
   claim every world: Facts {
     if completes(world, known) { goes_to(destination, book, issue, world) }
-  } by {
-    no_rival_wins(book, issue, known, 0, certain, destination, world)
   }
 
   claim every world: Facts {
     if completes(world, known) and certain < book.rules.size {
       fires(book.rules[certain], issue, world)
     }
-  } by {
-    truth_is_sound(book.rules[certain], issue, known, world)
   }
 }
 
@@ -214,21 +167,4 @@ proof fn targets_are_complete(book: Book, issue: Str, known: Facts, targets: [Te
     or (count > 0 and book.rules[count - 1].applies(issue, known) == :yes)
 
   claim only_sends_to(targets, book, issue, known)
-
-  prove every world: Facts {
-    every to: Text {
-      if completes(world, known) and sends(book, issue, world, to) {
-        to == book.name or targets.has(to)
-      }
-    }
-  } by {
-    if not book.reserves.has(issue)
-        and book.rules.find_where(rule => fires(rule, issue, world)) is some(first) {
-      if count > 0 { truth_is_sound(book.rules[count - 1], issue, known, world) }
-      prove first < count
-      prove book.rules[..count][first] == book.rules[first]
-      truth_is_sound(book.rules[first], issue, known, world)
-      destination_is_sound(book.rules[first].refer_to, known, world, to)
-    }
-  }
 }

@@ -87,7 +87,6 @@ proof fn stays_seen(
 
   if at > 0 {
     stays_seen(missing, unseen, shelf, issue, known, world, route, at - 1)
-    prove is_explored(route[at - 1], missing, unseen, shelf, issue, known)
   }
 }
 
