@@ -157,8 +157,8 @@ fn check_alternatives(finding: Finding, shelf: Shelf, start: Str, known: Facts) 
   }
 }
 
-test "every finding agrees with the model, however the missing facts are filled in" (seed: u64) {
-  var rng = random.new(seed), books = List<Book>()
+fn check_random_case(edit rng: random.Rng) {
+  var books = List<Book>()
   for name in names { books.push(random_book(edit rng, name)) }
   known = random_facts(edit rng)
   shelf = Shelf(issues, books)
@@ -168,4 +168,10 @@ test "every finding agrees with the model, however the missing facts are filled 
       check_alternatives(finding, shelf, start.name, known)
     }
   }
+}
+
+test "every finding agrees with the model, however the missing facts are filled in" (seed: u64) {
+  // Some shapes are rare, such as a circle that leaves the start out, so a seed makes many cases.
+  var rng = random.new(seed)
+  for _ in 0..20 { check_random_case(edit rng) }
 }
