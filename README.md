@@ -77,10 +77,10 @@ Every start is followed, so the time grows with the number of books times the le
 - An issue that the starting book reserves is governed by that book.
 - The facts in `all_missing` are missing, and no other missing fact can change a referral from that start.
 - `elsewhere` has exactly the other starts from which the same book isn't known to govern, each with the outcome that it gives.
-- Only a book on the shelf can govern, and a shelf has exactly the books that it was given.
+- Only a book on the shelf can govern.
+- `Shelf` refuses just when two books share a name, or a book mentions an unknown book or issue, and its error names a real fault. Otherwise it has exactly the issues and the books that it was given, with the books in order.
 
 ## What's only tested
-- Which books and issues `Shelf` accepts and refuses.
 - That needless facts aren't asked for, the order of `all_missing` and `elsewhere`, and the `rule` in each referral.
 - That `:several_books` is only reported when the deciding rule's fact names several.
 

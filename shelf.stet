@@ -5,7 +5,9 @@ import ./book { Book }
 pub type Shelf { issues: Set<Text>, books: Map<Text, Book> }
   claim every name, book in @books { book.name == name }
   claim every _, book in @books {
-    if book.on_circle is :fall_back_to(name) { @books.has(name) }
+    every name: Text {
+      if points_to(book, name) { @books.has(name) }
+    }
   }
 
 // Each case names the book that's at fault, and then the name that isn't known.
@@ -24,7 +26,20 @@ ShelfError is Shown {
 // `issues` lists every issue that the books or a case may mention. Without that list, one
 // misspelling would be enough to hand a reserved issue away.
 pub fn Shelf.new(issues: [Text], books: [Book]) -> Shelf fails ShelfError {
-  // The shelf has exactly the books that it was given.
+  // It's refused just when two books share a name, or one mentions an unknown book or issue.
+  claim succeeds
+    == (books.all_distinct(book => book.name)
+      and every book in books { has_known_names(book, issues, books) })
+
+  // A refusal names a real fault.
+  claim if fails error { is_fault(error, issues, books) }
+
+  // The shelf has exactly the issues and the books that it was given, and keeps the books' order.
+  claim if succeeds {
+    every issue: Text { result.has_issue(issue) == issues.has(issue) }
+  }
+
+  claim if succeeds { result.names() == books.map(book => book.name) }
   claim if succeeds {
     every book in books { result.book(book.name) == book }
   }
@@ -36,15 +51,26 @@ pub fn Shelf.new(issues: [Text], books: [Book]) -> Shelf fails ShelfError {
   }
 
   var by_name = Map<Text, Book>()
-  for book in books {
+  for at, book in books {
     invariant every name, added in by_name { added.name == name }
+    invariant by_name.keys() == books[..at].map(added => added.name)
+    invariant by_name.values() == books[..at]
 
     if by_name.has(book.name) { fail :duplicate_book(book.name) }
     by_name[book.name] = book
   }
 
   listed = Set.of(issues)
-  for _, book in by_name { check_names(book, listed, by_name) }
+  prove every book in books { by_name.get(book.name) == book }
+  prove every name: Text { by_name.has(name) == has_book(books, name) }
+  for _, book in by_name {
+    invariant every name, done in by_name {
+      _rest.has(name) or has_known_names(done, issues, books)
+    }
+
+    check_names(book, listed, by_name)
+  }
+
   Shelf { issues: listed, books: by_name }
 }
 
@@ -56,6 +82,13 @@ pub fn Shelf.names(self) -> List<Text> { @books.keys() }
 internal fn Shelf.has_issue(self, issue: Str) -> Bool { @issues.has(issue) }
 
 fn check_names(book: Book, issues: Set<Text>, books: Map<Text, Book>) fails ShelfError {
+  claim if succeeds {
+    every name: Text {
+      (if points_to(book, name) { books.has(name) })
+        and (if mentions_issue(book, name) { issues.has(name) })
+    }
+  }
+
   if book.on_circle is :fall_back_to(name) and not books.has(name) {
     fail :unknown_book(book.name, name)
   }
@@ -70,5 +103,47 @@ fn check_names(book: Book, issues: Set<Text>, books: Map<Text, Book>) fails Shel
 fn check_issues(book: Book, mentioned: [Text], issues: Set<Text>) fails ShelfError {
   for issue in mentioned {
     if not issues.has(issue) { fail :unknown_issue(book.name, issue) }
+  }
+}
+
+// The claims are written in these terms.
+
+// Whether the book's circle policy, or one of its rules, points to a book of this name.
+spec fn points_to(book: Book, name: Str) -> Bool {
+  (book.on_circle is :fall_back_to(fallback) and fallback == name)
+    or any rule in book.rules { rule.refer_to is :book(target) and target == name }
+}
+
+// Whether the book reserves the issue, or lists it in a rule's scope.
+spec fn mentions_issue(book: Book, issue: Str) -> Bool {
+  book.reserves.has(issue) or any rule in book.rules {
+    rule.issues is :only(scope) | :all_but(scope) and scope.has(issue)
+  }
+}
+
+spec fn has_book(books: [Book], name: Str) -> Bool {
+  any book in books { book.name == name }
+}
+
+spec fn has_known_names(book: Book, issues: [Text], books: [Book]) -> Bool {
+  every name: Text {
+    (if points_to(book, name) { has_book(books, name) })
+      and (if mentions_issue(book, name) { issues.has(name) })
+  }
+}
+
+spec fn is_fault(error: ShelfError, issues: [Text], books: [Book]) -> Bool {
+  match error {
+    :duplicate_book(name) => any i in 0..books.size {
+      books[i].name == name and has_book(books[..i], name)
+    }
+    :unknown_book(culprit, name) => {
+      not has_book(books, name)
+        and any book in books { book.name == culprit and points_to(book, name) }
+    }
+    :unknown_issue(culprit, issue) => {
+      not issues.has(issue)
+        and any book in books { book.name == culprit and mentions_issue(book, issue) }
+    }
   }
 }

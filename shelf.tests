@@ -15,6 +15,13 @@ test "a book may point to one that's listed after it" {
   expect shelf.book("club") == deferring and shelf.book("host") is none
 }
 
+test "a shelf keeps its books' order, and an issue may be listed twice" {
+  shelf = Shelf(["fees", "safety", "fees"], [league, club])
+  expect shelf.names() == ["league", "club"]
+  expect shelf.has_issue("fees") and shelf.has_issue("safety") and not shelf.has_issue("Fees")
+  expect Shelf([], []).names().is_empty()
+}
+
 test "two books can't have one name" {
   expect Shelf([], [club, league, club]) fails :duplicate_book("club")
 }
