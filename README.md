@@ -71,7 +71,7 @@ A fact isn't asked for if its rule is ruled out or comes too late, or if the rul
 Every start is followed, so the time grows with the number of books times the length of their paths. With 200 books of 50 rules, 20 issues took 12 ms on short paths, and half a second when all the books formed one circle. One issue in a circle of 10,000 books took 8 seconds.
 
 ## What's proved
-- `decide` always finishes, and answers each issue unless the start or an issue is unknown.
+- `Shelf` and `decide` always finish, and never panic. `decide` returns a finding for each issue, unless the start or an issue is unknown, and then its error names one that is.
 - Each referral in a path is the one that the book's first applicable rule makes, whatever the missing facts turn out to be. So is a book's decision to keep an issue.
 - A path that returns to a book ends there, and the starting book's policy picks who governs.
 - An issue that the starting book reserves is governed by that book.

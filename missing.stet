@@ -7,6 +7,7 @@ import ./shelf { Shelf }
 
 // Returns the missing facts of every book that the issue may reach, nearest first.
 internal fn missing_facts(shelf: Shelf, start: Str, issue: Str, facts: Facts) -> List<Text> {
+  claim never panics
   claim every fact in result { not facts.has(fact) }
   claim settles_routes(result, shelf, start, issue, facts)
 
@@ -17,6 +18,7 @@ internal fn missing_facts(shelf: Shelf, start: Str, issue: Str, facts: Facts) ->
     decreases queue.size + unseen.size
     invariant not unseen.has(start) and every each in queue.items() { not unseen.has(each) }
     invariant every each in unseen { shelf.book(each) is not none }
+    invariant every each in queue.items() { shelf.book(each) is not none }
     invariant every each: Text {
       if shelf.book(each) is not none {
         unseen.has(each) or queue.items().has(each) or done.has(each)

@@ -57,8 +57,11 @@ CaseError is Shown {
 pub fn decide(shelf: Shelf, start: Str, issues: [Text], facts: Facts) -> List<Finding>
     fails CaseError {
   claim terminates
+  claim never panics
   claim succeeds
     == (shelf.book(start) is not none and every issue in issues { shelf.has_issue(issue) })
+  claim if fails :unknown_start(name) { name == start and shelf.book(start) is none }
+  claim if fails :unknown_issue(issue) { issues.has(issue) and not shelf.has_issue(issue) }
   claim if succeeds { result.map(finding => finding.issue) == issues }
 
   // Each path and its outcome follow the books' rules, and a circle follows the starting book's

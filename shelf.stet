@@ -26,6 +26,9 @@ ShelfError is Shown {
 // `issues` lists every issue that the books or a case may mention. Without that list, one
 // misspelling would be enough to hand a reserved issue away.
 pub fn Shelf.new(issues: [Text], books: [Book]) -> Shelf fails ShelfError {
+  claim terminates
+  claim never panics
+
   // It's refused just when two books share a name, or one mentions an unknown book or issue.
   claim succeeds
     == (books.all_distinct(book => book.name)
