@@ -73,6 +73,7 @@ Every start is followed, so the time grows with the number of books times the le
 ## What's proved
 - `Shelf` and `decide` always finish, and never panic. `decide` returns a finding for each issue, unless the start or an issue is unknown, and then its error names one that is.
 - Each referral in a path is the one that the book's first applicable rule makes, whatever the missing facts turn out to be. So is a book's decision to keep an issue.
+- The `rule` that a referral cites is the first that applies without any missing fact, and it points to that referral's book.
 - A path that returns to a book ends there, and the starting book's policy picks who governs.
 - An issue that the starting book reserves is governed by that book.
 - The facts in `all_missing` are missing, and no other missing fact can change a referral from that start.
@@ -81,7 +82,7 @@ Every start is followed, so the time grows with the number of books times the le
 - `Shelf` refuses just when two books share a name, or a book mentions an unknown book or issue, and its error names a real fault. Otherwise it has exactly the issues and the books that it was given, with the books in order.
 
 ## What's only tested
-- That needless facts aren't asked for, the order of `all_missing` and `elsewhere`, and the `rule` in each referral.
+- That needless facts aren't asked for, and the order of `all_missing` and `elsewhere`.
 - That `:several_books` is only reported when the deciding rule's fact names several.
 
 The tests also compare random shelves with a plain model that tries each way of filling in the missing facts from a small set of values.

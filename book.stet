@@ -65,6 +65,8 @@ internal fn Book.direction(self, issue: Str, facts: Facts) -> Direction {
     if completes(world, facts) { is_true_of(result, self, issue, world) }
   }
 
+  claim if result is :refers(to, at) { is_cited(at, self, issue, facts, to) }
+
   // It leaves out no fact that matters: those that it asks for settle where the issue goes.
   claim settles(asked_for(result), self, issue, facts)
 
@@ -163,6 +165,8 @@ fn Rule.missing_facts(self, facts: Facts) -> List<Text> {
 }
 
 fn Rule.applies(self, issue: Str, facts: Facts) -> Truth {
+  claim (result == :yes) == is_certain(self, issue, facts)
+
   if not @issues.covers(issue) or @when.any(condition => condition.truth(facts) == :no) {
     return :no
   }

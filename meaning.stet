@@ -45,6 +45,23 @@ internal spec fn sends(book: Book, issue: Str, world: Facts, to: Str) -> Bool {
   names_only(book.rules[first].refer_to, world, to)
 }
 
+// Whether the rule at `at` is the first that certainly applies, and sends the issue to `to`
+// whatever the missing facts turn out to be.
+internal spec fn is_cited(at: Int, book: Book, issue: Str, known: Facts, to: Str) -> Bool {
+  book.rules.find_where(rule => is_certain(rule, issue, known)) == at and every world: Facts {
+    if completes(world, known) {
+      fires(book.rules[at], issue, world) and names_only(book.rules[at].refer_to, world, to)
+    }
+  }
+}
+
+// Whether the rule applies, and reads no missing fact.
+spec fn is_certain(rule: Rule, issue: Str, known: Facts) -> Bool {
+  fires(rule, issue, known) and every fact: Text {
+    if mentions(rule, fact) { known.has(fact) }
+  }
+}
+
 spec fn fires(rule: Rule, issue: Str, world: Facts) -> Bool {
   is_about(rule, issue)
     and names_any(rule.refer_to, world)

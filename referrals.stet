@@ -1,6 +1,6 @@
 // Follows one issue from book to book.
 
-import ./book { Book, Facts, always_sends, settles }
+import ./book { Book, Facts, always_sends, is_cited, settles }
 import ./shelf { Shelf }
 
 // One step of a path. `rule` is the position, counting from 0, of the first of `from`'s rules that
@@ -77,7 +77,7 @@ internal fn follow(shelf: Shelf, start: Book, issue: Str, facts: Facts) -> Trail
 // The claims are written in these terms.
 
 // Whether the referrals lead on from the start, leave no book twice, and are each what that book's
-// rules say, whatever the missing facts turn out to be.
+// rules say, whatever the missing facts turn out to be. Each also has to cite the right rule.
 internal spec fn is_path(
   path: [Referral],
   shelf: Shelf,
@@ -92,6 +92,7 @@ internal spec fn is_path(
       referral.to != referral.from
         and shelf.book(referral.from) is some(book)
         and always_sends(book, issue, known, referral.to)
+        and is_cited(referral.rule, book, issue, known, referral.to)
     }
 }
 

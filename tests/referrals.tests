@@ -9,6 +9,12 @@ test "the path has each referral, and the rule that made it" {
     == [Referral { from: "a", to: "b", rule: 1 }, Referral { from: "b", to: "c", rule: 0 }]
 }
 
+test "a referral cites a rule that certainly applies, and not an earlier one that only may" {
+  books: List<Book> = [book("a", [to_if("b", "far"), to("b"), to("b")]), book("b")]
+  expect fees(books).path == [Referral { from: "a", to: "b", rule: 1 }]
+  expect fees(books, [("far", ["yes"])]).path == [Referral { from: "a", to: "b", rule: 0 }]
+}
+
 test "a book that refers to itself keeps the issue, and makes no circle" {
   finding = fees([book("a", [to("a")], :fall_back_to("b")), book("b")])
   expect finding.outcome == :governed("a", :kept) and finding.path.is_empty()
