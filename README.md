@@ -76,6 +76,7 @@ Every start is followed, so the time grows with the number of books times the le
 - The `rule` that a referral cites is the first that applies without any missing fact, and it points to that referral's book.
 - A path that returns to a book ends there, and the starting book's policy picks who governs.
 - An issue that the starting book reserves is governed by that book.
+- `:several_books` is only reported if the deciding rule takes its book from that fact, and the fact names several.
 - The facts in `all_missing` are missing, and no other missing fact can change a referral from that start.
 - `elsewhere` has exactly the other starts from which the same book isn't known to govern, each with the outcome that it gives.
 - Only a book on the shelf can govern.
@@ -83,6 +84,5 @@ Every start is followed, so the time grows with the number of books times the le
 
 ## What's only tested
 - That needless facts aren't asked for, and the order of `all_missing` and `elsewhere`.
-- That `:several_books` is only reported when the deciding rule's fact names several.
 
 The tests also compare random shelves with a plain model that tries each way of filling in the missing facts from a small set of values.

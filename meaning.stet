@@ -24,9 +24,7 @@ spec fn is_true_of(direction: Direction, book: Book, issue: Str, world: Facts) -
         and fires(book.rules[at], issue, world)
         and names_only(book.rules[at].refer_to, world, to)
     }
-    :several_books(fact) => {
-      world.get(fact) is some(names) and any name in names { name != names[0] }
-    }
+    :several_books(fact) => is_torn(book, issue, world, fact)
     :missing_facts(_) => true
   }
 }
@@ -43,6 +41,16 @@ internal spec fn sends(book: Book, issue: Str, world: Facts, to: Str) -> Bool {
   if book.reserves.has(issue) { return to == book.name }
   first = book.rules.find_where(rule => fires(rule, issue, world)) else return to == book.name
   names_only(book.rules[first].refer_to, world, to)
+}
+
+// Whether the rule that decides takes its book from this fact, and the fact names several.
+internal spec fn is_torn(book: Book, issue: Str, world: Facts, fact: Str) -> Bool {
+  first = book.rules.find_where(rule => fires(rule, issue, world)) else return false
+  not book.reserves.has(issue)
+    and book.rules[first].refer_to is :named_by(name)
+    and name == fact
+    and world.get(fact) is some(names)
+    and any each in names { each != names[0] }
 }
 
 // Whether the rule at `at` is the first that certainly applies, and sends the issue to `to`

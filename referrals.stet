@@ -1,6 +1,6 @@
 // Follows one issue from book to book.
 
-import ./book { Book, Facts, always_sends, is_cited, settles }
+import ./book { Book, Facts, always_sends, completes, is_cited, is_torn, settles }
 import ./shelf { Shelf }
 
 // One step of a path. `rule` is the position, counting from 0, of the first of `from`'s rules that
@@ -127,8 +127,9 @@ internal spec fn is_ending(
         and settles(missing, book, issue, known)
         and every fact in missing { not known.has(fact) }
     }
-    :several_books(fact) => known.get(fact) is some(names)
-      and any name in names { name != names[0] }
+    :several_books(fact) => every world: Facts {
+      if completes(world, known) { is_torn(book, issue, world, fact) }
+    }
     :unknown_book(_) => false
   }
 }

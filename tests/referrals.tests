@@ -84,6 +84,18 @@ test "an agreed choice that can't be followed leaves the issue undecided" {
   expect fees(books, [("agreed", ["a", "b"])]).outcome == :several_books("agreed")
 }
 
+test "a fact may have several values, unless the deciding rule takes its book from it" {
+  for_members = Rule { when: [:has("member of", "b")], refer_to: :book("b") }
+  by_membership = Rule { refer_to: :named_by("member of") }
+  facts: List<(Text, List<Text>)> = [("member of", ["a", "b"])]
+  expect fees([book("a", [for_members, by_membership]), book("b")], facts).outcome
+    == :governed("b", :kept)
+  expect fees(
+    [book("a", [by_agreement, for_members]), book("b")],
+    facts + [("agreed", ["b", "a"])],
+  ).outcome == :several_books("agreed")
+}
+
 test "one undecided issue doesn't hold up another" {
   rule = Rule { ..by_agreement, issues: :only(["fees"]) }
   findings = decide(Shelf(["fees", "safety"], [book("a", [rule])]), "a", ["fees", "safety"], Map())
