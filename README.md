@@ -76,6 +76,7 @@ Every start is followed, so the time grows with the number of books times the le
 - The `rule` that a referral cites is the first that applies without any missing fact, and it points to that referral's book.
 - A path that returns to a book ends there, and the starting book's policy picks who governs.
 - An issue that the starting book reserves is governed by that book.
+- A path only stops for a fact if a rule of its last book reads that fact, the rule isn't ruled out and doesn't come too late, and the rules that are left don't all point to one book.
 - `:several_books` is only reported if the deciding rule takes its book from that fact, and the fact names several.
 - The facts in `all_missing` are missing, and no other missing fact can change a referral from that start.
 - `elsewhere` has exactly the other starts from which the same book isn't known to govern, each with the outcome that it gives.
@@ -83,6 +84,6 @@ Every start is followed, so the time grows with the number of books times the le
 - `Shelf` refuses just when two books share a name, or a book mentions an unknown book or issue, and its error names a real fault. Otherwise it has exactly the issues and the books that it was given, with the books in order.
 
 ## What's only tested
-- That needless facts aren't asked for, and the order of `all_missing` and `elsewhere`.
+- That `all_missing` has no needless facts, and the order of `all_missing` and `elsewhere`.
 
 The tests also compare random shelves with a plain model that tries each way of filling in the missing facts from a small set of values.

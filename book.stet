@@ -77,6 +77,11 @@ internal fn Book.direction(self, issue: Str, facts: Facts) -> Direction {
     }
   }
 
+  // More exactly, it asks for a fact just when a rule that's still in the running reads it.
+  claim every fact: Text {
+    asked_for(result).has(fact) == needs(self, issue, facts, fact)
+  }
+
   if @reserves.has(issue) { return :reserves }
 
   certain = @rules.find_where(rule => rule.applies(issue, facts) == :yes)
@@ -91,6 +96,7 @@ internal fn Book.direction(self, issue: Str, facts: Facts) -> Direction {
     rule.applies(issue, facts) == :unknown and rule.refer_to.destination(facts) != destination
   })
 
+  proof rivals_are_in_doubt(self, issue, facts, earlier.size, destination)
   if last_rival is some(last) {
     missing = missing_from(@rules[..=last], issue, facts)
     proof doubt_has_a_cause(@rules[last], issue, facts)
@@ -166,6 +172,7 @@ fn Rule.missing_facts(self, facts: Facts) -> List<Text> {
 
 fn Rule.applies(self, issue: Str, facts: Facts) -> Truth {
   claim (result == :yes) == is_certain(self, issue, facts)
+  claim (result == :no) == is_ruled_out(self, issue, facts)
 
   if not @issues.covers(issue) or @when.any(condition => condition.truth(facts) == :no) {
     return :no

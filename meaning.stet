@@ -63,13 +63,6 @@ internal spec fn is_cited(at: Int, book: Book, issue: Str, known: Facts, to: Str
   }
 }
 
-// Whether the rule applies, and reads no missing fact.
-spec fn is_certain(rule: Rule, issue: Str, known: Facts) -> Bool {
-  fires(rule, issue, known) and every fact: Text {
-    if mentions(rule, fact) { known.has(fact) }
-  }
-}
-
 spec fn fires(rule: Rule, issue: Str, world: Facts) -> Bool {
   is_about(rule, issue)
     and names_any(rule.refer_to, world)
@@ -131,5 +124,61 @@ internal spec fn settles(asked: [Text], book: Book, issue: Str, known: Facts) ->
         }
       }
     }
+  }
+}
+
+// The rest says when a book may ask for a fact. Each rule is judged alone, on the known facts.
+
+// Whether the rule applies, and reads no missing fact.
+spec fn is_certain(rule: Rule, issue: Str, known: Facts) -> Bool {
+  fires(rule, issue, known) and every fact: Text {
+    if mentions(rule, fact) { known.has(fact) }
+  }
+}
+
+// Whether the rule's scope, or a known fact, keeps it from applying.
+spec fn is_ruled_out(rule: Rule, issue: Str, known: Facts) -> Bool {
+  has_no_target =
+    rule.refer_to is :named_by(fact) and known.has(fact) and not names_any(rule.refer_to, known)
+
+  has_no_target or not is_about(rule, issue) or any condition in rule.when {
+    not is_met(condition, known) and match condition {
+      :has(tested, _) | :lacks(tested, _) => known.has(tested)
+    }
+  }
+}
+
+// Returns the position of the first rule that certainly applies, or the end if there's none.
+spec fn first_certain(book: Book, issue: Str, known: Facts) -> Int {
+  book.rules.find_where(rule => is_certain(rule, issue, known)) else book.rules.size
+}
+
+// Whether the rule at `at` may apply, and may lead somewhere else than the first certain rule does.
+// If no rule is certain, that's anywhere but the book itself.
+spec fn is_rival(at: Int, book: Book, issue: Str, known: Facts) -> Bool {
+  certain = first_certain(book, issue, known)
+  0 <= at < certain
+    and not is_ruled_out(book.rules[at], issue, known)
+    and not if certain < book.rules.size {
+      are_alike(book.rules[at].refer_to, book.rules[certain].refer_to, known)
+    } else {
+      names_only(book.rules[at].refer_to, known, book.name)
+    }
+}
+
+// Whether the two targets are the same, or are known to name the same book.
+spec fn are_alike(one: Target, other: Target, known: Facts) -> Bool {
+  one == other or any name: Text {
+    names_only(one, known, name) and names_only(other, known, name)
+  }
+}
+
+// Whether the fact is missing, and is read by a rule that may apply, and that's a rival or could
+// hide one.
+internal spec fn needs(book: Book, issue: Str, known: Facts, fact: Str) -> Bool {
+  not book.reserves.has(issue) and not known.has(fact) and any at in 0..book.rules.size {
+    mentions(book.rules[at], fact)
+      and not is_ruled_out(book.rules[at], issue, known)
+      and any later in at..book.rules.size { is_rival(later, book, issue, known) }
   }
 }

@@ -1,6 +1,6 @@
 // Follows one issue from book to book.
 
-import ./book { Book, Facts, always_sends, completes, is_cited, is_torn, settles }
+import ./book { Book, Facts, always_sends, completes, is_cited, is_torn, needs, settles }
 import ./shelf { Shelf }
 
 // One step of a path. `rule` is the position, counting from 0, of the first of `from`'s rules that
@@ -125,7 +125,8 @@ internal spec fn is_ending(
     :missing_facts(missing) => {
       missing.size > 0
         and settles(missing, book, issue, known)
-        and every fact in missing { not known.has(fact) }
+        and (every fact in missing { not known.has(fact) })
+        and every fact: Text { missing.has(fact) == needs(book, issue, known, fact) }
     }
     :several_books(fact) => every world: Facts {
       if completes(world, known) { is_torn(book, issue, world, fact) }

@@ -44,6 +44,43 @@ proof fn doubt_has_a_cause(rule: Rule, issue: Str, known: Facts) {
   claim any fact: Text { is_held_up_by(rule, issue, known, fact) }
 }
 
+proof fn rivals_are_in_doubt(
+  book: Book,
+  issue: Str,
+  known: Facts,
+  certain: Int,
+  destination: Destination,
+) {
+  require has_no_rival(book, issue, known, certain, certain, destination)
+
+  claim first_certain(book, issue, known) == certain
+  claim every at in 0..book.rules.size {
+    is_rival(at, book, issue, known)
+      == (at < certain
+        and book.rules[at].applies(issue, known) == :unknown
+        and book.rules[at].refer_to.destination(known) != destination)
+  }
+
+  if certain < book.rules.size {
+    prove every rule in book.rules {
+      if rule.applies(issue, known) != :no {
+        are_alike(rule.refer_to, book.rules[certain].refer_to, known)
+          == (rule.refer_to.destination(known) == destination)
+      }
+    } by {
+      alike_targets_meet(rule.refer_to, book.rules[certain].refer_to, known)
+    }
+  }
+}
+
+proof fn alike_targets_meet(one: Target, other: Target, known: Facts) {
+  require one.destination(known) != :nowhere, names_any(other, known)
+
+  claim are_alike(one, other, known) == (one.destination(known) == other.destination(known))
+
+  if one.destination(known) is :book(name) { prove names_only(one, known, name) }
+}
+
 proof fn no_rival_wins(
   book: Book,
   issue: Str,
