@@ -72,6 +72,7 @@ Every start is followed, so the time grows with the number of books times the le
 
 ## What's proved
 - `Shelf` and `decide` always finish, and never panic. `decide` returns a finding for each issue, unless the start or an issue is unknown, and then its error names one that is.
+- An issue is decided if every fact that the books read on it is known, and each `:named_by` fact among them names one book on the shelf at most.
 - Each referral in a path is the one that the book's first applicable rule makes, whatever the missing facts turn out to be. So is a book's decision to keep an issue.
 - The `rule` that a referral cites is the first that applies without any missing fact, and it points to that referral's book.
 - A path that returns to a book ends there, and the starting book's policy picks who governs.

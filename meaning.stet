@@ -69,7 +69,7 @@ spec fn fires(rule: Rule, issue: Str, world: Facts) -> Bool {
     and every condition in rule.when { is_met(condition, world) }
 }
 
-spec fn is_about(rule: Rule, issue: Str) -> Bool {
+internal spec fn is_about(rule: Rule, issue: Str) -> Bool {
   match rule.issues {
     :all => true
     :only(listed) => any each in listed { each == issue }
@@ -98,7 +98,7 @@ spec fn names_only(target: Target, world: Facts, to: Str) -> Bool {
   }
 }
 
-spec fn mentions(rule: Rule, fact: Str) -> Bool {
+internal spec fn mentions(rule: Rule, fact: Str) -> Bool {
   (rule.refer_to is :named_by(name) and name == fact)
     or any condition in rule.when { tests(condition, fact) }
 }

@@ -1,6 +1,10 @@
 // Follows one issue from book to book.
 
-import ./book { Book, Facts, always_sends, completes, is_cited, is_torn, needs, settles }
+part proofs/referrals
+
+import ./book {
+  Book, Facts, Rule, always_sends, completes, is_about, is_cited, is_torn, mentions, needs, settles,
+}
 import ./shelf { Shelf }
 
 // One step of a path. `rule` is the position, counting from 0, of the first of `from`'s rules that
@@ -42,17 +46,22 @@ internal fn follow(shelf: Shelf, start: Book, issue: Str, facts: Facts) -> Trail
     result.outcome == :governed(start.name, :reserved) and result.path.is_empty()
   }
 
+  claim if is_clear_case(shelf, issue, facts) { result.outcome is :governed(_, _) }
+
   var path = List<Referral>(), left = Set<Text>(), at = start.name
   while not left.has(at) {
     invariant at == end_of(path, start.name) and is_path(path, shelf, start.name, issue, facts)
     invariant every name: Text { left.has(name) == has_left(path, name) }
     invariant if start.reserves.has(issue) { path.is_empty() }
+    invariant if is_clear_case(shelf, issue, facts) { shelf.book(at) is not none }
     decreases shelf.names().size - path.size
 
     proof pigeonhole(path, referral => referral.from, shelf.names())
     book = shelf.book(at) else return Trail { path, outcome: :unknown_book(at) }
     match book.direction(issue, facts) {
       :refers(to, rule) => {
+        // A fixed target was checked with the shelf, so only a fact can name an unknown book.
+        proof stays_on_shelf(shelf, book, rule, issue, facts, to)
         left.add(at)
         path.push(Referral { from: at, to, rule })
         at = to
@@ -133,6 +142,27 @@ internal spec fn is_ending(
     }
     :unknown_book(_) => false
   }
+}
+
+// Whether every fact that the books read on this issue is known, and each that a rule takes its
+// book from names one book on the shelf at most.
+internal spec fn is_clear_case(shelf: Shelf, issue: Str, known: Facts) -> Bool {
+  every name: Text {
+    if shelf.book(name) is some(book) {
+      every rule in book.rules {
+        if is_about(rule, issue) { has_clear_facts(rule, shelf, known) }
+      }
+    }
+  }
+}
+
+spec fn has_clear_facts(rule: Rule, shelf: Shelf, known: Facts) -> Bool {
+  (every fact: Text {
+    if mentions(rule, fact) { known.has(fact) }
+  })
+    and if rule.refer_to is :named_by(choice) and known.get(choice) is some(names) {
+      every name in names { name == names[0] and shelf.book(name) is not none }
+    }
 }
 
 internal spec fn end_of(path: [Referral], start: Text) -> Text {

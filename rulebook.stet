@@ -7,7 +7,7 @@ must only panic explicitly
 
 import ./book
 import ./missing { missing_facts, settles_routes }
-import ./referrals { follow, is_ending, is_path }
+import ./referrals { follow, is_clear_case, is_ending, is_path }
 import ./shelf
 
 pub type Book = book.Book
@@ -70,6 +70,13 @@ pub fn decide(shelf: Shelf, start: Str, issues: [Text], facts: Facts) -> List<Fi
     every finding in result {
       is_path(finding.path, shelf, start, finding.issue, facts)
         and is_ending(finding.outcome, finding.path, shelf, first, finding.issue, facts)
+    }
+  }
+
+  // A caller who has supplied all that the books read is never left without an answer.
+  claim if succeeds {
+    every finding in result {
+      if is_clear_case(shelf, finding.issue, facts) { finding.outcome is :governed(_, _) }
     }
   }
 
