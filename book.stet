@@ -117,12 +117,18 @@ internal fn Book.direction(self, issue: Str, facts: Facts) -> Direction {
 // Returns the books that the issue may go to next, or none if a missing fact could name any book.
 internal fn Book.possible_targets(self, issue: Str, facts: Facts) -> List<Text>? {
   claim if result is some(targets) { only_sends_to(targets, self, issue, facts) }
+  claim every to: Text {
+    may_refer(self, issue, facts, to)
+      == if result is some(targets) { targets.has(to) } else { true }
+  }
 
   var targets = List<Text>()
   if @reserves.has(issue) { return targets }
 
   for at, rule in @rules {
     invariant lists_targets(targets, @rules[..at], issue, facts)
+    invariant at <= first_certain(self, issue, facts)
+    invariant every to in targets { may_refer(self, issue, facts, to) }
 
     truth = rule.applies(issue, facts)
     if truth == :no { continue }

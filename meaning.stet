@@ -182,3 +182,17 @@ internal spec fn needs(book: Book, issue: Str, known: Facts, fact: Str) -> Bool 
       and any later in at..book.rules.size { is_rival(later, book, issue, known) }
   }
 }
+
+// Whether a rule that may apply, and doesn't come too late, may point to `to`. A missing choice
+// could name any book.
+internal spec fn may_refer(book: Book, issue: Str, known: Facts, to: Str) -> Bool {
+  not book.reserves.has(issue) and any at, rule in book.rules {
+    at <= first_certain(book, issue, known)
+      and not is_ruled_out(rule, issue, known)
+      and may_name(rule.refer_to, known, to)
+  }
+}
+
+spec fn may_name(target: Target, known: Facts, to: Str) -> Bool {
+  names_only(target, known, to) or (target is :named_by(fact) and not known.has(fact))
+}

@@ -2,7 +2,7 @@
 
 part proofs/missing
 
-import ./book { Book, Facts, agree_on, asked_for, completes, sends, settles }
+import ./book { Book, Facts, agree_on, asked_for, completes, may_refer, needs, sends, settles }
 import ./shelf { Shelf }
 
 // Returns the missing facts of every book that the issue may reach, nearest first.
@@ -10,9 +10,13 @@ internal fn missing_facts(shelf: Shelf, start: Str, issue: Str, facts: Facts) ->
   claim never panics
   claim every fact in result { not facts.has(fact) }
   claim settles_routes(result, shelf, start, issue, facts)
+  claim every fact: Text {
+    result.has(fact) == is_wanted(fact, shelf, start, issue, facts)
+  }
 
   var unseen = Set.of(shelf.names()), queue = Deque<Text>(), missing = Set<Text>()
   spec var done: [Text] = []
+  proof reaches_start(shelf, start, issue, facts)
   if unseen.swap_remove(start) { queue.push_back(start) }
   while queue.pop_front() is some(name) {
     decreases queue.size + unseen.size
@@ -26,6 +30,9 @@ internal fn missing_facts(shelf: Shelf, start: Str, issue: Str, facts: Facts) ->
     }
 
     invariant every each in done { is_explored(each, missing, unseen, shelf, issue, facts) }
+    invariant every each in done { is_searched(each, missing, unseen, shelf, issue, facts) }
+    invariant every each in queue.items() { may_reach(each, shelf, start, issue, facts) }
+    invariant every fact in missing { is_wanted(fact, shelf, start, issue, facts) }
 
     book = shelf.book(name) else panic("only the shelf's books are queued")
     spec was_missing = missing
@@ -35,7 +42,12 @@ internal fn missing_facts(shelf: Shelf, start: Str, issue: Str, facts: Facts) ->
     if direction is :missing_facts(needed) { missing.extend(needed) }
 
     targets = book.possible_targets(issue, facts) else unseen.keys()
+    prove every target in targets { may_reach(target, shelf, start, issue, facts) } by {
+      reaches_next(name, target, shelf, start, issue, facts)
+    }
+
     for at, target in targets {
+      invariant every each in queue.items() { may_reach(each, shelf, start, issue, facts) }
       invariant every each in unseen { was_unseen.has(each) and not targets[..at].has(each) }
 
       if unseen.swap_remove(target) { queue.push_back(target) }
@@ -45,12 +57,55 @@ internal fn missing_facts(shelf: Shelf, start: Str, issue: Str, facts: Facts) ->
       stays_explored(each, was_missing, was_unseen, missing, unseen, shelf, issue, facts)
     }
 
+    prove every each in done { is_searched(each, missing, unseen, shelf, issue, facts) } by {
+      stays_searched(each, was_missing, was_unseen, missing, unseen, shelf, issue, facts)
+    }
+
+    prove every each in unseen { not targets.has(each) and was_unseen.has(each) }
+    prove every each in unseen { not may_refer(book, issue, facts, each) }
+    prove is_searched(name, missing, unseen, shelf, issue, facts)
     proof now_explored(name, book, asked_for(direction), missing, unseen, shelf, issue, facts)
     spec done = done + [name]
   }
 
   proof explored_books_settle(missing, unseen, shelf, start, issue, facts)
+  proof search_is_complete(missing, unseen, shelf, start, issue, facts)
   missing.keys()
+}
+
+// Whether a book that the issue may reach needs the fact.
+internal spec fn is_wanted(fact: Str, shelf: Shelf, start: Str, issue: Str, known: Facts) -> Bool {
+  any name: Text {
+    may_reach(name, shelf, start, issue, known)
+      and shelf.book(name) is some(book)
+      and needs(book, issue, known, fact)
+  }
+}
+
+// A count with no limit, unlike an Int's.
+spec data Steps { count: Int }
+
+// Whether a chain of possible referrals leads from the start to this book.
+internal spec fn may_reach(name: Str, shelf: Shelf, start: Str, issue: Str, known: Facts) -> Bool {
+  opaque
+
+  any steps: Steps { may_reach_in(steps.count, name, shelf, start, issue, known) }
+}
+
+spec fn may_reach_in(
+  count: Int,
+  name: Str,
+  shelf: Shelf,
+  start: Str,
+  issue: Str,
+  known: Facts,
+) -> Bool {
+  if count <= 0 { return name == start }
+  any from: Text {
+    may_reach_in(count - 1, from, shelf, start, issue, known)
+      and shelf.book(from) is some(book)
+      and may_refer(book, issue, known, name)
+  }
 }
 
 // Whether these facts, together with the known ones, settle every referral from the start on. That

@@ -6,7 +6,7 @@ pub module
 must only panic explicitly
 
 import ./book
-import ./missing { missing_facts, settles_routes }
+import ./missing { is_wanted, missing_facts, settles_routes }
 import ./referrals { follow, is_clear_case, is_ending, is_path }
 import ./shelf
 
@@ -92,6 +92,15 @@ pub fn decide(shelf: Shelf, start: Str, issues: [Text], facts: Facts) -> List<Fi
     every finding in result {
       settles_routes(finding.all_missing, shelf, start, finding.issue, facts)
         and every fact in finding.all_missing { not facts.has(fact) }
+    }
+  }
+
+  // They're just those that are needed by the books that the issue may reach.
+  claim if succeeds {
+    every finding in result {
+      every fact: Text {
+        finding.all_missing.has(fact) == is_wanted(fact, shelf, start, finding.issue, facts)
+      }
     }
   }
 

@@ -127,3 +127,123 @@ proof fn now_explored(
 
   claim is_explored(name, missing, unseen, shelf, issue, known)
 }
+
+// Whether the search has the facts that this book needs, and has seen each book that it may refer
+// the issue to.
+spec fn is_searched(
+  name: Str,
+  missing: Set<Text>,
+  unseen: Set<Text>,
+  shelf: Shelf,
+  issue: Str,
+  known: Facts,
+) -> Bool {
+  opaque
+
+  book = shelf.book(name) else return true
+  every each: Text {
+    (if needs(book, issue, known, each) { missing.has(each) })
+      and (if may_refer(book, issue, known, each) { not unseen.has(each) })
+  }
+}
+
+proof fn stays_searched(
+  name: Str,
+  was_missing: Set<Text>,
+  was_unseen: Set<Text>,
+  missing: Set<Text>,
+  unseen: Set<Text>,
+  shelf: Shelf,
+  issue: Str,
+  known: Facts,
+) {
+  require is_searched(name, was_missing, was_unseen, shelf, issue, known)
+  require every fact in was_missing { missing.has(fact) }
+  require every each in unseen { was_unseen.has(each) }
+
+  claim is_searched(name, missing, unseen, shelf, issue, known)
+}
+
+proof fn reaches_in(steps: Steps, name: Str, shelf: Shelf, start: Str, issue: Str, known: Facts) {
+  require may_reach_in(steps.count, name, shelf, start, issue, known)
+
+  claim may_reach(name, shelf, start, issue, known)
+}
+
+internal proof fn reaches_start(shelf: Shelf, start: Str, issue: Str, known: Facts) {
+  claim may_reach(start, shelf, start, issue, known)
+
+  reaches_in(Steps { count: 0 }, start, shelf, start, issue, known)
+}
+
+internal proof fn reaches_next(
+  from: Text,
+  to: Str,
+  shelf: Shelf,
+  start: Str,
+  issue: Str,
+  known: Facts,
+) {
+  require may_reach(from, shelf, start, issue, known)
+  require shelf.book(from) is some(book) and may_refer(book, issue, known, to)
+
+  claim may_reach(to, shelf, start, issue, known)
+
+  prove every steps: Steps {
+    if may_reach_in(steps.count, from, shelf, start, issue, known) {
+      may_reach(to, shelf, start, issue, known)
+    }
+  } by {
+    prove may_reach_in(max(steps.count, 0), from, shelf, start, issue, known)
+    reaches_in(Steps { count: max(steps.count, 0) + 1 }, to, shelf, start, issue, known)
+  }
+}
+
+proof fn reached_books_are_seen(
+  count: Int,
+  missing: Set<Text>,
+  unseen: Set<Text>,
+  shelf: Shelf,
+  start: Str,
+  issue: Str,
+  known: Facts,
+) {
+  require not unseen.has(start)
+  require every name: Text {
+    unseen.has(name) or is_searched(name, missing, unseen, shelf, issue, known)
+  }
+
+  claim every name: Text {
+    if may_reach_in(count, name, shelf, start, issue, known) { not unseen.has(name) }
+  }
+
+  if count > 0 {
+    reached_books_are_seen(count - 1, missing, unseen, shelf, start, issue, known)
+  }
+}
+
+proof fn search_is_complete(
+  missing: Set<Text>,
+  unseen: Set<Text>,
+  shelf: Shelf,
+  start: Str,
+  issue: Str,
+  known: Facts,
+) {
+  require not unseen.has(start)
+  require every name: Text {
+    unseen.has(name) or is_searched(name, missing, unseen, shelf, issue, known)
+  }
+
+  claim every fact: Text {
+    if is_wanted(fact, shelf, start, issue, known) { missing.has(fact) }
+  }
+
+  prove every steps: Steps {
+    every name: Text {
+      if may_reach_in(steps.count, name, shelf, start, issue, known) { not unseen.has(name) }
+    }
+  } by {
+    reached_books_are_seen(steps.count, missing, unseen, shelf, start, issue, known)
+  }
+}
