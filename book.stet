@@ -77,6 +77,8 @@ internal fn Book.direction(self, issue: Str, facts: Facts) -> Direction {
     }
   }
 
+  claim asked_for(result).all_distinct(fact => fact)
+
   // More exactly, it asks for a fact just when a rule that's still in the running reads it.
   claim every fact: Text {
     asked_for(result).has(fact) == needs(self, issue, facts, fact)
@@ -150,6 +152,7 @@ internal fn Book.possible_targets(self, issue: Str, facts: Facts) -> List<Text>?
 
 // Returns the facts that leave these rules in doubt, each once.
 fn missing_from(rules: [Rule], issue: Str, facts: Facts) -> List<Text> {
+  claim result.all_distinct(fact => fact)
   claim every fact: Text {
     result.has(fact) == any rule in rules { is_held_up_by(rule, issue, facts, fact) }
   }

@@ -176,6 +176,8 @@ spec fn are_alike(one: Target, other: Target, known: Facts) -> Bool {
 // Whether the fact is missing, and is read by a rule that may apply, and that's a rival or could
 // hide one.
 internal spec fn needs(book: Book, issue: Str, known: Facts, fact: Str) -> Bool {
+  opaque
+
   not book.reserves.has(issue) and not known.has(fact) and any at in 0..book.rules.size {
     mentions(book.rules[at], fact)
       and not is_ruled_out(book.rules[at], issue, known)
@@ -183,9 +185,15 @@ internal spec fn needs(book: Book, issue: Str, known: Facts, fact: Str) -> Bool 
   }
 }
 
+internal spec fn needs_nothing(book: Book, issue: Str, known: Facts) -> Bool {
+  every fact: Text { not needs(book, issue, known, fact) }
+}
+
 // Whether a rule that may apply, and doesn't come too late, may point to `to`. A missing choice
 // could name any book.
 internal spec fn may_refer(book: Book, issue: Str, known: Facts, to: Str) -> Bool {
+  opaque
+
   not book.reserves.has(issue) and any at, rule in book.rules {
     at <= first_certain(book, issue, known)
       and not is_ruled_out(rule, issue, known)

@@ -2,18 +2,38 @@
 
 part proofs/missing
 
-import ./book { Book, Facts, agree_on, asked_for, completes, may_refer, needs, sends, settles }
+import ./book {
+  Book, Facts, agree_on, asked_for, completes, may_refer, needs, needs_nothing, sends, settles,
+}
+import ./referrals {
+  Outcome, Referral, Trail, end_of, keeps_order, is_ending, is_on, is_path, keeps_to_path,
+}
 import ./shelf { Shelf }
 
-// Returns the missing facts of every book that the issue may reach, nearest first.
-internal fn missing_facts(shelf: Shelf, start: Str, issue: Str, facts: Facts) -> List<Text> {
+// Returns the missing facts of every book that the issue may reach, nearest first. Only the claims
+// use `trail`, which is what `follow` found.
+internal fn missing_facts(
+  shelf: Shelf,
+  first: Book,
+  issue: Str,
+  facts: Facts,
+  trail: ProofOnly<Trail>,
+) -> List<Text> {
+  proved require shelf.book(first.name) == first
+  proved require is_path(trail.path, shelf, first.name, issue, facts)
+  proved require is_ending(trail.outcome, trail.path, shelf, first, issue, facts)
+  proved require keeps_order(trail, shelf, first.name, issue, facts)
+
   claim never panics
   claim every fact in result { not facts.has(fact) }
-  claim settles_routes(result, shelf, start, issue, facts)
+  claim settles_routes(result, shelf, first.name, issue, facts)
   claim every fact: Text {
-    result.has(fact) == is_wanted(fact, shelf, start, issue, facts)
+    result.has(fact) == is_wanted(fact, shelf, first.name, issue, facts)
   }
 
+  claim fits_outcome(result, trail.outcome)
+
+  start = first.name
   var unseen = Set.of(shelf.names()), queue = Deque<Text>(), missing = Set<Text>()
   spec var done: [Text] = []
   proof reaches_start(shelf, start, issue, facts)
@@ -34,19 +54,40 @@ internal fn missing_facts(shelf: Shelf, start: Str, issue: Str, facts: Facts) ->
     invariant every each in queue.items() { may_reach(each, shelf, start, issue, facts) }
     invariant every fact in missing { is_wanted(fact, shelf, start, issue, facts) }
 
+    // The search keeps to the path until it finds the first missing fact.
+    invariant if missing.is_empty() {
+      every each in queue.items() { is_on(trail.path, start, each) }
+    } else {
+      fits_outcome(missing.keys(), trail.outcome)
+    }
+
     book = shelf.book(name) else panic("only the shelf's books are queued")
     spec was_missing = missing
     spec was_unseen = unseen
 
     direction = book.direction(issue, facts)
-    if direction is :missing_facts(needed) { missing.extend(needed) }
+    if direction is :missing_facts(needed) { add_in_order(edit missing, needed) }
+    spec asked = asked_for(direction)
+    prove if trail.outcome is :missing_facts(stopped) and name == end_of(trail.path, start) {
+      stopped == asked
+    }
+
+    proof still_fits(book, asked, was_missing, missing, trail, shelf, first, issue, facts)
 
     targets = book.possible_targets(issue, facts) else unseen.keys()
     prove every target in targets { may_reach(target, shelf, start, issue, facts) } by {
       reaches_next(name, target, shelf, start, issue, facts)
     }
 
+    prove if missing.is_empty() {
+      every target in targets { is_on(trail.path, start, target) }
+    }
+
     for at, target in targets {
+      invariant if missing.is_empty() {
+        every each in queue.items() { is_on(trail.path, start, each) }
+      }
+
       invariant every each in queue.items() { may_reach(each, shelf, start, issue, facts) }
       invariant every each in unseen { was_unseen.has(each) and not targets[..at].has(each) }
 
@@ -63,14 +104,51 @@ internal fn missing_facts(shelf: Shelf, start: Str, issue: Str, facts: Facts) ->
 
     prove every each in unseen { not targets.has(each) and was_unseen.has(each) }
     prove every each in unseen { not may_refer(book, issue, facts, each) }
-    prove is_searched(name, missing, unseen, shelf, issue, facts)
-    proof now_explored(name, book, asked_for(direction), missing, unseen, shelf, issue, facts)
+    proof now_searched(name, book, missing, unseen, shelf, issue, facts)
+    proof now_explored(name, book, asked, missing, unseen, shelf, issue, facts)
     spec done = done + [name]
   }
 
   proof explored_books_settle(missing, unseen, shelf, start, issue, facts)
   proof search_is_complete(missing, unseen, shelf, start, issue, facts)
+  proof wants_what_stopped(trail, shelf, first, issue, facts)
   missing.keys()
+}
+
+// This is `Set.extend`, whose claims don't give the order of the new items.
+fn add_in_order(edit missing: Set<Text>, needed: [Text]) {
+  claim every fact: Text {
+    missing.has(fact) == ((old missing).has(fact) or needed.has(fact))
+  }
+
+  claim (old missing).keys().is_prefix_of(missing.keys())
+  claim if (old missing).is_empty() and needed.all_distinct(fact => fact) {
+    missing.keys() == needed
+  }
+
+  for at, fact in needed {
+    invariant every each: Text {
+      missing.has(each) == ((old missing).has(each) or needed[..at].has(each))
+    }
+
+    invariant (old missing).keys().is_prefix_of(missing.keys())
+    invariant if (old missing).is_empty() and needed.all_distinct(each => each) {
+      missing.keys() == needed[..at]
+    }
+
+    missing.add(fact)
+  }
+}
+
+// Whether the list begins with the facts that stopped the path, or is empty if none did.
+internal spec fn fits_outcome(all_missing: [Text], outcome: Outcome) -> Bool {
+  opaque
+
+  if outcome is :missing_facts(stopped) {
+    stopped.is_prefix_of(all_missing)
+  } else {
+    all_missing.size == 0
+  }
 }
 
 // Whether a book that the issue may reach needs the fact.

@@ -3,7 +3,8 @@
 part proofs/referrals
 
 import ./book {
-  Book, Facts, Rule, always_sends, completes, is_about, is_cited, is_torn, mentions, needs, settles,
+  Book, Facts, Rule, always_sends, asked_for, completes, has_one_way, is_about, is_cited, is_torn,
+  may_refer, mentions, needs, needs_nothing, sends, settles,
 }
 import ./shelf { Shelf }
 
@@ -47,6 +48,7 @@ internal fn follow(shelf: Shelf, start: Book, issue: Str, facts: Facts) -> Trail
   }
 
   claim if is_clear_case(shelf, issue, facts) { result.outcome is :governed(_, _) }
+  claim keeps_order(result, shelf, start.name, issue, facts)
 
   var path = List<Referral>(), left = Set<Text>(), at = start.name
   while not left.has(at) {
@@ -101,6 +103,7 @@ internal spec fn is_path(
       referral.to != referral.from
         and shelf.book(referral.from) is some(book)
         and always_sends(book, issue, known, referral.to)
+        and needs_nothing(book, issue, known)
         and is_cited(referral.rule, book, issue, known, referral.to)
     }
 }
@@ -125,7 +128,7 @@ internal spec fn is_ending(
   }
 
   book = shelf.book(end) else return outcome is :unknown_book(name) and name == end
-  match outcome {
+  (outcome is :missing_facts(_)) != needs_nothing(book, issue, known) and match outcome {
     :governed(name, reason) => {
       name == end
         and always_sends(book, issue, known, end)
@@ -141,6 +144,20 @@ internal spec fn is_ending(
       if completes(world, known) { is_torn(book, issue, world, fact) }
     }
     :unknown_book(_) => false
+  }
+}
+
+// Whether the facts that stopped the path, if any did, are listed just as its last book lists them.
+internal spec fn keeps_order(
+  trail: Trail,
+  shelf: Shelf,
+  start: Text,
+  issue: Str,
+  known: Facts,
+) -> Bool {
+  if trail.outcome is :missing_facts(missing) {
+    shelf.book(end_of(trail.path, start)) is some(last)
+      and asked_for(last.direction(issue, known)) == missing
   }
 }
 

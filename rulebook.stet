@@ -6,7 +6,7 @@ pub module
 must only panic explicitly
 
 import ./book
-import ./missing { is_wanted, missing_facts, settles_routes }
+import ./missing { fits_outcome, is_wanted, missing_facts, settles_routes }
 import ./referrals { follow, is_clear_case, is_ending, is_path }
 import ./shelf
 
@@ -104,6 +104,11 @@ pub fn decide(shelf: Shelf, start: Str, issues: [Text], facts: Facts) -> List<Fi
     }
   }
 
+  // They begin with those that stopped the path, and there are none if it didn't stop for a fact.
+  claim if succeeds {
+    every finding in result { fits_outcome(finding.all_missing, finding.outcome) }
+  }
+
   // An outcome is what `follow` gives, so an alternative's is what a call with that start gives.
   claim if succeeds and shelf.book(start) is some(first) {
     every finding in result {
@@ -140,7 +145,7 @@ fn examine(shelf: Shelf, start: Book, issue: Str, facts: Facts) -> Finding {
   proved require shelf.book(start.name) == start
 
   trail = follow(shelf, start, issue, facts)
-  all_missing = missing_facts(shelf, start.name, issue, facts)
+  all_missing = missing_facts(shelf, start, issue, facts, proof_only(trail))
   elsewhere = alternatives(shelf, start.name, issue, facts, trail.outcome)
   Finding { issue, outcome: trail.outcome, path: trail.path, all_missing, elsewhere }
 }

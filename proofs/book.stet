@@ -205,3 +205,17 @@ proof fn targets_are_complete(book: Book, issue: Str, known: Facts, targets: [Te
 
   claim only_sends_to(targets, book, issue, known)
 }
+
+// A book that needs no fact can only refer the issue to the book that the known facts pick.
+internal proof fn has_one_way(book: Book, issue: Str, known: Facts, to: Text) {
+  require needs_nothing(book, issue, known), may_refer(book, issue, known, to)
+
+  claim every other: Text { sends(book, issue, known, other) == (other == to) }
+  claim every fact: Text { not is_torn(book, issue, known, fact) }
+
+  prove every at in 0..book.rules.size { not is_rival(at, book, issue, known) } by {
+    if is_rival(at, book, issue, known) { doubt_has_a_cause(book.rules[at], issue, known) }
+  }
+
+  prove sends(book, issue, known, to)
+}

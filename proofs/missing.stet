@@ -164,26 +164,38 @@ proof fn stays_searched(
   claim is_searched(name, missing, unseen, shelf, issue, known)
 }
 
+proof fn now_searched(
+  name: Str,
+  book: Book,
+  missing: Set<Text>,
+  unseen: Set<Text>,
+  shelf: Shelf,
+  issue: Str,
+  known: Facts,
+) {
+  require shelf.book(name) == book
+  require every fact: Text {
+    if needs(book, issue, known, fact) { missing.has(fact) }
+  }
+
+  require every each in unseen { not may_refer(book, issue, known, each) }
+
+  claim is_searched(name, missing, unseen, shelf, issue, known)
+}
+
 proof fn reaches_in(steps: Steps, name: Str, shelf: Shelf, start: Str, issue: Str, known: Facts) {
   require may_reach_in(steps.count, name, shelf, start, issue, known)
 
   claim may_reach(name, shelf, start, issue, known)
 }
 
-internal proof fn reaches_start(shelf: Shelf, start: Str, issue: Str, known: Facts) {
+proof fn reaches_start(shelf: Shelf, start: Str, issue: Str, known: Facts) {
   claim may_reach(start, shelf, start, issue, known)
 
   reaches_in(Steps { count: 0 }, start, shelf, start, issue, known)
 }
 
-internal proof fn reaches_next(
-  from: Text,
-  to: Str,
-  shelf: Shelf,
-  start: Str,
-  issue: Str,
-  known: Facts,
-) {
+proof fn reaches_next(from: Text, to: Str, shelf: Shelf, start: Str, issue: Str, known: Facts) {
   require may_reach(from, shelf, start, issue, known)
   require shelf.book(from) is some(book) and may_refer(book, issue, known, to)
 
@@ -246,4 +258,73 @@ proof fn search_is_complete(
   } by {
     reached_books_are_seen(steps.count, missing, unseen, shelf, start, issue, known)
   }
+}
+
+// The first book that the search finds in need of a fact is the one that stopped the path.
+proof fn still_fits(
+  book: Book,
+  asked: [Text],
+  was_missing: Set<Text>,
+  missing: Set<Text>,
+  trail: Trail,
+  shelf: Shelf,
+  start: Book,
+  issue: Str,
+  known: Facts,
+) {
+  require is_path(trail.path, shelf, start.name, issue, known)
+  require is_ending(trail.outcome, trail.path, shelf, start, issue, known)
+  require shelf.book(book.name) == book
+  require every fact: Text { asked.has(fact) == needs(book, issue, known, fact) }
+  require if trail.outcome is :missing_facts(stopped)
+      and book.name == end_of(trail.path, start.name) {
+    stopped == asked
+  }
+
+  require if was_missing.is_empty() {
+    is_on(trail.path, start.name, book.name) and missing.keys() == asked
+  } else {
+    fits_outcome(was_missing.keys(), trail.outcome)
+      and was_missing.keys().is_prefix_of(missing.keys())
+  }
+
+  claim if missing.is_empty() {
+    was_missing.is_empty() and every to: Text {
+      if may_refer(book, issue, known, to) { is_on(trail.path, start.name, to) }
+    }
+  } else {
+    fits_outcome(missing.keys(), trail.outcome)
+  }
+
+  if was_missing.is_empty() {
+    if trail.outcome is not :missing_facts(_) or book.name != end_of(trail.path, start.name) {
+      keeps_to_path(trail, shelf, start, issue, known, book)
+      if asked.size > 0 { prove asked.has(asked[0]) }
+    }
+  }
+}
+
+proof fn reaches_end(path: [Referral], shelf: Shelf, start: Text, issue: Str, known: Facts) {
+  require is_path(path, shelf, start, issue, known)
+
+  claim may_reach(end_of(path, start), shelf, start, issue, known)
+
+  if path.last() is some(last) {
+    reaches_end(path[..path.size - 1], shelf, start, issue, known)
+    prove completes(known, known)
+    reaches_next(last.from, last.to, shelf, start, issue, known)
+  } else {
+    reaches_start(shelf, start, issue, known)
+  }
+}
+
+proof fn wants_what_stopped(trail: Trail, shelf: Shelf, start: Book, issue: Str, known: Facts) {
+  require is_path(trail.path, shelf, start.name, issue, known)
+  require is_ending(trail.outcome, trail.path, shelf, start, issue, known)
+
+  claim if trail.outcome is :missing_facts(stopped) {
+    is_wanted(stopped[0], shelf, start.name, issue, known)
+  }
+
+  reaches_end(trail.path, shelf, start.name, issue, known)
 }

@@ -1,4 +1,4 @@
-// The lemmas behind the claims of follow.
+// The lemmas behind the claims of follow, and what those claims imply.
 
 part of referrals
 
@@ -6,4 +6,48 @@ proof fn stays_on_shelf(shelf: Shelf, book: Book, rule: Int, issue: Str, known: 
   require shelf.book(book.name) == book, is_cited(rule, book, issue, known, to)
 
   claim if is_clear_case(shelf, issue, known) { shelf.book(to) is not none }
+}
+
+internal spec fn is_on(path: [Referral], start: Text, name: Str) -> Bool {
+  opaque
+
+  has_left(path, name) or name == end_of(path, start)
+}
+
+// Unless it's the book that stopped the path, a book on the path needs no fact, and can only refer
+// the issue to another that's on the path.
+internal proof fn keeps_to_path(
+  trail: Trail,
+  shelf: Shelf,
+  start: Book,
+  issue: Str,
+  known: Facts,
+  book: Book,
+) {
+  require is_path(trail.path, shelf, start.name, issue, known)
+  require is_ending(trail.outcome, trail.path, shelf, start, issue, known)
+  require shelf.book(book.name) == book, is_on(trail.path, start.name, book.name)
+  require trail.outcome is not :missing_facts(_) or book.name != end_of(trail.path, start.name)
+
+  claim needs_nothing(book, issue, known)
+  claim every to: Text {
+    if may_refer(book, issue, known, to) { is_on(trail.path, start.name, to) }
+  }
+
+  prove completes(known, known)
+  prove needs_nothing(book, issue, known)
+  prove every i in 0..trail.path.size { is_on(trail.path, start.name, trail.path[i].to) } by {
+    if i + 1 < trail.path.size { prove trail.path[i + 1].from == trail.path[i].to }
+  }
+
+  prove every to: Text {
+    if may_refer(book, issue, known, to) { is_on(trail.path, start.name, to) }
+  } by {
+    has_one_way(book, issue, known, to)
+    if trail.path.find_where(referral => referral.from == book.name) is some(i) {
+      prove sends(book, issue, known, trail.path[i].to)
+    } else {
+      prove sends(book, issue, known, book.name)
+    }
+  }
 }

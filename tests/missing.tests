@@ -13,6 +13,17 @@ test "the facts that every branch may need are reported, nearest first" {
   expect finding.all_missing == ["far", "member", "junior", "paid"]
 }
 
+test "the facts that stopped the path come first, even if it stopped at a later book" {
+  finding = fees([
+    book("a", [to_if("b", "idle"), to("b")]),
+    book("c", [to_if("a", "junior"), to_if("a", "far")]),
+    book("b", [to_if("c", "paid"), to_if("a", "far")]),
+  ])
+
+  expect finding.outcome == :missing_facts(["paid", "far"])
+  expect finding.all_missing == ["paid", "far", "junior"]
+}
+
 test "a book that the issue can't reach adds no facts" {
   finding = fees(
     [
