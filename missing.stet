@@ -161,7 +161,7 @@ internal spec fn is_wanted(fact: Str, shelf: Shelf, start: Str, issue: Str, know
 }
 
 // A count with no limit, unlike an Int's.
-spec data Steps { count: Int }
+internal spec data Steps { count: Int }
 
 // Whether a chain of possible referrals leads from the start to this book.
 internal spec fn may_reach(name: Str, shelf: Shelf, start: Str, issue: Str, known: Facts) -> Bool {
@@ -170,7 +170,7 @@ internal spec fn may_reach(name: Str, shelf: Shelf, start: Str, issue: Str, know
   any steps: Steps { may_reach_in(steps.count, name, shelf, start, issue, known) }
 }
 
-spec fn may_reach_in(
+internal spec fn may_reach_in(
   count: Int,
   name: Str,
   shelf: Shelf,

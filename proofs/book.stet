@@ -219,3 +219,80 @@ internal proof fn has_one_way(book: Book, issue: Str, known: Facts, to: Text) {
 
   prove sends(book, issue, known, to)
 }
+
+// More facts can only settle a rule, and never put one back in doubt.
+proof fn stays_settled(rule: Rule, issue: Str, known: Facts, more: Facts) {
+  require completes(more, known)
+
+  claim if is_certain(rule, issue, known) { is_certain(rule, issue, more) }
+  claim if is_ruled_out(rule, issue, known) { is_ruled_out(rule, issue, more) }
+}
+
+proof fn rules_stay_settled(book: Book, issue: Str, known: Facts, more: Facts) {
+  require completes(more, known)
+
+  claim first_certain(book, issue, more) <= first_certain(book, issue, known)
+  claim every rule in book.rules {
+    if is_ruled_out(rule, issue, known) { is_ruled_out(rule, issue, more) }
+  }
+
+  prove every rule in book.rules {
+    (if is_certain(rule, issue, known) { is_certain(rule, issue, more) })
+      and (if is_ruled_out(rule, issue, known) { is_ruled_out(rule, issue, more) })
+  } by {
+    stays_settled(rule, issue, known, more)
+  }
+}
+
+internal proof fn refers_less(book: Book, issue: Str, known: Facts, more: Facts, to: Str) {
+  require completes(more, known), may_refer(book, issue, more, to)
+
+  claim may_refer(book, issue, known, to)
+
+  rules_stay_settled(book, issue, known, more)
+}
+
+// A rule that's still a rival was one before, unless the rule that has become certain was.
+proof fn was_rivaled(at: Int, book: Book, issue: Str, known: Facts, more: Facts) {
+  require completes(more, known), is_rival(at, book, issue, more)
+
+  claim is_rival(at, book, issue, known)
+    or is_rival(first_certain(book, issue, more), book, issue, known)
+
+  rules_stay_settled(book, issue, known, more)
+  if first_certain(book, issue, more) < book.rules.size {
+    spec one = book.rules[at].refer_to
+    spec other = book.rules[first_certain(book, issue, more)].refer_to
+    prove not (names_only(one, more, book.name) and names_only(other, more, book.name))
+    if first_certain(book, issue, known) < book.rules.size {
+      alike_through(one, other, book.rules[first_certain(book, issue, known)].refer_to, known, more)
+    }
+  }
+}
+
+proof fn alike_through(one: Target, other: Target, shared: Target, known: Facts, more: Facts) {
+  require completes(more, known), names_any(shared, known)
+
+  claim if are_alike(one, shared, known) and are_alike(other, shared, known) {
+    are_alike(one, other, more)
+  }
+
+  prove every name: Text {
+    if names_only(shared, known, name) { names_only(shared, more, name) }
+  }
+}
+
+internal proof fn needs_less(book: Book, issue: Str, known: Facts, more: Facts, fact: Str) {
+  require completes(more, known), needs(book, issue, more, fact)
+
+  claim needs(book, issue, known, fact)
+
+  rules_stay_settled(book, issue, known, more)
+  prove every at in 0..book.rules.size {
+    if is_rival(at, book, issue, more) {
+      any later in at..book.rules.size { is_rival(later, book, issue, known) }
+    }
+  } by {
+    was_rivaled(at, book, issue, known, more)
+  }
+}

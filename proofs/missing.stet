@@ -183,7 +183,14 @@ proof fn now_searched(
   claim is_searched(name, missing, unseen, shelf, issue, known)
 }
 
-proof fn reaches_in(steps: Steps, name: Str, shelf: Shelf, start: Str, issue: Str, known: Facts) {
+internal proof fn reaches_in(
+  steps: Steps,
+  name: Str,
+  shelf: Shelf,
+  start: Str,
+  issue: Str,
+  known: Facts,
+) {
   require may_reach_in(steps.count, name, shelf, start, issue, known)
 
   claim may_reach(name, shelf, start, issue, known)

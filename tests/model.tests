@@ -157,6 +157,25 @@ fn check_alternatives(finding: Finding, shelf: Shelf, start: Str, known: Facts) 
   }
 }
 
+// Supplies the facts that were asked for, and some of the others, and decides the issue again.
+fn check_second_round(
+  edit rng: random.Rng,
+  finding: Finding,
+  shelf: Shelf,
+  start: Str,
+  known: Facts,
+) {
+  var more = known
+  for fact in fact_names {
+    if finding.all_missing.has(fact) or (not known.has(fact) and rng.below(2) == 0) {
+      more[fact] = fact_values[rng.below(fact_values.size)]
+    }
+  }
+
+  second = decide(shelf, start, [finding.issue], more)[0]
+  expect second.outcome is not :missing_facts(_)
+}
+
 fn check_random_case(edit rng: random.Rng) {
   var books = List<Book>()
   for name in names { books.push(random_book(edit rng, name)) }
@@ -166,6 +185,7 @@ fn check_random_case(edit rng: random.Rng) {
     for finding in decide(shelf, start.name, issues, known) {
       check_finding(finding, books, start, known)
       check_alternatives(finding, shelf, start.name, known)
+      check_second_round(edit rng, finding, shelf, start.name, known)
     }
   }
 }
