@@ -186,6 +186,6 @@ internal spec fn end_of(path: [Referral], start: Text) -> Text {
   if path.size == 0 { start } else { path[path.size - 1].to }
 }
 
-spec fn has_left(path: [Referral], name: Str) -> Bool {
+internal spec fn has_left(path: [Referral], name: Str) -> Bool {
   any referral in path { referral.from == name }
 }

@@ -47,3 +47,117 @@ proof fn wants_less(shelf: Shelf, start: Str, issue: Str, known: Facts, more: Fa
     needs_less(book, issue, known, more, fact)
   }
 }
+
+// Whether the path and its outcome meet the claims of `decide`.
+spec fn is_trail(
+  path: [Referral],
+  outcome: Outcome,
+  shelf: Shelf,
+  start: Book,
+  issue: Str,
+  known: Facts,
+) -> Bool {
+  is_path(path, shelf, start.name, issue, known)
+    and is_ending(outcome, path, shelf, start, issue, known)
+}
+
+proof fn paths_agree(
+  count: Int,
+  earlier: [Referral],
+  later: [Referral],
+  outcome: Outcome,
+  shelf: Shelf,
+  start: Book,
+  issue: Str,
+  known: Facts,
+  more: Facts,
+) {
+  require completes(more, known), 0 <= count <= earlier.size
+  require is_path(earlier, shelf, start.name, issue, known)
+  require is_trail(later, outcome, shelf, start, issue, more)
+
+  claim retraces(later, earlier, count)
+
+  if count > 0 {
+    paths_agree(count - 1, earlier, later, outcome, shelf, start, issue, known, more)
+    spec step = earlier[count - 1]
+    if shelf.book(step.from) is some(book) {
+      prove completes(more, more) and sends(book, issue, more, step.to)
+      has_one_fate(book, issue, more)
+      still_needs_nothing(book, issue, known, more)
+      if later.size == count - 1 {
+        prove end_of(later, start.name) == step.from
+        prove not has_left(later, step.from)
+        prove false
+      }
+
+      prove later[count - 1].from == step.from
+      prove sends(book, issue, more, later[count - 1].to)
+    }
+  }
+}
+
+proof fn trails_agree(
+  earlier: [Referral],
+  found: Outcome,
+  later: [Referral],
+  outcome: Outcome,
+  shelf: Shelf,
+  start: Book,
+  issue: Str,
+  known: Facts,
+  more: Facts,
+) {
+  require completes(more, known)
+  require is_trail(earlier, found, shelf, start, issue, known)
+  require is_trail(later, outcome, shelf, start, issue, more)
+
+  claim retraces(later, earlier, earlier.size)
+  claim if found is not :missing_facts(_) { outcome == found and later.size == earlier.size }
+
+  paths_agree(earlier.size, earlier, later, outcome, shelf, start, issue, known, more)
+  if found is not :missing_facts(_) {
+    spec end = end_of(earlier, start.name)
+    prove completes(more, more)
+    if shelf.book(end) is some(book) {
+      has_one_fate(book, issue, more)
+      still_needs_nothing(book, issue, known, more)
+    }
+
+    if later.size > earlier.size {
+      prove later[earlier.size].from == end
+      prove not has_left(earlier, end)
+      prove false
+    }
+
+    prove end_of(later, start.name) == end
+    prove has_left(later, end) == has_left(earlier, end)
+  }
+}
+
+proof fn still_needs_nothing(book: Book, issue: Str, known: Facts, more: Facts) {
+  require completes(more, known)
+
+  claim if needs_nothing(book, issue, known) { needs_nothing(book, issue, more) }
+
+  prove every fact: Text {
+    if needs(book, issue, more, fact) { needs(book, issue, known, fact) }
+  } by {
+    needs_less(book, issue, known, more, fact)
+  }
+}
+
+// In one world, a book sends the issue to one book, or is torn by one fact.
+proof fn has_one_fate(book: Book, issue: Str, world: Facts) {
+  claim every one: Text {
+    every other: Text {
+      not (sends(book, issue, world, one) and is_torn(book, issue, world, other))
+        and (if sends(book, issue, world, one) and sends(book, issue, world, other) {
+          one == other
+        })
+        and (if is_torn(book, issue, world, one) and is_torn(book, issue, world, other) {
+          one == other
+        })
+    }
+  }
+}

@@ -174,6 +174,10 @@ fn check_second_round(
 
   second = decide(shelf, start, [finding.issue], more)[0]
   expect second.outcome is not :missing_facts(_)
+  expect stops(second).first_items(finding.path.size) == stops(finding)
+  if finding.outcome is not :missing_facts(_) {
+    expect second.outcome == finding.outcome and stops(second) == stops(finding)
+  }
 }
 
 fn check_random_case(edit rng: random.Rng) {
