@@ -81,14 +81,14 @@ Every start is followed, so the time grows with the number of books times the le
 - `:several_books` is only reported if the deciding rule takes its book from that fact, and the fact names several.
 - The facts in `all_missing` are missing, and no other missing fact can change a referral from that start.
 - `all_missing` has just the facts that would stop a path at some book that the issue may reach, by rules that aren't ruled out and don't come too late.
-- `all_missing` begins with the facts that stopped the path, and is empty if it didn't stop for a fact.
+- `all_missing` lists no fact twice. It begins with the facts that stopped the path, and is empty if it didn't stop for a fact.
 - One round is enough. If you supply the facts in `all_missing`, with any values, and call again with that start and issue, you aren't asked for more.
 - Calling again with more facts gives the same referrals as far as the path went, and the same outcome unless it was `:missing_facts`. Only the `rule` that's cited may change.
-- `elsewhere` has exactly the other starts from which the same book isn't known to govern, each with the outcome that it gives.
+- `elsewhere` has exactly the other starts from which the same book isn't known to govern, each once, in the shelf's order, and with the outcome that it gives.
 - Only a book on the shelf can govern.
 - `Shelf` refuses just when two books share a name, or a book mentions an unknown book or issue, and its error names a real fault. Otherwise it has exactly the issues and the books that it was given, with the books in order.
 
 ## What's only tested
-- The order of the rest of `all_missing`, and of `elsewhere`.
+- The order of the rest of `all_missing`.
 
 The tests also compare random shelves with a plain model that tries each way of filling in the missing facts from a small set of values.

@@ -32,6 +32,7 @@ internal fn missing_facts(
   }
 
   claim fits_outcome(result, trail.outcome)
+  claim result.all_distinct(fact => fact)
 
   start = first.name
   var unseen = Set.of(shelf.names()), queue = Deque<Text>(), missing = Set<Text>()

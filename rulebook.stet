@@ -126,6 +126,14 @@ pub fn decide(shelf: Shelf, start: Str, issues: [Text], facts: Facts) -> List<Fi
     }
   }
 
+  // Neither list repeats itself, and the other starts are in the shelf's order.
+  claim if succeeds {
+    every finding in result {
+      finding.all_missing.all_distinct(fact => fact)
+        and is_in_order(finding.elsewhere, shelf.names())
+    }
+  }
+
   // Only a book that's on the shelf can govern.
   claim if succeeds {
     every finding in result {
@@ -161,6 +169,8 @@ fn alternatives(
     result.has(shown) == is_alternative(shown, shelf, start, issue, facts, found)
   }
 
+  claim is_in_order(result, shelf.names())
+
   names = shelf.names()
   var different = List<Alternative>()
   for at, name in names {
@@ -170,6 +180,10 @@ fn alternatives(
           and is_alternative(shown, shelf, start, issue, facts, found))
     }
 
+    invariant is_in_order(different, names)
+    invariant every shown in different { position(shown.start, names) < at }
+
+    prove position(name, names) == at
     if name == start { continue }
     other = shelf.book(name) else panic("the shelf has a book for each of its names")
     outcome = follow(shelf, other, issue, facts).outcome
@@ -197,4 +211,14 @@ spec fn is_alternative(
   shown.start != start
     and shown.outcome == follow(shelf, other, issue, facts).outcome
     and not is_same
+}
+
+spec fn is_in_order(shown: [Alternative], names: [Text]) -> Bool {
+  every i in 1..shown.size {
+    position(shown[i - 1].start, names) < position(shown[i].start, names)
+  }
+}
+
+spec fn position(name: Str, names: [Text]) -> Int {
+  names.find_where(each => each == name) else names.size
 }

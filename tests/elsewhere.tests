@@ -42,3 +42,8 @@ test "two starts that wait for the same fact aren't taken to agree" {
   expect fees(books, [("far", ["yes"])]).elsewhere
     == [Alternative { start: "b", outcome: :governed("b", :circle) }]
 }
+
+test "the other starts are in the shelf's order" {
+  finding = fees([book("m"), book("z"), book("k", [to("m")]), book("a"), book("q")])
+  expect finding.elsewhere.map(other => other.start) == ["z", "a", "q"]
+}
