@@ -10,7 +10,17 @@ import ./helpers { stops }
 const names: List<Text> = ["a", "b", "c", "d"]
 const issues: List<Text> = ["fees", "safety"]
 const fact_names: List<Text> = ["venue", "member", "agreed"]
-const fact_values: List<List<Text>> = [[], ["a"], ["b"], ["c"], ["d"], ["a", "b"], ["z"]]
+
+const fact_values: List<List<Text>> = [
+  [],
+  ["a"],
+  ["b"],
+  ["c"],
+  ["d"],
+  ["a", "b"],
+  ["c", "c"],
+  ["z"],
+]
 
 // The books that an issue was referred to, and the one that governs it, if any does.
 data Answer { stops: List<Text>, governing: Text? }
@@ -25,7 +35,7 @@ fn next_books(book: Book, issue: Str, world: Facts) -> List<Text> {
     if rule.when.any(test => test is :lacks(fact, value) and world[fact].has(value)) { continue }
     match rule.refer_to {
       :book(name) => return [name]
-      :named_by(fact) => if not world[fact].is_empty() { return world[fact] }
+      :named_by(fact) => if not world[fact].is_empty() { return Set.of(world[fact]).keys() }
     }
   }
 

@@ -96,6 +96,19 @@ test "a fact may have several values, unless the deciding rule takes its book fr
   ).outcome == :several_books("agreed")
 }
 
+test "names and values are compared exactly" {
+  books: List<Book> = [book("a", [to_if("b", "far"), by_agreement]), book("b"), book("B")]
+  expect fees(books, [("far", ["Yes", "yes "]), ("agreed", [])]).outcome == :governed("a", :kept)
+  expect fees(books, [("Far", ["yes"]), ("far ", ["yes"]), ("agreed", [])]).outcome
+    == :missing_facts(["far"])
+  expect fees(books, [("far", []), ("agreed", ["B"])]).outcome == :governed("B", :kept)
+  expect fees(books, [("far", []), ("agreed", ["b", "B"])]).outcome == :several_books("agreed")
+
+  // A blank choice is a name like any other, and doesn't mean that nothing was agreed.
+  name: Text = each(" b", "")
+  expect fees(books, [("far", []), ("agreed", [name])]).outcome == :unknown_book(name)
+}
+
 test "one undecided issue doesn't hold up another" {
   rule = Rule { ..by_agreement, issues: :only(["fees"]) }
   findings = decide(Shelf(["fees", "safety"], [book("a", [rule])]), "a", ["fees", "safety"], Map())
