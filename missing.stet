@@ -127,18 +127,7 @@ fn add_in_order(edit missing: Set<Text>, needed: [Text]) {
     missing.keys() == needed
   }
 
-  for at, fact in needed {
-    invariant every each: Text {
-      missing.has(each) == ((old missing).has(each) or needed[..at].has(each))
-    }
-
-    invariant (old missing).keys().is_prefix_of(missing.keys())
-    invariant if (old missing).is_empty() and needed.all_distinct(each => each) {
-      missing.keys() == needed[..at]
-    }
-
-    missing.add(fact)
-  }
+  for fact in needed { missing.add(fact) }
 }
 
 // Whether the list begins with the facts that stopped the path, or is empty if none did.

@@ -180,10 +180,8 @@ fn alternatives(
           and is_alternative(shown, shelf, start, issue, facts, found))
     }
 
-    invariant is_in_order(different, names)
     invariant every shown in different { position(shown.start, names) < at }
 
-    prove position(name, names) == at
     if name == start { continue }
     other = shelf.book(name) else panic("the shelf has a book for each of its names")
     outcome = follow(shelf, other, issue, facts).outcome

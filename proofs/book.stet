@@ -1,4 +1,5 @@
-// The lemmas behind the claims of Book.direction and Book.possible_targets.
+// The lemmas behind the claims of Book.direction and Book.possible_targets, and those about one
+// book that the other modules' proofs use.
 
 part of book
 
@@ -221,26 +222,12 @@ internal proof fn has_one_way(book: Book, issue: Str, known: Facts, to: Text) {
 }
 
 // More facts can only settle a rule, and never put one back in doubt.
-proof fn stays_settled(rule: Rule, issue: Str, known: Facts, more: Facts) {
-  require completes(more, known)
-
-  claim if is_certain(rule, issue, known) { is_certain(rule, issue, more) }
-  claim if is_ruled_out(rule, issue, known) { is_ruled_out(rule, issue, more) }
-}
-
 proof fn rules_stay_settled(book: Book, issue: Str, known: Facts, more: Facts) {
   require completes(more, known)
 
   claim first_certain(book, issue, more) <= first_certain(book, issue, known)
   claim every rule in book.rules {
     if is_ruled_out(rule, issue, known) { is_ruled_out(rule, issue, more) }
-  }
-
-  prove every rule in book.rules {
-    (if is_certain(rule, issue, known) { is_certain(rule, issue, more) })
-      and (if is_ruled_out(rule, issue, known) { is_ruled_out(rule, issue, more) })
-  } by {
-    stays_settled(rule, issue, known, more)
   }
 }
 
@@ -275,10 +262,6 @@ proof fn alike_through(one: Target, other: Target, shared: Target, known: Facts,
 
   claim if are_alike(one, shared, known) and are_alike(other, shared, known) {
     are_alike(one, other, more)
-  }
-
-  prove every name: Text {
-    if names_only(shared, known, name) { names_only(shared, more, name) }
   }
 }
 

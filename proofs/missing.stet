@@ -198,8 +198,6 @@ internal proof fn reaches_in(
 
 proof fn reaches_start(shelf: Shelf, start: Str, issue: Str, known: Facts) {
   claim may_reach(start, shelf, start, issue, known)
-
-  reaches_in(Steps { count: 0 }, start, shelf, start, issue, known)
 }
 
 proof fn reaches_next(from: Text, to: Str, shelf: Shelf, start: Str, issue: Str, known: Facts) {
@@ -306,7 +304,6 @@ proof fn still_fits(
   if was_missing.is_empty() {
     if trail.outcome is not :missing_facts(_) or book.name != end_of(trail.path, start.name) {
       keeps_to_path(trail, shelf, start, issue, known, book)
-      if asked.size > 0 { prove asked.has(asked[0]) }
     }
   }
 }
@@ -320,8 +317,6 @@ proof fn reaches_end(path: [Referral], shelf: Shelf, start: Text, issue: Str, kn
     reaches_end(path[..path.size - 1], shelf, start, issue, known)
     prove completes(known, known)
     reaches_next(last.from, last.to, shelf, start, issue, known)
-  } else {
-    reaches_start(shelf, start, issue, known)
   }
 }
 

@@ -36,7 +36,6 @@ proof fn wants_less(shelf: Shelf, start: Str, issue: Str, known: Facts, more: Fa
     }
   } by {
     reaches_less(steps.count, shelf, start, issue, known, more)
-    reaches_in(steps, name, shelf, start, issue, known)
   }
 
   prove every book: Book {
@@ -85,14 +84,10 @@ proof fn paths_agree(
       prove completes(more, more) and sends(book, issue, more, step.to)
       has_one_fate(book, issue, more)
       still_needs_nothing(book, issue, known, more)
-      if later.size == count - 1 {
-        prove end_of(later, start.name) == step.from
-        prove not has_left(later, step.from)
-        prove false
-      }
 
+      // The later path can't end at this book, which needs no fact and still sends the issue on.
+      prove later.size >= count
       prove later[count - 1].from == step.from
-      prove sends(book, issue, more, later[count - 1].to)
     }
   }
 }
@@ -129,9 +124,6 @@ proof fn trails_agree(
       prove not has_left(earlier, end)
       prove false
     }
-
-    prove end_of(later, start.name) == end
-    prove has_left(later, end) == has_left(earlier, end)
   }
 }
 

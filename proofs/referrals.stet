@@ -35,7 +35,8 @@ internal proof fn keeps_to_path(
   }
 
   prove completes(known, known)
-  prove needs_nothing(book, issue, known)
+
+  // Each referral leads to the book that the next one leaves, or else to the end.
   prove every i in 0..trail.path.size { is_on(trail.path, start.name, trail.path[i].to) } by {
     if i + 1 < trail.path.size { prove trail.path[i + 1].from == trail.path[i].to }
   }
@@ -44,10 +45,5 @@ internal proof fn keeps_to_path(
     if may_refer(book, issue, known, to) { is_on(trail.path, start.name, to) }
   } by {
     has_one_way(book, issue, known, to)
-    if trail.path.find_where(referral => referral.from == book.name) is some(i) {
-      prove sends(book, issue, known, trail.path[i].to)
-    } else {
-      prove sends(book, issue, known, book.name)
-    }
   }
 }
