@@ -1,4 +1,5 @@
-// What a caller can count on when it finds out more facts, and calls `decide` again.
+// What a caller can count on when it finds out more facts, and calls `decide` again. Each law
+// is about the issue at position `at`.
 
 part proofs/proved
 
@@ -11,44 +12,68 @@ import ./rulebook { decide }
 import ./shelf { Shelf }
 
 // A caller who supplies the facts in `all_missing` isn't asked for more, whatever their values.
-pub proof fn one_round_is_enough(shelf: Shelf, start: Str, issue: Text, known: Facts, more: Facts) {
-  require completes(more, known)
+pub proof fn one_round_is_enough(
+  shelf: Shelf,
+  start: Str,
+  issues: [Text],
+  at: Size,
+  known: Facts,
+  more: Facts,
+) {
+  require completes(more, known), at < issues.size
 
-  claim if decide(shelf, start, [issue], known) returns before {
-    if decide(shelf, start, [issue], more) returns after {
-      if every fact in before[0].all_missing { more.has(fact) } {
-        after[0].outcome is not :missing_facts(_)
+  claim if decide(shelf, start, issues, known) returns before {
+    if decide(shelf, start, issues, more) returns after {
+      if every fact in before[at].all_missing { more.has(fact) } {
+        after[at].outcome is not :missing_facts(_)
       }
     }
   }
 
-  wants_less(shelf, start, issue, known, more)
+  if decide(shelf, start, issues, known) returns before {
+    if decide(shelf, start, issues, more) returns after {
+      // Whatever the second call asks for was in the first call's list.
+      if after[at].outcome is :missing_facts(asked) {
+        wants_less(shelf, start, issues[at], known, more)
+        prove before[at].issue == issues[at] and after[at].issue == issues[at]
+        prove after[at].all_missing.has(asked[0])
+        prove before[at].all_missing.has(asked[0])
+      }
+    }
+  }
 }
 
 // A fact that's found out later never changes an answer, or a referral that was already followed.
-pub proof fn answers_stand(shelf: Shelf, start: Str, issue: Text, known: Facts, more: Facts) {
-  require completes(more, known)
+pub proof fn answers_stand(
+  shelf: Shelf,
+  start: Str,
+  issues: [Text],
+  at: Size,
+  known: Facts,
+  more: Facts,
+) {
+  require completes(more, known), at < issues.size
 
-  claim if decide(shelf, start, [issue], known) returns before {
-    if decide(shelf, start, [issue], more) returns after {
-      retraces(after[0].path, before[0].path, before[0].path.size)
-        and if before[0].outcome is not :missing_facts(_) {
-          after[0].outcome == before[0].outcome and after[0].path.size == before[0].path.size
+  claim if decide(shelf, start, issues, known) returns before {
+    if decide(shelf, start, issues, more) returns after {
+      retraces(after[at].path, before[at].path, before[at].path.size)
+        and if before[at].outcome is not :missing_facts(_) {
+          after[at].outcome == before[at].outcome and after[at].path.size == before[at].path.size
         }
     }
   }
 
-  if decide(shelf, start, [issue], known) returns before {
-    if decide(shelf, start, [issue], more) returns after {
+  if decide(shelf, start, issues, known) returns before {
+    if decide(shelf, start, issues, more) returns after {
       if shelf.book(start) is some(first) {
         trails_agree(
-          before[0].path,
-          before[0].outcome,
-          after[0].path,
-          after[0].outcome,
+          before[at].path,
+          before[at].outcome,
+          after[at].path,
+          after[at].outcome,
           shelf,
           first,
-          issue,
+          issues[at],
           known,
           more,
         )
