@@ -66,29 +66,41 @@ When the referrals return to a book that they've left, the starting book's `on_c
 | `all_missing` | The facts that stopped the path, and then those that the books beyond it may need. |
 | `elsewhere` | Each other `start` with its `outcome`, unless the same book is known to govern from there. An undecided outcome means that it may differ. |
 
-A fact isn't asked for if its rule is ruled out or comes too late, or if the rules that are left all point to one book. But each rule is judged alone, so a fact may be asked for when rules cancel out, as a `:has` and a `:lacks` with the same target do.
+A fact isn't asked for if its rule is ruled out or comes too late, or if the rules that are left all point to one book. Keeping the issue counts as a last rule, which points to the book itself. But each rule is judged alone, so a fact may be asked for when rules cancel out, as a `:has` and a `:lacks` with the same target do.
 
 Every start is followed, so the time grows with the number of books times the length of their paths. With 200 books of 50 rules, 20 issues took 12 ms on short paths, and half a second when all the books formed one circle. One issue in a circle of 10,000 books took 8 seconds.
 
 ## What's proved
-- `Shelf` and `decide` always finish, and never panic. `decide` returns a finding for each issue, unless the start or an issue is unknown, and then its error names one that is.
+**Getting an answer**
+- `Shelf` refuses just when two books share a name, or a book mentions an unknown book or issue, and its error names a real fault. Otherwise it has exactly the issues and the books that it was given, with the books in order.
+- `decide` returns a finding for each issue, unless the start or an issue is unknown, and then its error names one that is.
+- Both always finish, and never panic.
 - An issue is decided if every fact that the books read on it is known, and each `:named_by` fact among them names one book on the shelf at most.
+
+**The path and the outcome**
 - Each referral in a path is the one that the book's first applicable rule makes, whatever the missing facts turn out to be. So is a book's decision to keep an issue.
-- The `rule` that a referral cites is the first that applies without any missing fact, and it points to that referral's book.
+- The `rule` that a referral cites is the first that applies and reads no missing fact, and it points to the book that the issue went to.
 - A path that returns to a book ends there, and the starting book's policy picks who governs.
 - An issue that the starting book reserves is governed by that book.
-- A path only stops for a fact if a rule of its last book reads that fact, the rule isn't ruled out and doesn't come too late, and the rules that are left don't all point to one book.
-- `:several_books` is only reported if the deciding rule takes its book from that fact, and the fact names several.
-- The facts in `all_missing` are missing, and no other missing fact can change a referral from that start.
-- `all_missing` has just the facts that would stop a path at some book that the issue may reach, by rules that aren't ruled out and don't come too late.
-- `all_missing` lists no fact twice. It begins with the facts that stopped the path, and is empty if it didn't stop for a fact.
-- One round is enough. If you supply the facts in `all_missing`, with any values, and call again with that start and issue, you aren't asked for more.
-- Calling again with more facts gives the same referrals as far as the path went, and the same outcome unless it was `:missing_facts`. Only the `rule` that's cited may change.
-- `elsewhere` has exactly the other starts from which the same book isn't known to govern, each once, in the shelf's order, and with the outcome that it gives.
 - Only a book on the shelf can govern.
-- `Shelf` refuses just when two books share a name, or a book mentions an unknown book or issue, and its error names a real fault. Otherwise it has exactly the issues and the books that it was given, with the books in order.
+- `:several_books` is only reported if the deciding rule takes its book from that fact, and the fact names several.
+- `elsewhere` has exactly the other starts from which the same book isn't known to govern, each once, in the shelf's order, and with the outcome that it gives.
+
+**Missing facts**
+- A path only stops for a fact if a rule of its last book reads that fact, the rule isn't ruled out and doesn't come too late, and the rules that are left don't all point to one book.
+- The facts in `all_missing` are missing, and no other missing fact can change a referral from that start.
+- `all_missing` has just the facts that would stop a path at some book that the issue may reach, by rules that aren't ruled out and don't come too late. It lists each once, and begins with those that stopped the path. It's empty if the path didn't stop for a fact.
+- One round is enough. If you add the facts in an issue's `all_missing`, with any values, and call again, you aren't asked for more on that issue.
+- Calling again with more facts gives the same referrals as far as the path went, and the same outcome unless that was `:missing_facts`. A referral may cite another `rule`.
+
+## Where the proofs stop
+- It isn't proved, or true, that every fact that's asked for could change a referral, since each rule is judged alone.
+- What a book's rules mean is written out in meaning.stet, and the proofs take that as given.
+- They assume that memory doesn't run out, and say nothing about speed.
 
 ## What's only tested
-- The order of the rest of `all_missing`.
+- The order of the facts within `:missing_facts`, which is that of the rules, and of the rest of `all_missing`, which has the nearest books' facts first.
+- The wording of the errors, `outcome.book()` and the demo.
+- That meaning.stet says what's intended. The tests compare random shelves with a separate, plain model that tries each way of filling in the missing facts from a small set of values.
 
-The tests also compare random shelves with a plain model that tries each way of filling in the missing facts from a small set of values.
+No rule relies on a check at run time.
