@@ -37,9 +37,7 @@ internal proof fn keeps_to_path(
   prove completes(known, known)
 
   // Each referral leads to the book that the next one leaves, or else to the end.
-  prove every i in 0..trail.path.size { is_on(trail.path, start.name, trail.path[i].to) } by {
-    if i + 1 < trail.path.size { prove trail.path[i + 1].from == trail.path[i].to }
-  }
+  prove every i in 0..trail.path.size { is_on(trail.path, start.name, trail.path[i].to) }
 
   prove every to: Text {
     if may_refer(book, issue, known, to) { is_on(trail.path, start.name, to) }
