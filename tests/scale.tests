@@ -1,14 +1,54 @@
 // These shelves are large enough that a test runs out of time if the work is done afresh for each
 // of the other starts.
 
-import rulebook { Book, Rule }
+import rulebook { Alternative, Book, CirclePolicy, Facts, Rule, Shelf, decide }
 import ./helpers { book, fees, to }
 
-test "a federation with a rule for each of its clubs is decided quickly" {
-  clubs = List.filled_by(20_000, n => book("{n}", [to("federation")]))
+const club_count = 40_000
+const policies: List<CirclePolicy> = [:keep, :first_referred, :first_repeated, :fall_back_to("7")]
+
+// How the clubs refer to the federation: directly, or along one chain, up or down the shelf.
+type Layout = direct | upward | downward
+
+fn club(n: Int, layout: Layout) -> Book {
+  next = match layout {
+    :direct => none
+    :upward => Size.of(n + 1)
+    :downward => Size.of(n - 1)
+  }
+
+  target = if next is some(other) and other < club_count { "{other}" } else { "federation" }
+  book("{n}", [to(target)], policies[n % policies.size])
+}
+
+// Returns a federation that refers each club's cases back to it, followed by the clubs.
+fn federation_and_clubs(layout: Layout) -> List<Book> {
+  clubs = List.filled_by(club_count, n => club(n, layout))
   rules = clubs.map(club => Rule { when: [:has("club", club.name)], refer_to: :book(club.name) })
-  finding = fees([book("federation", rules)] + clubs)
+  [book("federation", rules)] + clubs
+}
+
+test "a federation with a rule for each of its clubs is decided quickly" {
+  finding = fees(federation_and_clubs(:direct))
   expect finding.outcome == :missing_facts(["club"])
-  expect finding.elsewhere.size == clubs.size
+  expect finding.elsewhere.size == club_count
   expect finding.elsewhere.all(other => other.outcome == :missing_facts(["club"]))
+}
+
+test "so is any large shelf, however long its paths are and however they end" {
+  shelf = Shelf(["fees"], federation_and_clubs(each(Layout.all)))
+
+  // The paths stop for a fact, end at the federation, or go round a circle through the middle club.
+  middle = club_count / 2
+  known: List<(Text, List<Text>)> = each([], [("club", [])], [("club", ["{middle}"])])
+  facts: Facts = Map.of_pairs(known)
+  finding = decide(shelf, "federation", ["fees"], facts)[0]
+
+  // These starts have each policy, and are on both sides of where a chain joins the circle.
+  for n in [2, middle - 1, middle, middle + 1, club_count - 2] {
+    outcome = decide(shelf, "{n}", ["fees"], facts)[0].outcome
+    is_same = outcome.book() is not none and outcome.book() == finding.outcome.book()
+    expect finding.elsewhere.filter(other => other.start == "{n}")
+      == if is_same { [] } else { [Alternative { start: "{n}", outcome }] }
+  }
 }
