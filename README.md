@@ -68,7 +68,7 @@ When the referrals return to a book that they've left, the starting book's `on_c
 
 A fact isn't asked for if its rule is ruled out or comes too late, or if the rules that are left all point to one book. Keeping the issue counts as a last rule, which points to the book itself. But each rule is judged alone, so a fact may be asked for when rules cancel out, as a `:has` and a `:lacks` with the same target do.
 
-Every start is followed, so the time grows with the number of books times the length of their paths. With 200 books of 50 rules, 20 issues took 12 ms on short paths, and half a second when all the books formed one circle. One issue in a circle of 10,000 books took 8 seconds.
+The time for an issue grows with the size of the shelf and of the finding, however long the paths are. With 10,000 books, in one circle or around a federation with a rule for each, it took 5 ms. A condition searches its fact's values one by one, so 10,000 conditions on a fact with 10,000 values took 0.2 s. Each entry of `elsewhere` has its own list of missing facts, so a finding is large if thousands of starts each wait for thousands of facts.
 
 ## What's proved
 **Getting an answer**
@@ -100,6 +100,7 @@ Every start is followed, so the time grows with the number of books times the le
 
 ## What's only tested
 - The order of the facts within `:missing_facts`, which is that of the rules, and of the rest of `all_missing`, which has the nearest books' facts first.
+- That large shelves are decided quickly.
 - The wording of the errors, `outcome.book()` and the demo.
 - That meaning.stet says what's intended. The tests compare random shelves with a separate, plain model that tries each way of filling in the missing facts from a small set of values.
 

@@ -38,6 +38,9 @@ pub fn Outcome.book(self) -> Str? {
 
 internal data Trail { path: List<Referral>, outcome: Outcome }
 
+// What happens to a path when it reaches a book for the first time.
+internal type Step = refers(Text, Size) | stops(Outcome)
+
 internal fn follow(shelf: Shelf, start: Book, issue: Str, facts: Facts) -> Trail {
   proved require shelf.book(start.name) == start
 
@@ -49,6 +52,7 @@ internal fn follow(shelf: Shelf, start: Book, issue: Str, facts: Facts) -> Trail
 
   claim if is_clear_case(shelf, issue, facts) { result.outcome is :governed(_, _) }
   claim keeps_order(result, shelf, start.name, issue, facts)
+  claim takes_steps(result, shelf, start, issue, facts)
 
   var path = List<Referral>(), left = Set<Text>(), at = start.name
   while not left.has(at) {
@@ -56,11 +60,12 @@ internal fn follow(shelf: Shelf, start: Book, issue: Str, facts: Facts) -> Trail
     invariant every name: Text { left.has(name) == has_left(path, name) }
     invariant if start.reserves.has(issue) { path.is_empty() }
     invariant if is_clear_case(shelf, issue, facts) { shelf.book(at) is not none }
+    invariant every referral in path { is_step(referral, shelf, issue, facts) }
     decreases shelf.names().size - path.size
 
     proof pigeonhole(path, referral => referral.from, shelf.names())
     book = shelf.book(at) else return Trail { path, outcome: :unknown_book(at) }
-    match book.direction(issue, facts) {
+    match step_from(book, issue, facts) {
       :refers(to, rule) => {
         // A fixed target was checked with the shelf, so only a fact can name an unknown book.
         proof stays_on_shelf(shelf, book, rule, issue, facts, to)
@@ -68,21 +73,32 @@ internal fn follow(shelf: Shelf, start: Book, issue: Str, facts: Facts) -> Trail
         path.push(Referral { from: at, to, rule })
         at = to
       }
-      :reserves => return Trail { path, outcome: :governed(at, :reserved) }
-      :keeps => return Trail { path, outcome: :governed(at, :kept) }
-      :missing_facts(missing) => return Trail { path, outcome: :missing_facts(missing) }
-      :several_books(fact) => return Trail { path, outcome: :several_books(fact) }
+      :stops(outcome) => return Trail { path, outcome }
     }
   }
 
+  Trail { path, outcome: circle_outcome(start, path[0].to, at) }
+}
+
+internal fn step_from(book: Book, issue: Str, facts: Facts) -> Step {
+  match book.direction(issue, facts) {
+    :refers(to, rule) => :refers(to, rule)
+    :reserves => :stops(:governed(book.name, :reserved))
+    :keeps => :stops(:governed(book.name, :kept))
+    :missing_facts(missing) => :stops(:missing_facts(missing))
+    :several_books(fact) => :stops(:several_books(fact))
+  }
+}
+
+internal fn circle_outcome(start: Book, first_referred: Str, first_repeated: Str) -> Outcome {
   governing = match start.on_circle {
     :keep => start.name
-    :first_referred => path[0].to
-    :first_repeated => at
+    :first_referred => first_referred
+    :first_repeated => first_repeated
     :fall_back_to(name) => name
   }
 
-  Trail { path, outcome: :governed(governing, :circle) }
+  :governed(governing, :circle)
 }
 
 // The claims are written in these terms.
@@ -159,6 +175,32 @@ internal spec fn keeps_order(
     shelf.book(end_of(trail.path, start)) is some(last)
       and asked_for(last.direction(issue, known)) == missing
   }
+}
+
+// Whether the trail is made of its books' steps.
+internal spec fn takes_steps(
+  trail: Trail,
+  shelf: Shelf,
+  start: Book,
+  issue: Str,
+  known: Facts,
+) -> Bool {
+  opaque
+
+  end = end_of(trail.path, start.name)
+  (every referral in trail.path { is_step(referral, shelf, issue, known) })
+    and if has_left(trail.path, end) {
+      trail.outcome == circle_outcome(start, trail.path[0].to, end)
+    } else if shelf.book(end) is some(last) {
+      step_from(last, issue, known) == :stops(trail.outcome)
+    } else {
+      trail.outcome == :unknown_book(end)
+    }
+}
+
+spec fn is_step(referral: Referral, shelf: Shelf, issue: Str, known: Facts) -> Bool {
+  shelf.book(referral.from) is some(book)
+    and step_from(book, issue, known) == :refers(referral.to, referral.rule)
 }
 
 // Whether every fact that the books read on this issue is known, and each that a rule takes its

@@ -9,6 +9,7 @@ import ./book
 import ./missing { fits_outcome, is_wanted, missing_facts, settles_routes }
 import ./referrals { follow, is_clear_case, is_ending, is_path }
 import ./shelf
+import ./survey { Survey }
 
 pub type Book = book.Book
 pub type CirclePolicy = book.CirclePolicy
@@ -120,8 +121,14 @@ pub fn decide(shelf: Shelf, start: Str, issues: [Text], facts: Facts) -> List<Fi
   claim if succeeds {
     every finding in result {
       every shown: Alternative {
-        finding.elsewhere.has(shown)
-          == is_alternative(shown, shelf, start, finding.issue, facts, finding.outcome)
+        if shelf.book(shown.start) is some(other) {
+          if follow(shelf, other, finding.issue, facts) returns trail {
+            finding.elsewhere.has(shown)
+              == (shown.outcome == trail.outcome and is_alternative(shown, start, finding.outcome))
+          }
+        } else {
+          not finding.elsewhere.has(shown)
+        }
       }
     }
   }
@@ -166,25 +173,31 @@ fn alternatives(
   found: Outcome,
 ) -> List<Alternative> {
   claim every shown: Alternative {
-    result.has(shown) == is_alternative(shown, shelf, start, issue, facts, found)
+    result.has(shown)
+      == (shelf.book(shown.start) is some(other)
+        and shown.outcome == follow(shelf, other, issue, facts).outcome
+        and is_alternative(shown, start, found))
   }
 
   claim is_in_order(result, shelf.names())
 
+  survey = Survey(shelf, issue, facts)
   names = shelf.names()
   var different = List<Alternative>()
   for at, name in names {
     invariant every shown: Alternative {
       different.has(shown)
         == (names[..at].has(shown.start)
-          and is_alternative(shown, shelf, start, issue, facts, found))
+          and shelf.book(shown.start) is some(first)
+          and shown.outcome == survey.outcome(first)
+          and is_alternative(shown, start, found))
     }
 
     invariant every shown in different { position(shown.start, names) < at }
 
     if name == start { continue }
     other = shelf.book(name) else panic("the shelf has a book for each of its names")
-    outcome = follow(shelf, other, issue, facts).outcome
+    outcome = survey.outcome(other)
 
     // Two undecided outcomes may still come apart once the facts are known.
     is_same = found.book() is not none and outcome.book() == found.book()
@@ -194,21 +207,11 @@ fn alternatives(
   different
 }
 
-// Whether this is another start, with the outcome that it gives, and that outcome isn't known to
-// have the same governing book as the one that was found.
-spec fn is_alternative(
-  shown: Alternative,
-  shelf: Shelf,
-  start: Str,
-  issue: Str,
-  facts: Facts,
-  found: Outcome,
-) -> Bool {
-  other = shelf.book(shown.start) else return false
+// Whether this is another start, and its outcome isn't known to have the same governing book as the
+// one that was found.
+spec fn is_alternative(shown: Alternative, start: Str, found: Outcome) -> Bool {
   is_same = found is :governed(here, _) and shown.outcome is :governed(there, _) and here == there
-  shown.start != start
-    and shown.outcome == follow(shelf, other, issue, facts).outcome
-    and not is_same
+  shown.start != start and not is_same
 }
 
 spec fn is_in_order(shown: [Alternative], names: [Text]) -> Bool {

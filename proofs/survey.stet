@@ -1,0 +1,239 @@
+// The lemmas behind the claims of Survey.new and path_ends.
+
+part of survey
+
+// Whether the book's step is in the right one of the two maps. A name with no book is in neither.
+spec fn has_step(
+  name: Text,
+  next: Links,
+  stops: Map<Text, Outcome>,
+  shelf: Shelf,
+  issue: Str,
+  known: Facts,
+) -> Bool {
+  book = shelf.book(name) else return not next.has(name) and not stops.has(name)
+  match step_from(book, issue, known) {
+    :refers(to, _) => next.get(name) == to and not stops.has(name)
+    :stops(outcome) => stops.get(name) == outcome and not next.has(name)
+  }
+}
+
+proof fn agrees_with_trail(
+  survey: Survey,
+  trail: Trail,
+  shelf: Shelf,
+  start: Book,
+  issue: Str,
+  known: Facts,
+) {
+  require every name: Text {
+    has_step(name, survey.next, survey.stops, shelf, issue, known)
+  }
+
+  require is_path(trail.path, shelf, start.name, issue, known)
+  require takes_steps(trail, shelf, start, issue, known)
+
+  claim survey.outcome(start) == trail.outcome
+
+  spec end = end_of(trail.path, start.name)
+  prove has_step(end, survey.next, survey.stops, shelf, issue, known)
+  prove is_linked(trail.path, survey.next)
+  prove survey.next.has(end) == has_left(trail.path, end)
+  if trail.path.size > 0 {
+    prove is_whole(trail.path, survey.next)
+    prove survey.ends.get(start.name) == end
+  }
+}
+
+// Whether a path from a recorded book only leaves books that are recorded.
+spec fn is_closed(ends: Links, next: Links) -> Bool {
+  every name: Text {
+    if ends.has(name) {
+      next.get(name) is some(to) and (ends.has(to) or not next.has(to))
+    }
+  }
+}
+
+// Whether the books are different, aren't recorded yet, and lead one by one to `stop`.
+spec fn is_walk(walk: [Text], stop: Text, ends: Links, next: Links) -> Bool {
+  walk.all_distinct(name => name) and every i in 0..walk.size {
+    not ends.has(walk[i])
+      and next.get(walk[i]) == if i + 1 < walk.size { walk[i + 1] } else { stop }
+  }
+}
+
+// A path that joins the walk stays with it for as long as they both go on.
+proof fn keeps_to_walk(
+  path: [Referral],
+  from: Int,
+  walk: [Text],
+  at: Int,
+  count: Int,
+  stop: Text,
+  ends: Links,
+  next: Links,
+) {
+  require is_linked(path, next), is_walk(walk, stop, ends, next)
+  require 0 <= from, 0 <= at, 0 <= count, from + count < path.size, at + count < walk.size
+  require path[from].from == walk[at]
+
+  claim every i in from..from + count + 1 { path[i].from == walk[i - from + at] }
+
+  if count > 0 {
+    keeps_to_walk(path, from, walk, at, count - 1, stop, ends, next)
+    prove path[from + count - 1].from == walk[at + count - 1]
+    prove path[from + count].from == walk[at + count]
+  }
+}
+
+proof fn reaches_stop(
+  path: [Referral],
+  walk: [Text],
+  at: Int,
+  stop: Text,
+  ends: Links,
+  next: Links,
+) {
+  require is_whole(path, next), is_walk(walk, stop, ends, next)
+  require path.size > 0, 0 <= at < walk.size, path[0].from == walk[at]
+
+  claim walk.size - at <= path.size and path[walk.size - at - 1].to == stop
+  claim every i in 0..walk.size - at { path[i].from == walk[i + at] }
+
+  spec count = min(path.size, walk.size - at) - 1
+  keeps_to_walk(path, 0, walk, at, count, stop, ends, next)
+  prove path[count].from == walk[count + at]
+  if count + at + 1 < walk.size {
+    prove path[count].to == walk[count + at + 1]
+    prove not has_left(path, path[count].to)
+    prove false
+  }
+}
+
+proof fn stays_recorded(path: [Referral], at: Int, ends: Links, next: Links) {
+  require is_linked(path, next), is_closed(ends, next), 0 <= at < path.size, ends.has(path[0].from)
+
+  claim ends.has(path[at].from)
+
+  if at > 0 { stays_recorded(path, at - 1, ends, next) }
+}
+
+// A path that comes to a recorded book ends where that book's does.
+proof fn ends_as_recorded(path: [Referral], from: Int, ends: Links, next: Links) {
+  require is_whole(path, next), is_closed(ends, next), has_right_ends(ends, next)
+  require 0 <= from < path.size, ends.has(path[from].from)
+  require every i in 0..from { not ends.has(path[i].from) }
+
+  claim ends.get(path[from].from) == path[path.size - 1].to
+
+  spec rest = path[from..]
+  spec end = path[path.size - 1].to
+  prove is_linked(rest, next)
+  stays_recorded(rest, rest.size - 1, ends, next)
+  prove every i in 0..path.size {
+    if path[i].from == end { from <= i and rest[i - from].from == end }
+  }
+
+  prove is_whole(rest, next)
+}
+
+// A path from within the walk's circle goes round it, and ends where it began.
+proof fn comes_round(
+  path: [Referral],
+  walk: [Text],
+  at: Int,
+  circle: Int,
+  ends: Links,
+  next: Links,
+) {
+  require 0 <= circle < at < walk.size, path.size > 0, path[0].from == walk[at]
+  require is_whole(path, next), is_walk(walk, walk[circle], ends, next)
+
+  claim path[path.size - 1].to == walk[at]
+
+  reaches_stop(path, walk, at, walk[circle], ends, next)
+  spec from = walk.size - at
+  prove every i in 0..from { path[i].from != walk[circle] }
+  prove from < path.size
+  spec count = min(path.size - from, at - circle) - 1
+  keeps_to_walk(path, from, walk, circle, count, walk[circle], ends, next)
+  prove path[from + count].from == walk[circle + count]
+  prove path[from + count].to == walk[circle + count + 1]
+  if circle + count + 1 < at {
+    prove every i in 0..from { path[i].from != walk[circle + count + 1] }
+    prove every i in from..path.size { path[i].from != walk[circle + count + 1] }
+    prove false
+  }
+
+  prove from + count + 1 == path.size
+}
+
+proof fn ends_with_walk(
+  path: [Referral],
+  walk: [Text],
+  at: Int,
+  stop: Text,
+  circle: Int,
+  ends: Links,
+  next: Links,
+) {
+  require is_closed(ends, next), has_right_ends(ends, next), is_walk(walk, stop, ends, next)
+  require is_whole(path, next), path.size > 0, 0 <= at < walk.size, path[0].from == walk[at]
+  require 0 <= circle <= walk.size
+  require if circle < walk.size {
+    walk[circle] == stop
+  } else {
+    ends.has(stop) or not next.has(stop)
+  }
+
+  claim path[path.size - 1].to == if at < circle { ends.get(stop) else stop } else { walk[at] }
+
+  reaches_stop(path, walk, at, stop, ends, next)
+  if circle < at {
+    comes_round(path, walk, at, circle, ends, next)
+  } else if circle < walk.size {
+    prove path[circle - at].from == stop
+    prove path.size == walk.size - at
+  } else if ends.has(stop) {
+    prove path.size > walk.size - at
+    ends_as_recorded(path, walk.size - at, ends, next)
+  } else {
+    prove path.size == walk.size - at
+  }
+}
+
+proof fn ends_stay_right(
+  before: Links,
+  ends: Links,
+  walk: [Text],
+  stop: Text,
+  circle: Int,
+  end: Text,
+  next: Links,
+) {
+  require is_closed(before, next), has_right_ends(before, next), is_walk(walk, stop, before, next)
+  require 0 <= circle <= walk.size, end == (before.get(stop) else stop)
+  require if circle < walk.size {
+    walk[circle] == stop
+  } else {
+    before.has(stop) or not next.has(stop)
+  }
+
+  require every i in 0..walk.size {
+    ends.get(walk[i]) == if i < circle { end } else { walk[i] }
+  }
+
+  require every other: Text { walk.has(other) or ends.get(other) == before.get(other) }
+
+  claim has_right_ends(ends, next)
+
+  prove every path: List<Referral> {
+    if path.size > 0 and is_whole(path, next) and ends.has(path[0].from) {
+      ends.get(path[0].from) == path[path.size - 1].to
+    }
+  } by {
+    if walk.find(path[0].from) is some(at) {
+      ends_with_walk(path, walk, at, stop, circle, before, next)
+    }
+  }
+}
