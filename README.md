@@ -84,7 +84,7 @@ The time for an issue grows with the size of the shelf and of the finding, howev
 - An issue that the starting book reserves is governed by that book.
 - Only a book on the shelf can govern.
 - `:several_books` is only reported if the deciding rule takes its book from that fact, and the fact names several.
-- `elsewhere` has exactly the other starts from which the same book isn't known to govern, each once, in the shelf's order, and with the outcome that it gives.
+- `elsewhere` has exactly the other starts from which the same book isn't known to govern, each once, in the shelf's order, and with the outcome that a call from that start gives.
 
 **Missing facts**
 - A path only stops for a fact if a rule of its last book reads that fact, the rule isn't ruled out and doesn't come too late, and the rules that are left don't all point to one book.

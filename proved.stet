@@ -1,5 +1,5 @@
-// What a caller can count on when it finds out more facts, and calls `decide` again. Each law
-// is about the issue at position `at`.
+// What a caller can count on when it calls `decide` again, with more facts or from another start.
+// Each law is about the issue at position `at`.
 
 part proofs/proved
 
@@ -8,7 +8,7 @@ import ./book {
 }
 import ./missing { Steps, is_wanted, may_reach, may_reach_in, reaches_in }
 import ./referrals { Outcome, Referral, end_of, has_left, is_ending, is_path }
-import ./rulebook { decide }
+import ./rulebook { Alternative, decide }
 import ./shelf { Shelf }
 
 // A caller who supplies the facts in `all_missing` isn't asked for more, whatever their values.
@@ -78,6 +78,34 @@ pub proof fn answers_stand(
           more,
         )
       }
+    }
+  }
+}
+
+// A call from another start holds no surprise. Either the same book governs, or the first call
+// showed that start with this very outcome.
+pub proof fn other_starts_are_foretold(
+  shelf: Shelf,
+  start: Str,
+  other: Text,
+  issues: [Text],
+  at: Size,
+  known: Facts,
+) {
+  require other != start, at < issues.size
+
+  claim if decide(shelf, start, issues, known) returns here {
+    if decide(shelf, other, issues, known) returns there {
+      here[at].elsewhere.has(Alternative { start: other, outcome: there[at].outcome })
+        != (here[at].outcome is :governed(one, _)
+          and there[at].outcome is :governed(same, _)
+          and one == same)
+    }
+  }
+
+  if decide(shelf, start, issues, known) returns here {
+    if decide(shelf, other, issues, known) returns there {
+      prove here[at].issue == issues[at] and there[at].issue == issues[at]
     }
   }
 }

@@ -113,7 +113,8 @@ pub fn decide(shelf: Shelf, start: Str, issues: [Text], facts: Facts) -> List<Fi
   // An outcome is what `follow` gives, so an alternative's is what a call with that start gives.
   claim if succeeds and shelf.book(start) is some(first) {
     every finding in result {
-      finding.outcome == follow(shelf, first, finding.issue, facts).outcome
+      follow(shelf, first, finding.issue, facts) returns _
+        and finding.outcome == follow(shelf, first, finding.issue, facts).outcome
     }
   }
 
