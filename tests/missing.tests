@@ -1,4 +1,5 @@
-import rulebook { Book }
+import random
+import rulebook { Book, Rule }
 import ./helpers { book, by_agreement, fees, to, to_if }
 
 test "the facts that every branch may need are reported, nearest first" {
@@ -50,4 +51,33 @@ test "a decided issue needs no facts, even after a circle" {
   ]
 
   expect fees(books).all_missing.is_empty()
+}
+
+test "the nearest books' facts come first, however the books are linked" (seed: u64) {
+  // Each book refers to a few others if a fact of its own name says so, or takes its book from that
+  // fact.
+  size = 12
+  var rng = random.new(seed), books = List<Book>(), targets = List<List<Int>>()
+  for n in 0..size {
+    if rng.below(size) == 0 {
+      targets.push(List.filled_by(size, other => other))
+      books.push(book("{n}", [Rule { refer_to: :named_by("{n}") }]))
+    } else {
+      others = List.filled_by(1 + rng.below(3), _ => (n + 1 + rng.below(size - 1)) % size)
+      books.push(book("{n}", others.map(other => to_if("{other}", "{n}"))))
+      targets.push(others)
+    }
+  }
+
+  var distances: Map<Text, Int> = Map.of_pairs([("0", 0)])
+  for distance in 0..size {
+    for n in 0..size {
+      if distances.get("{n}") != distance { continue }
+      for target in targets[n] { _ = distances.get_or_insert("{target}", distance + 1) }
+    }
+  }
+
+  all_missing = fees(books).all_missing
+  expect all_missing.sorted() == distances.keys().sorted()
+  expect all_missing.map(fact => distances[fact]).is_sorted()
 }
