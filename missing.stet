@@ -38,7 +38,8 @@ internal fn missing_facts(
   var unseen = Set.of(shelf.names()), queue = Deque<Text>(), missing = Set<Text>()
   spec var done: [Text] = []
   proof reaches_start(shelf, start, issue, facts)
-  if unseen.swap_remove(start) { queue.push_back(start) }
+  unseen.swap_remove(start)
+  queue.push_back(start)
   while queue.pop_front() is some(name) {
     decreases queue.size + unseen.size
     invariant not unseen.has(start) and every each in queue.items() { not unseen.has(each) }
