@@ -56,6 +56,9 @@ When the referrals return to a book that they've left, the starting book's `on_c
 | `:first_repeated` | C |
 | `:fall_back_to("E")` | E |
 
+## Facts
+A fact that's left out is missing. A fact that's given has to list all of its values, so `("member of", ["Union"])` also says that the player isn't in the League. If you may know of one membership and not another, give each a fact of its own, such as "in the League".
+
 ## Findings
 `decide(shelf, start, issues, facts)` returns a finding for each issue. It fails only if the shelf doesn't know the start or an issue.
 
@@ -63,7 +66,7 @@ When the referrals return to a book that they've left, the starting book's `on_c
 |-|-|
 | `outcome` | `:governed(book, reason)`, where the reason is `:reserved`, `:kept` or `:circle`. The other cases leave the issue undecided: `:missing_facts(facts)`, `:unknown_book(name)` if a fact names a book that isn't on the shelf, and `:several_books(fact)`. `outcome.book()` is the governing book, or none. |
 | `path` | Each referral's `from` and `to`, and the position of a `rule` that makes it, counting from 0. |
-| `all_missing` | The facts that stopped the path, and then those that the books beyond it may need. |
+| `all_missing` | The facts that stopped the path, and then those that the books beyond it may need. It leaves out those that only other starts need. |
 | `elsewhere` | Each other `start` with its `outcome`, unless the same book is known to govern from there. An undecided outcome means that it may differ. |
 
 A fact isn't asked for if its rule is ruled out or comes too late, or if the rules that are left all point to one book. Keeping the issue counts as a last rule, which points to the book itself. But each rule is judged alone, so a fact may be asked for when rules cancel out, as a `:has` and a `:lacks` with the same target do.
@@ -90,11 +93,12 @@ The time for an issue grows with the size of the shelf and of the finding, howev
 - A path only stops for a fact if a rule of its last book reads that fact, the rule isn't ruled out and doesn't come too late, and the rules that are left don't all point to one book.
 - The facts in `all_missing` are missing, and no other missing fact can change a referral from that start.
 - `all_missing` has just the facts that would stop a path at some book that the issue may reach, by rules that aren't ruled out and don't come too late. It lists each once, and begins with those that stopped the path. It's empty if the path didn't stop for a fact.
-- One round is enough. If you add the facts in an issue's `all_missing`, with any values, and call again, you aren't asked for more on that issue.
-- Calling again with more facts gives the same referrals as far as the path went, and the same outcome unless that was `:missing_facts`. A referral may cite another `rule`.
+- One round is enough. If you add the facts in an issue's `all_missing`, with any values, and call again, its outcome isn't `:missing_facts`. A start in `elsewhere` may still wait for facts.
+- Calling again with facts that were missing, and the same values for the rest, gives the same referrals as far as the path went, and the same outcome unless that was `:missing_facts`. A referral may cite another `rule`.
 
 ## Where the proofs stop
 - It isn't proved, or true, that every fact that's asked for could change a referral, since each rule is judged alone.
+- Nor is it true that every start in `elsewhere` could change the answer. If either outcome is undecided, the start is shown even if the two would always agree.
 - What a book's rules mean is written out in meaning.stet, and the proofs take that as given.
 - They assume that memory doesn't run out, and say nothing about speed.
 

@@ -3,7 +3,8 @@
 part meaning, proofs/book
 
 // What's known of a case. Each fact has a list of values, such as the clubs that a player belongs
-// to. An empty list says that there are known to be none. A fact with no entry is missing.
+// to. The list is taken to be complete, so an empty one says that there are known to be none. A
+// fact with no entry is missing.
 pub type Facts = Map<Text, List<Text>>
 
 // Tests whether a fact has a value, as in `:has("venue", "Lyon")`. If the fact is missing, neither

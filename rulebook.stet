@@ -31,8 +31,9 @@ pub data Finding {
   // The referrals that were followed, in order. It's empty if the issue never left the starting
   // book. After a circle, the last one leads back to a book that came earlier.
   path: List<Referral>,
-  // Every missing fact that could change a referral: first those that stopped the path, and then
-  // those that the books beyond it may need. It's empty unless the outcome is :missing_facts.
+  // Every missing fact that could change a referral from this start: first those that stopped the
+  // path, and then those that the books beyond it may need. It's empty unless the outcome is
+  // :missing_facts.
   all_missing: List<Text>,
   // The other starting books, in the shelf's order, apart from those that are known to lead to the
   // same governing book. So if this finding is undecided, they're all here.

@@ -1,5 +1,5 @@
 import random
-import rulebook { Book, Rule }
+import rulebook { Alternative, Book, Rule }
 import ./helpers { book, by_agreement, fees, to, to_if }
 
 test "the facts that every branch may need are reported, nearest first" {
@@ -80,4 +80,20 @@ test "the nearest books' facts come first, however the books are linked" (seed: 
   all_missing = fees(books).all_missing
   expect all_missing.sorted() == distances.keys().sorted()
   expect all_missing.map(fact => distances[fact]).is_sorted()
+}
+
+test "a fact's values are taken to be all of them" {
+  for_members = Rule { when: [:has("member of", "b")], refer_to: :book("b") }
+  books: List<Book> = [book("a", [for_members]), book("b")]
+  expect fees(books, [("member of", ["c"])]).outcome == :governed("a", :kept)
+  expect fees(books, [("member of", ["c", "b"])]).outcome == :governed("b", :kept)
+}
+
+test "one round decides the issue, though another start may still wait for facts" {
+  books: List<Book> = [book("a", [to_if("b", "far")]), book("b"), book("c", [to_if("b", "paid")])]
+  expect fees(books).all_missing == ["far"]
+
+  finding = fees(books, [("far", ["yes"])])
+  expect finding.outcome == :governed("b", :kept)
+  expect finding.elsewhere == [Alternative { start: "c", outcome: :missing_facts(["paid"]) }]
 }
