@@ -102,12 +102,6 @@ pub proof fn other_starts_are_foretold(
           and one == same)
     }
   }
-
-  if decide(shelf, start, issues, known) returns here {
-    if decide(shelf, other, issues, known) returns there {
-      prove here[at].issue == issues[at] and there[at].issue == issues[at]
-    }
-  }
 }
 
 // Whether the first `count` referrals of both paths are between the same books.

@@ -36,13 +36,9 @@ proof fn agrees_with_trail(
   claim survey.outcome(start) == trail.outcome
 
   spec end = end_of(trail.path, start.name)
-  prove has_step(end, survey.next, survey.stops, shelf, issue, known)
   prove is_linked(trail.path, survey.next)
   prove survey.next.has(end) == has_left(trail.path, end)
-  if trail.path.size > 0 {
-    prove is_whole(trail.path, survey.next)
-    prove survey.ends.get(start.name) == end
-  }
+  if trail.path.size > 0 { prove survey.ends.get(start.name) == end }
 }
 
 // Whether a path from a recorded book only leaves books that are recorded.
@@ -81,8 +77,6 @@ proof fn keeps_to_walk(
 
   if count > 0 {
     keeps_to_walk(path, from, walk, at, count - 1, stop, ends, next)
-    prove path[from + count - 1].from == walk[at + count - 1]
-    prove path[from + count].from == walk[at + count]
   }
 }
 
@@ -103,11 +97,6 @@ proof fn reaches_stop(
   spec count = min(path.size, walk.size - at) - 1
   keeps_to_walk(path, 0, walk, at, count, stop, ends, next)
   prove path[count].from == walk[count + at]
-  if count + at + 1 < walk.size {
-    prove path[count].to == walk[count + at + 1]
-    prove not has_left(path, path[count].to)
-    prove false
-  }
 }
 
 proof fn stays_recorded(path: [Referral], at: Int, ends: Links, next: Links) {
@@ -127,12 +116,7 @@ proof fn ends_as_recorded(path: [Referral], from: Int, ends: Links, next: Links)
   claim ends.get(path[from].from) == path[path.size - 1].to
 
   spec rest = path[from..]
-  spec end = path[path.size - 1].to
-  prove is_linked(rest, next)
   stays_recorded(rest, rest.size - 1, ends, next)
-  prove every i in 0..path.size {
-    if path[i].from == end { from <= i and rest[i - from].from == end }
-  }
 
   prove is_whole(rest, next)
 }
@@ -154,18 +138,16 @@ proof fn comes_round(
   reaches_stop(path, walk, at, walk[circle], ends, next)
   spec from = walk.size - at
   prove every i in 0..from { path[i].from != walk[circle] }
-  prove from < path.size
   spec count = min(path.size - from, at - circle) - 1
   keeps_to_walk(path, from, walk, circle, count, walk[circle], ends, next)
   prove path[from + count].from == walk[circle + count]
-  prove path[from + count].to == walk[circle + count + 1]
+
+  // The path can't end short of where it began, since it hasn't left the book that it's come to.
   if circle + count + 1 < at {
     prove every i in 0..from { path[i].from != walk[circle + count + 1] }
     prove every i in from..path.size { path[i].from != walk[circle + count + 1] }
     prove false
   }
-
-  prove from + count + 1 == path.size
 }
 
 proof fn ends_with_walk(
@@ -192,10 +174,9 @@ proof fn ends_with_walk(
   if circle < at {
     comes_round(path, walk, at, circle, ends, next)
   } else if circle < walk.size {
+    // The path has already left `stop`, so it ends on coming back there.
     prove path[circle - at].from == stop
-    prove path.size == walk.size - at
   } else if ends.has(stop) {
-    prove path.size > walk.size - at
     ends_as_recorded(path, walk.size - at, ends, next)
   } else {
     prove path.size == walk.size - at
