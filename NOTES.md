@@ -1,26 +1,39 @@
 # Notes
 
 ## Open questions about the spec
-- **Does a reservation stop only agreements, or every referral?** The spec calls these the issues that a book "refuses to give up", and later promises only that they're never handed away "by agreement". We stop every referral, since that makes both sentences true. So a reserved issue doesn't leave by location or membership either, and an agreed choice is a fact like any other.
-- **Which circle policies are there?** The spec names none. We offer four: the starting book keeps the issue, the first book that it referred to governs, the first book to be reached twice governs, or a named book does.
-- **Is an issue decided if a missing fact could change its path, but not its governing book?** We say no, and ask for the fact, since the spec speaks of changing "the referral" and the path is part of the answer.
-- **May we ask for a fact that turns out not to matter?** The spec only says that one that could matter is reported. We judge each rule alone, so if a `:has` and a `:lacks` on one missing fact lead to the same book, we still ask, and the issue is undecided until then. The same goes for a rule whose conditions contradict each other, and `all_missing` may have a fact from a book that only contradictory facts could lead to. The alternative is to try the combinations of the missing facts, which can take exponential time.
-- **Can a fact be partly known?** We say no: a fact's list of values is complete. So if you list one club that a player belongs to, a rule about any other club is taken to be false, and nothing is reported. The alternative is a way to mark a list as incomplete.
-- **Should the facts that only other starts need be collected too?** We leave them out of `all_missing`, and show in `elsewhere` just those that stop each start first. So settling the other starts may take more rounds. The alternative is one longer list, with facts that can't change your own answer.
-- **Is a start shown if we can't yet tell whether it would change the answer?** We say yes, so an undecided issue shows every other start, even one that must give the same answer. The alternative is to show only those that are known to differ, which would hide some that do.
-- **Is the rule that a path cites part of "the referral"?** We say no. If an earlier rule needs a missing fact but points to the same book, we cite the later one and don't ask. The alternative is to ask, and leave the issue undecided until then.
+- **Is a shielded agreement set aside if its choice names several books?** We say yes. Without the shield the rule would apply, and leave the issue undecided, so the shield is why the choice had no effect. The alternative is to list only a choice of one book.
+- **Are a final and an ordinary rule alike if both point to a name that isn't on the shelf, or to a book that the issue has left?** We say no, as for any other book, and ask for the fact that picks between them, though the outcome is the same either way. The alternative is to judge a book's rules by the shelf and the path.
 
 ## Rules that must always hold
-1. My issue goes where each book's first applicable rule sends it, and the path shows every referral.
-2. A circle of referrals always ends, and my starting book's policy says who governs.
+1. My issue goes where each book's first applicable rule sends it, and the path shows every referral. An agreement that's passed over doesn't apply, and no rule does after a final referral.
+2. A circle of referrals always ends, and my starting book's policy says who governs, even if a final referral closed it.
 3. An issue that my starting book reserves stays with it, whatever was agreed.
 4. An answer that I've been given can't be overturned by a fact that I hadn't supplied.
-5. I'm told of every missing fact that could change a referral from my starting book.
-6. If starting from another book could change the answer, I'm shown that book.
+5. I'm told of every missing fact that could change a referral from my starting book, or whether it's final.
+6. If starting from another book, under its own shields and policy, could change the answer, I'm shown that book.
 7. If I supply the facts that I was asked for, my issue waits for no more.
 8. My issue is decided once every fact that the books read is known, and each choice names one book on the shelf at most.
-9. My books are refused just when two share a name, or one mentions an unknown book or issue.
+9. My books are refused just when two share a name, or one mentions an unknown book or issue. That includes a shield, and an agreement's list.
+10. If my starting book shields an issue, no book's agreement has any effect on its path, its outcome or the facts that I'm asked for.
+11. The book that a final referral names governs, unless it closes a circle or isn't on the shelf.
+12. No agreement sends my issue to a book that it doesn't allow.
 
 ## Other rules
+- A reservation stops every referral from its book, and not just agreements.
+- There are four circle policies: the starting book keeps the issue, the first book that it referred to governs, the first book to be reached twice governs, or a named book does.
+- An issue is undecided if a missing fact could change its path, even if the same book would govern.
+- Each rule is judged alone, so a fact may be asked for that turns out not to matter: when rules cancel out, when a rule's conditions contradict each other, or when only contradictory facts lead to a book.
+- A fact can't be partly known. Its list of values is complete.
+- `all_missing` leaves out the facts that only other starts need, and `elsewhere` shows just those that stop each start first.
+- A start is shown unless the same book is known to govern from there, so an undecided issue shows every other start.
+- A fact isn't asked for if it could only change which rule a path cites.
 - Names of books, issues and facts, and facts' values, are compared exactly, including case and spaces.
 - A blank choice is a book's name like any other. Only an empty list says that nothing was agreed.
+- Any rule can be final. The book that it points to governs, with no look at its rules or reservations, and the path includes that referral. A final rule that points to its own book keeps the issue.
+- An agreement takes its book from a fact, and is always final. It may list the books that it allows, and is passed over if the one book that was chosen isn't listed. Other rules that take their book from a fact aren't agreements.
+- An agreement's missing choice is asked for even if its list is empty, since a choice of several books would leave the issue undecided.
+- A book's agreements are passed over for the issues that it shields, or that the starting book does.
+- A finding lists the agreements that were set aside, in path order and then rule order, for each book whose rules were read. One is listed if it comes before the book's first rule that certainly applies, and the known facts show that it would apply but for a shield or its list. The reason is the starting book's shield, or else this book's, or else the choice that isn't allowed.
+- Two rules that point to the same other book are alike only if both are final or neither is.
+- No fact is asked for on account of a shielded agreement, or of a book that only final referrals could reach.
+- An issue takes milliseconds on a shelf of 10,000 books, even if only some of them shield it.
