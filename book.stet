@@ -19,7 +19,13 @@ pub type Scope = all | only(List<Text>) | all_but(List<Text>)
 pub type Target = book(Text) | named_by(Text)
 
 // Refers the issues in its scope to its target, if all of its conditions hold.
-pub data Rule { issues: Scope = :all, when: List<Condition> = [], refer_to: Target }
+pub data Rule {
+  issues: Scope = :all,
+  when: List<Condition> = [],
+  refer_to: Target,
+  // Whether the book that it points to governs, with no look at that book's rules or reservations.
+  is_final: Bool = false,
+}
 
 // Who governs when the referrals come back to a book that they've already left. Only the starting
 // book's policy counts, even if that book isn't part of the circle.
@@ -48,6 +54,8 @@ pub type Direction =
   | keeps
   // Names another book, and gives the position of a rule that certainly sends the issue there.
   | refers(Text, Size)
+  // The same, for a final rule.
+  | refers_finally(Text, Size)
   // Names the fact that should have picked one book.
   | several_books(Text)
   | missing_facts(List<Text>)
@@ -55,8 +63,8 @@ pub type Direction =
 // Whether a rule applies, as far as the known facts can tell.
 type Truth = yes | no | unknown
 
-// What a rule's target comes to in one case.
-type Destination = book(Text) | several_books(Text) | nowhere | unknown
+// What a rule's target comes to in one case. Two rules are alike if they have the same one.
+type Destination = book(Text) | final_book(Text) | several_books(Text) | nowhere | unknown
 
 internal fn Book.direction(self, issue: Str, facts: Facts) -> Direction {
   claim (result is :reserves) == @reserves.has(issue)
@@ -66,7 +74,9 @@ internal fn Book.direction(self, issue: Str, facts: Facts) -> Direction {
     if completes(world, facts) { is_true_of(result, self, issue, world) }
   }
 
-  claim if result is :refers(to, at) { is_cited(at, self, issue, facts, to) }
+  claim if result is :refers(to, at) | :refers_finally(to, at) {
+    is_cited(at, self, issue, facts, to)
+  }
 
   // It leaves out no fact that matters: those that it asks for settle where the issue goes.
   claim settles(asked_for(result), self, issue, facts)
@@ -89,14 +99,14 @@ internal fn Book.direction(self, issue: Str, facts: Facts) -> Direction {
 
   certain = @rules.find_where(rule => rule.applies(issue, facts) == :yes)
   destination: Destination = match certain {
-    some(at) => @rules[at].refer_to.destination(facts)
+    some(at) => @destination(@rules[at], facts)
     none => :book(@name)
   }
 
   // An earlier rule that may apply only matters if it, or one after it, leads somewhere else.
   earlier = @rules[..(certain else @rules.size)]
   last_rival = earlier.find_last_where(rule => {
-    rule.applies(issue, facts) == :unknown and rule.refer_to.destination(facts) != destination
+    rule.applies(issue, facts) == :unknown and @destination(rule, facts) != destination
   })
 
   proof rivals_are_in_doubt(self, issue, facts, earlier.size, destination)
@@ -112,12 +122,14 @@ internal fn Book.direction(self, issue: Str, facts: Facts) -> Direction {
   at = certain else return :keeps
   match destination {
     :book(name) => if name == @name { :keeps } else { :refers(name, at) }
+    :final_book(name) => :refers_finally(name, at)
     :several_books(fact) => :several_books(fact)
     :nowhere | :unknown => panic("a rule that certainly applies has a destination")
   }
 }
 
-// Returns the books that the issue may go to next, or none if a missing fact could name any book.
+// Returns the books whose rules may be read next, or none if a missing fact could name any book.
+// That leaves out the books that only final rules point to.
 internal fn Book.possible_targets(self, issue: Str, facts: Facts) -> List<Text>? {
   claim if result is some(targets) { only_sends_to(targets, self, issue, facts) }
   claim every to: Text {
@@ -135,10 +147,12 @@ internal fn Book.possible_targets(self, issue: Str, facts: Facts) -> List<Text>?
 
     truth = rule.applies(issue, facts)
     if truth == :no { continue }
-    match rule.refer_to.destination(facts) {
-      :book(name) => targets.push(name)
-      :unknown => return none
-      :several_books(_) | :nowhere => {}
+    if not rule.is_final {
+      match rule.refer_to.destination(facts) {
+        :book(name) => targets.push(name)
+        :unknown => return none
+        :final_book(_) | :several_books(_) | :nowhere => {}
+      }
     }
 
     if truth == :yes {
@@ -149,6 +163,13 @@ internal fn Book.possible_targets(self, issue: Str, facts: Facts) -> List<Text>?
 
   proof targets_are_complete(self, issue, facts, targets, @rules.size)
   targets
+}
+
+// A rule that points to its own book keeps the issue, whether or not it's final.
+fn Book.destination(self, rule: Rule, facts: Facts) -> Destination {
+  destination = rule.refer_to.destination(facts)
+  if rule.is_final and destination is :book(name) and name != @name { return :final_book(name) }
+  destination
 }
 
 // Returns the facts that leave these rules in doubt, each once.
@@ -191,7 +212,7 @@ fn Rule.applies(self, issue: Str, facts: Facts) -> Truth {
   match @refer_to.destination(facts) {
     :nowhere => :no
     :unknown => :unknown
-    :book(_) | :several_books(_) => {
+    :book(_) | :final_book(_) | :several_books(_) => {
       if @when.all(condition => condition.truth(facts) == :yes) { :yes } else { :unknown }
     }
   }

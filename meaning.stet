@@ -17,9 +17,10 @@ internal spec fn completes(world: Facts, known: Facts) -> Bool {
 spec fn is_true_of(direction: Direction, book: Book, issue: Str, world: Facts) -> Bool {
   match direction {
     :reserves | :keeps => sends(book, issue, world, book.name)
-    :refers(to, at) => {
+    :refers(to, at) | :refers_finally(to, at) => {
       to != book.name
         and sends(book, issue, world, to)
+        and sends_finally(book, issue, world, to) == (direction is :refers_finally(_, _))
         and at < book.rules.size
         and fires(book.rules[at], issue, world)
         and names_only(book.rules[at].refer_to, world, to)
@@ -43,22 +44,35 @@ internal spec fn sends(book: Book, issue: Str, world: Facts, to: Str) -> Bool {
   names_only(book.rules[first].refer_to, world, to)
 }
 
+// Whether the book sends the issue to `to` by a final referral. Keeping an issue isn't one.
+internal spec fn sends_finally(book: Book, issue: Str, world: Facts, to: Str) -> Bool {
+  first = book.rules.find_where(rule => fires(rule, issue, world)) else return false
+  sends(book, issue, world, to) and to != book.name and is_final_rule(book.rules[first])
+}
+
+internal spec fn is_final_rule(rule: Rule) -> Bool { rule.is_final }
+
 // Whether the rule that decides takes its book from this fact, and the fact names several.
 internal spec fn is_torn(book: Book, issue: Str, world: Facts, fact: Str) -> Bool {
   first = book.rules.find_where(rule => fires(rule, issue, world)) else return false
   not book.reserves.has(issue)
     and book.rules[first].refer_to is :named_by(name)
     and name == fact
-    and world.get(fact) is some(names)
-    and any each in names { each != names[0] }
+    and names_several(world, fact)
+}
+
+spec fn names_several(world: Facts, fact: Str) -> Bool {
+  world.get(fact) is some(names) and any each in names { each != names[0] }
 }
 
 // Whether the rule at `at` is the first that certainly applies, and sends the issue to `to`
-// whatever the missing facts turn out to be.
+// whatever the missing facts turn out to be. The referral is then final just if that rule is.
 internal spec fn is_cited(at: Int, book: Book, issue: Str, known: Facts, to: Str) -> Bool {
   book.rules.find_where(rule => is_certain(rule, issue, known)) == at and every world: Facts {
     if completes(world, known) {
-      fires(book.rules[at], issue, world) and names_only(book.rules[at].refer_to, world, to)
+      fires(book.rules[at], issue, world)
+        and names_only(book.rules[at].refer_to, world, to)
+        and sends_finally(book, issue, world, to) == is_final_rule(book.rules[at])
     }
   }
 }
@@ -114,13 +128,15 @@ internal spec fn agree_on(facts: [Text], one: Facts, other: Facts) -> Bool {
   every fact in facts { one.get(fact) == other.get(fact) }
 }
 
-// Whether these facts, together with the known ones, leave no doubt where the book sends the issue.
+// Whether these facts, together with the known ones, leave no doubt where the book sends the issue,
+// or whether that's final.
 internal spec fn settles(asked: [Text], book: Book, issue: Str, known: Facts) -> Bool {
   every one: Facts {
     every other: Facts {
       every to: Text {
         if completes(one, known) and completes(other, known) and agree_on(asked, one, other) {
           sends(book, issue, one, to) == sends(book, issue, other, to)
+            and sends_finally(book, issue, one, to) == sends_finally(book, issue, other, to)
         }
       }
     }
@@ -153,23 +169,30 @@ spec fn first_certain(book: Book, issue: Str, known: Facts) -> Int {
   book.rules.find_where(rule => is_certain(rule, issue, known)) else book.rules.size
 }
 
-// Whether the rule at `at` may apply, and may lead somewhere else than the first certain rule does.
-// If no rule is certain, that's anywhere but the book itself.
+// Whether the rule at `at` may apply, and isn't alike with the first certain rule. If no rule is
+// certain, it has to be able to lead anywhere but the book itself.
 spec fn is_rival(at: Int, book: Book, issue: Str, known: Facts) -> Bool {
   certain = first_certain(book, issue, known)
   0 <= at < certain
     and not is_ruled_out(book.rules[at], issue, known)
     and not if certain < book.rules.size {
-      are_alike(book.rules[at].refer_to, book.rules[certain].refer_to, known)
+      are_alike(book.rules[at], book.rules[certain], book, known)
     } else {
       names_only(book.rules[at].refer_to, known, book.name)
     }
 }
 
-// Whether the two targets are the same, or are known to name the same book.
-spec fn are_alike(one: Target, other: Target, known: Facts) -> Bool {
-  one == other or any name: Text {
-    names_only(one, known, name) and names_only(other, known, name)
+// Whether two of the book's rules are known to name the same book, or are torn by the same fact.
+// If they name another book, both have to be final, or neither.
+spec fn are_alike(one: Rule, other: Rule, book: Book, known: Facts) -> Bool {
+  is_torn_alike = one.refer_to is :named_by(fact)
+    and other.refer_to == one.refer_to
+    and names_several(known, fact)
+
+  is_torn_alike or any name: Text {
+    names_only(one.refer_to, known, name)
+      and names_only(other.refer_to, known, name)
+      and (name == book.name or is_final_rule(one) == is_final_rule(other))
   }
 }
 
@@ -189,14 +212,15 @@ internal spec fn needs_nothing(book: Book, issue: Str, known: Facts) -> Bool {
   every fact: Text { not needs(book, issue, known, fact) }
 }
 
-// Whether a rule that may apply, and doesn't come too late, may point to `to`. A missing choice
-// could name any book.
+// Whether a rule that may apply, doesn't come too late and isn't final may point to `to`. A missing
+// choice could name any book.
 internal spec fn may_refer(book: Book, issue: Str, known: Facts, to: Str) -> Bool {
   opaque
 
   not book.reserves.has(issue) and any at, rule in book.rules {
     at <= first_certain(book, issue, known)
       and not is_ruled_out(rule, issue, known)
+      and not is_final_rule(rule)
       and may_name(rule.refer_to, known, to)
   }
 }

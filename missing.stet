@@ -3,15 +3,16 @@
 part proofs/missing
 
 import ./book {
-  Book, Facts, agree_on, asked_for, completes, may_refer, needs, needs_nothing, sends, settles,
+  Book, Facts, agree_on, asked_for, completes, may_refer, needs, needs_nothing, sends,
+  sends_finally, settles,
 }
 import ./referrals {
   Outcome, Referral, Trail, end_of, keeps_order, is_ending, is_on, is_path, keeps_to_path,
 }
 import ./shelf { Shelf }
 
-// Returns the missing facts of every book that the issue may reach, nearest first. Only the claims
-// use `trail`, which is what `follow` found.
+// Returns the missing facts of every book that the issue may reach without a final referral,
+// nearest first. Only the claims use `trail`, which is what `follow` found.
 internal fn missing_facts(
   shelf: Shelf,
   first: Book,
@@ -154,7 +155,7 @@ internal spec fn is_wanted(fact: Str, shelf: Shelf, start: Str, issue: Str, know
 // A count with no limit, unlike an Int's.
 internal spec data Steps { count: Int }
 
-// Whether a chain of possible referrals leads from the start to this book.
+// Whether a chain of possible referrals, none of them final, leads from the start to this book.
 internal spec fn may_reach(name: Str, shelf: Shelf, start: Str, issue: Str, known: Facts) -> Bool {
   opaque
 
@@ -178,7 +179,8 @@ internal spec fn may_reach_in(
 }
 
 // Whether these facts, together with the known ones, settle every referral from the start on. That
-// is, two worlds that agree on them take the issue along the same routes.
+// is, two worlds that agree on them take the issue along the same routes, and end them with the
+// same final referrals.
 internal spec fn settles_routes(
   asked: [Text],
   shelf: Shelf,
@@ -196,15 +198,27 @@ internal spec fn settles_routes(
             and route[0] == start
             and is_route(route, shelf, issue, one) {
           is_route(route, shelf, issue, other)
+            and ends_alike(route[route.size - 1], shelf, issue, one, other)
         }
       }
     }
   }
 }
 
-// Whether each book sends the issue to the next. A book that keeps it sends it to itself.
+// Whether each book sends the issue to the next, and not finally. A book that keeps it sends it to
+// itself.
 spec fn is_route(route: [Text], shelf: Shelf, issue: Str, world: Facts) -> Bool {
   every i in 1..route.size {
-    shelf.book(route[i - 1]) is some(book) and sends(book, issue, world, route[i])
+    shelf.book(route[i - 1]) is some(book)
+      and sends(book, issue, world, route[i])
+      and not sends_finally(book, issue, world, route[i])
+  }
+}
+
+// Whether a final referral that the book makes in one world is also made in the other.
+spec fn ends_alike(name: Str, shelf: Shelf, issue: Str, one: Facts, other: Facts) -> Bool {
+  book = shelf.book(name) else return true
+  every to: Text {
+    if sends_finally(book, issue, one, to) { sends_finally(book, issue, other, to) }
   }
 }

@@ -3,8 +3,8 @@
 part proofs/referrals
 
 import ./book {
-  Book, Facts, Rule, always_sends, asked_for, completes, has_one_way, is_about, is_cited, is_torn,
-  may_refer, mentions, needs, needs_nothing, sends, settles,
+  Book, Facts, Rule, always_sends, asked_for, completes, has_one_way, is_about, is_cited,
+  is_final_rule, is_torn, may_refer, mentions, needs, needs_nothing, sends, sends_finally, settles,
 }
 import ./shelf { Shelf }
 
@@ -20,6 +20,8 @@ pub type Reason =
   | kept
   // The referrals went in a circle, and the starting book's policy picked it.
   | circle
+  // A final referral named it, so its own rules and reservations weren't read.
+  | final_referral
 
 // How a path ends. Every case but the first leaves the issue undecided.
 pub type Outcome =
@@ -39,7 +41,7 @@ pub fn Outcome.book(self) -> Str? {
 internal data Trail { path: List<Referral>, outcome: Outcome }
 
 // What happens to a path when it reaches a book for the first time.
-internal type Step = refers(Text, Size) | stops(Outcome)
+internal type Step = refers(Text, Size) | refers_finally(Text, Size) | stops(Outcome)
 
 internal fn follow(shelf: Shelf, start: Book, issue: Str, facts: Facts) -> Trail {
   proved require shelf.book(start.name) == start
@@ -57,6 +59,7 @@ internal fn follow(shelf: Shelf, start: Book, issue: Str, facts: Facts) -> Trail
   var path = List<Referral>(), left = Set<Text>(), at = start.name
   while not left.has(at) {
     invariant at == end_of(path, start.name) and is_path(path, shelf, start.name, issue, facts)
+    invariant not ends_finally(path, shelf)
     invariant every name: Text { left.has(name) == has_left(path, name) }
     invariant if start.reserves.has(issue) { path.is_empty() }
     invariant if is_clear_case(shelf, issue, facts) { shelf.book(at) is not none }
@@ -73,6 +76,12 @@ internal fn follow(shelf: Shelf, start: Book, issue: Str, facts: Facts) -> Trail
         path.push(Referral { from: at, to, rule })
         at = to
       }
+      :refers_finally(to, rule) => {
+        proof stays_on_shelf(shelf, book, rule, issue, facts, to)
+        path.push(Referral { from: at, to, rule })
+        if not left.has(to) { return Trail { path, outcome: final_outcome(shelf, to) } }
+        return Trail { path, outcome: circle_outcome(start, path[0].to, to) }
+      }
       :stops(outcome) => return Trail { path, outcome }
     }
   }
@@ -83,11 +92,17 @@ internal fn follow(shelf: Shelf, start: Book, issue: Str, facts: Facts) -> Trail
 internal fn step_from(book: Book, issue: Str, facts: Facts) -> Step {
   match book.direction(issue, facts) {
     :refers(to, rule) => :refers(to, rule)
+    :refers_finally(to, rule) => :refers_finally(to, rule)
     :reserves => :stops(:governed(book.name, :reserved))
     :keeps => :stops(:governed(book.name, :kept))
     :missing_facts(missing) => :stops(:missing_facts(missing))
     :several_books(fact) => :stops(:several_books(fact))
   }
+}
+
+// Returns the outcome of a final referral that doesn't close a circle.
+internal fn final_outcome(shelf: Shelf, to: Str) -> Outcome {
+  if shelf.book(to) is none { :unknown_book(to) } else { :governed(to, :final_referral) }
 }
 
 internal fn circle_outcome(start: Book, first_referred: Str, first_repeated: Str) -> Outcome {
@@ -104,7 +119,8 @@ internal fn circle_outcome(start: Book, first_referred: Str, first_repeated: Str
 // The claims are written in these terms.
 
 // Whether the referrals lead on from the start, leave no book twice, and are each what that book's
-// rules say, whatever the missing facts turn out to be. Each also has to cite the right rule.
+// rules say, whatever the missing facts turn out to be. Each also has to cite the right rule, and
+// only the last may be final.
 internal spec fn is_path(
   path: [Referral],
   shelf: Shelf,
@@ -113,7 +129,9 @@ internal spec fn is_path(
   known: Facts,
 ) -> Bool {
   (path.size == 0 or path[0].from == start)
-    and (every i in 1..path.size { path[i].from == path[i - 1].to })
+    and (every i in 1..path.size {
+      path[i].from == path[i - 1].to and not is_final(path[i - 1], shelf)
+    })
     and path.all_distinct(referral => referral.from)
     and every referral in path {
       referral.to != referral.from
@@ -144,6 +162,10 @@ internal spec fn is_ending(
   }
 
   book = shelf.book(end) else return outcome is :unknown_book(name) and name == end
+  if ends_finally(path, shelf) {
+    return outcome is :governed(name, :final_referral) and name == end
+  }
+
   (outcome is :missing_facts(_)) != needs_nothing(book, issue, known) and match outcome {
     :governed(name, reason) => {
       name == end
@@ -191,6 +213,8 @@ internal spec fn takes_steps(
   (every referral in trail.path { is_step(referral, shelf, issue, known) })
     and if has_left(trail.path, end) {
       trail.outcome == circle_outcome(start, trail.path[0].to, end)
+    } else if ends_finally(trail.path, shelf) {
+      trail.outcome == final_outcome(shelf, end)
     } else if shelf.book(end) is some(last) {
       step_from(last, issue, known) == :stops(trail.outcome)
     } else {
@@ -200,7 +224,23 @@ internal spec fn takes_steps(
 
 spec fn is_step(referral: Referral, shelf: Shelf, issue: Str, known: Facts) -> Bool {
   shelf.book(referral.from) is some(book)
-    and step_from(book, issue, known) == :refers(referral.to, referral.rule)
+    and step_from(book, issue, known)
+      == if is_final(referral, shelf) {
+        :refers_finally(referral.to, referral.rule)
+      } else {
+        :refers(referral.to, referral.rule)
+      }
+}
+
+// Whether the rule that the referral cites is final.
+internal spec fn is_final(referral: Referral, shelf: Shelf) -> Bool {
+  shelf.book(referral.from) is some(book)
+    and book.rules.get(referral.rule) is some(rule)
+    and is_final_rule(rule)
+}
+
+internal spec fn ends_finally(path: [Referral], shelf: Shelf) -> Bool {
+  path.size > 0 and is_final(path[path.size - 1], shelf)
 }
 
 // Whether every fact that the books read on this issue is known, and each that a rule takes its

@@ -5,8 +5,8 @@ part proofs/survey
 
 import ./book { Book, Facts }
 import ./referrals {
-  Outcome, Referral, Trail, circle_outcome, end_of, follow, has_left, is_path, step_from,
-  takes_steps,
+  Outcome, Referral, Trail, circle_outcome, end_of, ends_finally, final_outcome, follow, has_left,
+  is_path, step_from, takes_steps,
 }
 import ./shelf { Shelf }
 
@@ -14,12 +14,17 @@ import ./shelf { Shelf }
 type Links = Map<Text, Text>
 
 internal type Survey {
-  // The book that each one refers the issue to.
+  // The book that each one refers the issue to, unless that referral is final.
   next: Links,
-  // Where the path from each of those books ends.
+  // Where those links lead from each of those books, in the end.
   ends: Links,
-  // For each of the other books, the outcome of a path that reaches it.
+  // For each of the other books, the outcome of a path that reaches it and closes no circle.
   stops: Map<Text, Outcome>,
+  // The book that each final referral names.
+  finals: Links,
+  // Like `ends`, for the paths that end with a final referral, except that a path is cut short if
+  // it comes to the book that its final referral names. So those are the ones that close a circle.
+  cut_ends: Links,
 }
   claim every name: Text { @ends.has(name) == @next.has(name) }
   claim has_right_ends(@ends, @next)
@@ -33,24 +38,30 @@ internal fn Survey.new(shelf: Shelf, issue: Str, facts: Facts) -> Survey {
   }
 
   names = shelf.names()
-  var next = Links(), stops = Map<Text, Outcome>()
+  var next = Links(), finals = Links(), stops = Map<Text, Outcome>()
   for at, name in names {
     invariant every each: Text {
       if names[..at].has(each) {
-        has_step(each, next, stops, shelf, issue, facts)
+        has_step(each, next, finals, stops, shelf, issue, facts)
       } else {
-        not next.has(each) and not stops.has(each)
+        not next.has(each) and not finals.has(each) and not stops.has(each)
       }
     }
 
     book = shelf.book(name) else panic("the shelf has a book for each of its names")
     match step_from(book, issue, facts) {
       :refers(to, _) => next[name] = to
+      :refers_finally(to, _) => {
+        finals[name] = to
+        stops[name] = final_outcome(shelf, to)
+      }
       :stops(outcome) => stops[name] = outcome
     }
   }
 
-  survey = Survey { ends: path_ends(next), next, stops }
+  ends = path_ends(next)
+  cut_ends = path_ends(cut_links(next, ends, finals))
+  survey = Survey { next, ends, stops, finals, cut_ends }
   prove every start: Book {
     if shelf.book(start.name) == start {
       survey.outcome(start) == follow(shelf, start, issue, facts).outcome
@@ -65,10 +76,25 @@ internal fn Survey.new(shelf: Shelf, issue: Str, facts: Facts) -> Survey {
 internal fn Survey.outcome(self, start: Book) -> Outcome {
   first_referred = @next.get(start.name) else return @stop_at(start.name)
   end = @ends[start.name]
-  if @next.has(end) { circle_outcome(start, first_referred, end) } else { @stop_at(end) }
+  if @next.has(end) { return circle_outcome(start, first_referred, end) }
+  if @finals.get(end) is some(named) and named == (@cut_ends.get(start.name) else start.name) {
+    return circle_outcome(start, first_referred, named)
+  }
+
+  @stop_at(end)
 }
 
 fn Survey.stop_at(self, name: Str) -> Outcome { @stops.get(name) else :unknown_book(name) }
+
+// Returns the links that lead to a final referral, except the one from the book that it names.
+fn cut_links(next: Links, ends: Links, finals: Links) -> Links {
+  var links = Links()
+  for name, end in ends {
+    if finals.get(end) is some(named) and named != name { links[name] = next[name] }
+  }
+
+  links
+}
 
 // Returns where the path from each book ends. That's a name that leads nowhere, or else the first
 // book to be reached twice. Each book is only walked through once.

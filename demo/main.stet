@@ -42,6 +42,7 @@ fn describe(outcome: Outcome) -> Text {
     :governed(book, :reserved) => "{book} governs, since it reserves the issue"
     :governed(book, :kept) => "{book} governs"
     :governed(book, :circle) => "{book} governs, after a circle"
+    :governed(book, :final_referral) => "{book} governs, by a final referral"
     :missing_facts(facts) => "undecided without {facts.join(", ")}"
     :unknown_book(book) => "undecided, since there's no book named {book}"
     :several_books(fact) => "undecided, since {fact} names several books"

@@ -9,7 +9,8 @@ spec fn is_held_up_by(rule: Rule, issue: Str, known: Facts, fact: Str) -> Bool {
 
 spec fn goes_to(destination: Destination, book: Book, issue: Str, world: Facts) -> Bool {
   every to: Text {
-    sends(book, issue, world, to) == (destination is :book(name) and name == to)
+    sends(book, issue, world, to) == (destination is :book(name) | :final_book(name) and name == to)
+      and sends_finally(book, issue, world, to) == (destination is :final_book(name) and name == to)
   }
 }
 
@@ -28,11 +29,11 @@ spec fn has_no_rival(
     and (every at in 0..certain { book.rules[at].applies(issue, known) != :yes })
     and (every at in from..certain {
       book.rules[at].applies(issue, known) == :no
-        or book.rules[at].refer_to.destination(known) == destination
+        or book.destination(book.rules[at], known) == destination
     })
     and if certain < book.rules.size {
       book.rules[certain].applies(issue, known) == :yes
-        and book.rules[certain].refer_to.destination(known) == destination
+        and book.destination(book.rules[certain], known) == destination
     } else {
       destination is :book(name) and name == book.name
     }
@@ -59,27 +60,28 @@ proof fn rivals_are_in_doubt(
     is_rival(at, book, issue, known)
       == (at < certain
         and book.rules[at].applies(issue, known) == :unknown
-        and book.rules[at].refer_to.destination(known) != destination)
+        and book.destination(book.rules[at], known) != destination)
   }
 
   if certain < book.rules.size {
     prove every rule in book.rules {
       if rule.applies(issue, known) != :no {
-        are_alike(rule.refer_to, book.rules[certain].refer_to, known)
-          == (rule.refer_to.destination(known) == destination)
+        are_alike(rule, book.rules[certain], book, known)
+          == (book.destination(rule, known) == destination)
       }
     } by {
-      alike_targets_meet(rule.refer_to, book.rules[certain].refer_to, known)
+      alike_rules_meet(rule, book.rules[certain], book, known)
     }
   }
 }
 
-proof fn alike_targets_meet(one: Target, other: Target, known: Facts) {
-  require one.destination(known) != :nowhere, names_any(other, known)
+proof fn alike_rules_meet(one: Rule, other: Rule, book: Book, known: Facts) {
+  require one.refer_to.destination(known) != :nowhere, names_any(other.refer_to, known)
 
-  claim are_alike(one, other, known) == (one.destination(known) == other.destination(known))
+  claim are_alike(one, other, book, known)
+    == (book.destination(one, known) == book.destination(other, known))
 
-  if one.destination(known) is :book(name) { prove names_only(one, known, name) }
+  if one.refer_to.destination(known) is :book(name) { prove names_only(one.refer_to, known, name) }
 }
 
 proof fn no_rival_wins(
@@ -135,6 +137,7 @@ proof fn rivals_settle(
       every to: Text {
         if completes(one, known) and completes(other, known) and agree_on(asked, one, other) {
           sends(book, issue, one, to) == sends(book, issue, other, to)
+            and sends_finally(book, issue, one, to) == sends_finally(book, issue, other, to)
         }
       }
     }
@@ -178,12 +181,12 @@ internal spec fn asked_for(direction: Direction) -> [Text] {
   if direction is :missing_facts(missing) { missing } else { [] }
 }
 
-// Whether the book can only keep the issue, or send it to one of the targets.
+// Whether the book can only keep the issue, make a final referral, or send it to a target.
 internal spec fn only_sends_to(targets: [Text], book: Book, issue: Str, known: Facts) -> Bool {
   every world: Facts {
     every to: Text {
       if completes(world, known) and sends(book, issue, world, to) {
-        to == book.name or targets.has(to)
+        to == book.name or sends_finally(book, issue, world, to) or targets.has(to)
       }
     }
   }
@@ -191,11 +194,13 @@ internal spec fn only_sends_to(targets: [Text], book: Book, issue: Str, known: F
 
 spec fn lists_targets(targets: [Text], rules: [Rule], issue: Str, known: Facts) -> Bool {
   every rule in rules {
-    rule.applies(issue, known) == :no or match rule.refer_to.destination(known) {
-      :book(name) => targets.has(name)
-      :several_books(_) => true
-      :nowhere | :unknown => false
-    }
+    rule.applies(issue, known) == :no
+      or is_final_rule(rule)
+      or match rule.refer_to.destination(known) {
+        :book(name) => targets.has(name)
+        :several_books(_) => true
+        :final_book(_) | :nowhere | :unknown => false
+      }
   }
 }
 
@@ -212,6 +217,7 @@ internal proof fn has_one_way(book: Book, issue: Str, known: Facts, to: Text) {
   require needs_nothing(book, issue, known), may_refer(book, issue, known, to)
 
   claim every other: Text { sends(book, issue, known, other) == (other == to) }
+  claim not sends_finally(book, issue, known, to)
   claim every fact: Text { not is_torn(book, issue, known, fact) }
 
   prove every at in 0..book.rules.size { not is_rival(at, book, issue, known) } by {
@@ -248,20 +254,28 @@ proof fn was_rivaled(at: Int, book: Book, issue: Str, known: Facts, more: Facts)
 
   rules_stay_settled(book, issue, known, more)
   if first_certain(book, issue, more) < book.rules.size {
-    spec one = book.rules[at].refer_to
-    spec other = book.rules[first_certain(book, issue, more)].refer_to
-    prove not (names_only(one, more, book.name) and names_only(other, more, book.name))
+    spec one = book.rules[at]
+    spec other = book.rules[first_certain(book, issue, more)]
+    prove not (names_only(one.refer_to, more, book.name)
+      and names_only(other.refer_to, more, book.name))
     if first_certain(book, issue, known) < book.rules.size {
-      alike_through(one, other, book.rules[first_certain(book, issue, known)].refer_to, known, more)
+      alike_through(one, other, book.rules[first_certain(book, issue, known)], book, known, more)
     }
   }
 }
 
-proof fn alike_through(one: Target, other: Target, shared: Target, known: Facts, more: Facts) {
-  require completes(more, known), names_any(shared, known)
+proof fn alike_through(
+  one: Rule,
+  other: Rule,
+  shared: Rule,
+  book: Book,
+  known: Facts,
+  more: Facts,
+) {
+  require completes(more, known), names_any(shared.refer_to, known)
 
-  claim if are_alike(one, shared, known) and are_alike(other, shared, known) {
-    are_alike(one, other, more)
+  claim if are_alike(one, shared, book, known) and are_alike(other, shared, book, known) {
+    are_alike(one, other, book, more)
   }
 }
 

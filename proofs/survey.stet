@@ -2,19 +2,24 @@
 
 part of survey
 
-// Whether the book's step is in the right one of the two maps. A name with no book is in neither.
+// Whether the book's step is in the right maps. A name with no book is in none.
 spec fn has_step(
   name: Text,
   next: Links,
+  finals: Links,
   stops: Map<Text, Outcome>,
   shelf: Shelf,
   issue: Str,
   known: Facts,
 ) -> Bool {
-  book = shelf.book(name) else return not next.has(name) and not stops.has(name)
+  book =
+    shelf.book(name) else return not next.has(name) and not finals.has(name) and not stops.has(name)
   match step_from(book, issue, known) {
-    :refers(to, _) => next.get(name) == to and not stops.has(name)
-    :stops(outcome) => stops.get(name) == outcome and not next.has(name)
+    :refers(to, _) => next.get(name) == to and not finals.has(name) and not stops.has(name)
+    :refers_finally(to, _) => {
+      finals.get(name) == to and stops.get(name) == final_outcome(shelf, to) and not next.has(name)
+    }
+    :stops(outcome) => stops.get(name) == outcome and not next.has(name) and not finals.has(name)
   }
 }
 
@@ -27,7 +32,7 @@ proof fn agrees_with_trail(
   known: Facts,
 ) {
   require every name: Text {
-    has_step(name, survey.next, survey.stops, shelf, issue, known)
+    has_step(name, survey.next, survey.finals, survey.stops, shelf, issue, known)
   }
 
   require is_path(trail.path, shelf, start.name, issue, known)

@@ -9,6 +9,8 @@ pub fn to_if(book: Str, fact: Str) -> Rule {
   Rule { when: [:has(fact, "yes")], refer_to: :book(book) }
 }
 
+pub fn final(rule: Rule) -> Rule { Rule { ..rule, is_final: true } }
+
 pub fn book(name: Str, rules: List<Rule> = [], on_circle: CirclePolicy = :keep) -> Book {
   Book { name, on_circle, rules }
 }

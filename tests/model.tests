@@ -3,7 +3,8 @@
 
 import random
 import rulebook {
-  Book, CirclePolicy, Condition, Facts, Finding, Outcome, Rule, Scope, Shelf, Target, decide,
+  Book, CirclePolicy, Condition, Facts, Finding, Outcome, Reason, Rule, Scope, Shelf, Target,
+  decide,
 }
 import ./helpers { stops }
 
@@ -22,35 +23,43 @@ const fact_values: List<List<Text>> = [
   ["z"],
 ]
 
-// The books that an issue was referred to, and the one that governs it, if any does.
-data Answer { stops: List<Text>, governing: Text? }
+// The books that an issue was referred to, and the one that governs it and why, if any does.
+data Answer { stops: List<Text>, governing: Text?, reason: Reason? }
 
-// Returns the books that the first applicable rule names, or else the book's own name.
-fn next_books(book: Book, issue: Str, world: Facts) -> List<Text> {
-  if book.reserves.has(issue) { return [book.name] }
+// Returns the books that the first applicable rule names, or else the book's own name, and whether
+// that rule is final.
+fn next_books(book: Book, issue: Str, world: Facts) -> (List<Text>, Bool) {
   for rule in book.rules {
     if rule.issues is :only(listed) and not listed.has(issue) { continue }
     if rule.issues is :all_but(listed) and listed.has(issue) { continue }
     if rule.when.any(test => test is :has(fact, value) and not world[fact].has(value)) { continue }
     if rule.when.any(test => test is :lacks(fact, value) and world[fact].has(value)) { continue }
     match rule.refer_to {
-      :book(name) => return [name]
-      :named_by(fact) => if not world[fact].is_empty() { return Set.of(world[fact]).keys() }
+      :book(name) => return ([name], rule.is_final)
+      :named_by(fact) => if not world[fact].is_empty() {
+        return (Set.of(world[fact]).keys(), rule.is_final)
+      }
     }
   }
 
-  [book.name]
+  ([book.name], false)
 }
 
 fn model(books: [Book], start: Book, issue: Str, world: Facts) -> Answer {
-  var route: List<Text> = [start.name]
+  var route: List<Text> = [start.name], was_final = false
   loop {
     here = route[route.size - 1]
-    undecided = Answer { stops: copy route[1..], governing: none }
+    undecided = Answer { stops: copy route[1..], governing: none, reason: none }
     book = books.first_where(book => book.name == here) else return undecided
-    [next] = next_books(book, issue, world) else return undecided
-    if next == here { return Answer { ..undecided, governing: here } }
+    governed = Answer { ..undecided, governing: here }
+    if was_final { return Answer { ..governed, reason: :final_referral } }
+    if book.reserves.has(issue) { return Answer { ..governed, reason: :reserved } }
 
+    (named, is_final) = next_books(book, issue, world)
+    [next] = named else return undecided
+    if next == here { return Answer { ..governed, reason: :kept } }
+
+    was_final = is_final
     is_circle = route.has(next)
     route.push(next)
     if is_circle {
@@ -61,7 +70,7 @@ fn model(books: [Book], start: Book, issue: Str, world: Facts) -> Answer {
         :fall_back_to(name) => name
       }
 
-      return Answer { stops: copy route[1..], governing }
+      return Answer { stops: copy route[1..], governing, reason: :circle }
     }
   }
 }
@@ -83,7 +92,7 @@ fn with_fact(take facts: Facts, fact: Str, values: List<Text>) -> Facts {
 
 fn pick(edit rng: random.Rng, choices: [Text]) -> Text { choices[rng.below(choices.size)] }
 
-fn random_rule(edit rng: random.Rng) -> Rule {
+fn random_rule(edit rng: random.Rng, is_plain: Bool) -> Rule {
   var when = List<Condition>()
   for _ in 0..rng.below(3) {
     fact = pick(edit rng, fact_names)
@@ -103,10 +112,11 @@ fn random_rule(edit rng: random.Rng) -> Rule {
     :book(pick(edit rng, names))
   }
 
-  Rule { issues: scope, when, refer_to }
+  Rule { issues: scope, when, refer_to, is_final: not is_plain and rng.below(4) == 0 }
 }
 
-fn random_book(edit rng: random.Rng, name: Str) -> Book {
+// A plain book has only ordinary referrals and reservations.
+fn random_book(edit rng: random.Rng, name: Str, is_plain: Bool) -> Book {
   on_circle: CirclePolicy = match rng.below(4) {
     0 => :keep
     1 => :first_referred
@@ -115,7 +125,7 @@ fn random_book(edit rng: random.Rng, name: Str) -> Book {
   }
 
   var book = Book { name, on_circle }
-  for _ in 0..rng.below(5) { book.rules.push(random_rule(edit rng)) }
+  for _ in 0..rng.below(5) { book.rules.push(random_rule(edit rng, is_plain)) }
   if rng.below(5) == 0 { book.reserves.push(pick(edit rng, issues)) }
   book
 }
@@ -144,7 +154,8 @@ fn check_finding(finding: Finding, books: [Book], start: Book, known: Facts) {
     // No missing fact overturns what was found.
     expect answer.stops.first_items(finding.path.size) == stops(finding)
     if finding.outcome is not :missing_facts(_) {
-      expect answer == Answer { stops: stops(finding), governing: finding.outcome.book() }
+      reason: Reason? = if finding.outcome is :governed(_, why) { why } else { none }
+      expect answer == Answer { stops: stops(finding), governing: finding.outcome.book(), reason }
     }
 
     // The answer depends on no missing fact but those that were reported.
@@ -190,9 +201,9 @@ fn check_second_round(
   }
 }
 
-fn check_random_case(edit rng: random.Rng) {
+fn check_random_case(edit rng: random.Rng, is_plain: Bool) {
   var books = List<Book>()
-  for name in names { books.push(random_book(edit rng, name)) }
+  for name in names { books.push(random_book(edit rng, name, is_plain)) }
   known = random_facts(edit rng)
   shelf = Shelf(issues, books)
   for start in books {
@@ -207,5 +218,10 @@ fn check_random_case(edit rng: random.Rng) {
 test "every finding agrees with the model, however the missing facts are filled in" (seed: u64) {
   // Some shapes are rare, such as a circle that leaves the start out, so a seed makes many cases.
   var rng = random.new(seed)
-  for _ in 0..20 { check_random_case(edit rng) }
+  for _ in 0..20 { check_random_case(edit rng, is_plain: true) }
+}
+
+test "so does every finding from books that use all the forms of rule" (seed: u64) {
+  var rng = random.new(seed)
+  for _ in 0..20 { check_random_case(edit rng, is_plain: false) }
 }
