@@ -14,9 +14,16 @@ pub type Condition = has(Text, Text) | lacks(Text, Text)
 // The issues that a rule is about.
 pub type Scope = all | only(List<Text>) | all_but(List<Text>)
 
-// Where a rule sends an issue: to a fixed book, or to the one that a fact names, such as an agreed
-// choice. If that fact is known to have no value, the rule doesn't apply.
-pub type Target = book(Text) | named_by(Text)
+// Where a rule sends an issue. If it takes its book from a fact that's known to have no value, the
+// rule doesn't apply.
+pub type Target =
+  | book(Text)
+  // The book that this fact names, such as the club that a player belongs to.
+  | named_by(Text)
+  // The book that the parties chose, which this fact names. That makes the rule an agreement.
+  | agreed(Text)
+  // The same, but the rule is passed over if they chose one book and this list doesn't have it.
+  | agreed_among(Text, List<Text>)
 
 // Refers the issues in its scope to its target, if all of its conditions hold.
 pub data Rule {
@@ -24,6 +31,7 @@ pub data Rule {
   when: List<Condition> = [],
   refer_to: Target,
   // Whether the book that it points to governs, with no look at that book's rules or reservations.
+  // An agreement is final whatever this says.
   is_final: Bool = false,
 }
 
@@ -147,7 +155,7 @@ internal fn Book.possible_targets(self, issue: Str, facts: Facts) -> List<Text>?
 
     truth = rule.applies(issue, facts)
     if truth == :no { continue }
-    if not rule.is_final {
+    if not rule.ends_path() {
       match rule.refer_to.destination(facts) {
         :book(name) => targets.push(name)
         :unknown => return none
@@ -168,7 +176,7 @@ internal fn Book.possible_targets(self, issue: Str, facts: Facts) -> List<Text>?
 // A rule that points to its own book keeps the issue, whether or not it's final.
 fn Book.destination(self, rule: Rule, facts: Facts) -> Destination {
   destination = rule.refer_to.destination(facts)
-  if rule.is_final and destination is :book(name) and name != @name { return :final_book(name) }
+  if rule.ends_path() and destination is :book(name) and name != @name { return :final_book(name) }
   destination
 }
 
@@ -197,7 +205,7 @@ fn Rule.missing_facts(self, facts: Facts) -> List<Text> {
   }
 
   var mentioned: List<Text> = @when.map(condition => copy condition.fact())
-  if @refer_to is :named_by(fact) { mentioned.push(fact) }
+  if @refer_to.fact() is some(fact) { mentioned.push(fact) }
   mentioned.filter(fact => not facts.has(fact))
 }
 
@@ -205,6 +213,7 @@ fn Rule.applies(self, issue: Str, facts: Facts) -> Truth {
   claim (result == :yes) == is_certain(self, issue, facts)
   claim (result == :no) == is_ruled_out(self, issue, facts)
 
+  if @refer_to.refused_choice(facts) is not none { return :no }
   if not @issues.covers(issue) or @when.any(condition => condition.truth(facts) == :no) {
     return :no
   }
@@ -217,6 +226,10 @@ fn Rule.applies(self, issue: Str, facts: Facts) -> Truth {
     }
   }
 }
+
+fn Rule.is_agreement(self) -> Bool { @refer_to is :agreed(_) | :agreed_among(_, _) }
+
+fn Rule.ends_path(self) -> Bool { @is_final or @is_agreement() }
 
 fn Scope.covers(self, issue: Str) -> Bool {
   match self {
@@ -242,10 +255,24 @@ fn Condition.truth(self, facts: Facts) -> Truth {
   if holds { :yes } else { :no }
 }
 
+fn Target.fact(self) -> Str? {
+  match self {
+    :book(_) => none
+    :named_by(fact) | :agreed(fact) | :agreed_among(fact, _) => fact
+  }
+}
+
+// Returns the one book that was chosen, if this is an agreement that doesn't allow it.
+fn Target.refused_choice(self, facts: Facts) -> Text? {
+  :agreed_among(_, allowed) = self else return none
+  :book(choice) = @destination(facts) else return none
+  if allowed.has(choice) { none } else { choice }
+}
+
 fn Target.destination(self, facts: Facts) -> Destination {
   match self {
     :book(name) => :book(name)
-    :named_by(fact) => {
+    :named_by(fact) | :agreed(fact) | :agreed_among(fact, _) => {
       names = facts.get(fact) else return :unknown
       first = names.first() else return :nowhere
       if names.all(name => name == first) { :book(first) } else { :several_books(fact) }

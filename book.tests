@@ -1,4 +1,4 @@
-const by_agreement = Rule { refer_to: :named_by("agreed") }
+const by_fact = Rule { refer_to: :named_by("agreed") }
 const abroad = Rule { when: [:lacks("venue", "home")], refer_to: :book("host") }
 const for_members = Rule { when: [:has("member of", "league")], refer_to: :book("league") }
 
@@ -19,7 +19,7 @@ test "a book keeps an issue that no rule refers" {
 }
 
 test "a rule that points to its own book keeps the issue, and hides the later rules" {
-  expect direction([by_agreement, abroad], [("agreed", ["club"])]) == :keeps
+  expect direction([by_fact, abroad], [("agreed", ["club"])]) == :keeps
 }
 
 test "a rule only covers the issues in its scope" {
@@ -31,47 +31,42 @@ test "a rule only covers the issues in its scope" {
 }
 
 test "an agreed choice has to name one book" {
-  expect direction([by_agreement], [("agreed", ["host"])]) == :refers("host", 0)
-  expect direction([by_agreement], [("agreed", ["host", "host"])]) == :refers("host", 0)
-  expect direction([by_agreement], [("agreed", ["host", "league"])]) == :several_books("agreed")
+  expect direction([by_fact], [("agreed", ["host"])]) == :refers("host", 0)
+  expect direction([by_fact], [("agreed", ["host", "host"])]) == :refers("host", 0)
+  expect direction([by_fact], [("agreed", ["host", "league"])]) == :several_books("agreed")
 }
 
 test "knowing that nothing was agreed isn't the same as not knowing" {
-  rules: List<Rule> = [by_agreement, abroad]
+  rules: List<Rule> = [by_fact, abroad]
   expect direction(rules, [("agreed", []), ("venue", ["away"])]) == :refers("host", 1)
   expect direction(rules, [("venue", ["away"])]) == :missing_facts(["agreed"])
 }
 
 test "a reserved issue stays, and needs no facts" {
-  book = Book {
-    name: "club",
-    on_circle: :keep,
-    rules: [by_agreement, abroad],
-    reserves: ["safety"],
-  }
+  book = Book { name: "club", on_circle: :keep, rules: [by_fact, abroad], reserves: ["safety"] }
 
   expect book.direction("safety", Map.of_pairs([("agreed", ["host"])])) == :reserves
   expect book.direction("safety", Map()) == :reserves
 }
 
 test "each missing fact is reported once, in the order of the rules" {
-  expect direction([abroad, by_agreement, for_members, abroad], [])
+  expect direction([abroad, by_fact, for_members, abroad], [])
     == :missing_facts(["venue", "agreed", "member of"])
 }
 
 test "a fact isn't asked for if its rule is ruled out, or comes too late" {
   both = Rule { when: [:has("member of", "league"), :has("venue", "home")], refer_to: :book("x") }
-  expect direction([both, abroad, by_agreement], [("venue", ["away"])]) == :refers("host", 1)
+  expect direction([both, abroad, by_fact], [("venue", ["away"])]) == :refers("host", 1)
 }
 
 test "a fact isn't asked for if the issue goes to the same book either way" {
-  expect direction([abroad, by_agreement], [("agreed", ["host"])]) == :refers("host", 1)
+  expect direction([abroad, by_fact], [("agreed", ["host"])]) == :refers("host", 1)
   expect direction([Rule { ..abroad, refer_to: :book("club") }], []) == :keeps
-  expect direction([for_members, abroad, by_agreement], [("agreed", ["host"])])
+  expect direction([for_members, abroad, by_fact], [("agreed", ["host"])])
     == :missing_facts(["member of"])
 }
 
 test "but it is if its rule could hide one that leads elsewhere" {
-  expect direction([abroad, for_members, by_agreement], [("agreed", ["host"])])
+  expect direction([abroad, for_members, by_fact], [("agreed", ["host"])])
     == :missing_facts(["venue", "member of"])
 }

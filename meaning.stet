@@ -50,14 +50,17 @@ internal spec fn sends_finally(book: Book, issue: Str, world: Facts, to: Str) ->
   sends(book, issue, world, to) and to != book.name and is_final_rule(book.rules[first])
 }
 
-internal spec fn is_final_rule(rule: Rule) -> Bool { rule.is_final }
+internal spec fn is_final_rule(rule: Rule) -> Bool { rule.is_final or is_an_agreement(rule) }
+
+internal spec fn is_an_agreement(rule: Rule) -> Bool {
+  rule.refer_to is :agreed(_) | :agreed_among(_, _)
+}
 
 // Whether the rule that decides takes its book from this fact, and the fact names several.
 internal spec fn is_torn(book: Book, issue: Str, world: Facts, fact: Str) -> Bool {
   first = book.rules.find_where(rule => fires(rule, issue, world)) else return false
   not book.reserves.has(issue)
-    and book.rules[first].refer_to is :named_by(name)
-    and name == fact
+    and choice_of(book.rules[first].refer_to) == fact
     and names_several(world, fact)
 }
 
@@ -78,6 +81,11 @@ internal spec fn is_cited(at: Int, book: Book, issue: Str, known: Facts, to: Str
 }
 
 spec fn fires(rule: Rule, issue: Str, world: Facts) -> Bool {
+  would_fire(rule, issue, world) and not is_disallowed(rule.refer_to, world)
+}
+
+// Whether the rule applies, or would if it weren't for its list.
+spec fn would_fire(rule: Rule, issue: Str, world: Facts) -> Bool {
   is_about(rule, issue)
     and names_any(rule.refer_to, world)
     and every condition in rule.when { is_met(condition, world) }
@@ -98,23 +106,36 @@ spec fn is_met(condition: Condition, world: Facts) -> Bool {
   }
 }
 
+// Returns the fact that the target takes its book from, if there is one.
+internal spec fn choice_of(target: Target) -> Text? {
+  if target is :named_by(fact) | :agreed(fact) | :agreed_among(fact, _) { fact } else { none }
+}
+
+// Whether one book was chosen, and the target has a list that leaves it out.
+spec fn is_disallowed(target: Target, world: Facts) -> Bool {
+  target is :agreed_among(fact, allowed)
+    and world.get(fact) is some(names)
+    and names.size > 0
+    and not names_several(world, fact)
+    and not allowed.has(names[0])
+}
+
 spec fn names_any(target: Target, world: Facts) -> Bool {
-  match target {
-    :book(_) => true
-    :named_by(fact) => world.get(fact) is some(names) and names.size > 0
-  }
+  fact = choice_of(target) else return true
+  world.get(fact) is some(names) and names.size > 0
 }
 
 spec fn names_only(target: Target, world: Facts, to: Str) -> Bool {
   match target {
     :book(name) => name == to
-    :named_by(fact) => world.get(fact) is some(names) and every name in names { name == to }
+    :named_by(fact) | :agreed(fact) | :agreed_among(fact, _) => {
+      world.get(fact) is some(names) and every name in names { name == to }
+    }
   }
 }
 
 internal spec fn mentions(rule: Rule, fact: Str) -> Bool {
-  (rule.refer_to is :named_by(name) and name == fact)
-    or any condition in rule.when { tests(condition, fact) }
+  choice_of(rule.refer_to) == fact or any condition in rule.when { tests(condition, fact) }
 }
 
 spec fn tests(condition: Condition, fact: Str) -> Bool {
@@ -154,14 +175,18 @@ spec fn is_certain(rule: Rule, issue: Str, known: Facts) -> Bool {
 
 // Whether the rule's scope, or a known fact, keeps it from applying.
 spec fn is_ruled_out(rule: Rule, issue: Str, known: Facts) -> Bool {
-  has_no_target =
-    rule.refer_to is :named_by(fact) and known.has(fact) and not names_any(rule.refer_to, known)
+  has_no_target = choice_of(rule.refer_to) is some(fact)
+    and known.has(fact)
+    and not names_any(rule.refer_to, known)
 
-  has_no_target or not is_about(rule, issue) or any condition in rule.when {
-    not is_met(condition, known) and match condition {
-      :has(tested, _) | :lacks(tested, _) => known.has(tested)
+  has_no_target
+    or is_disallowed(rule.refer_to, known)
+    or not is_about(rule, issue)
+    or any condition in rule.when {
+      not is_met(condition, known) and match condition {
+        :has(tested, _) | :lacks(tested, _) => known.has(tested)
+      }
     }
-  }
 }
 
 // Returns the position of the first rule that certainly applies, or the end if there's none.
@@ -185,8 +210,8 @@ spec fn is_rival(at: Int, book: Book, issue: Str, known: Facts) -> Bool {
 // Whether two of the book's rules are known to name the same book, or are torn by the same fact.
 // If they name another book, both have to be final, or neither.
 spec fn are_alike(one: Rule, other: Rule, book: Book, known: Facts) -> Bool {
-  is_torn_alike = one.refer_to is :named_by(fact)
-    and other.refer_to == one.refer_to
+  is_torn_alike = choice_of(one.refer_to) is some(fact)
+    and choice_of(other.refer_to) == fact
     and names_several(known, fact)
 
   is_torn_alike or any name: Text {
@@ -226,5 +251,5 @@ internal spec fn may_refer(book: Book, issue: Str, known: Facts, to: Str) -> Boo
 }
 
 spec fn may_name(target: Target, known: Facts, to: Str) -> Bool {
-  names_only(target, known, to) or (target is :named_by(fact) and not known.has(fact))
+  names_only(target, known, to) or (choice_of(target) is some(fact) and not known.has(fact))
 }

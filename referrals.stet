@@ -3,7 +3,7 @@
 part proofs/referrals
 
 import ./book {
-  Book, Facts, Rule, always_sends, asked_for, completes, has_one_way, is_about, is_cited,
+  Book, Facts, Rule, always_sends, asked_for, choice_of, completes, has_one_way, is_about, is_cited,
   is_final_rule, is_torn, may_refer, mentions, needs, needs_nothing, sends, sends_finally, settles,
 }
 import ./shelf { Shelf }
@@ -259,7 +259,7 @@ spec fn has_clear_facts(rule: Rule, shelf: Shelf, known: Facts) -> Bool {
   (every fact: Text {
     if mentions(rule, fact) { known.has(fact) }
   })
-    and if rule.refer_to is :named_by(choice) and known.get(choice) is some(names) {
+    and if choice_of(rule.refer_to) is some(choice) and known.get(choice) is some(names) {
       every name in names { name == names[0] and shelf.book(name) is not none }
     }
 }

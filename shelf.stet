@@ -99,7 +99,14 @@ fn check_names(book: Book, issues: Set<Text>, books: Map<Text, Book>) fails Shel
   check_issues(book, book.reserves, issues)
   for rule in book.rules {
     if rule.refer_to is :book(name) and not books.has(name) { fail :unknown_book(book.name, name) }
+    if rule.refer_to is :agreed_among(_, allowed) { check_books(book, allowed, books) }
     if rule.issues is :only(scope) | :all_but(scope) { check_issues(book, scope, issues) }
+  }
+}
+
+fn check_books(book: Book, mentioned: [Text], books: Map<Text, Book>) fails ShelfError {
+  for name in mentioned {
+    if not books.has(name) { fail :unknown_book(book.name, name) }
   }
 }
 
@@ -111,10 +118,12 @@ fn check_issues(book: Book, mentioned: [Text], issues: Set<Text>) fails ShelfErr
 
 // The claims are written in these terms.
 
-// Whether the book's circle policy, or one of its rules, points to a book of this name.
+// Whether the book's circle policy, or one of its rules, points to or allows a book of this name.
 spec fn points_to(book: Book, name: Str) -> Bool {
-  (book.on_circle is :fall_back_to(fallback) and fallback == name)
-    or any rule in book.rules { rule.refer_to is :book(target) and target == name }
+  (book.on_circle is :fall_back_to(fallback) and fallback == name) or any rule in book.rules {
+    (rule.refer_to is :book(target) and target == name)
+      or (rule.refer_to is :agreed_among(_, allowed) and allowed.has(name))
+  }
 }
 
 // Whether the book reserves the issue, or lists it in a rule's scope.

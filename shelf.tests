@@ -35,6 +35,11 @@ test "a rule or a circle policy can't point to a book that isn't there" {
   expect Shelf([], [league, book]) fails :unknown_book("club", "host")
 }
 
+test "an agreement can't allow a book that isn't there" {
+  book = Book { ..club, rules: [Rule { refer_to: :agreed_among("choice", ["league", "Hots"]) }] }
+  expect Shelf([], [league, book]) fails :unknown_book("club", "Hots")
+}
+
 test "a misspelled issue is refused" {
   expect Shelf(["safety"], [Book { ..club, reserves: ["Safety"] }]) fails :unknown_issue(
     "club",

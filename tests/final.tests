@@ -1,5 +1,5 @@
 import rulebook { Alternative, Book, CirclePolicy, Referral, Rule }
-import ./helpers { book, by_agreement, fees, final, stops, to, to_if }
+import ./helpers { book, by_fact, fees, final, stops, to, to_if }
 
 test "the book that a final referral names governs, whatever its rules and reservations" {
   named = each(book("b", [to("c")]), book("b", [to_if("c", "far")]), Book {
@@ -22,7 +22,7 @@ test "a final rule that points to its own book keeps the issue" {
 }
 
 test "a final referral to a name that isn't on the shelf leaves the issue undecided" {
-  finding = fees([book("a", [final(by_agreement)])], [("agreed", ["z"])])
+  finding = fees([book("a", [final(by_fact)])], [("agreed", ["z"])])
   expect finding.outcome == :unknown_book("z") and stops(finding) == ["z"]
 }
 
@@ -46,7 +46,7 @@ test "two rules that point to one other book are alike only if both are final or
 test "no fact is asked for on account of a book that only final referrals could reach" {
   others: List<Book> = [book("b", [to_if("c", "paid")]), book("c")]
   expect fees([book("a", [final(to_if("b", "far"))])] + others).all_missing == ["far"]
-  expect fees([book("a", [final(by_agreement)])] + others).all_missing == ["agreed"]
+  expect fees([book("a", [final(by_fact)])] + others).all_missing == ["agreed"]
   expect fees([book("a", [final(to_if("b", "far")), to("b")])] + others).all_missing
     == ["far", "paid"]
 }

@@ -1,6 +1,9 @@
 import rulebook { Book, CirclePolicy, Finding, Rule, Shelf }
 
-pub const by_agreement = Rule { refer_to: :named_by("agreed") }
+pub const by_fact = Rule { refer_to: :named_by("agreed") }
+pub const agreement = Rule { refer_to: :agreed("choice") }
+
+pub fn allowing(books: List<Text>) -> Rule { Rule { refer_to: :agreed_among("choice", books) } }
 
 pub fn to(book: Str) -> Rule { Rule { refer_to: :book(book) } }
 
@@ -13,6 +16,15 @@ pub fn final(rule: Rule) -> Rule { Rule { ..rule, is_final: true } }
 
 pub fn book(name: Str, rules: List<Rule> = [], on_circle: CirclePolicy = :keep) -> Book {
   Book { name, on_circle, rules }
+}
+
+// Returns a club with this first rule, a league that has an agreement, and a host.
+pub fn club_league_and_host(first: Rule = agreement) -> List<Book> {
+  [
+    book("Club", [first, to_if("League", "member")]),
+    book("League", [agreement, Rule { when: [:has("venue", "abroad")], refer_to: :book("Host") }]),
+    book("Host", [Rule { when: [:has("level", "pro")], refer_to: :book("League") }]),
+  ]
 }
 
 // Decides a dispute over fees, starting from the first of the books.

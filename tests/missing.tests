@@ -1,6 +1,6 @@
 import random
 import rulebook { Alternative, Book, Rule }
-import ./helpers { book, by_agreement, fees, to, to_if }
+import ./helpers { book, by_fact, fees, to, to_if }
 
 test "the facts that every branch may need are reported, nearest first" {
   finding = fees([
@@ -39,7 +39,7 @@ test "a book that the issue can't reach adds no facts" {
 }
 
 test "a missing choice could name any book" {
-  finding = fees([book("a", [by_agreement]), book("b", [to_if("a", "paid")])])
+  finding = fees([book("a", [by_fact]), book("b", [to_if("a", "paid")])])
   expect finding.all_missing == ["agreed", "paid"]
 }
 
@@ -47,7 +47,7 @@ test "a decided issue needs no facts, even after a circle" {
   books: List<Book> = [
     book("a", [to("b")], :fall_back_to("c")),
     book("b", [to("a")]),
-    book("c", [by_agreement]),
+    book("c", [by_fact]),
   ]
 
   expect fees(books).all_missing.is_empty()

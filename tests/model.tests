@@ -39,6 +39,15 @@ fn next_books(book: Book, issue: Str, world: Facts) -> (List<Text>, Bool) {
       :named_by(fact) => if not world[fact].is_empty() {
         return (Set.of(world[fact]).keys(), rule.is_final)
       }
+      :agreed(fact) | :agreed_among(fact, _) => {
+        chosen = Set.of(world[fact]).keys()
+        if chosen.is_empty() { continue }
+        if rule.refer_to is :agreed_among(_, allowed) and chosen is [one] and not allowed.has(one) {
+          continue
+        }
+
+        return (chosen, true)
+      }
     }
   }
 
@@ -92,6 +101,12 @@ fn with_fact(take facts: Facts, fact: Str, values: List<Text>) -> Facts {
 
 fn pick(edit rng: random.Rng, choices: [Text]) -> Text { choices[rng.below(choices.size)] }
 
+fn random_agreement(edit rng: random.Rng) -> Target {
+  fact = pick(edit rng, fact_names)
+  if rng.below(2) == 0 { return :agreed(fact) }
+  :agreed_among(fact, List.filled_by(rng.below(4), _ => pick(edit rng, names)))
+}
+
 fn random_rule(edit rng: random.Rng, is_plain: Bool) -> Rule {
   var when = List<Condition>()
   for _ in 0..rng.below(3) {
@@ -106,7 +121,9 @@ fn random_rule(edit rng: random.Rng, is_plain: Bool) -> Rule {
     else => :all
   }
 
-  refer_to: Target = if rng.below(4) == 0 {
+  refer_to: Target = if not is_plain and rng.below(3) == 0 {
+    random_agreement(edit rng)
+  } else if rng.below(4) == 0 {
     :named_by(pick(edit rng, fact_names))
   } else {
     :book(pick(edit rng, names))

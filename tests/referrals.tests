@@ -1,5 +1,5 @@
 import rulebook { Book, CaseError, CirclePolicy, Referral, Rule, Shelf, decide }
-import ./helpers { book, by_agreement, fees, stops, to, to_if }
+import ./helpers { book, by_fact, fees, stops, to, to_if }
 
 test "the path has each referral, and the rule that made it" {
   books: List<Book> = [book("a", [to_if("c", "far"), to("b")]), book("b", [to("c")]), book("c")]
@@ -52,7 +52,7 @@ test "a long circle is followed all the way round, from every start" {
 }
 
 test "an agreement moves the other issues, but not a reserved one" {
-  reserving = Book { ..book("a", [by_agreement]), reserves: ["safety"] }
+  reserving = Book { ..book("a", [by_fact]), reserves: ["safety"] }
   shelf = Shelf(["fees", "safety"], [reserving, book("b")])
   findings = decide(shelf, "a", ["safety", "fees"], Map.of_pairs([("agreed", ["b"])]))
   expect findings.map(finding => finding.issue) == ["safety", "fees"]
@@ -62,7 +62,7 @@ test "an agreement moves the other issues, but not a reserved one" {
 
 test "a reserved issue can't reach an agreement by way of another book" {
   reserving = Book { ..book("a", [to("b")]), reserves: ["fees"] }
-  finding = fees([reserving, book("b", [by_agreement]), book("c")], [("agreed", ["c"])])
+  finding = fees([reserving, book("b", [by_fact]), book("c")], [("agreed", ["c"])])
   expect finding.outcome == :governed("a", :reserved)
 }
 
@@ -79,7 +79,7 @@ test "a missing fact stops the path at the book that needs it" {
 }
 
 test "an agreed choice that can't be followed leaves the issue undecided" {
-  books: List<Book> = [book("a", [by_agreement, to("b")]), book("b")]
+  books: List<Book> = [book("a", [by_fact, to("b")]), book("b")]
   expect fees(books, [("agreed", ["z"])]).outcome == :unknown_book("z")
   expect fees(books, [("agreed", ["a", "b"])]).outcome == :several_books("agreed")
 }
@@ -91,13 +91,13 @@ test "a fact may have several values, unless the deciding rule takes its book fr
   expect fees([book("a", [for_members, by_membership]), book("b")], facts).outcome
     == :governed("b", :kept)
   expect fees(
-    [book("a", [by_agreement, for_members]), book("b")],
+    [book("a", [by_fact, for_members]), book("b")],
     facts + [("agreed", ["b", "a"])],
   ).outcome == :several_books("agreed")
 }
 
 test "names and values are compared exactly" {
-  books: List<Book> = [book("a", [to_if("b", "far"), by_agreement]), book("b"), book("B")]
+  books: List<Book> = [book("a", [to_if("b", "far"), by_fact]), book("b"), book("B")]
   expect fees(books, [("far", ["Yes", "yes "]), ("agreed", [])]).outcome == :governed("a", :kept)
   expect fees(books, [("Far", ["yes"]), ("far ", ["yes"]), ("agreed", [])]).outcome
     == :missing_facts(["far"])
@@ -110,7 +110,7 @@ test "names and values are compared exactly" {
 }
 
 test "one undecided issue doesn't hold up another" {
-  rule = Rule { ..by_agreement, issues: :only(["fees"]) }
+  rule = Rule { ..by_fact, issues: :only(["fees"]) }
   findings = decide(Shelf(["fees", "safety"], [book("a", [rule])]), "a", ["fees", "safety"], Map())
   expect findings.map(finding => finding.outcome)
     == [:missing_facts(["agreed"]), :governed("a", :kept)]

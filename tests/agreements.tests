@@ -1,0 +1,74 @@
+import rulebook { Alternative, Book, Referral, Rule }
+import ./helpers { agreement, allowing, book, club_league_and_host, fees, stops, to, to_if }
+
+test "the book that was agreed on governs" {
+  finding = fees(club_league_and_host(each(agreement, allowing(["League", "Host"]))), [
+    ("choice", ["Host"]),
+  ])
+  expect finding.outcome == :governed("Host", :final_referral) and finding.all_missing.is_empty()
+  expect finding.path == [Referral { from: "Club", to: "Host", rule: 0 }]
+  expect finding.elsewhere == [Alternative { start: "Host", outcome: :missing_facts(["level"]) }]
+}
+
+test "another rule that takes its book from a fact isn't an agreement" {
+  finding =
+    fees(club_league_and_host(Rule { refer_to: :named_by("choice") }), [("choice", ["Host"])])
+  expect finding.outcome == :missing_facts(["level"]) and stops(finding) == ["Host"]
+}
+
+test "an agreement has a scope and conditions" {
+  books: List<Book> = [book("a", [Rule { ..agreement, when: [:has("signed", "yes")] }]), book("b")]
+  expect fees(books, [("choice", ["b"])]).outcome == :missing_facts(["signed"])
+  expect fees(books, [("signed", ["no"])]).outcome == :governed("a", :kept)
+  expect fees([book("a", [Rule { ..agreement, issues: :all_but(["fees"]) }])]).outcome
+    == :governed("a", :kept)
+}
+
+test "a choice that isn't allowed is passed over" {
+  books = club_league_and_host(allowing(["League"]))
+  finding = fees(books, [("choice", ["Host"]), ("member", ["no"])])
+  expect finding.outcome == :governed("Club", :kept) and finding.path.is_empty()
+}
+
+test "that goes for the rule's own book, a name that isn't on the shelf and an empty list" {
+  rule = Rule { ..allowing(each([], ["c"])), when: each([], [:has("signed", "yes")]) }
+  choice: List<Text> = each(["a"], ["z"], ["b", "b"])
+  finding = fees([book("a", [rule, to("b")]), book("b"), book("c")], [("choice", choice)])
+  expect finding.outcome == :governed("b", :kept)
+  expect finding.path == [Referral { from: "a", to: "b", rule: 1 }]
+}
+
+test "an empty choice is passed over, and one of several books is undecided, whatever is allowed" {
+  books = club_league_and_host(each(agreement, allowing(["League"]), allowing([])))
+  expect fees(books, [("choice", []), ("member", ["no"])]).outcome == :governed("Club", :kept)
+  expect fees(books, [("choice", ["Host", "League"]), ("member", ["no"])]).outcome
+    == :several_books("choice")
+  expect fees(books, [("member", ["no"])]).outcome == :missing_facts(["choice"])
+}
+
+test "an agreement with no list may keep the issue, or name a book that isn't on the shelf" {
+  books: List<Book> = [book("a", [agreement, to("b")]), book("b")]
+  expect fees(books, [("choice", ["a"])]).outcome == :governed("a", :kept)
+  expect fees(books, [("choice", ["z"])]).outcome == :unknown_book("z")
+}
+
+test "a missing choice adds no facts of the books that could be chosen" {
+  books = club_league_and_host(allowing(["Host"]))
+  expect fees(books, [("member", ["no"])]).all_missing == ["choice"]
+
+  finding = fees(books)
+  expect finding.outcome == :missing_facts(["choice", "member"])
+  expect finding.all_missing == ["choice", "member", "venue", "level"]
+}
+
+test "an agreement isn't alike with an ordinary referral to the book that was chosen" {
+  books: List<Book> = [book("a", [to_if("b", "far"), agreement]), book("b")]
+  expect fees(books, [("choice", ["b"])]).outcome == :missing_facts(["far"])
+}
+
+test "a reservation stops its book's agreement, but isn't read in the book that was chosen" {
+  reserving = Book { ..book("b", [agreement]), reserves: ["fees"] }
+  expect fees([reserving, book("a")], [("choice", ["a"])]).outcome == :governed("b", :reserved)
+  expect fees([book("a", [agreement]), reserving], [("choice", ["b"])]).outcome
+    == :governed("b", :final_referral)
+}
