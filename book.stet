@@ -54,7 +54,14 @@ pub data Book {
   rules: List<Rule> = [],
   // The issues that the book never gives up, whatever its rules say.
   reserves: List<Text> = [],
+  // The issues for which the book's agreements are passed over. If it's the starting book, so are
+  // every other book's.
+  shields: List<Text> = [],
 }
+
+// An issue, and whether it's shielded from agreement. A book is given one that has the starting
+// book's shield, and its rules are given one that has its own too.
+internal data Issue { name: Str, is_shielded: Bool }
 
 // What one book does with one issue.
 pub type Direction =
@@ -74,8 +81,17 @@ type Truth = yes | no | unknown
 // What a rule's target comes to in one case. Two rules are alike if they have the same one.
 type Destination = book(Text) | final_book(Text) | several_books(Text) | nowhere | unknown
 
-internal fn Book.direction(self, issue: Str, facts: Facts) -> Direction {
-  claim (result is :reserves) == @reserves.has(issue)
+// Returns the issue as it travels from this book, if this is the start.
+internal fn Book.raise(self, issue: Str) -> Issue {
+  Issue { name: issue, is_shielded: @shields.has(issue) }
+}
+
+fn Book.with_own_shield(self, issue: Issue) -> Issue {
+  Issue { name: issue.name, is_shielded: issue.is_shielded or @shields.has(issue.name) }
+}
+
+internal fn Book.direction(self, issue: Issue, facts: Facts) -> Direction {
+  claim (result is :reserves) == @reserves.has(issue.name)
 
   // Whatever the missing facts turn out to be, the book does as the result says.
   claim every world: Facts {
@@ -92,7 +108,8 @@ internal fn Book.direction(self, issue: Str, facts: Facts) -> Direction {
   // It only asks for facts that are missing, and that a rule on this issue reads.
   claim if result is :missing_facts(missing) {
     missing.size > 0 and every fact in missing {
-      not facts.has(fact) and any rule in @rules { is_about(rule, issue) and mentions(rule, fact) }
+      not facts.has(fact)
+        and any rule in @rules { is_about(rule, issue.name) and mentions(rule, fact) }
     }
   }
 
@@ -103,9 +120,10 @@ internal fn Book.direction(self, issue: Str, facts: Facts) -> Direction {
     asked_for(result).has(fact) == needs(self, issue, facts, fact)
   }
 
-  if @reserves.has(issue) { return :reserves }
+  if @reserves.has(issue.name) { return :reserves }
 
-  certain = @rules.find_where(rule => rule.applies(issue, facts) == :yes)
+  here = @with_own_shield(issue)
+  certain = @rules.find_where(rule => rule.applies(here, facts) == :yes)
   destination: Destination = match certain {
     some(at) => @destination(@rules[at], facts)
     none => :book(@name)
@@ -114,13 +132,13 @@ internal fn Book.direction(self, issue: Str, facts: Facts) -> Direction {
   // An earlier rule that may apply only matters if it, or one after it, leads somewhere else.
   earlier = @rules[..(certain else @rules.size)]
   last_rival = earlier.find_last_where(rule => {
-    rule.applies(issue, facts) == :unknown and @destination(rule, facts) != destination
+    rule.applies(here, facts) == :unknown and @destination(rule, facts) != destination
   })
 
   proof rivals_are_in_doubt(self, issue, facts, earlier.size, destination)
   if last_rival is some(last) {
-    missing = missing_from(@rules[..=last], issue, facts)
-    proof doubt_has_a_cause(@rules[last], issue, facts)
+    missing = missing_from(@rules[..=last], here, facts)
+    proof doubt_has_a_cause(@rules[last], here, facts)
     proof rivals_settle(self, issue, facts, last, earlier.size, destination, missing)
     return :missing_facts(missing)
   }
@@ -138,7 +156,7 @@ internal fn Book.direction(self, issue: Str, facts: Facts) -> Direction {
 
 // Returns the books whose rules may be read next, or none if a missing fact could name any book.
 // That leaves out the books that only final rules point to.
-internal fn Book.possible_targets(self, issue: Str, facts: Facts) -> List<Text>? {
+internal fn Book.possible_targets(self, issue: Issue, facts: Facts) -> List<Text>? {
   claim if result is some(targets) { only_sends_to(targets, self, issue, facts) }
   claim every to: Text {
     may_refer(self, issue, facts, to)
@@ -146,14 +164,15 @@ internal fn Book.possible_targets(self, issue: Str, facts: Facts) -> List<Text>?
   }
 
   var targets = List<Text>()
-  if @reserves.has(issue) { return targets }
+  if @reserves.has(issue.name) { return targets }
 
+  here = @with_own_shield(issue)
   for at, rule in @rules {
-    invariant lists_targets(targets, @rules[..at], issue, facts)
+    invariant lists_targets(targets, @rules[..at], here, facts)
     invariant at <= first_certain(self, issue, facts)
     invariant every to in targets { may_refer(self, issue, facts, to) }
 
-    truth = rule.applies(issue, facts)
+    truth = rule.applies(here, facts)
     if truth == :no { continue }
     if not rule.ends_path() {
       match rule.refer_to.destination(facts) {
@@ -181,7 +200,7 @@ fn Book.destination(self, rule: Rule, facts: Facts) -> Destination {
 }
 
 // Returns the facts that leave these rules in doubt, each once.
-fn missing_from(rules: [Rule], issue: Str, facts: Facts) -> List<Text> {
+fn missing_from(rules: [Rule], issue: Issue, facts: Facts) -> List<Text> {
   claim result.all_distinct(fact => fact)
   claim every fact: Text {
     result.has(fact) == any rule in rules { is_held_up_by(rule, issue, facts, fact) }
@@ -209,12 +228,13 @@ fn Rule.missing_facts(self, facts: Facts) -> List<Text> {
   mentioned.filter(fact => not facts.has(fact))
 }
 
-fn Rule.applies(self, issue: Str, facts: Facts) -> Truth {
+fn Rule.applies(self, issue: Issue, facts: Facts) -> Truth {
   claim (result == :yes) == is_certain(self, issue, facts)
   claim (result == :no) == is_ruled_out(self, issue, facts)
 
+  if issue.is_shielded and @is_agreement() { return :no }
   if @refer_to.refused_choice(facts) is not none { return :no }
-  if not @issues.covers(issue) or @when.any(condition => condition.truth(facts) == :no) {
+  if not @issues.covers(issue.name) or @when.any(condition => condition.truth(facts) == :no) {
     return :no
   }
 

@@ -4,7 +4,8 @@ const for_members = Rule { when: [:has("member of", "league")], refer_to: :book(
 
 // Returns what a club with these rules does with a dispute over fees.
 fn direction(rules: List<Rule>, facts: List<(Text, List<Text>)>) -> Direction {
-  Book { name: "club", on_circle: :keep, rules }.direction("fees", Map.of_pairs(facts))
+  book = Book { name: "club", on_circle: :keep, rules }
+  book.direction(book.raise("fees"), Map.of_pairs(facts))
 }
 
 test "the first rule that applies decides" {
@@ -45,8 +46,8 @@ test "knowing that nothing was agreed isn't the same as not knowing" {
 test "a reserved issue stays, and needs no facts" {
   book = Book { name: "club", on_circle: :keep, rules: [by_fact, abroad], reserves: ["safety"] }
 
-  expect book.direction("safety", Map.of_pairs([("agreed", ["host"])])) == :reserves
-  expect book.direction("safety", Map()) == :reserves
+  expect book.direction(book.raise("safety"), Map.of_pairs([("agreed", ["host"])])) == :reserves
+  expect book.direction(book.raise("safety"), Map()) == :reserves
 }
 
 test "each missing fact is reported once, in the order of the rules" {

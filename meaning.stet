@@ -13,8 +13,18 @@ internal spec fn completes(world: Facts, known: Facts) -> Bool {
   }
 }
 
+// The starting book's shield holds at every book.
+internal spec fn raised_at(start: Book, name: Str) -> Issue {
+  Issue { name, is_shielded: any each in start.shields { each == name } }
+}
+
+// Any other book's shield holds only for its own rules.
+internal spec fn seen_by(book: Book, issue: Issue) -> Issue {
+  if issue.is_shielded { issue } else { raised_at(book, issue.name) }
+}
+
 // Whether the book does in this world what the direction says. Asking for facts says nothing.
-spec fn is_true_of(direction: Direction, book: Book, issue: Str, world: Facts) -> Bool {
+spec fn is_true_of(direction: Direction, book: Book, issue: Issue, world: Facts) -> Bool {
   match direction {
     :reserves | :keeps => sends(book, issue, world, book.name)
     :refers(to, at) | :refers_finally(to, at) => {
@@ -22,7 +32,7 @@ spec fn is_true_of(direction: Direction, book: Book, issue: Str, world: Facts) -
         and sends(book, issue, world, to)
         and sends_finally(book, issue, world, to) == (direction is :refers_finally(_, _))
         and at < book.rules.size
-        and fires(book.rules[at], issue, world)
+        and fires(book.rules[at], seen_by(book, issue), world)
         and names_only(book.rules[at].refer_to, world, to)
     }
     :several_books(fact) => is_torn(book, issue, world, fact)
@@ -31,22 +41,23 @@ spec fn is_true_of(direction: Direction, book: Book, issue: Str, world: Facts) -
 }
 
 // Whether the book sends the issue to `to`, whatever the missing facts turn out to be.
-internal spec fn always_sends(book: Book, issue: Str, known: Facts, to: Str) -> Bool {
+internal spec fn always_sends(book: Book, issue: Issue, known: Facts, to: Str) -> Bool {
   every world: Facts {
     if completes(world, known) { sends(book, issue, world, to) }
   }
 }
 
 // Whether the book sends the issue to `to`. That's its own name if it keeps the issue.
-internal spec fn sends(book: Book, issue: Str, world: Facts, to: Str) -> Bool {
-  if book.reserves.has(issue) { return to == book.name }
-  first = book.rules.find_where(rule => fires(rule, issue, world)) else return to == book.name
+internal spec fn sends(book: Book, issue: Issue, world: Facts, to: Str) -> Bool {
+  if book.reserves.has(issue.name) { return to == book.name }
+  first = book.rules.find_where(rule => fires(rule, seen_by(book, issue), world))
+    else return to == book.name
   names_only(book.rules[first].refer_to, world, to)
 }
 
 // Whether the book sends the issue to `to` by a final referral. Keeping an issue isn't one.
-internal spec fn sends_finally(book: Book, issue: Str, world: Facts, to: Str) -> Bool {
-  first = book.rules.find_where(rule => fires(rule, issue, world)) else return false
+internal spec fn sends_finally(book: Book, issue: Issue, world: Facts, to: Str) -> Bool {
+  first = book.rules.find_where(rule => fires(rule, seen_by(book, issue), world)) else return false
   sends(book, issue, world, to) and to != book.name and is_final_rule(book.rules[first])
 }
 
@@ -57,9 +68,9 @@ internal spec fn is_an_agreement(rule: Rule) -> Bool {
 }
 
 // Whether the rule that decides takes its book from this fact, and the fact names several.
-internal spec fn is_torn(book: Book, issue: Str, world: Facts, fact: Str) -> Bool {
-  first = book.rules.find_where(rule => fires(rule, issue, world)) else return false
-  not book.reserves.has(issue)
+internal spec fn is_torn(book: Book, issue: Issue, world: Facts, fact: Str) -> Bool {
+  first = book.rules.find_where(rule => fires(rule, seen_by(book, issue), world)) else return false
+  not book.reserves.has(issue.name)
     and choice_of(book.rules[first].refer_to) == fact
     and names_several(world, fact)
 }
@@ -70,21 +81,26 @@ spec fn names_several(world: Facts, fact: Str) -> Bool {
 
 // Whether the rule at `at` is the first that certainly applies, and sends the issue to `to`
 // whatever the missing facts turn out to be. The referral is then final just if that rule is.
-internal spec fn is_cited(at: Int, book: Book, issue: Str, known: Facts, to: Str) -> Bool {
-  book.rules.find_where(rule => is_certain(rule, issue, known)) == at and every world: Facts {
-    if completes(world, known) {
-      fires(book.rules[at], issue, world)
-        and names_only(book.rules[at].refer_to, world, to)
-        and sends_finally(book, issue, world, to) == is_final_rule(book.rules[at])
+internal spec fn is_cited(at: Int, book: Book, issue: Issue, known: Facts, to: Str) -> Bool {
+  book.rules.find_where(rule => is_certain(rule, seen_by(book, issue), known)) == at
+    and every world: Facts {
+      if completes(world, known) {
+        fires(book.rules[at], seen_by(book, issue), world)
+          and names_only(book.rules[at].refer_to, world, to)
+          and sends_finally(book, issue, world, to) == is_final_rule(book.rules[at])
+      }
     }
-  }
 }
 
-spec fn fires(rule: Rule, issue: Str, world: Facts) -> Bool {
-  would_fire(rule, issue, world) and not is_disallowed(rule.refer_to, world)
+spec fn fires(rule: Rule, issue: Issue, world: Facts) -> Bool {
+  would_fire(rule, issue.name, world) and not is_passed_over(rule, issue, world)
 }
 
-// Whether the rule applies, or would if it weren't for its list.
+spec fn is_passed_over(rule: Rule, issue: Issue, world: Facts) -> Bool {
+  is_an_agreement(rule) and (issue.is_shielded or is_disallowed(rule.refer_to, world))
+}
+
+// Whether the rule applies, or would if it weren't for a shield or its list.
 spec fn would_fire(rule: Rule, issue: Str, world: Facts) -> Bool {
   is_about(rule, issue)
     and names_any(rule.refer_to, world)
@@ -151,7 +167,7 @@ internal spec fn agree_on(facts: [Text], one: Facts, other: Facts) -> Bool {
 
 // Whether these facts, together with the known ones, leave no doubt where the book sends the issue,
 // or whether that's final.
-internal spec fn settles(asked: [Text], book: Book, issue: Str, known: Facts) -> Bool {
+internal spec fn settles(asked: [Text], book: Book, issue: Issue, known: Facts) -> Bool {
   every one: Facts {
     every other: Facts {
       every to: Text {
@@ -167,21 +183,21 @@ internal spec fn settles(asked: [Text], book: Book, issue: Str, known: Facts) ->
 // The rest says when a book may ask for a fact. Each rule is judged alone, on the known facts.
 
 // Whether the rule applies, and reads no missing fact.
-spec fn is_certain(rule: Rule, issue: Str, known: Facts) -> Bool {
+spec fn is_certain(rule: Rule, issue: Issue, known: Facts) -> Bool {
   fires(rule, issue, known) and every fact: Text {
     if mentions(rule, fact) { known.has(fact) }
   }
 }
 
-// Whether the rule's scope, or a known fact, keeps it from applying.
-spec fn is_ruled_out(rule: Rule, issue: Str, known: Facts) -> Bool {
+// Whether the rule's scope, a shield or a known fact keeps it from applying.
+spec fn is_ruled_out(rule: Rule, issue: Issue, known: Facts) -> Bool {
   has_no_target = choice_of(rule.refer_to) is some(fact)
     and known.has(fact)
     and not names_any(rule.refer_to, known)
 
   has_no_target
-    or is_disallowed(rule.refer_to, known)
-    or not is_about(rule, issue)
+    or is_passed_over(rule, issue, known)
+    or not is_about(rule, issue.name)
     or any condition in rule.when {
       not is_met(condition, known) and match condition {
         :has(tested, _) | :lacks(tested, _) => known.has(tested)
@@ -190,16 +206,16 @@ spec fn is_ruled_out(rule: Rule, issue: Str, known: Facts) -> Bool {
 }
 
 // Returns the position of the first rule that certainly applies, or the end if there's none.
-spec fn first_certain(book: Book, issue: Str, known: Facts) -> Int {
-  book.rules.find_where(rule => is_certain(rule, issue, known)) else book.rules.size
+spec fn first_certain(book: Book, issue: Issue, known: Facts) -> Int {
+  book.rules.find_where(rule => is_certain(rule, seen_by(book, issue), known)) else book.rules.size
 }
 
 // Whether the rule at `at` may apply, and isn't alike with the first certain rule. If no rule is
 // certain, it has to be able to lead anywhere but the book itself.
-spec fn is_rival(at: Int, book: Book, issue: Str, known: Facts) -> Bool {
+spec fn is_rival(at: Int, book: Book, issue: Issue, known: Facts) -> Bool {
   certain = first_certain(book, issue, known)
   0 <= at < certain
-    and not is_ruled_out(book.rules[at], issue, known)
+    and not is_ruled_out(book.rules[at], seen_by(book, issue), known)
     and not if certain < book.rules.size {
       are_alike(book.rules[at], book.rules[certain], book, known)
     } else {
@@ -223,28 +239,28 @@ spec fn are_alike(one: Rule, other: Rule, book: Book, known: Facts) -> Bool {
 
 // Whether the fact is missing, and is read by a rule that may apply, and that's a rival or could
 // hide one.
-internal spec fn needs(book: Book, issue: Str, known: Facts, fact: Str) -> Bool {
+internal spec fn needs(book: Book, issue: Issue, known: Facts, fact: Str) -> Bool {
   opaque
 
-  not book.reserves.has(issue) and not known.has(fact) and any at in 0..book.rules.size {
+  not book.reserves.has(issue.name) and not known.has(fact) and any at in 0..book.rules.size {
     mentions(book.rules[at], fact)
-      and not is_ruled_out(book.rules[at], issue, known)
+      and not is_ruled_out(book.rules[at], seen_by(book, issue), known)
       and any later in at..book.rules.size { is_rival(later, book, issue, known) }
   }
 }
 
-internal spec fn needs_nothing(book: Book, issue: Str, known: Facts) -> Bool {
+internal spec fn needs_nothing(book: Book, issue: Issue, known: Facts) -> Bool {
   every fact: Text { not needs(book, issue, known, fact) }
 }
 
 // Whether a rule that may apply, doesn't come too late and isn't final may point to `to`. A missing
 // choice could name any book.
-internal spec fn may_refer(book: Book, issue: Str, known: Facts, to: Str) -> Bool {
+internal spec fn may_refer(book: Book, issue: Issue, known: Facts, to: Str) -> Bool {
   opaque
 
-  not book.reserves.has(issue) and any at, rule in book.rules {
+  not book.reserves.has(issue.name) and any at, rule in book.rules {
     at <= first_certain(book, issue, known)
-      and not is_ruled_out(rule, issue, known)
+      and not is_ruled_out(rule, seen_by(book, issue), known)
       and not is_final_rule(rule)
       and may_name(rule.refer_to, known, to)
   }

@@ -3,7 +3,7 @@
 part proofs/missing
 
 import ./book {
-  Book, Facts, agree_on, asked_for, completes, may_refer, needs, needs_nothing, sends,
+  Book, Facts, Issue, agree_on, asked_for, completes, may_refer, needs, needs_nothing, sends,
   sends_finally, settles,
 }
 import ./referrals {
@@ -16,7 +16,7 @@ import ./shelf { Shelf }
 internal fn missing_facts(
   shelf: Shelf,
   first: Book,
-  issue: Str,
+  issue: Issue,
   facts: Facts,
   trail: ProofOnly<Trail>,
 ) -> List<Text> {
@@ -144,7 +144,13 @@ internal spec fn fits_outcome(all_missing: [Text], outcome: Outcome) -> Bool {
 }
 
 // Whether a book that the issue may reach needs the fact.
-internal spec fn is_wanted(fact: Str, shelf: Shelf, start: Str, issue: Str, known: Facts) -> Bool {
+internal spec fn is_wanted(
+  fact: Str,
+  shelf: Shelf,
+  start: Str,
+  issue: Issue,
+  known: Facts,
+) -> Bool {
   any name: Text {
     may_reach(name, shelf, start, issue, known)
       and shelf.book(name) is some(book)
@@ -156,7 +162,13 @@ internal spec fn is_wanted(fact: Str, shelf: Shelf, start: Str, issue: Str, know
 internal spec data Steps { count: Int }
 
 // Whether a chain of possible referrals, none of them final, leads from the start to this book.
-internal spec fn may_reach(name: Str, shelf: Shelf, start: Str, issue: Str, known: Facts) -> Bool {
+internal spec fn may_reach(
+  name: Str,
+  shelf: Shelf,
+  start: Str,
+  issue: Issue,
+  known: Facts,
+) -> Bool {
   opaque
 
   any steps: Steps { may_reach_in(steps.count, name, shelf, start, issue, known) }
@@ -167,7 +179,7 @@ internal spec fn may_reach_in(
   name: Str,
   shelf: Shelf,
   start: Str,
-  issue: Str,
+  issue: Issue,
   known: Facts,
 ) -> Bool {
   if count <= 0 { return name == start }
@@ -185,7 +197,7 @@ internal spec fn settles_routes(
   asked: [Text],
   shelf: Shelf,
   start: Str,
-  issue: Str,
+  issue: Issue,
   known: Facts,
 ) -> Bool {
   every one: Facts {
@@ -207,7 +219,7 @@ internal spec fn settles_routes(
 
 // Whether each book sends the issue to the next, and not finally. A book that keeps it sends it to
 // itself.
-spec fn is_route(route: [Text], shelf: Shelf, issue: Str, world: Facts) -> Bool {
+spec fn is_route(route: [Text], shelf: Shelf, issue: Issue, world: Facts) -> Bool {
   every i in 1..route.size {
     shelf.book(route[i - 1]) is some(book)
       and sends(book, issue, world, route[i])
@@ -216,7 +228,7 @@ spec fn is_route(route: [Text], shelf: Shelf, issue: Str, world: Facts) -> Bool 
 }
 
 // Whether a final referral that the book makes in one world is also made in the other.
-spec fn ends_alike(name: Str, shelf: Shelf, issue: Str, one: Facts, other: Facts) -> Bool {
+spec fn ends_alike(name: Str, shelf: Shelf, issue: Issue, one: Facts, other: Facts) -> Bool {
   book = shelf.book(name) else return true
   every to: Text {
     if sends_finally(book, issue, one, to) { sends_finally(book, issue, other, to) }

@@ -4,7 +4,8 @@
 part proofs/proved
 
 import ./book {
-  Book, Facts, completes, is_torn, may_refer, needs, needs_less, needs_nothing, refers_less, sends,
+  Book, Facts, Issue, completes, is_torn, may_refer, needs, needs_less, needs_nothing, raised_at,
+  refers_less, sends,
 }
 import ./missing { Steps, is_wanted, may_reach, may_reach_in, reaches_in }
 import ./referrals { Outcome, Referral, end_of, has_left, is_ending, is_path }
@@ -34,7 +35,10 @@ pub proof fn one_round_is_enough(
     if decide(shelf, start, issues, more) returns after {
       // Whatever the second call asks for was in the first call's list.
       if after[at].outcome is :missing_facts(asked) {
-        wants_less(shelf, start, issues[at], known, more)
+        if shelf.book(start) is some(first) {
+          wants_less(shelf, start, raised_at(first, issues[at]), known, more)
+        }
+
         prove before[at].issue == issues[at] and after[at].issue == issues[at]
         prove after[at].all_missing.has(asked[0])
         prove before[at].all_missing.has(asked[0])
@@ -73,7 +77,7 @@ pub proof fn answers_stand(
           after[at].outcome,
           shelf,
           first,
-          issues[at],
+          raised_at(first, issues[at]),
           known,
           more,
         )

@@ -3,8 +3,9 @@
 part proofs/referrals
 
 import ./book {
-  Book, Facts, Rule, always_sends, asked_for, choice_of, completes, has_one_way, is_about, is_cited,
-  is_final_rule, is_torn, may_refer, mentions, needs, needs_nothing, sends, sends_finally, settles,
+  Book, Facts, Issue, Rule, always_sends, asked_for, choice_of, completes, has_one_way, is_about,
+  is_cited, is_final_rule, is_torn, may_refer, mentions, needs, needs_nothing, sends, sends_finally,
+  settles,
 }
 import ./shelf { Shelf }
 
@@ -43,16 +44,16 @@ internal data Trail { path: List<Referral>, outcome: Outcome }
 // What happens to a path when it reaches a book for the first time.
 internal type Step = refers(Text, Size) | refers_finally(Text, Size) | stops(Outcome)
 
-internal fn follow(shelf: Shelf, start: Book, issue: Str, facts: Facts) -> Trail {
+internal fn follow(shelf: Shelf, start: Book, issue: Issue, facts: Facts) -> Trail {
   proved require shelf.book(start.name) == start
 
   claim is_path(result.path, shelf, start.name, issue, facts)
   claim is_ending(result.outcome, result.path, shelf, start, issue, facts)
-  claim if start.reserves.has(issue) {
+  claim if start.reserves.has(issue.name) {
     result.outcome == :governed(start.name, :reserved) and result.path.is_empty()
   }
 
-  claim if is_clear_case(shelf, issue, facts) { result.outcome is :governed(_, _) }
+  claim if is_clear_case(shelf, issue.name, facts) { result.outcome is :governed(_, _) }
   claim keeps_order(result, shelf, start.name, issue, facts)
   claim takes_steps(result, shelf, start, issue, facts)
 
@@ -61,8 +62,8 @@ internal fn follow(shelf: Shelf, start: Book, issue: Str, facts: Facts) -> Trail
     invariant at == end_of(path, start.name) and is_path(path, shelf, start.name, issue, facts)
     invariant not ends_finally(path, shelf)
     invariant every name: Text { left.has(name) == has_left(path, name) }
-    invariant if start.reserves.has(issue) { path.is_empty() }
-    invariant if is_clear_case(shelf, issue, facts) { shelf.book(at) is not none }
+    invariant if start.reserves.has(issue.name) { path.is_empty() }
+    invariant if is_clear_case(shelf, issue.name, facts) { shelf.book(at) is not none }
     invariant every referral in path { is_step(referral, shelf, issue, facts) }
     decreases shelf.names().size - path.size
 
@@ -89,7 +90,7 @@ internal fn follow(shelf: Shelf, start: Book, issue: Str, facts: Facts) -> Trail
   Trail { path, outcome: circle_outcome(start, path[0].to, at) }
 }
 
-internal fn step_from(book: Book, issue: Str, facts: Facts) -> Step {
+internal fn step_from(book: Book, issue: Issue, facts: Facts) -> Step {
   match book.direction(issue, facts) {
     :refers(to, rule) => :refers(to, rule)
     :refers_finally(to, rule) => :refers_finally(to, rule)
@@ -125,7 +126,7 @@ internal spec fn is_path(
   path: [Referral],
   shelf: Shelf,
   start: Str,
-  issue: Str,
+  issue: Issue,
   known: Facts,
 ) -> Bool {
   (path.size == 0 or path[0].from == start)
@@ -148,7 +149,7 @@ internal spec fn is_ending(
   path: [Referral],
   shelf: Shelf,
   start: Book,
-  issue: Str,
+  issue: Issue,
   known: Facts,
 ) -> Bool {
   end = end_of(path, start.name)
@@ -170,7 +171,7 @@ internal spec fn is_ending(
     :governed(name, reason) => {
       name == end
         and always_sends(book, issue, known, end)
-        and reason == if book.reserves.has(issue) { :reserved } else { :kept }
+        and reason == if book.reserves.has(issue.name) { :reserved } else { :kept }
     }
     :missing_facts(missing) => {
       missing.size > 0
@@ -190,7 +191,7 @@ internal spec fn keeps_order(
   trail: Trail,
   shelf: Shelf,
   start: Text,
-  issue: Str,
+  issue: Issue,
   known: Facts,
 ) -> Bool {
   if trail.outcome is :missing_facts(missing) {
@@ -204,7 +205,7 @@ internal spec fn takes_steps(
   trail: Trail,
   shelf: Shelf,
   start: Book,
-  issue: Str,
+  issue: Issue,
   known: Facts,
 ) -> Bool {
   opaque
@@ -222,7 +223,7 @@ internal spec fn takes_steps(
     }
 }
 
-spec fn is_step(referral: Referral, shelf: Shelf, issue: Str, known: Facts) -> Bool {
+spec fn is_step(referral: Referral, shelf: Shelf, issue: Issue, known: Facts) -> Bool {
   shelf.book(referral.from) is some(book)
     and step_from(book, issue, known)
       == if is_final(referral, shelf) {

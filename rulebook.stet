@@ -5,7 +5,7 @@ pub module
 
 must only panic explicitly
 
-import ./book
+import ./book { Issue, raised_at }
 import ./missing { fits_outcome, is_wanted, missing_facts, settles_routes }
 import ./referrals { follow, is_clear_case, is_ending, is_path }
 import ./shelf
@@ -70,8 +70,15 @@ pub fn decide(shelf: Shelf, start: Str, issues: [Text], facts: Facts) -> List<Fi
   // policy, whatever the missing facts turn out to be.
   claim if succeeds and shelf.book(start) is some(first) {
     every finding in result {
-      is_path(finding.path, shelf, start, finding.issue, facts)
-        and is_ending(finding.outcome, finding.path, shelf, first, finding.issue, facts)
+      is_path(finding.path, shelf, start, raised_at(first, finding.issue), facts)
+        and is_ending(
+          finding.outcome,
+          finding.path,
+          shelf,
+          first,
+          raised_at(first, finding.issue),
+          facts,
+        )
     }
   }
 
@@ -90,18 +97,19 @@ pub fn decide(shelf: Shelf, start: Str, issues: [Text], facts: Facts) -> List<Fi
   }
 
   // The facts that are reported are missing, and no other missing fact can change a referral.
-  claim if succeeds {
+  claim if succeeds and shelf.book(start) is some(first) {
     every finding in result {
-      settles_routes(finding.all_missing, shelf, start, finding.issue, facts)
+      settles_routes(finding.all_missing, shelf, start, raised_at(first, finding.issue), facts)
         and every fact in finding.all_missing { not facts.has(fact) }
     }
   }
 
   // They're just those that are needed by the books that the issue may reach.
-  claim if succeeds {
+  claim if succeeds and shelf.book(start) is some(first) {
     every finding in result {
       every fact: Text {
-        finding.all_missing.has(fact) == is_wanted(fact, shelf, start, finding.issue, facts)
+        finding.all_missing.has(fact)
+          == is_wanted(fact, shelf, start, raised_at(first, finding.issue), facts)
       }
     }
   }
@@ -114,8 +122,8 @@ pub fn decide(shelf: Shelf, start: Str, issues: [Text], facts: Facts) -> List<Fi
   // An outcome is what `follow` gives, so an alternative's is what a call with that start gives.
   claim if succeeds and shelf.book(start) is some(first) {
     every finding in result {
-      follow(shelf, first, finding.issue, facts) returns _
-        and finding.outcome == follow(shelf, first, finding.issue, facts).outcome
+      follow(shelf, first, raised_at(first, finding.issue), facts) returns _
+        and finding.outcome == follow(shelf, first, raised_at(first, finding.issue), facts).outcome
     }
   }
 
@@ -124,7 +132,7 @@ pub fn decide(shelf: Shelf, start: Str, issues: [Text], facts: Facts) -> List<Fi
     every finding in result {
       every shown: Alternative {
         if shelf.book(shown.start) is some(other) {
-          if follow(shelf, other, finding.issue, facts) returns trail {
+          if follow(shelf, other, raised_at(other, finding.issue), facts) returns trail {
             finding.elsewhere.has(shown)
               == (shown.outcome == trail.outcome and is_alternative(shown, start, finding.outcome))
           }
@@ -155,16 +163,16 @@ pub fn decide(shelf: Shelf, start: Str, issues: [Text], facts: Facts) -> List<Fi
     if not shelf.has_issue(issue) { fail :unknown_issue(issue) }
   }
 
-  issues.map(issue => examine(shelf, first, issue, facts))
+  issues.map(issue => examine(shelf, first, first.raise(issue), facts))
 }
 
-fn examine(shelf: Shelf, start: Book, issue: Str, facts: Facts) -> Finding {
+fn examine(shelf: Shelf, start: Book, issue: Issue, facts: Facts) -> Finding {
   proved require shelf.book(start.name) == start
 
   trail = follow(shelf, start, issue, facts)
   all_missing = missing_facts(shelf, start, issue, facts, proof_only(trail))
-  elsewhere = alternatives(shelf, start.name, issue, facts, trail.outcome)
-  Finding { issue, outcome: trail.outcome, path: trail.path, all_missing, elsewhere }
+  elsewhere = alternatives(shelf, start.name, issue.name, facts, trail.outcome)
+  Finding { issue: issue.name, outcome: trail.outcome, path: trail.path, all_missing, elsewhere }
 }
 
 fn alternatives(
@@ -177,13 +185,15 @@ fn alternatives(
   claim every shown: Alternative {
     result.has(shown)
       == (shelf.book(shown.start) is some(other)
-        and shown.outcome == follow(shelf, other, issue, facts).outcome
+        and shown.outcome == follow(shelf, other, raised_at(other, issue), facts).outcome
         and is_alternative(shown, start, found))
   }
 
   claim is_in_order(result, shelf.names())
 
-  survey = Survey(shelf, issue, facts)
+  // A start's shield changes what every book does, so the starts that have one need a survey of
+  // their own. Each of the two is only made if some start needs it.
+  var surveys = Map<Bool, Survey>()
   names = shelf.names()
   var different = List<Alternative>()
   for at, name in names {
@@ -191,7 +201,7 @@ fn alternatives(
       different.has(shown)
         == (names[..at].has(shown.start)
           and shelf.book(shown.start) is some(first)
-          and shown.outcome == survey.outcome(first)
+          and shown.outcome == follow(shelf, first, raised_at(first, issue), facts).outcome
           and is_alternative(shown, start, found))
     }
 
@@ -199,7 +209,10 @@ fn alternatives(
 
     if name == start { continue }
     other = shelf.book(name) else panic("the shelf has a book for each of its names")
-    outcome = survey.outcome(other)
+    raised = other.raise(issue)
+    outcome = surveys
+      .get_or_insert_by(raised.is_shielded, () => Survey(shelf, raised, facts))
+      .outcome(other)
 
     // Two undecided outcomes may still come apart once the facts are known.
     is_same = found.book() is not none and outcome.book() == found.book()

@@ -97,6 +97,7 @@ fn check_names(book: Book, issues: Set<Text>, books: Map<Text, Book>) fails Shel
   }
 
   check_issues(book, book.reserves, issues)
+  check_issues(book, book.shields, issues)
   for rule in book.rules {
     if rule.refer_to is :book(name) and not books.has(name) { fail :unknown_book(book.name, name) }
     if rule.refer_to is :agreed_among(_, allowed) { check_books(book, allowed, books) }
@@ -126,9 +127,9 @@ spec fn points_to(book: Book, name: Str) -> Bool {
   }
 }
 
-// Whether the book reserves the issue, or lists it in a rule's scope.
+// Whether the book reserves or shields the issue, or lists it in a rule's scope.
 spec fn mentions_issue(book: Book, issue: Str) -> Bool {
-  book.reserves.has(issue) or any rule in book.rules {
+  book.reserves.has(issue) or book.shields.has(issue) or any rule in book.rules {
     rule.issues is :only(scope) | :all_but(scope) and scope.has(issue)
   }
 }

@@ -46,6 +46,11 @@ test "a misspelled issue is refused" {
     "Safety",
   )
 
+  expect Shelf(["fees"], [Book { ..club, shields: ["fees", "feez"] }]) fails :unknown_issue(
+    "club",
+    "feez",
+  )
+
   scope: Scope = each(:only(["fees", "fess"]), :all_but(["fess"]))
   book = Book { ..club, rules: [Rule { issues: scope, refer_to: :book("league") }] }
   expect Shelf(["fees"], [book, league]) fails :unknown_issue("club", "fess")

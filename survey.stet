@@ -1,9 +1,10 @@
 // Works out one issue's outcome from every start at once. To follow each start in turn would read
-// a book's rules again for every path that goes through it.
+// a book's rules again for every path that goes through it. A survey is for the starts that shield
+// the issue, or else for those that don't.
 
 part proofs/survey
 
-import ./book { Book, Facts }
+import ./book { Book, Facts, Issue }
 import ./referrals {
   Outcome, Referral, Trail, circle_outcome, end_of, ends_finally, final_outcome, follow, has_left,
   is_path, step_from, takes_steps,
@@ -29,7 +30,7 @@ internal type Survey {
   claim every name: Text { @ends.has(name) == @next.has(name) }
   claim has_right_ends(@ends, @next)
 
-internal fn Survey.new(shelf: Shelf, issue: Str, facts: Facts) -> Survey {
+internal fn Survey.new(shelf: Shelf, issue: Issue, facts: Facts) -> Survey {
   claim never panics
   claim every start: Book {
     if shelf.book(start.name) == start {

@@ -3,11 +3,11 @@
 
 part of book
 
-spec fn is_held_up_by(rule: Rule, issue: Str, known: Facts, fact: Str) -> Bool {
+spec fn is_held_up_by(rule: Rule, issue: Issue, known: Facts, fact: Str) -> Bool {
   rule.applies(issue, known) == :unknown and mentions(rule, fact) and not known.has(fact)
 }
 
-spec fn goes_to(destination: Destination, book: Book, issue: Str, world: Facts) -> Bool {
+spec fn goes_to(destination: Destination, book: Book, issue: Issue, world: Facts) -> Bool {
   every to: Text {
     sends(book, issue, world, to) == (destination is :book(name) | :final_book(name) and name == to)
       and sends_finally(book, issue, world, to) == (destination is :final_book(name) and name == to)
@@ -18,37 +18,37 @@ spec fn goes_to(destination: Destination, book: Book, issue: Str, world: Facts) 
 // certainly applies. That one is at `certain`, which is past the end if there's none.
 spec fn has_no_rival(
   book: Book,
-  issue: Str,
+  issue: Issue,
   known: Facts,
   from: Int,
   certain: Int,
   destination: Destination,
 ) -> Bool {
   0 <= from <= certain <= book.rules.size
-    and not book.reserves.has(issue)
-    and (every at in 0..certain { book.rules[at].applies(issue, known) != :yes })
+    and not book.reserves.has(issue.name)
+    and (every at in 0..certain { book.rules[at].applies(seen_by(book, issue), known) != :yes })
     and (every at in from..certain {
-      book.rules[at].applies(issue, known) == :no
+      book.rules[at].applies(seen_by(book, issue), known) == :no
         or book.destination(book.rules[at], known) == destination
     })
     and if certain < book.rules.size {
-      book.rules[certain].applies(issue, known) == :yes
+      book.rules[certain].applies(seen_by(book, issue), known) == :yes
         and book.destination(book.rules[certain], known) == destination
     } else {
       destination is :book(name) and name == book.name
     }
 }
 
-proof fn doubt_has_a_cause(rule: Rule, issue: Str, known: Facts) {
+proof fn doubt_has_a_cause(rule: Rule, issue: Issue, known: Facts) {
   require rule.applies(issue, known) == :unknown
 
-  claim is_about(rule, issue)
+  claim is_about(rule, issue.name)
   claim any fact: Text { is_held_up_by(rule, issue, known, fact) }
 }
 
 proof fn rivals_are_in_doubt(
   book: Book,
-  issue: Str,
+  issue: Issue,
   known: Facts,
   certain: Int,
   destination: Destination,
@@ -59,13 +59,13 @@ proof fn rivals_are_in_doubt(
   claim every at in 0..book.rules.size {
     is_rival(at, book, issue, known)
       == (at < certain
-        and book.rules[at].applies(issue, known) == :unknown
+        and book.rules[at].applies(seen_by(book, issue), known) == :unknown
         and book.destination(book.rules[at], known) != destination)
   }
 
   if certain < book.rules.size {
     prove every rule in book.rules {
-      if rule.applies(issue, known) != :no {
+      if rule.applies(seen_by(book, issue), known) != :no {
         are_alike(rule, book.rules[certain], book, known)
           == (book.destination(rule, known) == destination)
       }
@@ -86,7 +86,7 @@ proof fn alike_rules_meet(one: Rule, other: Rule, book: Book, known: Facts) {
 
 proof fn no_rival_wins(
   book: Book,
-  issue: Str,
+  issue: Issue,
   known: Facts,
   from: Int,
   certain: Int,
@@ -94,12 +94,19 @@ proof fn no_rival_wins(
   world: Facts,
 ) {
   require completes(world, known), has_no_rival(book, issue, known, from, certain, destination)
-  require every at in 0..from { not fires(book.rules[at], issue, world) }
+  require every at in 0..from { not fires(book.rules[at], seen_by(book, issue), world) }
 
   claim goes_to(destination, book, issue, world)
 }
 
-proof fn same_rule(rule: Rule, issue: Str, known: Facts, asked: [Text], one: Facts, other: Facts) {
+proof fn same_rule(
+  rule: Rule,
+  issue: Issue,
+  known: Facts,
+  asked: [Text],
+  one: Facts,
+  other: Facts,
+) {
   require completes(one, known), completes(other, known), agree_on(asked, one, other)
   require rule.applies(issue, known) != :yes
   require every fact: Text {
@@ -116,7 +123,7 @@ proof fn same_rule(rule: Rule, issue: Str, known: Facts, asked: [Text], one: Fac
 
 proof fn rivals_settle(
   book: Book,
-  issue: Str,
+  issue: Issue,
   known: Facts,
   last: Int,
   certain: Int,
@@ -126,7 +133,7 @@ proof fn rivals_settle(
   require has_no_rival(book, issue, known, last + 1, certain, destination)
   require every at in 0..last + 1 {
     every fact: Text {
-      if is_held_up_by(book.rules[at], issue, known, fact) { asked.has(fact) }
+      if is_held_up_by(book.rules[at], seen_by(book, issue), known, fact) { asked.has(fact) }
     }
   }
 
@@ -143,14 +150,15 @@ proof fn rivals_settle(
     }
   } by {
     prove every at in 0..last + 1 {
-      fires(book.rules[at], issue, one) == fires(book.rules[at], issue, other)
+      fires(book.rules[at], seen_by(book, issue), one)
+        == fires(book.rules[at], seen_by(book, issue), other)
     } by {
-      same_rule(book.rules[at], issue, known, asked, one, other)
+      same_rule(book.rules[at], seen_by(book, issue), known, asked, one, other)
     }
 
     // The doubtful rules do the same in both worlds. If none of them fires, no later one is a
     // rival.
-    if every at in 0..last + 1 { not fires(book.rules[at], issue, one) } {
+    if every at in 0..last + 1 { not fires(book.rules[at], seen_by(book, issue), one) } {
       no_rival_wins(book, issue, known, last + 1, certain, destination, one)
       no_rival_wins(book, issue, known, last + 1, certain, destination, other)
     }
@@ -159,7 +167,7 @@ proof fn rivals_settle(
 
 proof fn holds_in_every_world(
   book: Book,
-  issue: Str,
+  issue: Issue,
   known: Facts,
   certain: Int,
   destination: Destination,
@@ -172,7 +180,7 @@ proof fn holds_in_every_world(
 
   claim every world: Facts {
     if completes(world, known) and certain < book.rules.size {
-      fires(book.rules[certain], issue, world)
+      fires(book.rules[certain], seen_by(book, issue), world)
     }
   }
 }
@@ -182,7 +190,7 @@ internal spec fn asked_for(direction: Direction) -> [Text] {
 }
 
 // Whether the book can only keep the issue, make a final referral, or send it to a target.
-internal spec fn only_sends_to(targets: [Text], book: Book, issue: Str, known: Facts) -> Bool {
+internal spec fn only_sends_to(targets: [Text], book: Book, issue: Issue, known: Facts) -> Bool {
   every world: Facts {
     every to: Text {
       if completes(world, known) and sends(book, issue, world, to) {
@@ -192,7 +200,7 @@ internal spec fn only_sends_to(targets: [Text], book: Book, issue: Str, known: F
   }
 }
 
-spec fn lists_targets(targets: [Text], rules: [Rule], issue: Str, known: Facts) -> Bool {
+spec fn lists_targets(targets: [Text], rules: [Rule], issue: Issue, known: Facts) -> Bool {
   every rule in rules {
     rule.applies(issue, known) == :no
       or is_final_rule(rule)
@@ -204,16 +212,17 @@ spec fn lists_targets(targets: [Text], rules: [Rule], issue: Str, known: Facts) 
   }
 }
 
-proof fn targets_are_complete(book: Book, issue: Str, known: Facts, targets: [Text], count: Int) {
-  require 0 <= count <= book.rules.size, lists_targets(targets, book.rules[..count], issue, known)
+proof fn targets_are_complete(book: Book, issue: Issue, known: Facts, targets: [Text], count: Int) {
+  require 0 <= count <= book.rules.size,
+    lists_targets(targets, book.rules[..count], seen_by(book, issue), known)
   require count == book.rules.size
-    or (count > 0 and book.rules[count - 1].applies(issue, known) == :yes)
+    or (count > 0 and book.rules[count - 1].applies(seen_by(book, issue), known) == :yes)
 
   claim only_sends_to(targets, book, issue, known)
 }
 
 // A book that needs no fact can only refer the issue to the book that the known facts pick.
-internal proof fn has_one_way(book: Book, issue: Str, known: Facts, to: Text) {
+internal proof fn has_one_way(book: Book, issue: Issue, known: Facts, to: Text) {
   require needs_nothing(book, issue, known), may_refer(book, issue, known, to)
 
   claim every other: Text { sends(book, issue, known, other) == (other == to) }
@@ -221,23 +230,27 @@ internal proof fn has_one_way(book: Book, issue: Str, known: Facts, to: Text) {
   claim every fact: Text { not is_torn(book, issue, known, fact) }
 
   prove every at in 0..book.rules.size { not is_rival(at, book, issue, known) } by {
-    if is_rival(at, book, issue, known) { doubt_has_a_cause(book.rules[at], issue, known) }
+    if is_rival(at, book, issue, known) {
+      doubt_has_a_cause(book.rules[at], seen_by(book, issue), known)
+    }
   }
 
   prove sends(book, issue, known, to)
 }
 
 // More facts can only settle a rule, and never put one back in doubt.
-proof fn rules_stay_settled(book: Book, issue: Str, known: Facts, more: Facts) {
+proof fn rules_stay_settled(book: Book, issue: Issue, known: Facts, more: Facts) {
   require completes(more, known)
 
   claim first_certain(book, issue, more) <= first_certain(book, issue, known)
   claim every rule in book.rules {
-    if is_ruled_out(rule, issue, known) { is_ruled_out(rule, issue, more) }
+    if is_ruled_out(rule, seen_by(book, issue), known) {
+      is_ruled_out(rule, seen_by(book, issue), more)
+    }
   }
 }
 
-internal proof fn refers_less(book: Book, issue: Str, known: Facts, more: Facts, to: Str) {
+internal proof fn refers_less(book: Book, issue: Issue, known: Facts, more: Facts, to: Str) {
   require completes(more, known), may_refer(book, issue, more, to)
 
   claim may_refer(book, issue, known, to)
@@ -246,7 +259,7 @@ internal proof fn refers_less(book: Book, issue: Str, known: Facts, more: Facts,
 }
 
 // A rule that's still a rival was one before, unless the rule that has become certain was.
-proof fn was_rivaled(at: Int, book: Book, issue: Str, known: Facts, more: Facts) {
+proof fn was_rivaled(at: Int, book: Book, issue: Issue, known: Facts, more: Facts) {
   require completes(more, known), is_rival(at, book, issue, more)
 
   claim is_rival(at, book, issue, known)
@@ -279,7 +292,7 @@ proof fn alike_through(
   }
 }
 
-internal proof fn needs_less(book: Book, issue: Str, known: Facts, more: Facts, fact: Str) {
+internal proof fn needs_less(book: Book, issue: Issue, known: Facts, more: Facts, fact: Str) {
   require completes(more, known), needs(book, issue, more, fact)
 
   claim needs(book, issue, known, fact)

@@ -9,7 +9,7 @@ spec fn is_explored(
   missing: Set<Text>,
   unseen: Set<Text>,
   shelf: Shelf,
-  issue: Str,
+  issue: Issue,
   known: Facts,
 ) -> Bool {
   opaque
@@ -33,7 +33,7 @@ proof fn explored_books_settle(
   unseen: Set<Text>,
   shelf: Shelf,
   start: Str,
-  issue: Str,
+  issue: Issue,
   known: Facts,
 ) {
   require not unseen.has(start)
@@ -71,7 +71,7 @@ proof fn stays_seen(
   missing: Set<Text>,
   unseen: Set<Text>,
   shelf: Shelf,
-  issue: Str,
+  issue: Issue,
   known: Facts,
   world: Facts,
   route: [Text],
@@ -97,7 +97,7 @@ proof fn stays_explored(
   missing: Set<Text>,
   unseen: Set<Text>,
   shelf: Shelf,
-  issue: Str,
+  issue: Issue,
   known: Facts,
 ) {
   require is_explored(name, was_missing, was_unseen, shelf, issue, known)
@@ -114,7 +114,7 @@ proof fn now_explored(
   missing: Set<Text>,
   unseen: Set<Text>,
   shelf: Shelf,
-  issue: Str,
+  issue: Issue,
   known: Facts,
 ) {
   require shelf.book(name) == book, settles(asked, book, issue, known)
@@ -135,7 +135,7 @@ spec fn is_searched(
   missing: Set<Text>,
   unseen: Set<Text>,
   shelf: Shelf,
-  issue: Str,
+  issue: Issue,
   known: Facts,
 ) -> Bool {
   opaque
@@ -154,7 +154,7 @@ proof fn stays_searched(
   missing: Set<Text>,
   unseen: Set<Text>,
   shelf: Shelf,
-  issue: Str,
+  issue: Issue,
   known: Facts,
 ) {
   require is_searched(name, was_missing, was_unseen, shelf, issue, known)
@@ -170,7 +170,7 @@ proof fn now_searched(
   missing: Set<Text>,
   unseen: Set<Text>,
   shelf: Shelf,
-  issue: Str,
+  issue: Issue,
   known: Facts,
 ) {
   require shelf.book(name) == book
@@ -188,7 +188,7 @@ internal proof fn reaches_in(
   name: Str,
   shelf: Shelf,
   start: Str,
-  issue: Str,
+  issue: Issue,
   known: Facts,
 ) {
   require may_reach_in(steps.count, name, shelf, start, issue, known)
@@ -196,11 +196,11 @@ internal proof fn reaches_in(
   claim may_reach(name, shelf, start, issue, known)
 }
 
-proof fn reaches_start(shelf: Shelf, start: Str, issue: Str, known: Facts) {
+proof fn reaches_start(shelf: Shelf, start: Str, issue: Issue, known: Facts) {
   claim may_reach(start, shelf, start, issue, known)
 }
 
-proof fn reaches_next(from: Text, to: Str, shelf: Shelf, start: Str, issue: Str, known: Facts) {
+proof fn reaches_next(from: Text, to: Str, shelf: Shelf, start: Str, issue: Issue, known: Facts) {
   require may_reach(from, shelf, start, issue, known)
   require shelf.book(from) is some(book) and may_refer(book, issue, known, to)
 
@@ -222,7 +222,7 @@ proof fn reached_books_are_seen(
   unseen: Set<Text>,
   shelf: Shelf,
   start: Str,
-  issue: Str,
+  issue: Issue,
   known: Facts,
 ) {
   require not unseen.has(start)
@@ -244,7 +244,7 @@ proof fn search_is_complete(
   unseen: Set<Text>,
   shelf: Shelf,
   start: Str,
-  issue: Str,
+  issue: Issue,
   known: Facts,
 ) {
   require not unseen.has(start)
@@ -274,7 +274,7 @@ proof fn still_fits(
   trail: Trail,
   shelf: Shelf,
   start: Book,
-  issue: Str,
+  issue: Issue,
   known: Facts,
 ) {
   require is_path(trail.path, shelf, start.name, issue, known)
@@ -308,7 +308,7 @@ proof fn still_fits(
   }
 }
 
-proof fn reaches_end(path: [Referral], shelf: Shelf, start: Text, issue: Str, known: Facts) {
+proof fn reaches_end(path: [Referral], shelf: Shelf, start: Text, issue: Issue, known: Facts) {
   require is_path(path, shelf, start, issue, known)
 
   claim may_reach(end_of(path, start), shelf, start, issue, known)
@@ -320,7 +320,7 @@ proof fn reaches_end(path: [Referral], shelf: Shelf, start: Text, issue: Str, kn
   }
 }
 
-proof fn wants_what_stopped(trail: Trail, shelf: Shelf, start: Book, issue: Str, known: Facts) {
+proof fn wants_what_stopped(trail: Trail, shelf: Shelf, start: Book, issue: Issue, known: Facts) {
   require is_path(trail.path, shelf, start.name, issue, known)
   require is_ending(trail.outcome, trail.path, shelf, start, issue, known)
 

@@ -2,7 +2,14 @@
 
 part of proved
 
-proof fn reaches_less(count: Int, shelf: Shelf, start: Str, issue: Str, known: Facts, more: Facts) {
+proof fn reaches_less(
+  count: Int,
+  shelf: Shelf,
+  start: Str,
+  issue: Issue,
+  known: Facts,
+  more: Facts,
+) {
   require completes(more, known)
 
   claim every name: Text {
@@ -21,7 +28,7 @@ proof fn reaches_less(count: Int, shelf: Shelf, start: Str, issue: Str, known: F
   }
 }
 
-proof fn wants_less(shelf: Shelf, start: Str, issue: Str, known: Facts, more: Facts) {
+proof fn wants_less(shelf: Shelf, start: Str, issue: Issue, known: Facts, more: Facts) {
   require completes(more, known)
 
   claim every fact: Text {
@@ -53,7 +60,7 @@ spec fn is_trail(
   outcome: Outcome,
   shelf: Shelf,
   start: Book,
-  issue: Str,
+  issue: Issue,
   known: Facts,
 ) -> Bool {
   is_path(path, shelf, start.name, issue, known)
@@ -67,7 +74,7 @@ proof fn paths_agree(
   outcome: Outcome,
   shelf: Shelf,
   start: Book,
-  issue: Str,
+  issue: Issue,
   known: Facts,
   more: Facts,
 ) {
@@ -99,7 +106,7 @@ proof fn trails_agree(
   outcome: Outcome,
   shelf: Shelf,
   start: Book,
-  issue: Str,
+  issue: Issue,
   known: Facts,
   more: Facts,
 ) {
@@ -127,7 +134,7 @@ proof fn trails_agree(
   }
 }
 
-proof fn still_needs_nothing(book: Book, issue: Str, known: Facts, more: Facts) {
+proof fn still_needs_nothing(book: Book, issue: Issue, known: Facts, more: Facts) {
   require completes(more, known)
 
   claim if needs_nothing(book, issue, known) { needs_nothing(book, issue, more) }
@@ -140,7 +147,7 @@ proof fn still_needs_nothing(book: Book, issue: Str, known: Facts, more: Facts) 
 }
 
 // In one world, a book sends the issue to one book, or is torn by one fact.
-proof fn has_one_fate(book: Book, issue: Str, world: Facts) {
+proof fn has_one_fate(book: Book, issue: Issue, world: Facts) {
   claim every one: Text {
     every other: Text {
       not (sends(book, issue, world, one) and is_torn(book, issue, world, other))

@@ -2,10 +2,10 @@
 
 part of referrals
 
-proof fn stays_on_shelf(shelf: Shelf, book: Book, rule: Int, issue: Str, known: Facts, to: Str) {
+proof fn stays_on_shelf(shelf: Shelf, book: Book, rule: Int, issue: Issue, known: Facts, to: Str) {
   require shelf.book(book.name) == book, is_cited(rule, book, issue, known, to)
 
-  claim if is_clear_case(shelf, issue, known) { shelf.book(to) is not none }
+  claim if is_clear_case(shelf, issue.name, known) { shelf.book(to) is not none }
 }
 
 internal spec fn is_on(path: [Referral], start: Text, name: Str) -> Bool {
@@ -20,7 +20,7 @@ internal proof fn keeps_to_path(
   trail: Trail,
   shelf: Shelf,
   start: Book,
-  issue: Str,
+  issue: Issue,
   known: Facts,
   book: Book,
 ) {

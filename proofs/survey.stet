@@ -9,7 +9,7 @@ spec fn has_step(
   finals: Links,
   stops: Map<Text, Outcome>,
   shelf: Shelf,
-  issue: Str,
+  issue: Issue,
   known: Facts,
 ) -> Bool {
   book =
@@ -28,7 +28,7 @@ proof fn agrees_with_trail(
   trail: Trail,
   shelf: Shelf,
   start: Book,
-  issue: Str,
+  issue: Issue,
   known: Facts,
 ) {
   require every name: Text {

@@ -18,6 +18,8 @@ pub fn book(name: Str, rules: List<Rule> = [], on_circle: CirclePolicy = :keep) 
   Book { name, on_circle, rules }
 }
 
+pub fn shielding(book: Book) -> Book { Book { ..book, shields: ["fees"] } }
+
 // Returns a club with this first rule, a league that has an agreement, and a host.
 pub fn club_league_and_host(first: Rule = agreement) -> List<Book> {
   [

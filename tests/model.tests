@@ -28,7 +28,7 @@ data Answer { stops: List<Text>, governing: Text?, reason: Reason? }
 
 // Returns the books that the first applicable rule names, or else the book's own name, and whether
 // that rule is final.
-fn next_books(book: Book, issue: Str, world: Facts) -> (List<Text>, Bool) {
+fn next_books(book: Book, start: Book, issue: Str, world: Facts) -> (List<Text>, Bool) {
   for rule in book.rules {
     if rule.issues is :only(listed) and not listed.has(issue) { continue }
     if rule.issues is :all_but(listed) and listed.has(issue) { continue }
@@ -40,6 +40,7 @@ fn next_books(book: Book, issue: Str, world: Facts) -> (List<Text>, Bool) {
         return (Set.of(world[fact]).keys(), rule.is_final)
       }
       :agreed(fact) | :agreed_among(fact, _) => {
+        if start.shields.has(issue) or book.shields.has(issue) { continue }
         chosen = Set.of(world[fact]).keys()
         if chosen.is_empty() { continue }
         if rule.refer_to is :agreed_among(_, allowed) and chosen is [one] and not allowed.has(one) {
@@ -64,7 +65,7 @@ fn model(books: [Book], start: Book, issue: Str, world: Facts) -> Answer {
     if was_final { return Answer { ..governed, reason: :final_referral } }
     if book.reserves.has(issue) { return Answer { ..governed, reason: :reserved } }
 
-    (named, is_final) = next_books(book, issue, world)
+    (named, is_final) = next_books(book, start, issue, world)
     [next] = named else return undecided
     if next == here { return Answer { ..governed, reason: :kept } }
 
@@ -144,6 +145,7 @@ fn random_book(edit rng: random.Rng, name: Str, is_plain: Bool) -> Book {
   var book = Book { name, on_circle }
   for _ in 0..rng.below(5) { book.rules.push(random_rule(edit rng, is_plain)) }
   if rng.below(5) == 0 { book.reserves.push(pick(edit rng, issues)) }
+  if not is_plain { book.shields = issues.filter(_ => rng.below(3) == 0) }
   book
 }
 
@@ -218,6 +220,22 @@ fn check_second_round(
   }
 }
 
+// Swaps every agreement for another, or for one that's about no issue.
+fn check_shield(edit rng: random.Rng, finding: Finding, books: [Book], start: Str, known: Facts) {
+  var changed = copy books
+  for edit book in changed {
+    for edit rule in book.rules {
+      if rule.refer_to is :book(_) | :named_by(_) { continue }
+      rule = Rule { ..random_rule(edit rng, is_plain: false), refer_to: random_agreement(edit rng) }
+      if rng.below(2) == 0 { rule.issues = :only([]) }
+    }
+  }
+
+  other = decide(Shelf(issues, changed), start, [finding.issue], known)[0]
+  expect other.path == finding.path and other.outcome == finding.outcome
+  expect other.all_missing == finding.all_missing
+}
+
 fn check_random_case(edit rng: random.Rng, is_plain: Bool) {
   var books = List<Book>()
   for name in names { books.push(random_book(edit rng, name, is_plain)) }
@@ -228,6 +246,9 @@ fn check_random_case(edit rng: random.Rng, is_plain: Bool) {
       check_finding(finding, books, start, known)
       check_alternatives(finding, shelf, start.name, known)
       check_second_round(edit rng, finding, shelf, start.name, known)
+      if start.shields.has(finding.issue) {
+        check_shield(edit rng, finding, books, start.name, known)
+      }
     }
   }
 }
