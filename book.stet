@@ -75,6 +75,16 @@ pub type Direction =
   | several_books(Text)
   | missing_facts(List<Text>)
 
+// An agreement that would have applied. `rule` is its position in the book, counting from 0.
+pub data SetAside { book: Text, rule: Size, reason: Objection }
+
+// Why an agreement was set aside.
+pub type Objection =
+  // This book shields the issue. It's the starting book if that does, and else the agreement's own.
+  | shielded(Text)
+  // This was the choice, and the agreement's list doesn't have it.
+  | not_allowed(Text)
+
 // Whether a rule applies, as far as the known facts can tell.
 type Truth = yes | no | unknown
 
@@ -192,6 +202,35 @@ internal fn Book.possible_targets(self, issue: Issue, facts: Facts) -> List<Text
   targets
 }
 
+// Returns the agreements that the book passes over before its first rule that certainly applies,
+// if the known facts show that they would have applied.
+internal fn Book.set_aside(self, start: Str, issue: Issue, facts: Facts) -> List<SetAside> {
+  claim every entry: SetAside {
+    result.has(entry) == sets_aside(self, entry, start, issue, facts)
+  }
+
+  claim every i in 1..result.size { result[i - 1].rule < result[i].rule }
+
+  var entries = List<SetAside>()
+  if @reserves.has(issue.name) or not @rules.any(rule => rule.is_agreement()) { return entries }
+
+  here = @with_own_shield(issue)
+  for at, rule in @rules {
+    if rule.would_apply(issue.name, facts) != :yes { continue }
+    reason: Objection = if rule.is_shielded(here) {
+      :shielded(if issue.is_shielded { start } else { @name })
+    } else if rule.refer_to.refused_choice(facts) is some(choice) {
+      :not_allowed(choice)
+    } else {
+      break
+    }
+
+    entries.push(SetAside { book: @name, rule: at, reason })
+  }
+
+  entries
+}
+
 // A rule that points to its own book keeps the issue, whether or not it's final.
 fn Book.destination(self, rule: Rule, facts: Facts) -> Destination {
   destination = rule.refer_to.destination(facts)
@@ -232,9 +271,13 @@ fn Rule.applies(self, issue: Issue, facts: Facts) -> Truth {
   claim (result == :yes) == is_certain(self, issue, facts)
   claim (result == :no) == is_ruled_out(self, issue, facts)
 
-  if issue.is_shielded and @is_agreement() { return :no }
-  if @refer_to.refused_choice(facts) is not none { return :no }
-  if not @issues.covers(issue.name) or @when.any(condition => condition.truth(facts) == :no) {
+  if @is_shielded(issue) or @refer_to.refused_choice(facts) is not none { return :no }
+  @would_apply(issue.name, facts)
+}
+
+// Whether the rule applies, leaving aside any shield and its list.
+fn Rule.would_apply(self, issue: Str, facts: Facts) -> Truth {
+  if not @issues.covers(issue) or @when.any(condition => condition.truth(facts) == :no) {
     return :no
   }
 
@@ -248,6 +291,8 @@ fn Rule.applies(self, issue: Issue, facts: Facts) -> Truth {
 }
 
 fn Rule.is_agreement(self) -> Bool { @refer_to is :agreed(_) | :agreed_among(_, _) }
+
+fn Rule.is_shielded(self, issue: Issue) -> Bool { issue.is_shielded and @is_agreement() }
 
 fn Rule.ends_path(self) -> Bool { @is_final or @is_agreement() }
 

@@ -180,11 +180,16 @@ internal spec fn settles(asked: [Text], book: Book, issue: Issue, known: Facts) 
   }
 }
 
-// The rest says when a book may ask for a fact. Each rule is judged alone, on the known facts.
+// The rest says when a book may ask for a fact, and what it sets aside. Each rule is judged alone,
+// on the known facts.
 
 // Whether the rule applies, and reads no missing fact.
 spec fn is_certain(rule: Rule, issue: Issue, known: Facts) -> Bool {
-  fires(rule, issue, known) and every fact: Text {
+  fires(rule, issue, known) and reads_known_facts(rule, known)
+}
+
+spec fn reads_known_facts(rule: Rule, known: Facts) -> Bool {
+  every fact: Text {
     if mentions(rule, fact) { known.has(fact) }
   }
 }
@@ -268,4 +273,38 @@ internal spec fn may_refer(book: Book, issue: Issue, known: Facts, to: Str) -> B
 
 spec fn may_name(target: Target, known: Facts, to: Str) -> Bool {
   names_only(target, known, to) or (choice_of(target) is some(fact) and not known.has(fact))
+}
+
+// Whether the entry is for one of the book's agreements that comes before its first certain rule,
+// and that would be certain itself but for the entry's reason.
+internal spec fn sets_aside(
+  book: Book,
+  entry: SetAside,
+  start: Str,
+  issue: Issue,
+  known: Facts,
+) -> Bool {
+  opaque
+
+  rule = book.rules.get(entry.rule) else return false
+  entry.book == book.name
+    and not book.reserves.has(issue.name)
+    and entry.rule < first_certain(book, issue, known)
+    and is_an_agreement(rule)
+    and would_fire(rule, issue.name, known)
+    and reads_known_facts(rule, known)
+    and match entry.reason {
+      :shielded(shield) => {
+        if issue.is_shielded {
+          shield == start
+        } else {
+          book.shields.has(issue.name) and shield == book.name
+        }
+      }
+      :not_allowed(choice) => {
+        not seen_by(book, issue).is_shielded
+          and is_disallowed(rule.refer_to, known)
+          and names_only(rule.refer_to, known, choice)
+      }
+    }
 }

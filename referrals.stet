@@ -41,6 +41,15 @@ pub fn Outcome.book(self) -> Str? {
 
 internal data Trail { path: List<Referral>, outcome: Outcome }
 
+// Returns how many books' rules were read. That's each book that the path left, and the one that it
+// ends at if that book's own rules stopped it.
+internal fn Trail.read_count(self) -> Int {
+  match @outcome {
+    :governed(_, :kept) | :missing_facts(_) | :several_books(_) => @path.size + 1
+    :governed(_, :reserved | :circle | :final_referral) | :unknown_book(_) => @path.size
+  }
+}
+
 // What happens to a path when it reaches a book for the first time.
 internal type Step = refers(Text, Size) | refers_finally(Text, Size) | stops(Outcome)
 
@@ -263,6 +272,13 @@ spec fn has_clear_facts(rule: Rule, shelf: Shelf, known: Facts) -> Bool {
     and if choice_of(rule.refer_to) is some(choice) and known.get(choice) is some(names) {
       every name in names { name == names[0] and shelf.book(name) is not none }
     }
+}
+
+// Whether the path leaves the book, or ends there other than by a final referral.
+internal spec fn was_read(name: Str, path: [Referral], shelf: Shelf, start: Text) -> Bool {
+  opaque
+
+  has_left(path, name) or (name == end_of(path, start) and not ends_finally(path, shelf))
 }
 
 internal spec fn end_of(path: [Referral], start: Text) -> Text {

@@ -8,6 +8,7 @@ must only panic explicitly
 import ./book { Issue, raised_at }
 import ./missing { fits_outcome, is_wanted, missing_facts, settles_routes }
 import ./referrals { follow, is_clear_case, is_ending, is_path }
+import ./set_aside { is_in_path_order, lists_set_aside, set_aside }
 import ./shelf
 import ./survey { Survey }
 
@@ -15,11 +16,13 @@ pub type Book = book.Book
 pub type CirclePolicy = book.CirclePolicy
 pub type Condition = book.Condition
 pub type Facts = book.Facts
+pub type Objection = book.Objection
 pub type Outcome = referrals.Outcome
 pub type Reason = referrals.Reason
 pub type Referral = referrals.Referral
 pub type Rule = book.Rule
 pub type Scope = book.Scope
+pub type SetAside = book.SetAside
 pub type Shelf = shelf.Shelf
 pub type ShelfError = shelf.ShelfError
 pub type Target = book.Target
@@ -31,6 +34,9 @@ pub data Finding {
   // The referrals that were followed, in order. It's empty if the issue never left the starting
   // book. After a circle, the last one leads back to a book that came earlier.
   path: List<Referral>,
+  // The agreements that would have applied but for a shield or their lists, in the order of the
+  // path and then of each book's rules.
+  set_aside: List<SetAside>,
   // Every missing fact that could change a referral from this start: first those that stopped the
   // path, and then those that the books beyond it may need. It's empty unless the outcome is
   // :missing_facts.
@@ -79,6 +85,20 @@ pub fn decide(shelf: Shelf, start: Str, issues: [Text], facts: Facts) -> List<Fi
           raised_at(first, finding.issue),
           facts,
         )
+    }
+  }
+
+  // The agreements that were set aside are listed, each once and in order.
+  claim if succeeds and shelf.book(start) is some(first) {
+    every finding in result {
+      lists_set_aside(
+        finding.set_aside,
+        finding.path,
+        shelf,
+        start,
+        raised_at(first, finding.issue),
+        facts,
+      ) and is_in_path_order(finding.set_aside, finding.path)
     }
   }
 
@@ -170,9 +190,17 @@ fn examine(shelf: Shelf, start: Book, issue: Issue, facts: Facts) -> Finding {
   proved require shelf.book(start.name) == start
 
   trail = follow(shelf, start, issue, facts)
+  passed_over = set_aside(shelf, start, issue, facts, trail)
   all_missing = missing_facts(shelf, start, issue, facts, proof_only(trail))
   elsewhere = alternatives(shelf, start.name, issue.name, facts, trail.outcome)
-  Finding { issue: issue.name, outcome: trail.outcome, path: trail.path, all_missing, elsewhere }
+  Finding {
+    issue: issue.name,
+    outcome: trail.outcome,
+    path: trail.path,
+    set_aside: passed_over,
+    all_missing,
+    elsewhere,
+  }
 }
 
 fn alternatives(

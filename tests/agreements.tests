@@ -1,4 +1,4 @@
-import rulebook { Alternative, Book, Referral, Rule }
+import rulebook { Alternative, Book, Referral, Rule, SetAside }
 import ./helpers { agreement, allowing, book, club_league_and_host, fees, stops, to, to_if }
 
 test "the book that was agreed on governs" {
@@ -7,6 +7,7 @@ test "the book that was agreed on governs" {
   ])
   expect finding.outcome == :governed("Host", :final_referral) and finding.all_missing.is_empty()
   expect finding.path == [Referral { from: "Club", to: "Host", rule: 0 }]
+    and finding.set_aside.is_empty()
   expect finding.elsewhere == [Alternative { start: "Host", outcome: :missing_facts(["level"]) }]
 }
 
@@ -28,6 +29,10 @@ test "a choice that isn't allowed is passed over" {
   books = club_league_and_host(allowing(["League"]))
   finding = fees(books, [("choice", ["Host"]), ("member", ["no"])])
   expect finding.outcome == :governed("Club", :kept) and finding.path.is_empty()
+  expect finding.set_aside == [SetAside { book: "Club", rule: 0, reason: :not_allowed("Host") }]
+
+  torn = fees(books, [("choice", ["Host", "League"]), ("member", ["no"])])
+  expect torn.outcome == :several_books("choice") and torn.set_aside.is_empty()
 }
 
 test "that goes for the rule's own book, a name that isn't on the shelf and an empty list" {

@@ -3,8 +3,8 @@
 
 import random
 import rulebook {
-  Book, CirclePolicy, Condition, Facts, Finding, Outcome, Reason, Rule, Scope, Shelf, Target,
-  decide,
+  Book, CirclePolicy, Condition, Facts, Finding, Objection, Outcome, Reason, Rule, Scope, SetAside,
+  Shelf, Target, decide,
 }
 import ./helpers { stops }
 
@@ -85,6 +85,56 @@ fn model(books: [Book], start: Book, issue: Str, world: Facts) -> Answer {
   }
 }
 
+// Returns the books that the rule names, if the known facts show that it applies when shields and
+// lists are ignored. Otherwise the list is empty.
+fn surely_named(rule: Rule, issue: Str, known: Facts) -> List<Text> {
+  if rule.issues is :only(listed) and not listed.has(issue) { return [] }
+  if rule.issues is :all_but(listed) and listed.has(issue) { return [] }
+  for test in rule.when {
+    if test is :has(fact, value) and not (known.has(fact) and known[fact].has(value)) { return [] }
+    if test is :lacks(fact, value) and (not known.has(fact) or known[fact].has(value)) { return [] }
+  }
+
+  match rule.refer_to {
+    :book(name) => [name]
+    :named_by(fact) | :agreed(fact) | :agreed_among(fact, _) => if known.has(fact) {
+      Set.of(known[fact]).keys()
+    } else {
+      []
+    }
+  }
+}
+
+// Returns what the books on the finding's path set aside.
+fn model_set_aside(finding: Finding, books: [Book], start: Book, known: Facts) -> List<SetAside> {
+  var entries = List<SetAside>(), route = Set.of([start.name] + stops(finding)).keys()
+  if finding.outcome is :governed(_, :final_referral) { _ = route.pop() }
+  for name in route {
+    book = books.first_where(book => book.name == name) else break
+    if book.reserves.has(finding.issue) { break }
+    for at, rule in book.rules {
+      named = surely_named(rule, finding.issue, known)
+      if named.is_empty() { continue }
+      if rule.refer_to is :book(_) | :named_by(_) { break }
+      reason: Objection = if start.shields.has(finding.issue) {
+        :shielded(start.name)
+      } else if book.shields.has(finding.issue) {
+        :shielded(name)
+      } else if rule.refer_to is :agreed_among(_, allowed)
+          and named is [one]
+          and not allowed.has(one) {
+        :not_allowed(one)
+      } else {
+        break
+      }
+
+      entries.push(SetAside { book: name, rule: at, reason })
+    }
+  }
+
+  entries
+}
+
 fn completions(known: Facts) -> List<Facts> {
   var worlds: List<Facts> = [known]
   for fact in fact_names {
@@ -159,6 +209,7 @@ fn random_facts(edit rng: random.Rng) -> Facts {
 }
 
 fn check_finding(finding: Finding, books: [Book], start: Book, known: Facts) {
+  expect finding.set_aside == model_set_aside(finding, books, start, known)
   expect finding.all_missing.all(fact => not known.has(fact))
   if finding.outcome is :missing_facts(needed) {
     expect not needed.is_empty() and finding.all_missing.first_items(needed.size) == needed

@@ -1,4 +1,4 @@
-import rulebook { Alternative, Book, Referral, Rule, Shelf, decide }
+import rulebook { Alternative, Book, Referral, SetAside, Shelf, decide }
 import ./helpers {
   agreement, book, by_fact, club_league_and_host, fees, final, shielding, stops, to,
 }
@@ -7,6 +7,10 @@ fn with_shielding_club() -> List<Book> {
   var books = club_league_and_host()
   books[0] = shielding(books[0])
   books
+}
+
+fn shielded(book: Str, shield: Str) -> SetAside {
+  SetAside { book, rule: 0, reason: :shielded(shield) }
 }
 
 const besides_choice: List<(Text, List<Text>)> = [
@@ -23,6 +27,8 @@ test "the starting book's shield holds at every book, and not for the other star
     Alternative { start: "League", outcome: :governed("Host", :final_referral) },
     Alternative { start: "Host", outcome: :governed("Host", :circle) },
   ]
+
+  expect finding.set_aside == [shielded("Club", "Club"), shielded("League", "Club")]
 }
 
 test "no fact is asked for on account of a shielded agreement" {
@@ -34,6 +40,7 @@ test "no fact is asked for on account of a shielded agreement" {
     Alternative { start: "Host", outcome: :missing_facts(["choice"]) },
   ]
 
+  expect finding.set_aside.is_empty()
   expect fees(with_shielding_club()).all_missing == ["member", "venue", "level"]
 }
 
@@ -53,6 +60,11 @@ test "any other book's shield holds only for its own rules" {
   finding = fees(books, [("choice", ["D"])])
   expect finding.outcome == :governed("D", :final_referral) and stops(finding) == ["B", "C", "D"]
   expect finding.elsewhere == [Alternative { start: "B", outcome: :governed("C", :kept) }]
+  expect finding.set_aside == [shielded("B", "B")]
+
+  from_b = fees(books[1..] + books[..1], [("choice", ["D"])])
+  expect from_b.outcome == :governed("C", :kept)
+  expect from_b.set_aside == [shielded("B", "B"), shielded("C", "B")]
 }
 
 test "a shield leaves a book's other rules and other issues alone" {
@@ -68,4 +80,5 @@ test "a reservation still stops every referral" {
   books[0].reserves.push("fees")
   finding = fees(books, [("choice", ["Host"])])
   expect finding.outcome == :governed("Club", :reserved) and finding.path.is_empty()
+  expect finding.set_aside.is_empty()
 }

@@ -1,0 +1,61 @@
+// Collects the agreements that were set aside along a path.
+
+import ./book { Book, Facts, Issue, SetAside, sets_aside }
+import ./referrals { Referral, Trail, is_ending, is_path, was_read }
+import ./shelf { Shelf }
+
+internal fn set_aside(
+  shelf: Shelf,
+  start: Book,
+  issue: Issue,
+  facts: Facts,
+  trail: Trail,
+) -> List<SetAside> {
+  proved require is_path(trail.path, shelf, start.name, issue, facts)
+  proved require is_ending(trail.outcome, trail.path, shelf, start, issue, facts)
+
+  claim never panics
+  claim lists_set_aside(result, trail.path, shelf, start.name, issue, facts)
+  claim is_in_path_order(result, trail.path)
+
+  var entries = List<SetAside>()
+  for at in 0..trail.read_count() {
+    name = if at == 0 { start.name } else { trail.path[at - 1].to }
+    book = shelf.book(name) else panic("a book whose rules were read is on the shelf")
+    entries.append(book.set_aside(start.name, issue, facts))
+  }
+
+  entries
+}
+
+// The claims are written in these terms.
+
+// Whether the entries are just those that the books whose rules were read set aside.
+internal spec fn lists_set_aside(
+  entries: [SetAside],
+  path: [Referral],
+  shelf: Shelf,
+  start: Text,
+  issue: Issue,
+  known: Facts,
+) -> Bool {
+  every entry: SetAside {
+    entries.has(entry)
+      == (was_read(entry.book, path, shelf, start)
+        and shelf.book(entry.book) is some(book)
+        and sets_aside(book, entry, start, issue, known))
+  }
+}
+
+// Whether the entries are in path order and then rule order, with none repeated.
+internal spec fn is_in_path_order(entries: [SetAside], path: [Referral]) -> Bool {
+  every i in 1..entries.size {
+    place(entries[i - 1].book, path) < place(entries[i].book, path)
+      or (entries[i - 1].book == entries[i].book and entries[i - 1].rule < entries[i].rule)
+  }
+}
+
+// Returns where the path leaves the book, or the path's end if it doesn't.
+spec fn place(name: Str, path: [Referral]) -> Int {
+  path.find_where(referral => referral.from == name) else path.size
+}
