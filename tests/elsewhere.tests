@@ -1,5 +1,6 @@
-import rulebook { Alternative, Book }
-import ./helpers { book, fees, to, to_if }
+import random
+import rulebook { Alternative, Book, CirclePolicy, Facts, Rule, Shelf, decide }
+import ./helpers { agreement, book, fees, final, shielding, to, to_if }
 
 test "a start that leads to the same book isn't shown, even if its reason differs" {
   books: List<Book> = [
@@ -46,4 +47,28 @@ test "two starts that wait for the same fact aren't taken to agree" {
 test "the other starts are in the shelf's order" {
   finding = fees([book("m"), book("z"), book("k", [to("m")]), book("a"), book("q")])
   expect finding.elsewhere.map(other => other.start) == ["z", "a", "q"]
+}
+
+test "each start is shown as a call from it turns out, however the books are linked" (seed: u64) {
+  // The model's four books are too few for paths that join on their way to a final referral.
+  size = 14
+  policies: List<CirclePolicy> = [:keep, :first_referred, :first_repeated, :fall_back_to("0")]
+  var rng = random.new(seed), books = List<Book>()
+  for n in 0..size {
+    var rules: List<Rule> = if rng.below(6) == 0 { [agreement] } else { [] }
+    onward = to("{rng.below(size)}")
+    rules.push(if rng.below(6) == 0 { final(onward) } else { onward })
+    made = book("{n}", rules, policies[rng.below(policies.size)])
+    books.push(if rng.below(3) == 0 { shielding(made) } else { made })
+  }
+
+  // The first book keeps the issue and nothing refers to it, so every other start is shown.
+  shelf = Shelf(["fees"], [book("apart")] + books)
+  facts: Facts = Map.of_pairs([("choice", ["{rng.below(size + 1)}"])])
+  expect decide(shelf, "apart", ["fees"], facts)[0].elsewhere == books.map(other => {
+    Alternative {
+      start: other.name,
+      outcome: decide(shelf, other.name, ["fees"], facts)[0].outcome,
+    }
+  })
 }

@@ -1,8 +1,8 @@
 // These shelves are large enough that a test runs out of time if the work is done afresh for each
 // of the other starts.
 
-import rulebook { Alternative, Book, CirclePolicy, Facts, Rule, Shelf, decide }
-import ./helpers { book, fees, to }
+import rulebook { Alternative, Book, CirclePolicy, Facts, Finding, Rule, Shelf, decide }
+import ./helpers { agreement, allowing, book, fees, final, shielding, to }
 
 const club_count = 40_000
 const policies: List<CirclePolicy> = [:keep, :first_referred, :first_repeated, :fall_back_to("7")]
@@ -35,6 +35,16 @@ test "a federation with a rule for each of its clubs is decided quickly" {
   expect finding.elsewhere.all(other => other.outcome == :missing_facts(["club"]))
 }
 
+// Checks that each of these starts is shown just as a call from it turns out.
+fn check_starts(finding: Finding, starts: [Int], shelf: Shelf, facts: Facts) {
+  for n in starts {
+    outcome = decide(shelf, "{n}", ["fees"], facts)[0].outcome
+    is_same = outcome.book() is not none and outcome.book() == finding.outcome.book()
+    expect finding.elsewhere.filter(other => other.start == "{n}")
+      == if is_same { [] } else { [Alternative { start: "{n}", outcome }] }
+  }
+}
+
 test "so is any large shelf, however long its paths are and however they end" {
   shelf = Shelf(["fees"], federation_and_clubs(each(Layout.all)))
 
@@ -45,10 +55,23 @@ test "so is any large shelf, however long its paths are and however they end" {
   finding = decide(shelf, "federation", ["fees"], facts)[0]
 
   // These starts have each policy, and are on both sides of where a chain joins the circle.
-  for n in [2, middle - 1, middle, middle + 1, club_count - 2] {
-    outcome = decide(shelf, "{n}", ["fees"], facts)[0].outcome
-    is_same = outcome.book() is not none and outcome.book() == finding.outcome.book()
-    expect finding.elsewhere.filter(other => other.start == "{n}")
-      == if is_same { [] } else { [Alternative { start: "{n}", outcome }] }
-  }
+  check_starts(finding, [2, middle - 1, middle, middle + 1, club_count - 2], shelf, facts)
+}
+
+test "so is a long chain that ends with an agreement, where only some books shield the issue" {
+  layout = each(Layout.upward, Layout.downward)
+  clubs = List.filled_by(club_count, n => {
+    plain = club(n, layout)
+    refusing = Book { ..plain, rules: [allowing(["federation"])] + plain.rules }
+    if n % 3 == 0 { shielding(refusing) } else { refusing }
+  })
+
+  // The choice closes a circle for the starts on one side of the middle, unless they have a shield.
+  middle = club_count / 2
+  shelf = Shelf(["fees"], [book("federation", [agreement, final(to("5"))])] + clubs)
+  facts: Facts = Map.of_pairs([("choice", ["{middle}"])])
+  finding = decide(shelf, "{middle}", ["fees"], facts)[0]
+  expect finding.outcome == :governed("{middle}", :circle)
+  expect finding.path.size >= middle and finding.set_aside.size == finding.path.size - 1
+  check_starts(finding, [3, middle - 2, middle - 1, middle + 1, middle + 2], shelf, facts)
 }
