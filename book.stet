@@ -93,10 +93,14 @@ type Destination = book(Text) | final_book(Text) | several_books(Text) | nowhere
 
 // Returns the issue as it travels from this book, if this is the start.
 internal fn Book.raise(self, issue: Str) -> Issue {
+  claim result == raised_at(self, issue)
+
   Issue { name: issue, is_shielded: @shields.has(issue) }
 }
 
 fn Book.with_own_shield(self, issue: Issue) -> Issue {
+  claim result == seen_by(self, issue)
+
   Issue { name: issue.name, is_shielded: issue.is_shielded or @shields.has(issue.name) }
 }
 
@@ -216,6 +220,14 @@ internal fn Book.set_aside(self, start: Str, issue: Issue, facts: Facts) -> List
 
   here = @with_own_shield(issue)
   for at, rule in @rules {
+    invariant at <= first_certain(self, issue, facts)
+    invariant every entry: SetAside {
+      entries.has(entry) == (entry.rule < at and sets_aside(self, entry, start, issue, facts))
+    }
+
+    invariant every entry in entries { entry.rule < at }
+    invariant every i in 1..entries.size { entries[i - 1].rule < entries[i].rule }
+
     if rule.would_apply(issue.name, facts) != :yes { continue }
     reason: Objection = if rule.is_shielded(here) {
       :shielded(if issue.is_shielded { start } else { @name })
@@ -277,6 +289,8 @@ fn Rule.applies(self, issue: Issue, facts: Facts) -> Truth {
 
 // Whether the rule applies, leaving aside any shield and its list.
 fn Rule.would_apply(self, issue: Str, facts: Facts) -> Truth {
+  claim (result == :yes) == (would_fire(self, issue, facts) and reads_known_facts(self, facts))
+
   if not @issues.covers(issue) or @when.any(condition => condition.truth(facts) == :no) {
     return :no
   }

@@ -7,7 +7,8 @@ import ./book {
   sends_finally, settles,
 }
 import ./referrals {
-  Outcome, Referral, Trail, end_of, keeps_order, is_ending, is_on, is_path, keeps_to_path,
+  Outcome, Referral, Trail, end_of, ends_finally, keeps_order, is_ending, is_path, keeps_to_path,
+  was_read,
 }
 import ./shelf { Shelf }
 
@@ -59,7 +60,7 @@ internal fn missing_facts(
 
     // The search keeps to the path until it finds the first missing fact.
     invariant if missing.is_empty() {
-      every each in queue.items() { is_on(trail.path, start, each) }
+      every each in queue.items() { was_read(each, trail.path, shelf, start) }
     } else {
       fits_outcome(missing.keys(), trail.outcome)
     }
@@ -83,12 +84,12 @@ internal fn missing_facts(
     }
 
     prove if missing.is_empty() {
-      every target in targets { is_on(trail.path, start, target) }
+      every target in targets { was_read(target, trail.path, shelf, start) }
     }
 
     for at, target in targets {
       invariant if missing.is_empty() {
-        every each in queue.items() { is_on(trail.path, start, each) }
+        every each in queue.items() { was_read(each, trail.path, shelf, start) }
       }
 
       invariant every each in queue.items() { may_reach(each, shelf, start, issue, facts) }

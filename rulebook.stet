@@ -233,6 +233,15 @@ fn alternatives(
           and is_alternative(shown, start, found))
     }
 
+    invariant every is_shielded, survey in surveys {
+      every first: Book {
+        if shelf.book(first.name) == first {
+          survey.outcome(first)
+            == follow(shelf, first, Issue { name: issue, is_shielded }, facts).outcome
+        }
+      }
+    }
+
     invariant every shown in different { position(shown.start, names) < at }
 
     if name == start { continue }

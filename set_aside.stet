@@ -20,7 +20,19 @@ internal fn set_aside(
 
   var entries = List<SetAside>()
   for at in 0..trail.read_count() {
+    invariant every entry: SetAside {
+      entries.has(entry)
+        == (place(entry.book, trail.path) < at
+          and was_read(entry.book, trail.path, shelf, start.name)
+          and shelf.book(entry.book) is some(its)
+          and sets_aside(its, entry, start.name, issue, facts))
+    }
+
+    invariant every entry in entries { place(entry.book, trail.path) < at }
+    invariant is_in_path_order(entries, trail.path)
+
     name = if at == 0 { start.name } else { trail.path[at - 1].to }
+    prove place(name, trail.path) == at and was_read(name, trail.path, shelf, start.name)
     book = shelf.book(name) else panic("a book whose rules were read is on the shelf")
     entries.append(book.set_aside(start.name, issue, facts))
   }

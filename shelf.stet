@@ -98,7 +98,13 @@ fn check_names(book: Book, issues: Set<Text>, books: Map<Text, Book>) fails Shel
 
   check_issues(book, book.reserves, issues)
   check_issues(book, book.shields, issues)
-  for rule in book.rules {
+  for at, rule in book.rules {
+    invariant every done in book.rules[..at] {
+      if done.refer_to is :agreed_among(_, allowed) {
+        every name in allowed { books.has(name) }
+      }
+    }
+
     if rule.refer_to is :book(name) and not books.has(name) { fail :unknown_book(book.name, name) }
     if rule.refer_to is :agreed_among(_, allowed) { check_books(book, allowed, books) }
     if rule.issues is :only(scope) | :all_but(scope) { check_issues(book, scope, issues) }
@@ -106,6 +112,8 @@ fn check_names(book: Book, issues: Set<Text>, books: Map<Text, Book>) fails Shel
 }
 
 fn check_books(book: Book, mentioned: [Text], books: Map<Text, Book>) fails ShelfError {
+  claim succeeds == every name in mentioned { books.has(name) }
+
   for name in mentioned {
     if not books.has(name) { fail :unknown_book(book.name, name) }
   }

@@ -7,7 +7,7 @@ part proofs/survey
 import ./book { Book, Facts, Issue }
 import ./referrals {
   Outcome, Referral, Trail, circle_outcome, end_of, ends_finally, final_outcome, follow, has_left,
-  is_path, step_from, takes_steps,
+  is_final, is_path, step_from, takes_steps,
 }
 import ./shelf { Shelf }
 
@@ -61,14 +61,15 @@ internal fn Survey.new(shelf: Shelf, issue: Issue, facts: Facts) -> Survey {
   }
 
   ends = path_ends(next)
-  cut_ends = path_ends(cut_links(next, ends, finals))
+  cut = cut_links(next, ends, finals)
+  cut_ends = path_ends(cut)
   survey = Survey { next, ends, stops, finals, cut_ends }
   prove every start: Book {
     if shelf.book(start.name) == start {
       survey.outcome(start) == follow(shelf, start, issue, facts).outcome
     }
   } by {
-    agrees_with_trail(survey, follow(shelf, start, issue, facts), shelf, start, issue, facts)
+    agrees_with_trail(survey, cut, follow(shelf, start, issue, facts), shelf, start, issue, facts)
   }
 
   survey
@@ -89,8 +90,17 @@ fn Survey.stop_at(self, name: Str) -> Outcome { @stops.get(name) else :unknown_b
 
 // Returns the links that lead to a final referral, except the one from the book that it names.
 fn cut_links(next: Links, ends: Links, finals: Links) -> Links {
+  proved require every name: Text { ends.has(name) == next.has(name) }
+
+  claim is_cut(result, next, ends, finals)
+
   var links = Links()
   for name, end in ends {
+    invariant every each: Text {
+      links.get(each)
+        == if not _rest.has(each) and leads_on(each, ends, finals) { next.get(each) } else { none }
+    }
+
     if finals.get(end) is some(named) and named != name { links[name] = next[name] }
   }
 
@@ -153,6 +163,17 @@ fn add_ends(edit ends: Links, walk: [Text], stop: Text, next: ProofOnly<Links>) 
 }
 
 // The claims are written in these terms.
+
+spec fn is_cut(cut: Links, next: Links, ends: Links, finals: Links) -> Bool {
+  every name: Text {
+    cut.get(name) == if leads_on(name, ends, finals) { next.get(name) } else { none }
+  }
+}
+
+// Whether the book's path ends with a final referral to some other book.
+spec fn leads_on(name: Text, ends: Links, finals: Links) -> Bool {
+  ends.get(name) is some(end) and finals.get(end) is some(named) and named != name
+}
 
 // Whether each end that's recorded is that of the path from its book.
 spec fn has_right_ends(ends: Links, next: Links) -> Bool {

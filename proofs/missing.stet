@@ -19,8 +19,9 @@ spec fn is_explored(
     every other: Facts {
       every to: Text {
         if completes(one, known) and completes(other, known) and sends(book, issue, one, to) {
-          not unseen.has(to)
-            and (sends(book, issue, other, to)
+          (sends_finally(book, issue, one, to) or not unseen.has(to))
+            and ((sends(book, issue, other, to)
+                and sends_finally(book, issue, other, to) == sends_finally(book, issue, one, to))
               or any fact in missing { one.get(fact) != other.get(fact) })
         }
       }
@@ -53,6 +54,7 @@ proof fn explored_books_settle(
             and route[0] == start
             and is_route(route, shelf, issue, one) {
           is_route(route, shelf, issue, other)
+            and ends_alike(route[route.size - 1], shelf, issue, one, other)
         }
       }
     }
@@ -121,7 +123,9 @@ proof fn now_explored(
   require every fact in asked { missing.has(fact) }
   require every world: Facts {
     every to: Text {
-      if completes(world, known) and sends(book, issue, world, to) { not unseen.has(to) }
+      if completes(world, known) and sends(book, issue, world, to) {
+        sends_finally(book, issue, world, to) or not unseen.has(to)
+      }
     }
   }
 
@@ -287,7 +291,7 @@ proof fn still_fits(
   }
 
   require if was_missing.is_empty() {
-    is_on(trail.path, start.name, book.name) and missing.keys() == asked
+    was_read(book.name, trail.path, shelf, start.name) and missing.keys() == asked
   } else {
     fits_outcome(was_missing.keys(), trail.outcome)
       and was_missing.keys().is_prefix_of(missing.keys())
@@ -295,7 +299,7 @@ proof fn still_fits(
 
   claim if missing.is_empty() {
     was_missing.is_empty() and every to: Text {
-      if may_refer(book, issue, known, to) { is_on(trail.path, start.name, to) }
+      if may_refer(book, issue, known, to) { was_read(to, trail.path, shelf, start.name) }
     }
   } else {
     fits_outcome(missing.keys(), trail.outcome)
@@ -309,7 +313,7 @@ proof fn still_fits(
 }
 
 proof fn reaches_end(path: [Referral], shelf: Shelf, start: Text, issue: Issue, known: Facts) {
-  require is_path(path, shelf, start, issue, known)
+  require is_path(path, shelf, start, issue, known), not ends_finally(path, shelf)
 
   claim may_reach(end_of(path, start), shelf, start, issue, known)
 
@@ -328,5 +332,5 @@ proof fn wants_what_stopped(trail: Trail, shelf: Shelf, start: Book, issue: Issu
     is_wanted(stopped[0], shelf, start.name, issue, known)
   }
 
-  reaches_end(trail.path, shelf, start.name, issue, known)
+  if trail.outcome is :missing_facts(_) { reaches_end(trail.path, shelf, start.name, issue, known) }
 }

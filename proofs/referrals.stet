@@ -8,14 +8,8 @@ proof fn stays_on_shelf(shelf: Shelf, book: Book, rule: Int, issue: Issue, known
   claim if is_clear_case(shelf, issue.name, known) { shelf.book(to) is not none }
 }
 
-internal spec fn is_on(path: [Referral], start: Text, name: Str) -> Bool {
-  opaque
-
-  has_left(path, name) or name == end_of(path, start)
-}
-
-// Unless it's the book that stopped the path, a book on the path needs no fact, and can only refer
-// the issue to another that's on the path.
+// Unless it's the book that stopped the path, a book that was read needs no fact, and unless it's
+// finally, can only refer the issue to another that was read.
 internal proof fn keeps_to_path(
   trail: Trail,
   shelf: Shelf,
@@ -26,21 +20,23 @@ internal proof fn keeps_to_path(
 ) {
   require is_path(trail.path, shelf, start.name, issue, known)
   require is_ending(trail.outcome, trail.path, shelf, start, issue, known)
-  require shelf.book(book.name) == book, is_on(trail.path, start.name, book.name)
+  require shelf.book(book.name) == book, was_read(book.name, trail.path, shelf, start.name)
   require trail.outcome is not :missing_facts(_) or book.name != end_of(trail.path, start.name)
 
   claim needs_nothing(book, issue, known)
   claim every to: Text {
-    if may_refer(book, issue, known, to) { is_on(trail.path, start.name, to) }
+    if may_refer(book, issue, known, to) { was_read(to, trail.path, shelf, start.name) }
   }
 
   prove completes(known, known)
 
   // Each referral leads to the book that the next one leaves, or else to the end.
-  prove every i in 0..trail.path.size { is_on(trail.path, start.name, trail.path[i].to) }
+  prove every i in 0..trail.path.size {
+    is_final(trail.path[i], shelf) or was_read(trail.path[i].to, trail.path, shelf, start.name)
+  }
 
   prove every to: Text {
-    if may_refer(book, issue, known, to) { is_on(trail.path, start.name, to) }
+    if may_refer(book, issue, known, to) { was_read(to, trail.path, shelf, start.name) }
   } by {
     has_one_way(book, issue, known, to)
   }

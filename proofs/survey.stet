@@ -25,6 +25,7 @@ spec fn has_step(
 
 proof fn agrees_with_trail(
   survey: Survey,
+  cut: Links,
   trail: Trail,
   shelf: Shelf,
   start: Book,
@@ -35,15 +36,81 @@ proof fn agrees_with_trail(
     has_step(name, survey.next, survey.finals, survey.stops, shelf, issue, known)
   }
 
+  require is_cut(cut, survey.next, survey.ends, survey.finals), has_right_ends(survey.cut_ends, cut)
+  require every name: Text { survey.cut_ends.has(name) == cut.has(name) }
   require is_path(trail.path, shelf, start.name, issue, known)
   require takes_steps(trail, shelf, start, issue, known)
 
   claim survey.outcome(start) == trail.outcome
 
   spec end = end_of(trail.path, start.name)
-  prove is_linked(trail.path, survey.next)
-  prove survey.next.has(end) == has_left(trail.path, end)
-  if trail.path.size > 0 { prove survey.ends.get(start.name) == end }
+  if ends_finally(trail.path, shelf) {
+    spec last = trail.path[trail.path.size - 1]
+    spec lead = trail.path[..trail.path.size - 1]
+    prove survey.finals.get(last.from) == end and not survey.next.has(last.from)
+    prove survey.stops.get(last.from) == final_outcome(shelf, end)
+    prove every i in 0..lead.size {
+      not is_final(lead[i], shelf) and lead[i].to == trail.path[i + 1].from
+    }
+
+    prove is_linked(lead, survey.next)
+    prove has_left(trail.path, end) == has_left(lead, end)
+    if lead.size > 0 {
+      prove lead.all_distinct(referral => referral.from)
+      cut_shows_circle(lead, end, survey.next, survey.ends, survey.finals, cut, survey.cut_ends)
+    }
+  } else {
+    prove every i in 0..trail.path.size { not is_final(trail.path[i], shelf) }
+    prove is_linked(trail.path, survey.next)
+    prove survey.next.has(end) == has_left(trail.path, end)
+    prove not survey.finals.has(end)
+    if trail.path.size > 0 { prove survey.ends.get(start.name) == end }
+  }
+}
+
+// The path leads up to a final referral to `named`. The cut links stop at that book just if the
+// path has left it.
+proof fn cut_shows_circle(
+  path: [Referral],
+  named: Text,
+  next: Links,
+  ends: Links,
+  finals: Links,
+  cut: Links,
+  cut_ends: Links,
+) {
+  require path.size > 0, is_linked(path, next), path.all_distinct(referral => referral.from)
+  require not next.has(path[path.size - 1].to), finals.get(path[path.size - 1].to) == named
+  require path[path.size - 1].to != named
+  require has_right_ends(ends, next), has_right_ends(cut_ends, cut), is_cut(cut, next, ends, finals)
+  require every name: Text {
+    ends.has(name) == next.has(name) and cut_ends.has(name) == cut.has(name)
+  }
+
+  claim ends.get(path[0].from) == path[path.size - 1].to
+  claim has_left(path, named) == (named == (cut_ends.get(path[0].from) else path[0].from))
+
+  prove every i in 0..path.size { ends.get(path[i].from) == path[path.size - 1].to } by {
+    ends_at_dead_end(path, i, path.size, ends, next)
+  }
+
+  spec count = path.find_where(referral => referral.from == named) else path.size
+  if count > 0 {
+    prove every i in 0..count { cut.get(path[i].from) == path[i].to }
+    prove not cut.has(path[count - 1].to)
+    ends_at_dead_end(path, 0, count, cut_ends, cut)
+  }
+}
+
+// A stretch of a path that keeps to the links, up to a name that leads nowhere, ends at that name.
+proof fn ends_at_dead_end(path: [Referral], from: Int, to: Int, ends: Links, next: Links) {
+  require 0 <= from < to <= path.size, path.all_distinct(referral => referral.from)
+  require is_linked(path[from..to], next), not next.has(path[to - 1].to)
+  require has_right_ends(ends, next), ends.has(path[from].from)
+
+  claim ends.get(path[from].from) == path[to - 1].to
+
+  prove is_whole(path[from..to], next)
 }
 
 // Whether a path from a recorded book only leaves books that are recorded.
