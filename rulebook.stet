@@ -7,7 +7,7 @@ must only panic explicitly
 
 import ./book { Issue, raised_at }
 import ./missing { fits_outcome, is_wanted, missing_facts, settles_routes }
-import ./referrals { follow, is_clear_case, is_ending, is_path }
+import ./referrals { follow, has_left, is_clear_case, is_ending, is_path }
 import ./set_aside { is_in_path_order, lists_set_aside, set_aside }
 import ./shelf
 import ./survey { Survey }
@@ -113,6 +113,18 @@ pub fn decide(shelf: Shelf, start: Str, issues: [Text], facts: Facts) -> List<Fi
   claim if succeeds and shelf.book(start) is some(first) {
     every finding in result {
       if first.reserves.has(finding.issue) { finding.outcome == :governed(start, :reserved) }
+    }
+  }
+
+  // The book that a final referral names governs, unless it closes a circle or isn't on the shelf.
+  claim if succeeds {
+    every finding in result { honors_final_referrals(finding, shelf) }
+  }
+
+  // No agreement sends an issue to a book that it doesn't allow, or sends one that's shielded.
+  claim if succeeds and shelf.book(start) is some(first) {
+    every finding in result {
+      every referral in finding.path { keeps_to_limits(referral, shelf, first, finding.issue) }
     }
   }
 
@@ -257,6 +269,43 @@ fn alternatives(
   }
 
   different
+}
+
+// Whether a referral by a final rule or an agreement ends the path, and a book only governs by a
+// final referral if the path ends with one.
+spec fn honors_final_referrals(finding: Finding, shelf: Shelf) -> Bool {
+  is_governed_finally = finding.outcome is :governed(_, :final_referral)
+  if finding.path.size == 0 { return not is_governed_finally }
+  every at, referral in finding.path {
+    is_last = at == finding.path.size - 1
+    cited_rule(referral, shelf) is some(rule)
+      and if not rule.is_final and rule.refer_to is :book(_) | :named_by(_) {
+        not (is_last and is_governed_finally)
+      } else if has_left(finding.path, referral.to) {
+        is_last and finding.outcome is :governed(_, :circle)
+      } else if shelf.book(referral.to) is none {
+        is_last and finding.outcome == :unknown_book(referral.to)
+      } else {
+        is_last and finding.outcome == :governed(referral.to, :final_referral)
+      }
+  }
+}
+
+// Whether the referral isn't by an agreement, or else is one that its list and the shields allow.
+spec fn keeps_to_limits(referral: Referral, shelf: Shelf, start: Book, issue: Str) -> Bool {
+  from = shelf.book(referral.from) else return false
+  rule = cited_rule(referral, shelf) else return false
+  is_open = not start.shields.has(issue) and not from.shields.has(issue)
+  match rule.refer_to {
+    :book(_) | :named_by(_) => true
+    :agreed(_) => is_open
+    :agreed_among(_, allowed) => is_open and allowed.has(referral.to)
+  }
+}
+
+spec fn cited_rule(referral: Referral, shelf: Shelf) -> Rule? {
+  from = try shelf.book(referral.from)
+  from.rules.get(referral.rule)
 }
 
 // Whether this is another start, and its outcome isn't known to have the same governing book as the
