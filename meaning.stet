@@ -180,6 +180,15 @@ internal spec fn settles(asked: [Text], book: Book, issue: Issue, known: Facts) 
   }
 }
 
+// Whether the books are the same, apart from what their agreements say.
+internal spec fn are_twins(book: Book, twin: Book) -> Bool {
+  twin == Book { ..book, rules: twin.rules }
+    and twin.rules.size == book.rules.size
+    and every at, rule in book.rules {
+      twin.rules[at] == rule or (is_an_agreement(rule) and is_an_agreement(twin.rules[at]))
+    }
+}
+
 // The rest says when a book may ask for a fact, and what it sets aside. Each rule is judged alone,
 // on the known facts.
 

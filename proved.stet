@@ -1,14 +1,15 @@
-// What a caller can count on when it calls `decide` again, with more facts or from another start.
-// Each law is about the issue at position `at`.
+// What a caller can count on when it calls `decide` again, with more facts, from another start or
+// with other agreements. Each law is about the issue at position `at`.
 
 part proofs/proved
 
 import ./book {
-  Book, Facts, Issue, completes, is_torn, may_refer, needs, needs_less, needs_nothing, raised_at,
+  Book, Facts, Issue, always_sends, are_twins, completes, do_the_same, is_cited, is_final_rule,
+  settles, twins_do_the_same, is_torn, may_refer, needs, needs_less, needs_nothing, raised_at,
   refers_less, sends,
 }
 import ./missing { Steps, is_wanted, may_reach, may_reach_in, reaches_in }
-import ./referrals { Outcome, Referral, end_of, has_left, is_ending, is_path }
+import ./referrals { Outcome, Referral, end_of, has_left, is_ending, is_final, is_path }
 import ./rulebook { Alternative, decide }
 import ./shelf { Shelf }
 
@@ -105,6 +106,72 @@ pub proof fn other_starts_are_foretold(
           and there[at].outcome is :governed(same, _)
           and one == same)
     }
+  }
+}
+
+// If the starting book shields the issue, no book's agreement has any effect. Each can be swapped
+// for any other, such as one that's about no issue.
+pub proof fn shielded_agreements_do_nothing(
+  shelf: Shelf,
+  changed: Shelf,
+  start: Str,
+  issues: [Text],
+  at: Size,
+  known: Facts,
+) {
+  require at < issues.size, differ_in_agreements(shelf, changed)
+  require shelf.book(start) is some(first) and first.shields.has(issues[at])
+
+  claim if decide(shelf, start, issues, known) returns before {
+    if decide(changed, start, issues, known) returns after {
+      after[at].path == before[at].path
+        and is_same_outcome(before[at].outcome, after[at].outcome)
+        and every fact: Text {
+          after[at].all_missing.has(fact) == before[at].all_missing.has(fact)
+        }
+    }
+  }
+
+  if decide(shelf, start, issues, known) returns before {
+    if decide(changed, start, issues, known) returns after {
+      if shelf.book(start) is some(first) and changed.book(start) is some(twin) {
+        spec issue = raised_at(first, issues[at])
+        prove issue.is_shielded and raised_at(twin, issues[at]) == issue
+        prove before[at].issue == issues[at] and after[at].issue == issues[at]
+        keeps_trail(after[at].path, after[at].outcome, shelf, changed, first, twin, issue, known)
+        has_one_trail(
+          before[at].path,
+          before[at].outcome,
+          after[at].path,
+          after[at].outcome,
+          shelf,
+          first,
+          issue,
+          known,
+        )
+        wants_the_same(shelf, changed, start, issue, known)
+      }
+    }
+  }
+}
+
+// Whether the shelves have the same books, apart from what their agreements say.
+spec fn differ_in_agreements(shelf: Shelf, changed: Shelf) -> Bool {
+  every name: Text {
+    if shelf.book(name) is some(book) {
+      changed.book(name) is some(twin) and are_twins(book, twin)
+    } else {
+      changed.book(name) is none
+    }
+  }
+}
+
+// Whether the outcomes are equal, apart from the order of any missing facts.
+spec fn is_same_outcome(one: Outcome, other: Outcome) -> Bool {
+  if one is :missing_facts(these) and other is :missing_facts(those) {
+    every fact: Text { these.has(fact) == those.has(fact) }
+  } else {
+    one == other
   }
 }
 

@@ -306,3 +306,75 @@ internal proof fn needs_less(book: Book, issue: Issue, known: Facts, more: Facts
     was_rivaled(at, book, issue, known, more)
   }
 }
+
+// Whether all that the claims say of one book on this issue is true of the other.
+internal spec fn do_the_same(book: Book, twin: Book, issue: Issue, known: Facts) -> Bool {
+  (every world: Facts {
+    every name: Text {
+      sends(book, issue, world, name) == sends(twin, issue, world, name)
+        and sends_finally(book, issue, world, name) == sends_finally(twin, issue, world, name)
+        and is_torn(book, issue, world, name) == is_torn(twin, issue, world, name)
+    }
+  })
+    and (every name: Text {
+      needs(book, issue, known, name) == needs(twin, issue, known, name)
+        and may_refer(book, issue, known, name) == may_refer(twin, issue, known, name)
+    })
+    and every at: Size {
+      every to: Text {
+        if is_cited(at, twin, issue, known, to) {
+          is_cited(at, book, issue, known, to) and book.rules[at] == twin.rules[at]
+        }
+      }
+    }
+}
+
+proof fn twins_send_alike(book: Book, twin: Book, issue: Issue, world: Facts, name: Text) {
+  require are_twins(book, twin), issue.is_shielded
+
+  claim sends(book, issue, world, name) == sends(twin, issue, world, name)
+  claim sends_finally(book, issue, world, name) == sends_finally(twin, issue, world, name)
+  claim is_torn(book, issue, world, name) == is_torn(twin, issue, world, name)
+
+  prove every at, rule in book.rules {
+    fires(rule, issue, world) == fires(twin.rules[at], issue, world)
+  }
+
+  prove book.rules.find_where(rule => fires(rule, seen_by(book, issue), world))
+    == twin.rules.find_where(rule => fires(rule, seen_by(twin, issue), world))
+}
+
+internal proof fn twins_do_the_same(book: Book, twin: Book, issue: Issue, known: Facts) {
+  require are_twins(book, twin), issue.is_shielded
+
+  claim do_the_same(book, twin, issue, known)
+
+  prove every world: Facts {
+    every name: Text {
+      sends(book, issue, world, name) == sends(twin, issue, world, name)
+        and sends_finally(book, issue, world, name) == sends_finally(twin, issue, world, name)
+        and is_torn(book, issue, world, name) == is_torn(twin, issue, world, name)
+    }
+  } by {
+    twins_send_alike(book, twin, issue, world, name)
+  }
+
+  prove every at, rule in book.rules {
+    is_certain(rule, issue, known) == is_certain(twin.rules[at], issue, known)
+      and is_ruled_out(rule, issue, known) == is_ruled_out(twin.rules[at], issue, known)
+      and (is_ruled_out(rule, issue, known) or twin.rules[at] == rule)
+  }
+
+  prove first_certain(book, issue, known) == first_certain(twin, issue, known)
+  prove every at in 0..book.rules.size {
+    is_rival(at, book, issue, known) == is_rival(at, twin, issue, known)
+  }
+
+  prove every name: Text {
+    needs(book, issue, known, name) == needs(twin, issue, known, name)
+  }
+
+  prove every name: Text {
+    may_refer(book, issue, known, name) == may_refer(twin, issue, known, name)
+  }
+}

@@ -160,3 +160,126 @@ proof fn has_one_fate(book: Book, issue: Issue, world: Facts) {
     }
   }
 }
+
+// A shielded issue's trail on the changed shelf is also right for the first one.
+proof fn keeps_trail(
+  path: [Referral],
+  outcome: Outcome,
+  shelf: Shelf,
+  changed: Shelf,
+  start: Book,
+  twin: Book,
+  issue: Issue,
+  known: Facts,
+) {
+  require differ_in_agreements(shelf, changed), are_twins(start, twin), issue.is_shielded
+  require is_trail(path, outcome, changed, twin, issue, known)
+
+  claim is_trail(path, outcome, shelf, start, issue, known)
+
+  prove every referral in path {
+    is_final(referral, shelf) == is_final(referral, changed)
+      and shelf.book(referral.from) is some(book)
+      and always_sends(book, issue, known, referral.to)
+      and needs_nothing(book, issue, known)
+      and is_cited(referral.rule, book, issue, known, referral.to)
+  } by {
+    if shelf.book(referral.from) is some(book) and changed.book(referral.from) is some(other) {
+      twins_do_the_same(book, other, issue, known)
+    }
+  }
+
+  prove is_path(path, shelf, start.name, issue, known)
+
+  spec end = end_of(path, start.name)
+  if shelf.book(end) is some(book) and changed.book(end) is some(other) {
+    twins_do_the_same(book, other, issue, known)
+  }
+}
+
+proof fn has_one_trail(
+  path: [Referral],
+  outcome: Outcome,
+  other: [Referral],
+  its_outcome: Outcome,
+  shelf: Shelf,
+  start: Book,
+  issue: Issue,
+  known: Facts,
+) {
+  require is_trail(path, outcome, shelf, start, issue, known)
+  require is_trail(other, its_outcome, shelf, start, issue, known)
+
+  claim other == path and is_same_outcome(outcome, its_outcome)
+
+  prove completes(known, known)
+
+  trails_agree(path, outcome, other, its_outcome, shelf, start, issue, known, known)
+  trails_agree(other, its_outcome, path, outcome, shelf, start, issue, known, known)
+  prove every i in 0..path.size { other[i] == path[i] }
+}
+
+proof fn reaches_the_same(
+  count: Int,
+  shelf: Shelf,
+  changed: Shelf,
+  start: Str,
+  issue: Issue,
+  known: Facts,
+) {
+  require have_same_needs(shelf, changed, issue, known)
+
+  claim every name: Text {
+    may_reach_in(count, name, shelf, start, issue, known)
+      == may_reach_in(count, name, changed, start, issue, known)
+  }
+
+  if count > 0 {
+    reaches_the_same(count - 1, shelf, changed, start, issue, known)
+  }
+}
+
+spec fn have_same_needs(shelf: Shelf, changed: Shelf, issue: Issue, known: Facts) -> Bool {
+  every name: Text { has_same_needs(name, shelf, changed, issue, known) }
+}
+
+spec fn has_same_needs(
+  name: Text,
+  shelf: Shelf,
+  changed: Shelf,
+  issue: Issue,
+  known: Facts,
+) -> Bool {
+  book = shelf.book(name) else return changed.book(name) is none
+  changed.book(name) is some(twin) and every each: Text {
+    needs(book, issue, known, each) == needs(twin, issue, known, each)
+      and may_refer(book, issue, known, each) == may_refer(twin, issue, known, each)
+  }
+}
+
+proof fn wants_the_same(shelf: Shelf, changed: Shelf, start: Str, issue: Issue, known: Facts) {
+  require differ_in_agreements(shelf, changed), issue.is_shielded
+
+  claim every fact: Text {
+    is_wanted(fact, shelf, start, issue, known) == is_wanted(fact, changed, start, issue, known)
+  }
+
+  prove every name: Text { has_same_needs(name, shelf, changed, issue, known) } by {
+    if shelf.book(name) is some(book) and changed.book(name) is some(twin) {
+      twins_do_the_same(book, twin, issue, known)
+    }
+  }
+
+  prove every steps: Steps {
+    every name: Text {
+      may_reach_in(steps.count, name, shelf, start, issue, known)
+        == may_reach_in(steps.count, name, changed, start, issue, known)
+    }
+  } by {
+    reaches_the_same(steps.count, shelf, changed, start, issue, known)
+  }
+
+  prove every name: Text {
+    may_reach(name, shelf, start, issue, known) == may_reach(name, changed, start, issue, known)
+  }
+}
