@@ -1,15 +1,19 @@
 // A player from a club is hurt at a tournament, and three rulebooks have a say in what follows.
 
-import rulebook { Book, Facts, Finding, Outcome, Rule, Shelf }
+import rulebook { Book, Facts, Finding, Objection, Outcome, Rule, Shelf }
 
-const issues: List<Text> = ["safety", "fees", "discipline", "eligibility"]
+const issues: List<Text> = [
+  "safety", "fees", "discipline", "eligibility", "transfers", "prizes", "appeals",
+]
 
 const club = Book {
   name: "Club",
   on_circle: :keep,
   reserves: ["safety"],
+  shields: ["transfers"],
   rules: [
-    Rule { issues: :only(["safety", "fees"]), refer_to: :named_by("agreed book") },
+    Rule { issues: :only(["safety", "fees", "transfers"]), refer_to: :agreed("agreed book") },
+    Rule { issues: :only(["prizes"]), refer_to: :agreed_among("agreed book", ["Club", "League"]) },
     Rule { when: [:has("member of", "League")], refer_to: :book("League") },
   ],
 }
@@ -23,8 +27,9 @@ const league = Book {
       when: [:has("age group", "junior")],
       refer_to: :book("Club"),
     },
+    Rule { issues: :only(["appeals"]), refer_to: :book("Host"), is_final: true },
     Rule {
-      issues: :all_but(["eligibility"]),
+      issues: :all_but(["eligibility", "transfers", "prizes"]),
       when: [:has("venue", "abroad")],
       refer_to: :book("Host"),
     },
@@ -34,7 +39,9 @@ const league = Book {
 const host = Book {
   name: "Host",
   on_circle: :keep,
-  rules: [Rule { issues: :only(["discipline", "eligibility"]), refer_to: :book("League") }],
+  rules: [
+    Rule { issues: :only(["discipline", "eligibility", "appeals"]), refer_to: :book("League") },
+  ],
 }
 
 fn describe(outcome: Outcome) -> Text {
@@ -49,9 +56,20 @@ fn describe(outcome: Outcome) -> Text {
   }
 }
 
+fn explain(reason: Objection) -> Text {
+  match reason {
+    :shielded(book) => "{book} shields the issue"
+    :not_allowed(choice) => "it doesn't allow {choice}"
+  }
+}
+
 fn print_finding(start: Str, finding: Finding) {
   Console.print("{finding.issue}: {describe(finding.outcome)}")
   Console.print("  path: {start}{finding.path.map(referral => " > {referral.to}").join("")}")
+  for entry in finding.set_aside {
+    Console.print("  set aside: {entry.book}'s rule {entry.rule}, since {explain(entry.reason)}")
+  }
+
   if not finding.all_missing.is_empty() {
     Console.print("  find out: {finding.all_missing.join(", ")}")
   }

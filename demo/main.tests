@@ -1,6 +1,6 @@
 import system { FakeLog, FakeStdout }
 
-test "the demo shows a reservation, an agreement, a circle and a missing fact" {
+test "the demo shows a reservation, agreements and their limits, a circle and a missing fact" {
   var stdout = FakeStdout.new()
   code = with Console = edit stdout, Log = FakeLog.new() { main() }
   expect code == 0
@@ -9,7 +9,7 @@ test "the demo shows a reservation, an agreement, a circle and a missing fact" {
     "  path: Club",
     "  starting from League: Host governs",
     "  starting from Host: Host governs",
-    "fees: Host governs",
+    "fees: Host governs, by a final referral",
     "  path: Club > Host",
     "discipline: Club governs, after a circle",
     "  path: Club > League > Host > League",
@@ -20,5 +20,15 @@ test "the demo shows a reservation, an agreement, a circle and a missing fact" {
     "  find out: age group",
     "  starting from League: undecided without age group",
     "  starting from Host: undecided without age group",
+    "transfers: League governs",
+    "  path: Club > League",
+    "  set aside: Club's rule 0, since Club shields the issue",
+    "  starting from Host: Host governs",
+    "prizes: League governs",
+    "  path: Club > League",
+    "  set aside: Club's rule 1, since it doesn't allow Host",
+    "  starting from Host: Host governs",
+    "appeals: Host governs, by a final referral",
+    "  path: Club > League > Host",
   ]
 }
