@@ -136,7 +136,6 @@ pub proof fn shielded_agreements_do_nothing(
     if decide(changed, start, issues, known) returns after {
       if shelf.book(start) is some(first) and changed.book(start) is some(twin) {
         spec issue = raised_at(first, issues[at])
-        prove issue.is_shielded and raised_at(twin, issues[at]) == issue
         prove before[at].issue == issues[at] and after[at].issue == issues[at]
         keeps_trail(after[at].path, after[at].outcome, shelf, changed, first, twin, issue, known)
         has_one_trail(

@@ -329,25 +329,16 @@ internal spec fn do_the_same(book: Book, twin: Book, issue: Issue, known: Facts)
     }
 }
 
-proof fn twins_send_alike(book: Book, twin: Book, issue: Issue, world: Facts, name: Text) {
-  require are_twins(book, twin), issue.is_shielded
-
-  claim sends(book, issue, world, name) == sends(twin, issue, world, name)
-  claim sends_finally(book, issue, world, name) == sends_finally(twin, issue, world, name)
-  claim is_torn(book, issue, world, name) == is_torn(twin, issue, world, name)
-
-  prove every at, rule in book.rules {
-    fires(rule, issue, world) == fires(twin.rules[at], issue, world)
-  }
-
-  prove book.rules.find_where(rule => fires(rule, seen_by(book, issue), world))
-    == twin.rules.find_where(rule => fires(rule, seen_by(twin, issue), world))
-}
-
 internal proof fn twins_do_the_same(book: Book, twin: Book, issue: Issue, known: Facts) {
   require are_twins(book, twin), issue.is_shielded
 
   claim do_the_same(book, twin, issue, known)
+
+  // The books only differ in rules that the shield rules out.
+  prove every at, rule in book.rules {
+    twin.rules[at] == rule
+      or (is_ruled_out(rule, issue, known) and is_ruled_out(twin.rules[at], issue, known))
+  }
 
   prove every world: Facts {
     every name: Text {
@@ -355,26 +346,13 @@ internal proof fn twins_do_the_same(book: Book, twin: Book, issue: Issue, known:
         and sends_finally(book, issue, world, name) == sends_finally(twin, issue, world, name)
         and is_torn(book, issue, world, name) == is_torn(twin, issue, world, name)
     }
-  } by {
-    twins_send_alike(book, twin, issue, world, name)
   }
 
-  prove every at, rule in book.rules {
-    is_certain(rule, issue, known) == is_certain(twin.rules[at], issue, known)
-      and is_ruled_out(rule, issue, known) == is_ruled_out(twin.rules[at], issue, known)
-      and (is_ruled_out(rule, issue, known) or twin.rules[at] == rule)
-  }
-
-  prove first_certain(book, issue, known) == first_certain(twin, issue, known)
   prove every at in 0..book.rules.size {
     is_rival(at, book, issue, known) == is_rival(at, twin, issue, known)
   }
 
   prove every name: Text {
     needs(book, issue, known, name) == needs(twin, issue, known, name)
-  }
-
-  prove every name: Text {
-    may_refer(book, issue, known, name) == may_refer(twin, issue, known, name)
   }
 }

@@ -189,8 +189,6 @@ proof fn keeps_trail(
     }
   }
 
-  prove is_path(path, shelf, start.name, issue, known)
-
   spec end = end_of(path, start.name)
   if shelf.book(end) is some(book) and changed.book(end) is some(other) {
     twins_do_the_same(book, other, issue, known)
@@ -212,11 +210,8 @@ proof fn has_one_trail(
 
   claim other == path and is_same_outcome(outcome, its_outcome)
 
-  prove completes(known, known)
-
   trails_agree(path, outcome, other, its_outcome, shelf, start, issue, known, known)
   trails_agree(other, its_outcome, path, outcome, shelf, start, issue, known, known)
-  prove every i in 0..path.size { other[i] == path[i] }
 }
 
 proof fn reaches_the_same(
@@ -277,9 +272,5 @@ proof fn wants_the_same(shelf: Shelf, changed: Shelf, start: Str, issue: Issue, 
     }
   } by {
     reaches_the_same(steps.count, shelf, changed, start, issue, known)
-  }
-
-  prove every name: Text {
-    may_reach(name, shelf, start, issue, known) == may_reach(name, changed, start, issue, known)
   }
 }

@@ -56,14 +56,11 @@ proof fn agrees_with_trail(
     prove is_linked(lead, survey.next)
     prove has_left(trail.path, end) == has_left(lead, end)
     if lead.size > 0 {
-      prove lead.all_distinct(referral => referral.from)
       cut_shows_circle(lead, end, survey.next, survey.ends, survey.finals, cut, survey.cut_ends)
     }
   } else {
-    prove every i in 0..trail.path.size { not is_final(trail.path[i], shelf) }
     prove is_linked(trail.path, survey.next)
     prove survey.next.has(end) == has_left(trail.path, end)
-    prove not survey.finals.has(end)
     if trail.path.size > 0 { prove survey.ends.get(start.name) == end }
   }
 }
@@ -95,11 +92,7 @@ proof fn cut_shows_circle(
   }
 
   spec count = path.find_where(referral => referral.from == named) else path.size
-  if count > 0 {
-    prove every i in 0..count { cut.get(path[i].from) == path[i].to }
-    prove not cut.has(path[count - 1].to)
-    ends_at_dead_end(path, 0, count, cut_ends, cut)
-  }
+  if count > 0 { ends_at_dead_end(path, 0, count, cut_ends, cut) }
 }
 
 // A stretch of a path that keeps to the links, up to a name that leads nowhere, ends at that name.
@@ -109,8 +102,6 @@ proof fn ends_at_dead_end(path: [Referral], from: Int, to: Int, ends: Links, nex
   require has_right_ends(ends, next), ends.has(path[from].from)
 
   claim ends.get(path[from].from) == path[to - 1].to
-
-  prove is_whole(path[from..to], next)
 }
 
 // Whether a path from a recorded book only leaves books that are recorded.
@@ -212,7 +203,6 @@ proof fn comes_round(
   prove every i in 0..from { path[i].from != walk[circle] }
   spec count = min(path.size - from, at - circle) - 1
   keeps_to_walk(path, from, walk, circle, count, walk[circle], ends, next)
-  prove path[from + count].from == walk[circle + count]
 
   // The path can't end short of where it began, since it hasn't left the book that it's come to.
   if circle + count + 1 < at {
