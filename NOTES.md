@@ -8,7 +8,7 @@
 1. My issue goes where each book's first applicable rule sends it, and the path shows every referral. An agreement that's passed over doesn't apply, and no rule does after a final referral.
 2. A circle of referrals always ends, and my starting book's policy says who governs, even if a final referral closed it.
 3. An issue that my starting book reserves stays with it, whatever was agreed.
-4. An answer that I've been given can't be overturned by a fact that I hadn't supplied.
+4. An answer that I've been given can't be overturned by a fact that I hadn't supplied. The list of what was set aside only says what the known facts show, so it may change.
 5. I'm told of every missing fact that could change a referral from my starting book, or whether it's final.
 6. If starting from another book, under its own shields and policy, could change the answer, I'm shown that book.
 7. If I supply the facts that I was asked for, my issue waits for no more.
@@ -19,6 +19,7 @@
 12. No agreement sends my issue to a book that it doesn't allow.
 
 ## Other rules
+The first eight were open questions, until the owner settled them.
 - A reservation stops every referral from its book, and not just agreements.
 - There are four circle policies: the starting book keeps the issue, the first book that it referred to governs, the first book to be reached twice governs, or a named book does.
 - An issue is undecided if a missing fact could change its path, even if the same book would govern.
@@ -29,11 +30,4 @@
 - A fact isn't asked for if it could only change which rule a path cites.
 - Names of books, issues and facts, and facts' values, are compared exactly, including case and spaces.
 - A blank choice is a book's name like any other. Only an empty list says that nothing was agreed.
-- Any rule can be final. The book that it points to governs, with no look at its rules or reservations, and the path includes that referral. A final rule that points to its own book keeps the issue.
-- An agreement takes its book from a fact, and is always final. It may list the books that it allows, and is passed over if the one book that was chosen isn't listed. Other rules that take their book from a fact aren't agreements.
 - An agreement's missing choice is asked for even if its list is empty, since a choice of several books would leave the issue undecided.
-- A book's agreements are passed over for the issues that it shields, or that the starting book does.
-- A finding lists the agreements that were set aside, in path order and then rule order, for each book whose rules were read. One is listed if it comes before the book's first rule that certainly applies, and the known facts show that it would apply but for a shield or its list. The reason is the starting book's shield, or else this book's, or else the choice that isn't allowed.
-- Two rules that point to the same other book are alike only if both are final or neither is.
-- No fact is asked for on account of a shielded agreement, or of a book that only final referrals could reach.
-- An issue takes milliseconds on a shelf of 10,000 books, even if only some of them shield it.

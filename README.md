@@ -1,5 +1,5 @@
 # rulebook
-A Stet package that picks the rulebook that governs each issue in a case, when several books have their own rules for deferring to one another. Starting from one book, it follows the referrals for each issue. It returns the governing book and the path, any facts that it still needs, and the other starting books that would change the answer.
+A Stet package that picks the rulebook that governs each issue in a case, when several books have their own rules for deferring to one another. Starting from one book, it follows the referrals for each issue. It returns the governing book and the path, the agreements that were set aside, any facts that it still needs, and the other starting books that would change the answer.
 
 Add it to your program with `stet add PATH/TO/THIS/FOLDER local/rulebook`.
 
@@ -11,30 +11,54 @@ fn main() {
     name: "Club",
     on_circle: :keep,
     reserves: ["safety"],
+    shields: ["discipline"],
     rules: [
-      Rule { refer_to: :named_by("agreed book") },
+      Rule { refer_to: :agreed_among("agreed book", ["Club", "Host"]) },
       Rule { when: [:has("member of", "League")], refer_to: :book("League") },
     ],
   }
 
   league = Book { name: "League", on_circle: :keep }
-  shelf = Shelf(["fees", "safety"], [club, league])
+  host = Book {
+    name: "Host",
+    on_circle: :keep,
+    rules: [Rule { refer_to: :book("League"), is_final: true }],
+  }
 
-  // An empty list says that nothing was agreed. Leaving the fact out would say that we don't know.
-  facts: Facts = Map.of_pairs([("agreed book", []), ("member of", ["League"])])
+  issues: List<Text> = ["fees", "safety", "discipline"]
+  shelf = Shelf(issues, [club, league, host])
 
-  for finding in rulebook.decide(shelf, "Club", ["fees", "safety"], facts) {
+  // An empty list would say that nothing was agreed, and leaving the fact out that we don't know.
+  facts: Facts = Map.of_pairs([("agreed book", ["Host"]), ("member of", ["League"])])
+
+  for finding in rulebook.decide(shelf, "Club", issues, facts) {
     match finding.outcome {
       :governed(book, _) => Console.print("{finding.issue}: {book}")
       :missing_facts(_) => Console.print("find out: {finding.all_missing.join(", ")}")
       :unknown_book(name) => Console.print("there's no book named {name}")
       :several_books(fact) => Console.print("{fact} names several books")
     }
+
+    for entry in finding.set_aside {
+      match entry.reason {
+        :shielded(book) => Console.print("  {book} shields this from agreement")
+        :not_allowed(choice) => Console.print("  {entry.book} doesn't allow {choice}")
+      }
+    }
   }
 }
 ```
 
-That prints `fees: League` and `safety: Club`. demo/main.stet is a longer program, with a circle, a missing fact and other starts.
+That prints the following. Host governs the fees although its own rule would refer them on, since an agreement is final.
+
+```
+fees: Host
+safety: Club
+discipline: League
+  Club shields this from agreement
+```
+
+demo/main.stet is a longer program, with a final rule, a choice that isn't allowed, a circle, a missing fact and other starts.
 
 ## Books
 `Shelf(issues, books)` takes every issue that may come up, and the books. It refuses two books with one name, and a book that mentions an unknown book or issue.
@@ -45,9 +69,10 @@ A book keeps the issues that it `reserves`, whatever its rules say. For any othe
 |-|-|
 | `issues` | `:all` (the default), `:only([…])` or `:all_but([…])` |
 | `when` | Conditions that must all hold, each `:has(fact, value)` or `:lacks(fact, value)`. For "or", write two rules. |
-| `refer_to` | `:book(name)`, or `:named_by(fact)` for the book that a fact names, such as an agreed choice. If that fact is known to be empty, the rule doesn't apply. |
+| `refer_to` | `:book(name)`, or `:named_by(fact)` for the book that a fact names. `:agreed(fact)` and `:agreed_among(fact, books)` also take the book from a fact, and make the rule an agreement. If the fact is known to be empty, the rule doesn't apply. |
+| `is_final` | If true, the book that the rule points to governs, with no look at that book's rules or reservations. It's false by default, and an agreement is final whatever it says. |
 
-When the referrals return to a book that they've left, the starting book's `on_circle` decides, even if that book isn't in the circle. The book that it picks governs, with no more referrals.
+When the referrals return to a book that they've left, even by a final referral, the starting book's `on_circle` decides, whether or not that book is in the circle. The book that it picks governs, with no more referrals.
 
 | `on_circle` | Who governs after A > B > C > D > C |
 |-|-|
@@ -55,6 +80,12 @@ When the referrals return to a book that they've left, the starting book's `on_c
 | `:first_referred` | B |
 | `:first_repeated` | C |
 | `:fall_back_to("E")` | E |
+
+## Agreements and shields
+An agreement sends the issue to the book that the parties chose, and that book governs. A `:named_by` rule isn't an agreement, so the limits below don't touch it.
+
+- **A list.** `:agreed_among` allows only the books that it lists, so an empty list allows none. If one book was chosen and it isn't listed, the rule is passed over and the next is tried. That goes for the rule's own book too, and for a name that isn't on the shelf. A choice of several books leaves the issue undecided, whatever the list has.
+- **A shield.** For the issues that a book `shields`, its agreements are passed over, whatever was chosen, and its other rules work as usual. The starting book's shield holds at every book on the path. Any other book's holds only for its own rules.
 
 ## Facts
 A fact that's left out is missing. A fact that's given has to list all of its values, so `("member of", ["Union"])` also says that the player isn't in the League. If you may know of one membership and not another, give each a fact of its own, such as "in the League".
@@ -64,37 +95,46 @@ A fact that's left out is missing. A fact that's given has to list all of its va
 
 | A finding's field | What it holds |
 |-|-|
-| `outcome` | `:governed(book, reason)`, where the reason is `:reserved`, `:kept` or `:circle`. The other cases leave the issue undecided: `:missing_facts(facts)`, `:unknown_book(name)` if a fact names a book that isn't on the shelf, and `:several_books(fact)`. `outcome.book()` is the governing book, or none. |
+| `outcome` | `:governed(book, reason)`, where the reason is `:reserved`, `:kept`, `:circle` or `:final_referral`. The other cases leave the issue undecided: `:missing_facts(facts)`, `:unknown_book(name)` if a fact names a book that isn't on the shelf, and `:several_books(fact)`. `outcome.book()` is the governing book, or none. |
 | `path` | Each referral's `from` and `to`, and the position of a `rule` that makes it, counting from 0. |
+| `set_aside` | The agreements that were passed over, each with its `book`, the position of its `rule`, and a `reason`: `:shielded(book)` or `:not_allowed(choice)`. See below. |
 | `all_missing` | The facts that stopped the path, and then those that the books beyond it may need. It leaves out those that only other starts need. |
-| `elsewhere` | Each other `start` with its `outcome`, unless the same book is known to govern from there. An undecided outcome means that it may differ. |
+| `elsewhere` | Each other `start` with its `outcome` under its own shields and policy, unless the same book is known to govern from there. An undecided outcome means that it may differ. |
 
-A fact isn't asked for if its rule is ruled out or comes too late, or if the rules that are left all point to one book. Keeping the issue counts as a last rule, which points to the book itself. But each rule is judged alone, so a fact may be asked for when rules cancel out, as a `:has` and a `:lacks` with the same target do.
+A fact isn't asked for if its rule is ruled out or comes too late, or if the rules that are left all point to one book. Keeping the issue counts as a last rule, which points to the book itself. Rules that point to one other book only count as alike if all are final or none is. Nor is a fact asked for on account of a shielded agreement, or of a book that only final referrals could reach. But each rule is judged alone, so a fact may be asked for when rules cancel out, as a `:has` and a `:lacks` with the same target do.
 
-The time for an issue grows with the size of the shelf and of the finding, however long the paths are. With 10,000 books, in one circle or around a federation with a rule for each, it took 5 ms. A condition searches its fact's values one by one, so 10,000 conditions on a fact with 10,000 values took 0.2 s. Each entry of `elsewhere` has its own list of missing facts, so a finding is large if thousands of starts each wait for thousands of facts.
+`set_aside` is in path order and then rule order, and covers each book whose rules were read. That leaves out one that reserves the issue, or that the issue only came to by a final referral or a circle policy. An agreement is listed if it comes before the book's first rule that certainly applies, and the known facts show that it would apply but for a shield or its list. A shield is the reason before a list, and the starting book's before another's. No fact is asked for to complete this list, so more facts may change it.
+
+The time for an issue grows with the size of the shelf and of the finding, however long the paths are. With 10,000 books, in one circle or around a federation with a rule for each, it took 5 ms. With an agreement in each and a shield in every other, it took 10 ms. A condition searches its fact's values one by one, so 10,000 conditions on a fact with 10,000 values took 0.2 s. Each entry of `elsewhere` has its own list of missing facts, so a finding is large if thousands of starts each wait for thousands of facts.
 
 ## What's proved
 **Getting an answer**
-- `Shelf` refuses just when two books share a name, or a book mentions an unknown book or issue, and its error names a real fault. Otherwise it has exactly the issues and the books that it was given, with the books in order.
+- `Shelf` refuses just when two books share a name, or a book mentions an unknown book or issue, as in a list or a shield, and its error names a real fault. Otherwise it has exactly the issues and the books that it was given, with the books in order.
 - `decide` returns a finding for each issue, unless the start or an issue is unknown, and then its error names one that is.
 - Both always finish, and never panic.
-- An issue is decided if every fact that the books read on it is known, and each `:named_by` fact among them names one book on the shelf at most.
+- An issue is decided if every fact that the books read on it is known, and each that a rule takes its book from names one book on the shelf at most.
 
 **The path and the outcome**
-- Each referral in a path is the one that the book's first applicable rule makes, whatever the missing facts turn out to be. So is a book's decision to keep an issue.
+- Each referral in a path is the one that the book's first applicable rule makes, whatever the missing facts turn out to be. So is a book's decision to keep an issue, and whether a referral is final.
 - The `rule` that a referral cites is the first that applies and reads no missing fact, and it points to the book that the issue went to.
 - A path that returns to a book ends there, and the starting book's policy picks who governs.
 - An issue that the starting book reserves is governed by that book.
+- A final referral is the last of its path. The book that it names governs, unless it closes a circle or isn't on the shelf. No other path ends with `:final_referral`.
 - Only a book on the shelf can govern.
 - `:several_books` is only reported if the deciding rule takes its book from that fact, and the fact names several.
 - `elsewhere` has exactly the other starts from which the same book isn't known to govern, each once, in the shelf's order, and with the outcome that a call from that start gives.
 
+**Agreements and shields**
+- No referral is made by an agreement that doesn't allow its book, or for an issue that the agreement's book or the starting book shields.
+- If the starting book shields an issue, swapping any agreements for any others leaves its path, its outcome and the facts that are asked for the same. The order of those facts is only tested.
+- `set_aside` has exactly the agreements and reasons that are described above, each once and in that order.
+
 **Missing facts**
-- A path only stops for a fact if a rule of its last book reads that fact, the rule isn't ruled out and doesn't come too late, and the rules that are left don't all point to one book.
-- The facts in `all_missing` are missing, and no other missing fact can change a referral from that start.
-- `all_missing` has just the facts that would stop a path at some book that the issue may reach, by rules that aren't ruled out and don't come too late. It lists each once, and begins with those that stopped the path. It's empty if the path didn't stop for a fact.
+- A path only stops for a fact if a rule of its last book reads that fact, the rule isn't ruled out and doesn't come too late, and the rules that are left aren't all alike.
+- The facts in `all_missing` are missing, and no other missing fact can change a referral from that start, or whether it's final.
+- `all_missing` has just the facts that would stop a path at some book that the issue may reach, by rules that aren't final, aren't ruled out and don't come too late. A shield rules an agreement out. It lists each once, and begins with those that stopped the path. It's empty if the path didn't stop for a fact.
 - One round is enough. If you add the facts in an issue's `all_missing`, with any values, and call again, its outcome isn't `:missing_facts`. A start in `elsewhere` may still wait for facts.
-- Calling again with facts that were missing, and the same values for the rest, gives the same referrals as far as the path went, and the same outcome unless that was `:missing_facts`. A referral may cite another `rule`.
+- Calling again with facts that were missing, and the same values for the rest, gives the same referrals as far as the path went, and the same outcome unless that was `:missing_facts`. A referral may cite another `rule`, and `set_aside` may differ.
 
 ## Where the proofs stop
 - It isn't proved, or true, that every fact that's asked for could change a referral, since each rule is judged alone.
