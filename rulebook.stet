@@ -27,9 +27,14 @@ pub type Shelf = shelf.Shelf
 pub type ShelfError = shelf.ShelfError
 pub type Target = book.Target
 
+// Gives the leader of each issue that follows another, as in `Map.of_pairs([("costs", "fees")])`.
+pub type Ties = Map<Text, Text>
+
 // What was found for one issue of a case.
 pub data Finding {
   issue: Text,
+  // The leader whose outcome, path, agreements set aside and missing facts these are, if any.
+  followed: Text? = none,
   outcome: Outcome,
   // The referrals that were followed, in order. It's empty if the issue never left the starting
   // book. After a circle, the last one leads back to a book that came earlier.
@@ -49,21 +54,32 @@ pub data Finding {
 // What starting from another book would give. To see its path, call `decide` with that start.
 pub data Alternative { start: Text, outcome: Outcome }
 
-pub type CaseError = unknown_start(Text) | unknown_issue(Text)
+pub type CaseError =
+  | unknown_start(Text)
+  | unknown_issue(Text)
+  // This issue is a leader, and follows an issue too.
+  | tied_leader(Text)
 
 CaseError is Shown {
   fn text(self) -> Text {
     match self {
       :unknown_start(book) => "the starting book \"{book}\" isn't on the shelf"
       :unknown_issue(issue) => "\"{issue}\" isn't a listed issue"
+      :tied_leader(leader) => "\"{leader}\" is a leader, so it can't follow an issue"
     }
   }
 }
 
 // Follows each issue's referrals from the book named `start`, and returns a finding for each, in
-// the same order. An issue that can't be decided doesn't hold up the others.
-pub fn decide(shelf: Shelf, start: Str, issues: [Text], facts: Facts) -> List<Finding>
-    fails CaseError {
+// the same order. An issue that can't be decided doesn't hold up the others. A tied issue goes by
+// the rules for its leader, which needn't be among `issues`.
+pub fn decide(
+  shelf: Shelf,
+  start: Str,
+  issues: [Text],
+  facts: Facts,
+  ties: Ties = Ties(),
+) -> List<Finding> fails CaseError {
   claim terminates
   claim never panics
   claim succeeds
@@ -195,18 +211,32 @@ pub fn decide(shelf: Shelf, start: Str, issues: [Text], facts: Facts) -> List<Fi
     if not shelf.has_issue(issue) { fail :unknown_issue(issue) }
   }
 
-  issues.map(issue => examine(shelf, first, first.raise(issue), facts))
+  check_ties(shelf, ties)
+  issues.map(issue => examine(shelf, first, issue, ties.get(issue), facts))
 }
 
-fn examine(shelf: Shelf, start: Book, issue: Issue, facts: Facts) -> Finding {
+fn check_ties(shelf: Shelf, ties: Ties) fails CaseError {
+  for issue, leader in ties {
+    if not shelf.has_issue(issue) { fail :unknown_issue(issue) }
+    if not shelf.has_issue(leader) { fail :unknown_issue(leader) }
+  }
+
+  for _, leader in ties {
+    if ties.has(leader) { fail :tied_leader(leader) }
+  }
+}
+
+fn examine(shelf: Shelf, start: Book, name: Str, leader: Str?, facts: Facts) -> Finding {
   proved require shelf.book(start.name) == start
 
+  issue = start.raise(leader else name)
   trail = follow(shelf, start, issue, facts)
   passed_over = set_aside(shelf, start, issue, facts, trail)
   all_missing = missing_facts(shelf, start, issue, facts, proof_only(trail))
   elsewhere = alternatives(shelf, start.name, issue.name, facts, trail.outcome)
   Finding {
-    issue: issue.name,
+    issue: name,
+    followed: leader,
     outcome: trail.outcome,
     path: trail.path,
     set_aside: passed_over,

@@ -1,0 +1,117 @@
+import rulebook { Alternative, Book, CaseError, Finding, Referral, Rule, SetAside, Shelf, decide }
+import ./helpers { allowing, book, stops, to, to_if }
+
+const all_issues: List<Text> = ["fees", "discipline", "costs", "interest"]
+
+const club = book("Club", [
+  Rule { ..allowing(["Club", "Host"]), issues: :only(["fees"]) },
+  Rule { ..to_if("League", "member"), issues: :only(["fees", "discipline"]) },
+])
+
+const league = book("League", [
+  Rule { issues: :only(["discipline"]), when: [:has("venue", "abroad")], refer_to: :book("Host") },
+])
+
+const host = book("Host", [Rule { ..to("League"), issues: :only(["discipline"]) }])
+
+// Decides the issues from Club. Each tie is an issue and its leader, and each fact has one value.
+fn ask(
+  issues: List<Text>,
+  ties: List<(Text, Text)>,
+  facts: List<(Text, Text)> = [],
+  books: List<Book> = [club, league, host],
+) -> List<Finding> {
+  known: rulebook.Facts = Map.of(facts, ((fact, value)) => (fact, [value]))
+  decide(Shelf(all_issues, books), "Club", issues, known, Map.of_pairs(ties))
+}
+
+fn keeps(start: Str) -> Alternative { Alternative { start, outcome: :governed(start, :kept) } }
+
+test "a tied issue goes where its leader goes" {
+  fees = Finding {
+    issue: "fees",
+    followed: none,
+    outcome: :governed("Host", :final_referral),
+    path: [Referral { from: "Club", to: "Host", rule: 0 }],
+    set_aside: [],
+    all_missing: [],
+    elsewhere: [keeps("League")],
+  }
+
+  expect ask(["costs", "fees"], [("costs", "fees")], [("choice", "Host")])
+    == [Finding { ..fees, issue: "costs", followed: "fees" }, fees]
+
+  untied = ask(["costs"], [], [("choice", "Host")])[0]
+  expect untied.outcome == :governed("Club", :kept) and untied.followed is none
+  expect untied.elsewhere == [keeps("League"), keeps("Host")]
+}
+
+test "several issues may share a leader that isn't asked about" {
+  costs = Finding {
+    issue: "costs",
+    followed: "fees",
+    outcome: :governed("League", :kept),
+    path: [Referral { from: "Club", to: "League", rule: 1 }],
+    set_aside: [SetAside { book: "Club", rule: 0, reason: :not_allowed("League") }],
+    all_missing: [],
+    elsewhere: [keeps("Host")],
+  }
+
+  ties: List<(Text, Text)> = [("costs", "fees"), ("interest", "fees")]
+  expect ask(["interest", "costs"], ties, [("choice", "League"), ("member", "yes")])
+    == [Finding { ..costs, issue: "interest" }, costs]
+}
+
+test "a tied issue waits for its leader's facts" {
+  costs = ask(["costs"], [("costs", "discipline")])[0]
+  expect costs.outcome == :missing_facts(["member"]) and costs.path.is_empty()
+  expect costs.all_missing == ["member", "venue"] and costs.followed == "discipline"
+  expect costs.elsewhere == [
+    Alternative { start: "League", outcome: :missing_facts(["venue"]) },
+    Alternative { start: "Host", outcome: :missing_facts(["venue"]) },
+  ]
+}
+
+test "each tied issue has its own leader, even round a circle" {
+  findings = ask(
+    ["costs", "interest"],
+    [("costs", "discipline"), ("interest", "fees")],
+    [("choice", "Host"), ("member", "yes"), ("venue", "abroad")],
+  )
+
+  expect findings.map(finding => finding.outcome)
+    == [:governed("Club", :circle), :governed("Host", :final_referral)]
+  expect stops(findings[0]) == ["League", "Host", "League"]
+  expect findings[0].elsewhere == [
+    Alternative { start: "League", outcome: :governed("League", :circle) },
+    Alternative { start: "Host", outcome: :governed("Host", :circle) },
+  ]
+}
+
+test "the rules for a tied issue itself aren't read" {
+  fees = ask(["fees"], [("fees", "costs")])[0]
+  expect fees.outcome == :governed("Club", :kept) and fees.path.is_empty()
+  expect fees.all_missing.is_empty() and fees.followed == "costs"
+}
+
+test "every tie has to name listed issues, asked about or not" {
+  expect ask(["fees"], [("costs", "feez")]) fails CaseError.unknown_issue("feez")
+  expect ask(["fees"], [("kosts", "fees")]) fails CaseError.unknown_issue("kosts")
+  expect ask([], [("kosts", "feez"), ("interest", "feez")]) fails CaseError.unknown_issue("kosts")
+}
+
+test "a leader can't follow an issue, even itself" {
+  expect ask(["fees"], [("interest", "costs"), ("costs", "fees")]) fails :tied_leader("costs")
+  expect ask(["fees"], [("costs", "fees"), ("interest", "costs")]) fails :tied_leader("costs")
+  expect ask(["fees"], [("costs", "costs")]) fails :tied_leader("costs")
+  expect ask([], [("costs", "fees"), ("fees", "costs")]) fails :tied_leader("fees")
+}
+
+test "the start is checked first, then the issues, the ties' names and their leaders" {
+  ties: List<(Text, Text)> = [("costs", "costs"), ("interest", "feez")]
+  expect ask(["z"], ties, books: [book("Union")]) fails :unknown_start("Club")
+  expect ask(["z"], ties) fails CaseError.unknown_issue("z")
+  expect ask(["fees"], ties) fails CaseError.unknown_issue("feez")
+}
+
+expect "{CaseError.tied_leader("costs")}" == `"costs" is a leader, so it can't follow an issue`
