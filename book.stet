@@ -98,6 +98,13 @@ internal fn Book.raise(self, issue: Str) -> Issue {
   Issue { name: issue, is_shielded: @shields.has(issue) }
 }
 
+// The same, for an issue that may have a leader. It travels under the leader's name, unless this
+// book reserves it.
+internal fn Book.raise_tied(self, issue: Str, leader: Str?) -> Issue {
+  name = leader else return @raise(issue)
+  @raise(if @reserves.has(issue) { issue } else { name })
+}
+
 fn Book.with_own_shield(self, issue: Issue) -> Issue {
   claim result == seen_by(self, issue)
 

@@ -229,14 +229,20 @@ fn check_ties(shelf: Shelf, ties: Ties) fails CaseError {
 fn examine(shelf: Shelf, start: Book, name: Str, leader: Str?, facts: Facts) -> Finding {
   proved require shelf.book(start.name) == start
 
-  issue = start.raise(leader else name)
+  issue = start.raise_tied(name, leader)
   trail = follow(shelf, start, issue, facts)
-  passed_over = set_aside(shelf, start, issue, facts, trail)
   all_missing = missing_facts(shelf, start, issue, facts, proof_only(trail))
-  elsewhere = alternatives(shelf, start.name, issue.name, facts, trail.outcome)
+  followed = if leader is some(led_by) and (issue.name == led_by or start.reserves.has(led_by)) {
+    leader
+  } else {
+    none
+  }
+
+  passed_over = set_aside(shelf, start, issue, facts, trail)
+  elsewhere = alternatives(shelf, start.name, name, leader, facts, trail.outcome)
   Finding {
     issue: name,
-    followed: leader,
+    followed,
     outcome: trail.outcome,
     path: trail.path,
     set_aside: passed_over,
@@ -249,6 +255,7 @@ fn alternatives(
   shelf: Shelf,
   start: Str,
   issue: Str,
+  leader: Str?,
   facts: Facts,
   found: Outcome,
 ) -> List<Alternative> {
@@ -288,10 +295,16 @@ fn alternatives(
 
     if name == start { continue }
     other = shelf.book(name) else panic("the shelf has a book for each of its names")
-    raised = other.raise(issue)
-    outcome = surveys
-      .get_or_insert_by(raised.is_shielded, () => Survey(shelf, raised, facts))
-      .outcome(other)
+    raised = other.raise_tied(issue, leader)
+
+    // The surveys of a tied issue are of its leader, so they don't see who reserves the issue.
+    outcome: Outcome = if leader is not none and other.reserves.has(issue) {
+      :governed(name, :reserved)
+    } else {
+      surveys
+        .get_or_insert_by(raised.is_shielded, () => Survey(shelf, raised, facts))
+        .outcome(other)
+    }
 
     // Two undecided outcomes may still come apart once the facts are known.
     is_same = found.book() is not none and outcome.book() == found.book()

@@ -115,3 +115,42 @@ test "the start is checked first, then the issues, the ties' names and their lea
 }
 
 expect "{CaseError.tied_leader("costs")}" == `"costs" is a leader, so it can't follow an issue`
+
+// Decides costs, which follow fees.
+fn tied_costs(books: List<Book>, facts: List<(Text, Text)> = []) -> Finding {
+  ask(["costs"], [("costs", "fees")], facts, books)[0]
+}
+
+test "no tie takes away an issue that the starting book reserves" {
+  // Fees are undecided, agreed away, referred away or kept.
+  facts: List<(Text, Text)> = each(
+    [],
+    [("choice", "Host")],
+    [("choice", "League"), ("member", "yes")],
+    [("choice", "League"), ("member", "no")],
+  )
+
+  expect tied_costs([Book { ..club, reserves: ["costs"] }, league, host], facts) == Finding {
+    issue: "costs",
+    followed: none,
+    outcome: :governed("Club", :reserved),
+    path: [],
+    set_aside: [],
+    all_missing: [],
+    elsewhere: [keeps("League"), keeps("Host")],
+  }
+}
+
+test "a tied issue follows a leader that the starting book reserves" {
+  reserves: List<Text> = each(["fees"], ["fees", "costs"])
+  costs = tied_costs([Book { ..club, reserves }, league, host], [("choice", "Host")])
+  expect costs.outcome == :governed("Club", :reserved) and costs.followed == "fees"
+}
+
+test "another book's reservation of a tied issue only counts from that start" {
+  reserving = Book { ..book("League", [to("Host")]), reserves: ["costs"] }
+  costs = tied_costs([book("Club", [to("League")]), reserving, host, book("Union", [to("League")])])
+  expect costs.outcome == :governed("Host", :kept) and costs.followed == "fees"
+  expect costs.elsewhere
+    == [Alternative { start: "League", outcome: :governed("League", :reserved) }]
+}
