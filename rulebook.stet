@@ -7,7 +7,7 @@ must only panic explicitly
 
 import ./book { Issue, raised_at }
 import ./missing { fits_outcome, is_wanted, missing_facts, settles_routes }
-import ./referrals { follow, has_left, is_clear_case, is_ending, is_path }
+import ./referrals { Trail, follow, has_left, is_clear_case, is_ending, is_path }
 import ./set_aside { is_in_path_order, lists_set_aside, set_aside }
 import ./shelf
 import ./survey { Survey }
@@ -33,7 +33,8 @@ pub type Ties = Map<Text, Text>
 // What was found for one issue of a case.
 pub data Finding {
   issue: Text,
-  // The leader whose outcome, path, agreements set aside and missing facts these are, if any.
+  // The leader whose outcome, path, agreements set aside and missing facts these are. It's none if
+  // the issue has no leader, or the starting book's reservation or shield kept the two apart.
   followed: Text? = none,
   outcome: Outcome,
   // The referrals that were followed, in order. It's empty if the issue never left the starting
@@ -232,23 +233,38 @@ fn examine(shelf: Shelf, start: Book, name: Str, leader: Str?, facts: Facts) -> 
   issue = start.raise_tied(name, leader)
   trail = follow(shelf, start, issue, facts)
   all_missing = missing_facts(shelf, start, issue, facts, proof_only(trail))
-  followed = if leader is some(led_by) and (issue.name == led_by or start.reserves.has(led_by)) {
-    leader
-  } else {
-    none
-  }
+  leading = start.raise(leader else name)
+  is_following =
+    leader is not none and is_also_found(trail, all_missing, shelf, start, leading, facts)
 
-  passed_over = set_aside(shelf, start, issue, facts, trail)
+  // A shield that made no difference to a tied issue isn't why an agreement was set aside.
+  passed_over = set_aside(shelf, start, if is_following { leading } else { issue }, facts, trail)
   elsewhere = alternatives(shelf, start.name, name, leader, facts, trail.outcome)
   Finding {
     issue: name,
-    followed,
+    followed: if is_following { leader } else { none },
     outcome: trail.outcome,
     path: trail.path,
     set_aside: passed_over,
     all_missing,
     elsewhere,
   }
+}
+
+// Whether the leader has the same trail and missing facts. It may not if the starting book reserves
+// or shields the issue that follows it.
+fn is_also_found(
+  trail: Trail,
+  all_missing: [Text],
+  shelf: Shelf,
+  start: Book,
+  leader: Issue,
+  facts: Facts,
+) -> Bool {
+  proved require shelf.book(start.name) == start
+
+  follow(shelf, start, leader, facts) == trail
+    and missing_facts(shelf, start, leader, facts, proof_only(trail)) == all_missing
 }
 
 fn alternatives(

@@ -1,5 +1,5 @@
 import rulebook { Alternative, Book, CaseError, Finding, Referral, Rule, SetAside, Shelf, decide }
-import ./helpers { allowing, book, stops, to, to_if }
+import ./helpers { agreement, allowing, book, shielding, stops, to, to_if }
 
 const all_issues: List<Text> = ["fees", "discipline", "costs", "interest"]
 
@@ -153,4 +153,57 @@ test "another book's reservation of a tied issue only counts from that start" {
   expect costs.outcome == :governed("Host", :kept) and costs.followed == "fees"
   expect costs.elsewhere
     == [Alternative { start: "League", outcome: :governed("League", :reserved) }]
+}
+
+fn shielding_costs(book: Book) -> Book { Book { ..book, shields: ["costs"] } }
+
+test "no leader's agreement moves an issue that the starting book shields" {
+  books: List<Book> = [shielding_costs(club), league, host]
+  findings =
+    ask(["costs", "fees"], [("costs", "fees")], [("choice", "Host"), ("member", "yes")], books)
+  expect findings[1].outcome == :governed("Host", :final_referral)
+
+  // Costs still go by the other rules for fees.
+  expect findings[0] == Finding {
+    issue: "costs",
+    followed: none,
+    outcome: :governed("League", :kept),
+    path: [Referral { from: "Club", to: "League", rule: 1 }],
+    set_aside: [SetAside { book: "Club", rule: 0, reason: :shielded("Club") }],
+    all_missing: [],
+    elsewhere: [keeps("Host")],
+  }
+}
+
+test "nor does it make that issue ask for a choice" {
+  costs = tied_costs([shielding_costs(club), league, host], [("member", "no")])
+  expect costs.outcome == :governed("Club", :kept) and costs.followed is none
+
+  // Here the two stop for the same fact, and only fees may need the choice after it.
+  waiting =
+    tied_costs([shielding_costs(book("Club", [to_if("Host", "far")])), book("Host", [agreement])])
+  expect waiting.all_missing == ["far"] and waiting.followed is none
+}
+
+test "a shielded issue follows its leader where no agreement matters" {
+  facts: List<(Text, Text)> = [("choice", "League"), ("member", "yes")]
+  costs = tied_costs([shielding_costs(club), league, host], facts)
+  expect costs == tied_costs([club, league, host], facts) and costs.followed == "fees"
+}
+
+test "a tied issue has its leader's shield" {
+  costs = tied_costs([shielding(club), league, host], [("choice", "Host"), ("member", "yes")])
+  expect costs.outcome == :governed("League", :kept) and costs.followed == "fees"
+  expect costs.set_aside == [SetAside { book: "Club", rule: 0, reason: :shielded("Club") }]
+}
+
+test "another book's shield of a tied issue only counts from that start" {
+  books: List<Book> = [
+    book("Club", [to("League")]),
+    shielding_costs(book("League", [agreement])),
+    host,
+  ]
+  costs = tied_costs(books, [("choice", "Host")])
+  expect costs.outcome == :governed("Host", :final_referral) and costs.followed == "fees"
+  expect costs.elsewhere == [keeps("League")]
 }
