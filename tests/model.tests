@@ -4,7 +4,7 @@
 import random
 import rulebook {
   Book, CirclePolicy, Condition, Facts, Finding, Objection, Outcome, Reason, Rule, Scope, SetAside,
-  Shelf, Target, decide,
+  Shelf, Target, Ties, decide,
 }
 import ./helpers { stops }
 
@@ -53,6 +53,16 @@ fn next_books(book: Book, start: Book, issue: Str, world: Facts) -> (List<Text>,
   }
 
   ([book.name], false)
+}
+
+// A tied issue goes by the rules for its leader, within the starting book's limits on the issue.
+fn tied_model(books: [Book], start: Book, issue: Str, leader: Str, world: Facts) -> Answer {
+  if start.reserves.has(issue) {
+    return Answer { stops: [], governing: start.name, reason: :reserved }
+  }
+
+  if not start.shields.has(issue) { return model(books, start, leader, world) }
+  model(books, Book { ..start, shields: [leader] }, leader, world)
 }
 
 fn model(books: [Book], start: Book, issue: Str, world: Facts) -> Answer {
@@ -208,8 +218,12 @@ fn random_facts(edit rng: random.Rng) -> Facts {
   facts
 }
 
-fn check_finding(finding: Finding, books: [Book], start: Book, known: Facts) {
-  expect finding.set_aside == model_set_aside(finding, books, start, known)
+fn check_finding(finding: Finding, books: [Book], start: Book, known: Facts, ties: Ties) {
+  leader = ties.get(finding.issue) else finding.issue
+  if not ties.has(finding.issue) {
+    expect finding.set_aside == model_set_aside(finding, books, start, known)
+  }
+
   expect finding.all_missing.all(fact => not known.has(fact))
   if finding.outcome is :missing_facts(needed) {
     expect not needed.is_empty() and finding.all_missing.first_items(needed.size) == needed
@@ -219,7 +233,7 @@ fn check_finding(finding: Finding, books: [Book], start: Book, known: Facts) {
 
   var answers = Map<List<List<Text>>, Answer>()
   for world in completions(known) {
-    answer = model(books, start, finding.issue, world)
+    answer = tied_model(books, start, finding.issue, leader, world)
 
     // No missing fact overturns what was found.
     expect answer.stops.first_items(finding.path.size) == stops(finding)
@@ -235,15 +249,15 @@ fn check_finding(finding: Finding, books: [Book], start: Book, known: Facts) {
     // A start that isn't shown makes no difference.
     for other in books {
       if finding.elsewhere.any(shown => shown.start == other.name) { continue }
-      expect model(books, other, finding.issue, world).governing == answer.governing
+      expect tied_model(books, other, finding.issue, leader, world).governing == answer.governing
     }
   }
 }
 
-fn check_alternatives(finding: Finding, shelf: Shelf, start: Str, known: Facts) {
+fn check_alternatives(finding: Finding, shelf: Shelf, start: Str, known: Facts, ties: Ties) {
   for shown in finding.elsewhere {
     expect shown.start != start
-    expect shown.outcome == decide(shelf, shown.start, [finding.issue], known)[0].outcome
+    expect shown.outcome == decide(shelf, shown.start, [finding.issue], known, ties)[0].outcome
     expect shown.outcome.book() is none or shown.outcome.book() != finding.outcome.book()
   }
 }
@@ -255,6 +269,7 @@ fn check_second_round(
   shelf: Shelf,
   start: Str,
   known: Facts,
+  ties: Ties,
 ) {
   var more = known
   for fact in fact_names {
@@ -263,7 +278,7 @@ fn check_second_round(
     }
   }
 
-  second = decide(shelf, start, [finding.issue], more)[0]
+  second = decide(shelf, start, [finding.issue], more, ties)[0]
   expect second.outcome is not :missing_facts(_)
   expect stops(second).first_items(finding.path.size) == stops(finding)
   if finding.outcome is not :missing_facts(_) {
@@ -272,7 +287,14 @@ fn check_second_round(
 }
 
 // Swaps every agreement for another, or for one that's about no issue.
-fn check_shield(edit rng: random.Rng, finding: Finding, books: [Book], start: Str, known: Facts) {
+fn check_shield(
+  edit rng: random.Rng,
+  finding: Finding,
+  books: [Book],
+  start: Str,
+  known: Facts,
+  ties: Ties,
+) {
   var changed = copy books
   for edit book in changed {
     for edit rule in book.rules {
@@ -282,23 +304,46 @@ fn check_shield(edit rng: random.Rng, finding: Finding, books: [Book], start: St
     }
   }
 
-  other = decide(Shelf(issues, changed), start, [finding.issue], known)[0]
+  other = decide(Shelf(issues, changed), start, [finding.issue], known, ties)[0]
   expect other.path == finding.path and other.outcome == finding.outcome
   expect other.all_missing == finding.all_missing
 }
 
-fn check_random_case(edit rng: random.Rng, is_plain: Bool) {
+// Compares the finding with what a call without ties gives for the issue, or for its leader.
+fn check_tie(finding: Finding, shelf: Shelf, books: [Book], start: Book, known: Facts, ties: Ties) {
+  leader = ties.get(finding.issue) else {
+    expect finding == decide(shelf, start.name, [finding.issue], known)[0]
+    expect finding.followed is none
+    return
+  }
+
+  led = decide(shelf, start.name, [leader], known)[0]
+  if (finding.outcome, finding.path, finding.all_missing)
+      == (led.outcome, led.path, led.all_missing) {
+    expect finding.followed == leader and finding.set_aside == led.set_aside
+  } else if start.reserves.has(finding.issue) {
+    expect finding.followed is none and finding.set_aside.is_empty()
+  } else {
+    expect finding.followed is none and start.shields.has(finding.issue)
+    shielding = Book { ..start, shields: [leader] }
+    expect finding.set_aside
+      == model_set_aside(Finding { ..finding, issue: leader }, books, shielding, known)
+  }
+}
+
+fn check_random_case(edit rng: random.Rng, is_plain: Bool, ties: Ties = Ties()) {
   var books = List<Book>()
   for name in names { books.push(random_book(edit rng, name, is_plain)) }
   known = random_facts(edit rng)
   shelf = Shelf(issues, books)
   for start in books {
-    for finding in decide(shelf, start.name, issues, known) {
-      check_finding(finding, books, start, known)
-      check_alternatives(finding, shelf, start.name, known)
-      check_second_round(edit rng, finding, shelf, start.name, known)
+    for finding in decide(shelf, start.name, issues, known, ties) {
+      check_finding(finding, books, start, known, ties)
+      check_tie(finding, shelf, books, start, known, ties)
+      check_alternatives(finding, shelf, start.name, known, ties)
+      check_second_round(edit rng, finding, shelf, start.name, known, ties)
       if start.shields.has(finding.issue) {
-        check_shield(edit rng, finding, books, start.name, known)
+        check_shield(edit rng, finding, books, start.name, known, ties)
       }
     }
   }
@@ -313,4 +358,10 @@ test "every finding agrees with the model, however the missing facts are filled 
 test "so does every finding from books that use all the forms of rule" (seed: u64) {
   var rng = random.new(seed)
   for _ in 0..20 { check_random_case(edit rng, is_plain: false) }
+}
+
+test "and every finding when one issue follows the other" (seed: u64) {
+  var rng = random.new(seed)
+  ties: Ties = Map.of_pairs([("safety", "fees")])
+  for _ in 0..20 { check_random_case(edit rng, is_plain: false, ties) }
 }

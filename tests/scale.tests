@@ -1,7 +1,7 @@
 // These shelves are large enough that a test runs out of time if the work is done afresh for each
 // of the other starts.
 
-import rulebook { Alternative, Book, CirclePolicy, Facts, Finding, Rule, Shelf, decide }
+import rulebook { Alternative, Book, CirclePolicy, Facts, Finding, Rule, Shelf, Ties, decide }
 import ./helpers { agreement, allowing, book, fees, final, shielding, to }
 
 const club_count = 40_000
@@ -74,4 +74,29 @@ test "so is a long chain that ends with an agreement, where only some books shie
   expect finding.outcome == :governed("{middle}", :circle)
   expect finding.path.size >= middle and finding.set_aside.size == finding.path.size - 1
   check_starts(finding, [3, middle - 2, middle - 1, middle + 1, middle + 2], shelf, facts)
+}
+
+test "so is a tied issue, where some books reserve it and some shield it" {
+  clubs = List.filled_by(club_count, n => {
+    Book {
+      ..club(n, :upward),
+      reserves: if n % 3 == 1 { ["costs"] } else { [] },
+      shields: if n % 3 == 2 { ["costs"] } else { [] },
+    }
+  })
+
+  shelf = Shelf(["fees", "costs"], clubs + [book("federation", [agreement]), book("host")])
+  ties: Ties = Map.of_pairs([("costs", "fees")])
+  costs = decide(shelf, "0", ["costs"], Map.of_pairs([("choice", ["host"])]), ties)[0]
+  expect costs.outcome == :governed("host", :final_referral) and costs.followed == "fees"
+  expect costs.path.size == club_count + 1
+  expect costs.elsewhere == clubs.filter_map(club => {
+    if club.reserves.has("costs") {
+      Alternative { start: club.name, outcome: :governed(club.name, :reserved) }
+    } else if club.shields.has("costs") {
+      Alternative { start: club.name, outcome: :governed("federation", :kept) }
+    } else {
+      none
+    }
+  })
 }
