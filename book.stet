@@ -101,6 +101,8 @@ internal fn Book.raise(self, issue: Str) -> Issue {
 // The same, for an issue that may have a leader. It travels under the leader's name, unless this
 // book reserves it, and is shielded if this book shields either of them.
 internal fn Book.raise_tied(self, issue: Str, leader: Str?) -> Issue {
+  claim result == tied_at(self, issue, leader)
+
   name = leader else return @raise(issue)
   if @reserves.has(issue) { return @raise(issue) }
   Issue { name, is_shielded: @shields.has(issue) or @shields.has(name) }

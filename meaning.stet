@@ -18,6 +18,19 @@ internal spec fn raised_at(start: Book, name: Str) -> Issue {
   Issue { name, is_shielded: any each in start.shields { each == name } }
 }
 
+// A tied issue goes by the rules for its leader. But if the starting book reserves or shields the
+// issue itself, that still holds.
+internal spec fn tied_at(start: Book, name: Str, leader: Str?) -> Issue {
+  if leader is some(led_by) and not start.reserves.has(name) {
+    Issue {
+      name: led_by,
+      is_shielded: any each in start.shields { each == name or each == led_by },
+    }
+  } else {
+    raised_at(start, name)
+  }
+}
+
 // Any other book's shield holds only for its own rules.
 internal spec fn seen_by(book: Book, issue: Issue) -> Issue {
   if issue.is_shielded { issue } else { raised_at(book, issue.name) }

@@ -5,12 +5,12 @@ part proofs/proved
 
 import ./book {
   Book, Facts, Issue, always_sends, are_twins, completes, do_the_same, is_cited, is_final_rule,
-  settles, twins_do_the_same, is_torn, may_refer, needs, needs_less, needs_nothing, raised_at,
-  refers_less, sends,
+  settles, twins_do_the_same, is_torn, may_refer, needs, needs_less, needs_nothing, refers_less,
+  sends, tied_at,
 }
 import ./missing { Steps, is_wanted, may_reach, may_reach_in, reaches_in }
 import ./referrals { Outcome, Referral, end_of, has_left, is_ending, is_final, is_path }
-import ./rulebook { Alternative, decide }
+import ./rulebook { Alternative, Ties, decide }
 import ./shelf { Shelf }
 
 // A caller who supplies the facts in `all_missing` isn't asked for more, whatever their values.
@@ -18,26 +18,27 @@ pub proof fn one_round_is_enough(
   shelf: Shelf,
   start: Str,
   issues: [Text],
+  ties: Ties,
   at: Size,
   known: Facts,
   more: Facts,
 ) {
   require completes(more, known), at < issues.size
 
-  claim if decide(shelf, start, issues, known) returns before {
-    if decide(shelf, start, issues, more) returns after {
+  claim if decide(shelf, start, issues, known, ties) returns before {
+    if decide(shelf, start, issues, more, ties) returns after {
       if every fact in before[at].all_missing { more.has(fact) } {
         after[at].outcome is not :missing_facts(_)
       }
     }
   }
 
-  if decide(shelf, start, issues, known) returns before {
-    if decide(shelf, start, issues, more) returns after {
+  if decide(shelf, start, issues, known, ties) returns before {
+    if decide(shelf, start, issues, more, ties) returns after {
       // Whatever the second call asks for was in the first call's list.
       if after[at].outcome is :missing_facts(asked) {
         if shelf.book(start) is some(first) {
-          wants_less(shelf, start, raised_at(first, issues[at]), known, more)
+          wants_less(shelf, start, tied_at(first, issues[at], ties.get(issues[at])), known, more)
         }
 
         prove before[at].issue == issues[at] and after[at].issue == issues[at]
@@ -53,14 +54,15 @@ pub proof fn answers_stand(
   shelf: Shelf,
   start: Str,
   issues: [Text],
+  ties: Ties,
   at: Size,
   known: Facts,
   more: Facts,
 ) {
   require completes(more, known), at < issues.size
 
-  claim if decide(shelf, start, issues, known) returns before {
-    if decide(shelf, start, issues, more) returns after {
+  claim if decide(shelf, start, issues, known, ties) returns before {
+    if decide(shelf, start, issues, more, ties) returns after {
       retraces(after[at].path, before[at].path, before[at].path.size)
         and if before[at].outcome is not :missing_facts(_) {
           after[at].outcome == before[at].outcome and after[at].path.size == before[at].path.size
@@ -68,8 +70,8 @@ pub proof fn answers_stand(
     }
   }
 
-  if decide(shelf, start, issues, known) returns before {
-    if decide(shelf, start, issues, more) returns after {
+  if decide(shelf, start, issues, known, ties) returns before {
+    if decide(shelf, start, issues, more, ties) returns after {
       if shelf.book(start) is some(first) {
         trails_agree(
           before[at].path,
@@ -78,7 +80,7 @@ pub proof fn answers_stand(
           after[at].outcome,
           shelf,
           first,
-          raised_at(first, issues[at]),
+          tied_at(first, issues[at], ties.get(issues[at])),
           known,
           more,
         )
@@ -94,13 +96,14 @@ pub proof fn other_starts_are_foretold(
   start: Str,
   other: Text,
   issues: [Text],
+  ties: Ties,
   at: Size,
   known: Facts,
 ) {
   require other != start, at < issues.size
 
-  claim if decide(shelf, start, issues, known) returns here {
-    if decide(shelf, other, issues, known) returns there {
+  claim if decide(shelf, start, issues, known, ties) returns here {
+    if decide(shelf, other, issues, known, ties) returns there {
       here[at].elsewhere.has(Alternative { start: other, outcome: there[at].outcome })
         != (here[at].outcome is :governed(one, _)
           and there[at].outcome is :governed(same, _)
@@ -116,14 +119,15 @@ pub proof fn shielded_agreements_do_nothing(
   changed: Shelf,
   start: Str,
   issues: [Text],
+  ties: Ties,
   at: Size,
   known: Facts,
 ) {
   require at < issues.size, differ_in_agreements(shelf, changed)
   require shelf.book(start) is some(first) and first.shields.has(issues[at])
 
-  claim if decide(shelf, start, issues, known) returns before {
-    if decide(changed, start, issues, known) returns after {
+  claim if decide(shelf, start, issues, known, ties) returns before {
+    if decide(changed, start, issues, known, ties) returns after {
       after[at].path == before[at].path
         and is_same_outcome(before[at].outcome, after[at].outcome)
         and every fact: Text {
@@ -132,10 +136,10 @@ pub proof fn shielded_agreements_do_nothing(
     }
   }
 
-  if decide(shelf, start, issues, known) returns before {
-    if decide(changed, start, issues, known) returns after {
+  if decide(shelf, start, issues, known, ties) returns before {
+    if decide(changed, start, issues, known, ties) returns after {
       if shelf.book(start) is some(first) and changed.book(start) is some(twin) {
-        spec issue = raised_at(first, issues[at])
+        spec issue = tied_at(first, issues[at], ties.get(issues[at]))
         prove before[at].issue == issues[at] and after[at].issue == issues[at]
         keeps_trail(after[at].path, after[at].outcome, shelf, changed, first, twin, issue, known)
         has_one_trail(

@@ -5,7 +5,7 @@ pub module
 
 must only panic explicitly
 
-import ./book { Issue, raised_at }
+import ./book { Issue, raised_at, tied_at }
 import ./missing { fits_outcome, is_wanted, missing_facts, settles_routes }
 import ./referrals { Trail, follow, has_left, is_clear_case, is_ending, is_path }
 import ./set_aside { is_in_path_order, lists_set_aside, set_aside }
@@ -83,23 +83,53 @@ pub fn decide(
 ) -> List<Finding> fails CaseError {
   claim terminates
   claim never panics
+
+  // An error names a real fault, and there's none of a kind that's checked earlier.
+  spec has_start = shelf.book(start) is not none
+  spec has_issues = every issue in issues { shelf.has_issue(issue) }
+  spec has_tied_issues = every issue, leader in ties {
+    shelf.has_issue(issue) and shelf.has_issue(leader)
+  }
+
   claim succeeds
-    == (shelf.book(start) is not none and every issue in issues { shelf.has_issue(issue) })
-  claim if fails :unknown_start(name) { name == start and shelf.book(start) is none }
-  claim if fails :unknown_issue(issue) { issues.has(issue) and not shelf.has_issue(issue) }
+    == (has_start
+      and has_issues
+      and has_tied_issues
+      and every _, leader in ties { not ties.has(leader) })
+  claim if fails :unknown_start(name) { name == start and not has_start }
+  claim if fails :unknown_issue(issue) {
+    has_start
+      and not shelf.has_issue(issue)
+      and (issues.has(issue) or (has_issues and (ties.has(issue) or is_leader(issue, ties))))
+  }
+
+  claim if fails :tied_leader(leader) {
+    has_start and has_issues and has_tied_issues and is_leader(leader, ties) and ties.has(leader)
+  }
+
   claim if succeeds { result.map(finding => finding.issue) == issues }
+
+  // A finding follows its own leader or none, and only the starting book's reservation or shield of
+  // the issue can keep it from doing so.
+  claim if succeeds and shelf.book(start) is some(first) {
+    every finding in result {
+      finding.followed == ties.get(finding.issue)
+        or (finding.followed is none
+          and (first.reserves.has(finding.issue) or first.shields.has(finding.issue)))
+    }
+  }
 
   // Each path and its outcome follow the books' rules, and a circle follows the starting book's
   // policy, whatever the missing facts turn out to be.
   claim if succeeds and shelf.book(start) is some(first) {
     every finding in result {
-      is_path(finding.path, shelf, start, raised_at(first, finding.issue), facts)
+      is_path(finding.path, shelf, start, issue_of(finding, first, ties), facts)
         and is_ending(
           finding.outcome,
           finding.path,
           shelf,
           first,
-          raised_at(first, finding.issue),
+          issue_of(finding, first, ties),
           facts,
         )
     }
@@ -113,7 +143,11 @@ pub fn decide(
         finding.path,
         shelf,
         start,
-        raised_at(first, finding.issue),
+        if finding.followed is some(leader) {
+          raised_at(first, leader)
+        } else {
+          issue_of(finding, first, ties)
+        },
         facts,
       ) and is_in_path_order(finding.set_aside, finding.path)
     }
@@ -122,7 +156,9 @@ pub fn decide(
   // A caller who has supplied all that the books read is never left without an answer.
   claim if succeeds {
     every finding in result {
-      if is_clear_case(shelf, finding.issue, facts) { finding.outcome is :governed(_, _) }
+      if is_clear_case(shelf, ties.get(finding.issue) else finding.issue, facts) {
+        finding.outcome is :governed(_, _)
+      }
     }
   }
 
@@ -141,14 +177,16 @@ pub fn decide(
   // No agreement sends an issue to a book that it doesn't allow, or sends one that's shielded.
   claim if succeeds and shelf.book(start) is some(first) {
     every finding in result {
-      every referral in finding.path { keeps_to_limits(referral, shelf, first, finding.issue) }
+      every referral in finding.path {
+        keeps_to_limits(referral, shelf, first, finding.issue, ties)
+      }
     }
   }
 
   // The facts that are reported are missing, and no other missing fact can change a referral.
   claim if succeeds and shelf.book(start) is some(first) {
     every finding in result {
-      settles_routes(finding.all_missing, shelf, start, raised_at(first, finding.issue), facts)
+      settles_routes(finding.all_missing, shelf, start, issue_of(finding, first, ties), facts)
         and every fact in finding.all_missing { not facts.has(fact) }
     }
   }
@@ -158,7 +196,7 @@ pub fn decide(
     every finding in result {
       every fact: Text {
         finding.all_missing.has(fact)
-          == is_wanted(fact, shelf, start, raised_at(first, finding.issue), facts)
+          == is_wanted(fact, shelf, start, issue_of(finding, first, ties), facts)
       }
     }
   }
@@ -171,8 +209,8 @@ pub fn decide(
   // An outcome is what `follow` gives, so an alternative's is what a call with that start gives.
   claim if succeeds and shelf.book(start) is some(first) {
     every finding in result {
-      follow(shelf, first, raised_at(first, finding.issue), facts) returns _
-        and finding.outcome == follow(shelf, first, raised_at(first, finding.issue), facts).outcome
+      follow(shelf, first, issue_of(finding, first, ties), facts) returns _
+        and finding.outcome == follow(shelf, first, issue_of(finding, first, ties), facts).outcome
     }
   }
 
@@ -181,7 +219,7 @@ pub fn decide(
     every finding in result {
       every shown: Alternative {
         if shelf.book(shown.start) is some(other) {
-          if follow(shelf, other, raised_at(other, finding.issue), facts) returns trail {
+          if follow(shelf, other, issue_of(finding, other, ties), facts) returns trail {
             finding.elsewhere.has(shown)
               == (shown.outcome == trail.outcome and is_alternative(shown, start, finding.outcome))
           }
@@ -278,7 +316,7 @@ fn alternatives(
   claim every shown: Alternative {
     result.has(shown)
       == (shelf.book(shown.start) is some(other)
-        and shown.outcome == follow(shelf, other, raised_at(other, issue), facts).outcome
+        and shown.outcome == follow(shelf, other, tied_at(other, issue, leader), facts).outcome
         and is_alternative(shown, start, found))
   }
 
@@ -294,7 +332,7 @@ fn alternatives(
       different.has(shown)
         == (names[..at].has(shown.start)
           and shelf.book(shown.start) is some(first)
-          and shown.outcome == follow(shelf, first, raised_at(first, issue), facts).outcome
+          and shown.outcome == follow(shelf, first, tied_at(first, issue, leader), facts).outcome
           and is_alternative(shown, start, found))
     }
 
@@ -302,7 +340,7 @@ fn alternatives(
       every first: Book {
         if shelf.book(first.name) == first {
           survey.outcome(first)
-            == follow(shelf, first, Issue { name: issue, is_shielded }, facts).outcome
+            == follow(shelf, first, Issue { name: leader else issue, is_shielded }, facts).outcome
         }
       }
     }
@@ -330,6 +368,15 @@ fn alternatives(
   different
 }
 
+// Returns what the books are asked about for this finding, from this start.
+spec fn issue_of(finding: Finding, start: Book, ties: Ties) -> Issue {
+  tied_at(start, finding.issue, ties.get(finding.issue))
+}
+
+spec fn is_leader(issue: Str, ties: Ties) -> Bool {
+  any _, leader in ties { leader == issue }
+}
+
 // Whether a referral by a final rule or an agreement ends the path, and a book only governs by a
 // final referral if the path ends with one.
 spec fn honors_final_referrals(finding: Finding, shelf: Shelf) -> Bool {
@@ -351,10 +398,18 @@ spec fn honors_final_referrals(finding: Finding, shelf: Shelf) -> Bool {
 }
 
 // Whether the referral isn't by an agreement, or else is one that its list and the shields allow.
-spec fn keeps_to_limits(referral: Referral, shelf: Shelf, start: Book, issue: Str) -> Bool {
+spec fn keeps_to_limits(
+  referral: Referral,
+  shelf: Shelf,
+  start: Book,
+  issue: Str,
+  ties: Ties,
+) -> Bool {
   from = shelf.book(referral.from) else return false
   rule = cited_rule(referral, shelf) else return false
-  is_open = not start.shields.has(issue) and not from.shields.has(issue)
+  leader = ties.get(issue) else issue
+  is_open =
+    not start.shields.has(issue) and not start.shields.has(leader) and not from.shields.has(leader)
   match rule.refer_to {
     :book(_) | :named_by(_) => true
     :agreed(_) => is_open
