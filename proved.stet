@@ -1,5 +1,5 @@
-// What a caller can count on when it calls `decide` again, with more facts, from another start or
-// with other agreements. Each law is about the issue at position `at`.
+// What a caller can count on when it calls `decide` again, with more facts, from another start, or
+// with other agreements or ties. Each law is about the issue at position `at`.
 
 part proofs/proved
 
@@ -155,6 +155,46 @@ pub proof fn shielded_agreements_do_nothing(
         wants_the_same(shelf, changed, start, issue, known)
       }
     }
+  }
+}
+
+// A finding says that it followed its leader just if it has the outcome, the path and the missing
+// facts that the leader has without any ties. It then has the leader's agreements set aside too.
+pub proof fn followers_match_their_leaders(
+  shelf: Shelf,
+  start: Str,
+  issues: [Text],
+  ties: Ties,
+  at: Size,
+  leader: Text,
+  known: Facts,
+) {
+  require at < issues.size, ties.get(issues[at]) == leader
+
+  claim if decide(shelf, start, issues, known, ties) returns tied {
+    if decide(shelf, start, [leader], known) returns led {
+      (tied[at].followed == leader)
+          == (tied[at].outcome == led[0].outcome
+            and tied[at].path == led[0].path
+            and tied[at].all_missing == led[0].all_missing)
+        and if tied[at].followed == leader { tied[at].set_aside == led[0].set_aside }
+    }
+  }
+}
+
+// Ties never change the finding for an issue that has no leader, such as a leader itself.
+pub proof fn ties_leave_others_alone(
+  shelf: Shelf,
+  start: Str,
+  issues: [Text],
+  ties: Ties,
+  at: Size,
+  known: Facts,
+) {
+  require at < issues.size, not ties.has(issues[at])
+
+  claim if decide(shelf, start, issues, known, ties) returns tied {
+    if decide(shelf, start, [issues[at]], known) returns alone { tied[at] == alone[0] }
   }
 }
 

@@ -119,6 +119,14 @@ pub fn decide(
     }
   }
 
+  // A finding depends on no tie but its own issue's, nor on what else was asked about.
+  claim if succeeds and shelf.book(start) is some(first) {
+    every at, issue in issues {
+      examine(shelf, first, issue, ties.get(issue), facts) returns _
+        and result[at] == examine(shelf, first, issue, ties.get(issue), facts)
+    }
+  }
+
   // Each path and its outcome follow the books' rules, and a circle follows the starting book's
   // policy, whatever the missing facts turn out to be.
   claim if succeeds and shelf.book(start) is some(first) {
