@@ -4,7 +4,7 @@ A Stet package that picks the rulebook that governs each issue in a case, when s
 Add it to your program with `stet add PATH/TO/THIS/FOLDER local/rulebook`.
 
 ```stet
-import local/rulebook { Book, Facts, Rule, Shelf }
+import local/rulebook { Book, Facts, Rule, Shelf, Ties }
 
 fn main() {
   club = Book {
@@ -13,7 +13,10 @@ fn main() {
     reserves: ["safety"],
     shields: ["discipline"],
     rules: [
-      Rule { refer_to: :agreed_among("agreed book", ["Club", "Host"]) },
+      Rule {
+        issues: :all_but(["costs"]),
+        refer_to: :agreed_among("agreed book", ["Club", "Host"]),
+      },
       Rule { when: [:has("member of", "League")], refer_to: :book("League") },
     ],
   }
@@ -25,13 +28,16 @@ fn main() {
     rules: [Rule { refer_to: :book("League"), is_final: true }],
   }
 
-  issues: List<Text> = ["fees", "safety", "discipline"]
+  issues: List<Text> = ["fees", "costs", "safety", "discipline"]
   shelf = Shelf(issues, [club, league, host])
 
   // An empty list would say that nothing was agreed, and leaving the fact out that we don't know.
   facts: Facts = Map.of_pairs([("agreed book", ["Host"]), ("member of", ["League"])])
 
-  for finding in rulebook.decide(shelf, "Club", issues, facts) {
+  // In this case, the costs go with the fees. A call with no ties leaves that argument out.
+  ties: Ties = Map.of_pairs([("costs", "fees")])
+
+  for finding in rulebook.decide(shelf, "Club", issues, facts, ties) {
     match finding.outcome {
       :governed(book, _) => Console.print("{finding.issue}: {book}")
       :missing_facts(_) => Console.print("find out: {finding.all_missing.join(", ")}")
@@ -39,6 +45,7 @@ fn main() {
       :several_books(fact) => Console.print("{fact} names several books")
     }
 
+    if finding.followed is some(leader) { Console.print("  followed {leader}") }
     for entry in finding.set_aside {
       match entry.reason {
         :shielded(book) => Console.print("  {book} shields this from agreement")
@@ -49,10 +56,12 @@ fn main() {
 }
 ```
 
-That prints the following. Host governs the fees although its own rule would refer them on, since an agreement is final.
+That prints the following. Host governs the fees although its own rule would refer them on, since an agreement is final. Without their tie, the costs would go to League.
 
 ```
 fees: Host
+costs: Host
+  followed fees
 safety: Club
 discipline: League
   Club shields this from agreement
@@ -90,27 +99,44 @@ An agreement sends the issue to the book that the parties chose, and that book g
 ## Facts
 A fact that's left out is missing. A fact that's given has to list all of its values, so `("member of", ["Union"])` also says that the player isn't in the League. If you may know of one membership and not another, give each a fact of its own, such as "in the League".
 
+## Ties
+A tie says that one issue of a case follows another, its leader. `Ties` is a map from each tied issue to its leader, so an issue has one leader at most, and several may share one. A leader can't follow an issue, and needn't be asked about.
+
+A tied issue goes by the rules for its leader. Its finding has its own name, and the leader's `outcome`, `path`, `set_aside` and `all_missing`, so it's undecided if the leader is. But a tie doesn't get round the starting book's limits on the tied issue itself:
+
+- **If the starting book reserves it,** it stays there, with the reason `:reserved`. It only counts as having followed a leader that's reserved there too.
+- **If the starting book shields it,** it goes by the rules for its leader with every agreement passed over. If that gives the leader's outcome, path and missing facts, it followed the leader as usual. Otherwise `followed` is none.
+
+The later books on the path look at the leader alone. Each start in `elsewhere` has the same ties, and its own limits.
+
 ## Findings
-`decide(shelf, start, issues, facts)` returns a finding for each issue. It fails only if the shelf doesn't know the start or an issue.
+`decide(shelf, start, issues, facts, ties)` returns a finding for each issue, in order, and `ties` may be left out. It fails only for these faults, which it checks in this order. Every tie is checked, whether or not its issue is asked about.
+
+1. `:unknown_start(name)`: the start isn't on the shelf.
+2. `:unknown_issue(name)`: the shelf doesn't list an issue that's asked about, or else one that a tie names.
+3. `:tied_leader(name)`: this leader follows an issue too, even itself.
 
 | A finding's field | What it holds |
 |-|-|
+| `followed` | The leader that the issue followed, or none. |
 | `outcome` | `:governed(book, reason)`, where the reason is `:reserved`, `:kept`, `:circle` or `:final_referral`. The other cases leave the issue undecided: `:missing_facts(facts)`, `:unknown_book(name)` if a fact names a book that isn't on the shelf, and `:several_books(fact)`. `outcome.book()` is the governing book, or none. |
 | `path` | Each referral's `from` and `to`, and the position of a `rule` that makes it, counting from 0. |
 | `set_aside` | The agreements that were passed over, each with its `book`, the position of its `rule`, and a `reason`: `:shielded(book)` or `:not_allowed(choice)`. See below. |
 | `all_missing` | The facts that stopped the path, and then those that the books beyond it may need. It leaves out those that only other starts need. |
-| `elsewhere` | Each other `start` with its `outcome` under its own shields and policy, unless the same book is known to govern from there. An undecided outcome means that it may differ. |
+| `elsewhere` | Each other `start` with its `outcome` under its own shields and policy and with the same ties, unless the same book is known to govern from there. An undecided outcome means that it may differ. |
 
 A fact isn't asked for if its rule is ruled out or comes too late, or if the rules that are left all point to one book. Keeping the issue counts as a last rule, which points to the book itself. Rules that point to one other book only count as alike if all are final or none is. Nor is a fact asked for on account of a shielded agreement, or of a book that only final referrals could reach. But each rule is judged alone, so a fact may be asked for when rules cancel out, as a `:has` and a `:lacks` with the same target do.
 
 `set_aside` is in path order and then rule order, and covers each book whose rules were read. That leaves out one that reserves the issue, or that the issue only came to by a final referral or a circle policy. An agreement is listed if it comes before the book's first rule that certainly applies, and the known facts show that it would apply but for a shield or its list. A shield is the reason before a list, and the starting book's before another's. No fact is asked for to complete this list, so more facts may change it.
 
-The time for an issue grows with the size of the shelf and of the finding, however long the paths are. With 10,000 books, in one circle or around a federation with a rule for each, it took 5 ms. With an agreement in each and a shield in every other, it took 10 ms. A condition searches its fact's values one by one, so 10,000 conditions on a fact with 10,000 values took 0.2 s. Each entry of `elsewhere` has its own list of missing facts, so a finding is large if thousands of starts each wait for thousands of facts.
+The time for an issue grows with the size of the shelf and of the finding, however long the paths are. With 10,000 books, in one circle or around a federation with a rule for each, it took 5 ms. With an agreement in each and a shield in every other, it took 10 ms. A tied issue takes about half as long again. A condition searches its fact's values one by one, so 10,000 conditions on a fact with 10,000 values took 0.2 s. Each entry of `elsewhere` has its own list of missing facts, so a finding is large if thousands of starts each wait for thousands of facts.
 
 ## What's proved
+All of this holds with any ties. For a tied issue, what a book's rules, reservations and shields say is what they say of its leader, apart from the starting book's limits under [Ties](#ties).
+
 **Getting an answer**
 - `Shelf` refuses just when two books share a name, or a book mentions an unknown book or issue, as in a list or a shield, and its error names a real fault. Otherwise it has exactly the issues and the books that it was given, with the books in order.
-- `decide` returns a finding for each issue, unless the start or an issue is unknown, and then its error names one that is.
+- `decide` returns a finding for each issue, unless the start or an issue is unknown, or a leader follows an issue. Its error then names a real fault, of the kind that's checked first.
 - Both always finish, and never panic.
 - An issue is decided if every fact that the books read on it is known, and each that a rule takes its book from names one book on the shelf at most.
 
@@ -129,12 +155,18 @@ The time for an issue grows with the size of the shelf and of the finding, howev
 - If the starting book shields an issue, swapping any agreements for any others leaves its path, its outcome and the facts that are asked for the same. The order of those facts is only tested.
 - `set_aside` has exactly the agreements and reasons that are described above, each once and in that order.
 
+**Ties**
+- A finding only says that it followed its own leader. It says so just if it has the outcome, the path and the `all_missing` that the leader has in a call without ties, and then it has the same `set_aside` too.
+- A tied issue always follows its leader, unless the starting book reserves or shields the tied issue.
+- No tie takes away an issue that the starting book reserves, or lets an agreement change the path, the outcome or the missing facts of one that it shields.
+- An issue that has no leader gets the very finding that it would get without ties.
+
 **Missing facts**
 - A path only stops for a fact if a rule of its last book reads that fact, the rule isn't ruled out and doesn't come too late, and the rules that are left aren't all alike.
 - The facts in `all_missing` are missing, and no other missing fact can change a referral from that start, or whether it's final.
 - `all_missing` has just the facts that would stop a path at some book that the issue may reach, by rules that aren't final, aren't ruled out and don't come too late. A shield rules an agreement out. It lists each once, and begins with those that stopped the path. It's empty if the path didn't stop for a fact.
 - One round is enough. If you add the facts in an issue's `all_missing`, with any values, and call again, its outcome isn't `:missing_facts`. A start in `elsewhere` may still wait for facts.
-- Calling again with facts that were missing, and the same values for the rest, gives the same referrals as far as the path went, and the same outcome unless that was `:missing_facts`. A referral may cite another `rule`, and `set_aside` may differ.
+- Calling again with facts that were missing, and the same values for the rest, gives the same referrals as far as the path went, and the same outcome unless that was `:missing_facts`. A referral may cite another `rule`, and `set_aside` may differ. So may `followed`, if the starting book shields the tied issue.
 
 ## Where the proofs stop
 - It isn't proved, or true, that every fact that's asked for could change a referral, since each rule is judged alone.
@@ -144,6 +176,7 @@ The time for an issue grows with the size of the shelf and of the finding, howev
 
 ## What's only tested
 - The order of the facts within `:missing_facts`, which is that of the rules, and of the rest of `all_missing`, which has the nearest books' facts first.
+- Which fault an error names, if there are several of one kind.
 - That large shelves are decided quickly.
 - The wording of the errors, `outcome.book()` and the demo.
 - That meaning.stet says what's intended. The tests compare random shelves with a separate, plain model that tries each way of filling in the missing facts from a small set of values.
