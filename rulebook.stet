@@ -5,7 +5,7 @@ pub module
 
 must only panic explicitly
 
-import ./book { Issue, raised_at, tied_at }
+import ./book { Issue, completes, is_cited, raised_at, tied_at }
 import ./missing { fits_outcome, is_wanted, missing_facts, settles_routes }
 import ./referrals { Trail, follow, has_left, is_clear_case, is_ending, is_path }
 import ./set_aside { is_in_path_order, lists_set_aside, set_aside }
@@ -186,7 +186,7 @@ pub fn decide(
   claim if succeeds and shelf.book(start) is some(first) {
     every finding in result {
       every referral in finding.path {
-        keeps_to_limits(referral, shelf, first, finding.issue, ties)
+        keeps_to_limits(referral, shelf, first, finding.issue, ties.get(finding.issue))
       }
     }
   }
@@ -276,8 +276,14 @@ fn check_ties(shelf: Shelf, ties: Ties) fails CaseError {
 fn examine(shelf: Shelf, start: Book, name: Str, leader: Str?, facts: Facts) -> Finding {
   proved require shelf.book(start.name) == start
 
+  claim every referral in result.path { keeps_to_limits(referral, shelf, start, name, leader) }
+
   issue = start.raise_tied(name, leader)
   trail = follow(shelf, start, issue, facts)
+  prove every referral in trail.path { keeps_to_limits(referral, shelf, start, name, leader) } by {
+    cited_rule_keeps_to_limits(referral, shelf, start, name, leader, facts)
+  }
+
   all_missing = missing_facts(shelf, start, issue, facts, proof_only(trail))
   leading = start.raise(leader else name)
   is_following =
@@ -411,18 +417,35 @@ spec fn keeps_to_limits(
   shelf: Shelf,
   start: Book,
   issue: Str,
-  ties: Ties,
+  leader: Str?,
 ) -> Bool {
   from = shelf.book(referral.from) else return false
   rule = cited_rule(referral, shelf) else return false
-  leader = ties.get(issue) else issue
+  name = leader else issue
   is_open =
-    not start.shields.has(issue) and not start.shields.has(leader) and not from.shields.has(leader)
+    not start.shields.has(issue) and not start.shields.has(name) and not from.shields.has(name)
   match rule.refer_to {
     :book(_) | :named_by(_) => true
     :agreed(_) => is_open
     :agreed_among(_, allowed) => is_open and allowed.has(referral.to)
   }
+}
+
+proof fn cited_rule_keeps_to_limits(
+  referral: Referral,
+  shelf: Shelf,
+  start: Book,
+  issue: Str,
+  leader: Str?,
+  known: Facts,
+) {
+  require not start.reserves.has(issue)
+  require shelf.book(referral.from) is some(from)
+    and is_cited(referral.rule, from, tied_at(start, issue, leader), known, referral.to)
+
+  claim keeps_to_limits(referral, shelf, start, issue, leader)
+
+  prove completes(known, known)
 }
 
 spec fn cited_rule(referral: Referral, shelf: Shelf) -> Rule? {
