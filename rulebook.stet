@@ -5,7 +5,7 @@ pub module
 
 must only panic explicitly
 
-import ./book { Issue, completes, is_cited, raised_at, tied_at }
+import ./book { Issue, is_cited, raised_at, tied_at }
 import ./missing { fits_outcome, is_wanted, missing_facts, settles_routes }
 import ./referrals { Trail, follow, has_left, is_clear_case, is_ending, is_path }
 import ./set_aside { is_in_path_order, lists_set_aside, set_aside }
@@ -444,8 +444,6 @@ proof fn cited_rule_keeps_to_limits(
     and is_cited(referral.rule, from, tied_at(start, issue, leader), known, referral.to)
 
   claim keeps_to_limits(referral, shelf, start, issue, leader)
-
-  prove completes(known, known)
 }
 
 spec fn cited_rule(referral: Referral, shelf: Shelf) -> Rule? {

@@ -351,8 +351,4 @@ internal proof fn twins_do_the_same(book: Book, twin: Book, issue: Issue, known:
   prove every at in 0..book.rules.size {
     is_rival(at, book, issue, known) == is_rival(at, twin, issue, known)
   }
-
-  prove every name: Text {
-    needs(book, issue, known, name) == needs(twin, issue, known, name)
-  }
 }
