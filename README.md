@@ -132,47 +132,51 @@ A fact isn't asked for if its rule is ruled out or comes too late, or if the rul
 The time for an issue grows with the size of the shelf and of the finding, however long the paths are. With 10,000 books, in one circle or around a federation with a rule for each, it took 5 ms. With an agreement in each and a shield in every other, it took 10 ms. A tied issue takes about half as long again. A condition searches its fact's values one by one, so 10,000 conditions on a fact with 10,000 values took 0.2 s. Each entry of `elsewhere` has its own list of missing facts, so a finding is large if thousands of starts each wait for thousands of facts.
 
 ## What's proved
-All of this holds with any ties. For a tied issue, what a book's rules, reservations and shields say is what they say of its leader, apart from the starting book's limits under [Ties](#ties).
+All of this holds with any ties. A tied issue goes by its leader's rules, reservations and shields. Its own reservation or shield only counts in the starting book, so a later book that reserves or shields it may still hand it on.
+
+Below, a rule is *in play* unless its `issues`, a shield or a known fact rules it out, or an earlier rule of its book certainly applies. A rule *certainly applies* if it applies and reads no missing fact.
 
 **Getting an answer**
-- `Shelf` refuses just when two books share a name, or a book mentions an unknown book or issue, as in a list or a shield, and its error names a real fault. Otherwise it has exactly the issues and the books that it was given, with the books in order.
+- `Shelf` refuses just when two books share a name, or a book mentions an unknown book or issue, and its error names a real fault. Otherwise it has exactly the issues and the books that it was given, with the books in order.
 - `decide` returns a finding for each issue, unless the start or an issue is unknown, or a leader follows an issue. Its error then names a real fault, of the kind that's checked first.
 - Both always finish, and never panic.
-- An issue is decided if every fact that the books read on it is known, and each that a rule takes its book from names one book on the shelf at most.
+- An issue is decided if every fact that the rules on it read is known, and each fact that picks a book is either empty or names one book that's on the shelf.
 
 **The path and the outcome**
 - Each referral in a path is the one that the book's first applicable rule makes, whatever the missing facts turn out to be. So is a book's decision to keep an issue, and whether a referral is final.
-- The `rule` that a referral cites is the first that applies and reads no missing fact, and it points to the book that the issue went to.
+- The `rule` that a referral cites is the first that certainly applies, and it points to the book that the issue went to.
 - A path that returns to a book ends there, and the starting book's policy picks who governs.
 - An issue that the starting book reserves is governed by that book.
 - A final referral is the last of its path. The book that it names governs, unless it closes a circle or isn't on the shelf. No other path ends with `:final_referral`.
 - Only a book on the shelf can govern.
 - `:several_books` is only reported if the deciding rule takes its book from that fact, and the fact names several.
-- `elsewhere` has exactly the other starts from which the same book isn't known to govern, each once, in the shelf's order, and with the outcome that a call from that start gives.
+- `elsewhere` leaves out another start just when the issue is decided from both starts, and the same book governs. It lists the rest once each, in the shelf's order, with the outcome that a call from that start gives.
 
 **Agreements and shields**
-- No referral is made by an agreement that doesn't allow its book, or for an issue that the agreement's book or the starting book shields.
+- No agreement refers an issue to a book that it doesn't allow.
+- No agreement refers an issue that the starting book shields, or an untied issue that the agreement's own book shields.
 - If the starting book shields an issue, swapping any agreements for any others leaves its path, its outcome and the facts that are asked for the same. The order of those facts is only tested.
-- `set_aside` has exactly the agreements and reasons that are described above, each once and in that order.
+- `set_aside` has exactly the agreements and reasons that [Findings](#findings) describes, each once and in that order.
 
 **Ties**
-- A finding only says that it followed its own leader. It says so just if it has the outcome, the path and the `all_missing` that the leader has in a call without ties, and then it has the same `set_aside` too.
 - A tied issue always follows its leader, unless the starting book reserves or shields the tied issue.
-- No tie takes away an issue that the starting book reserves, or lets an agreement change the path, the outcome or the missing facts of one that it shields.
+- `followed` is the issue's own leader or none. It's the leader just when the finding has the outcome, the path and the `all_missing` that the leader has without ties, with the facts in the same order. The finding then has the leader's `set_aside` too.
+- No tie takes away an issue that the starting book reserves.
+- No tie lets an agreement change the path, the outcome or the missing facts of an issue that the starting book shields. The leader's other rules may still move it, even to a book that doesn't govern the leader.
 - An issue that has no leader gets the very finding that it would get without ties.
 
 **Missing facts**
-- A path only stops for a fact if a rule of its last book reads that fact, the rule isn't ruled out and doesn't come too late, and the rules that are left aren't all alike.
+- A path only stops for a fact that a rule in play at its last book reads. It doesn't stop if the rules in play there are all alike, as [Findings](#findings) describes.
 - The facts in `all_missing` are missing, and no other missing fact can change a referral from that start, or whether it's final.
-- `all_missing` has just the facts that would stop a path at some book that the issue may reach, by rules that aren't final, aren't ruled out and don't come too late. A shield rules an agreement out. It lists each once, and begins with those that stopped the path. It's empty if the path didn't stop for a fact.
+- `all_missing` has just the facts that would stop the path at some book that the issue may reach, by rules that are in play and aren't final. It lists each once, and begins with those that stopped the path. It's empty if the path didn't stop for a fact.
 - One round is enough. If you add the facts in an issue's `all_missing`, with any values, and call again, its outcome isn't `:missing_facts`. A start in `elsewhere` may still wait for facts.
-- Calling again with facts that were missing, and the same values for the rest, gives the same referrals as far as the path went, and the same outcome unless that was `:missing_facts`. A referral may cite another `rule`, and `set_aside` may differ. So may `followed`, if the starting book shields the tied issue.
+- Adding facts that were missing never undoes a referral, and only changes the outcome if it was `:missing_facts`. It may change `set_aside`, `elsewhere` and the `rule` that a referral cites. It may change `followed` too, if the starting book shields the tied issue.
 
 ## Where the proofs stop
 - It isn't proved, or true, that every fact that's asked for could change a referral, since each rule is judged alone.
 - Nor is it true that every start in `elsewhere` could change the answer. If either outcome is undecided, the start is shown even if the two would always agree.
 - What a book's rules mean is written out in meaning.stet, and the proofs take that as given.
-- They assume that memory doesn't run out, and say nothing about speed.
+- The proofs assume that memory doesn't run out, and say nothing about speed. It can run out: with 10,000 starts that each waited for 10,000 facts, one issue took 5 GB and 6 s.
 
 ## What's only tested
 - The order of the facts within `:missing_facts`, which is that of the rules, and of the rest of `all_missing`, which has the nearest books' facts first.
@@ -181,4 +185,4 @@ All of this holds with any ties. For a tied issue, what a book's rules, reservat
 - The wording of the errors, `outcome.book()` and the demo.
 - That meaning.stet says what's intended. The tests compare random shelves with a separate, plain model that tries each way of filling in the missing facts from a small set of values.
 
-No rule relies on a check at run time.
+For a tied issue, `followed` is checked on every call, by comparing its answer with its leader's. No other rule relies on a check at run time.
