@@ -21,3 +21,47 @@ These look deliberate, but could hurt a user. The worst is first, and "the ticke
 6. **`followed` depends on the order of the missing facts.** Club shields costs, which follow fees, and no fact is known. Its rules are an agreement by "choice" if "member" has "yes", then `:named_by("choice")`, then Host if "member" has "yes". Fees wait for "member" and "choice", costs wait for "choice" and "member", and `followed` is none. It only affects undecided issues.
 
 The README's other gaps are as it says. For one, a `:has` and a `:lacks` with the same target leave an issue waiting for a fact that can't matter. The owner has settled those.
+
+## 2027-01-09, a second look (848ab01)
+**One bug was found, in importing the package. No finding was wrong.**
+
+### Bug: a program that relies on `decide`'s claims can't be released
+**Input.** Make a program with `stet new DIR tool`, remove its sample code and tests, and add this package as the README says. Put either of these in src/main.stet, commit, and run `stet release`.
+- The README's example, with `must not panic` as its first line.
+- A program with no `must` line, and one claim that rests on `decide`:
+
+```stet
+import local/rulebook { Book, Facts, Shelf, decide }
+
+fn count(shelf: Shelf, issues: [Text], facts: Facts) -> Int {
+  claim if succeeds { result == issues.size }
+
+  decide(shelf, "Club", issues, facts).size
+}
+
+fn main() {
+  shelf = Shelf(["fees"], [Book { name: "Club", on_circle: :keep }])
+  Console.print("{count(shelf, ["fees"], Facts())}")
+}
+```
+
+**The right answer.** Both are released. SPEC.md asks for a package that other programs import, and the README calls it proved that `decide` never panics and returns a finding for each issue. These programs ask no more than that.
+
+**What happened.** Each fails after about a minute, on two of the package's own proofs, and no release is built:
+
+```
+release: FAILED: 2 claims aren't proved (deps/local.rulebook/proofs/survey.stet:104, deps/local.rulebook/proofs/survey.stet:179).
+```
+
+Both fail with an empty cache too, and `--thorough` doesn't help. The gate doesn't show it, since the package proves and releases on its own, and `stet prove deps` passes in the importing program. The README's example is released as it stands, or with `must only panic explicitly`. The same two proofs failed before ties (37a1eb3). Neither claim was shown to be false, and I couldn't tell whether the package or the prover is at fault.
+
+### What else was tried
+The first review checked the answers against a model, so this one looked at old callers, other shapes of shelf, and life as an importer.
+- The tickets' promise that old calls are unchanged. On 200,000 random shelves, from every start, all 2.1 million findings matched the package as it was before ties (37a1eb3) or before agreements (96a73a7). An untied issue on a circle of 10,000 books took 4 ms in all three versions.
+- 19 large cases, most at sizes of 10,000 and 20,000. They included books that all wait for a choice, thousands of small circles, a tree with a final referral back to a leaf, long names, and long lists of rules, conditions, allowed books, reservations and shields. With 10,000, an issue took 40 ms at most, apart from the first point below and a choice that repeats one book 10,000 times (0.2 s).
+- 64 tasks deciding on one shelf at once gave the same findings as one at a time, and 1,000 calls on 10,000 books stayed within 13 MB.
+- An importer's own test with 10,000 books and a tie, which took a second, and the demo.
+
+### For the owner to decide
+1. **The first review's point 3 also hits an issue that's plainly decided.** On that federation of 10,000 clubs, with no fact known, start from a club that reserves the issue. It keeps the issue and needs no fact, but the call took 3 s and 3.8 GB to fill in `elsewhere`. So a caller can't avoid that cost by supplying what `all_missing` asks for, since it asks for nothing.
+2. **Each issue reads the whole shelf again.** Three books with a rule for each of 10,000 issues took 3.9 s to decide them all, and 15 s with 20,000. That's within what the README says of the time for one issue.
