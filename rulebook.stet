@@ -7,7 +7,7 @@ must only panic explicitly
 
 import ./book { Issue, is_cited, raised_at, tied_at }
 import ./missing { fits_outcome, is_wanted, missing_facts, settles_routes }
-import ./referrals { Trail, follow, has_left, is_clear_case, is_ending, is_path }
+import ./referrals { Trail, follow, has_left, is_clear_case, is_ending, is_path, was_read }
 import ./set_aside { is_in_path_order, lists_set_aside, set_aside }
 import ./shelf
 import ./survey { Survey }
@@ -175,6 +175,11 @@ pub fn decide(
     every finding in result {
       if first.reserves.has(finding.issue) { finding.outcome == :governed(start, :reserved) }
     }
+  }
+
+  // Nor from any other book, unless the issue only comes there by a final referral.
+  claim if succeeds {
+    every finding in result { honors_reservations(finding, shelf, start) }
   }
 
   // The book that a final referral names governs, unless it closes a circle or isn't on the shelf.
@@ -391,6 +396,18 @@ spec fn is_leader(issue: Str, ties: Ties) -> Bool {
   any _, leader in ties { leader == issue }
 }
 
+// Whether a book that reserves the issue governs it, if the path goes through that book or ends
+// there other than by a final referral. The issue's leader plays no part in this.
+spec fn honors_reservations(finding: Finding, shelf: Shelf, start: Text) -> Bool {
+  every name: Text {
+    if shelf.book(name) is some(book)
+        and book.reserves.has(finding.issue)
+        and was_read(name, finding.path, shelf, start) {
+      finding.outcome == :governed(name, :reserved) and not has_left(finding.path, name)
+    }
+  }
+}
+
 // Whether a referral by a final rule or an agreement ends the path, and a book only governs by a
 // final referral if the path ends with one.
 spec fn honors_final_referrals(finding: Finding, shelf: Shelf) -> Bool {
@@ -422,8 +439,10 @@ spec fn keeps_to_limits(
   from = shelf.book(referral.from) else return false
   rule = cited_rule(referral, shelf) else return false
   name = leader else issue
-  is_open =
-    not start.shields.has(issue) and not start.shields.has(name) and not from.shields.has(name)
+  is_open = not start.shields.has(issue)
+    and not start.shields.has(name)
+    and not from.shields.has(issue)
+    and not from.shields.has(name)
   match rule.refer_to {
     :book(_) | :named_by(_) => true
     :agreed(_) => is_open

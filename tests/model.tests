@@ -55,14 +55,12 @@ fn next_books(book: Book, start: Book, issue: Str, world: Facts) -> (List<Text>,
   ([book.name], false)
 }
 
-// A tied issue goes by the rules for its leader, within the starting book's limits on the issue.
-fn tied_model(books: [Book], start: Book, issue: Str, leader: Str, world: Facts) -> Answer {
-  if start.reserves.has(issue) {
-    return Answer { stops: [], governing: start.name, reason: :reserved }
-  }
-
-  if not start.shields.has(issue) { return model(books, start, leader, world) }
-  model(books, Book { ..start, shields: [leader] }, leader, world)
+// A tied issue goes as its leader would, if each book that reserves or shields the issue did the
+// same for the leader.
+fn for_leader(take book: Book, issue: Str, leader: Str) -> Book {
+  if book.reserves.has(issue) { book.reserves.push(leader) }
+  if book.shields.has(issue) { book.shields.push(leader) }
+  book
 }
 
 fn model(books: [Book], start: Book, issue: Str, world: Facts) -> Answer {
@@ -231,9 +229,11 @@ fn check_finding(finding: Finding, books: [Book], start: Book, known: Facts, tie
     expect finding.all_missing.is_empty()
   }
 
+  limited = books.map(book => for_leader(book, finding.issue, leader))
+  first = for_leader(start, finding.issue, leader)
   var answers = Map<List<List<Text>>, Answer>()
   for world in completions(known) {
-    answer = tied_model(books, start, finding.issue, leader, world)
+    answer = model(limited, first, leader, world)
 
     // No missing fact overturns what was found.
     expect answer.stops.first_items(finding.path.size) == stops(finding)
@@ -247,9 +247,9 @@ fn check_finding(finding: Finding, books: [Book], start: Book, known: Facts, tie
     expect answers.get_or_insert(reported, answer) == answer
 
     // A start that isn't shown makes no difference.
-    for other in books {
+    for other in limited {
       if finding.elsewhere.any(shown => shown.start == other.name) { continue }
-      expect tied_model(books, other, finding.issue, leader, world).governing == answer.governing
+      expect model(limited, other, leader, world).governing == answer.governing
     }
   }
 }
@@ -317,17 +317,19 @@ fn check_tie(finding: Finding, shelf: Shelf, books: [Book], start: Book, known: 
     return
   }
 
+  limited = books.map(book => for_leader(book, finding.issue, leader))
+  alike = decide(Shelf(issues, limited), start.name, [leader], known)[0]
+  expect (finding.outcome, finding.path, finding.all_missing, finding.elsewhere)
+    == (alike.outcome, alike.path, alike.all_missing, alike.elsewhere)
+
   led = decide(shelf, start.name, [leader], known)[0]
   if (finding.outcome, finding.path, finding.all_missing)
       == (led.outcome, led.path, led.all_missing) {
     expect finding.followed == leader and finding.set_aside == led.set_aside
-  } else if start.reserves.has(finding.issue) {
-    expect finding.followed is none and finding.set_aside.is_empty()
   } else {
-    expect finding.followed is none and start.shields.has(finding.issue)
-    shielding = Book { ..start, shields: [leader] }
-    expect finding.set_aside
-      == model_set_aside(Finding { ..finding, issue: leader }, books, shielding, known)
+    first = for_leader(start, finding.issue, leader)
+    expect finding.followed is none
+    expect finding.set_aside == model_set_aside(alike, limited, first, known)
   }
 }
 
