@@ -1,15 +1,13 @@
 # Notes
 
 ## Open questions about the spec
-The ticket on ties says that a tied issue goes where its leader goes, and doesn't mention rules 3 and 10 below. Where they clash, we keep the rules.
-- **May a tie take away an issue that the starting book reserves?** We say no, by rule 3. Its outcome is `:reserved`, and it followed none, unless that book reserves the leader too. That holds even if the leader happens to stay with that book, or the outcome would change as the leader's facts came in (rule 4). The alternative is to let the tie win.
-- **May a leader's agreement move an issue that the starting book shields?** We say no, by rule 10. The issue goes by the rules for its leader, with every agreement passed over. It followed the leader if that gives the leader's outcome, path and missing facts, and otherwise it followed none. The alternatives are to let the tie win, or to ignore the tie even where no agreement matters.
+None.
 
 ## Rules that must always hold
 1. My issue goes where each book's first applicable rule sends it, and the path shows every referral. For a tied issue, those are the rules for its leader. An agreement that's passed over doesn't apply, and no rule does after a final referral.
 2. A circle of referrals always ends, and my starting book's policy says who governs, even if a final referral closed it.
 3. An issue that my starting book reserves stays with it, whatever was agreed and whatever it's tied to.
-4. An answer that I've been given can't be overturned by a fact that I hadn't supplied. The list of what was set aside only says what the known facts show, so it may change. So may whether an issue that my starting book shields followed its leader.
+4. An answer that I've been given can't be overturned by a fact that I hadn't supplied. The list of what was set aside only says what the known facts show, so it may change. So may whether an issue that any book reserves or shields followed its leader.
 5. I'm told of every missing fact that could change a referral from my starting book, or whether it's final.
 6. If starting from another book, under its own shields and policy and with the same ties, could change the answer, I'm shown that book.
 7. If I supply the facts that I was asked for, my issue waits for no more.
@@ -20,9 +18,10 @@ The ticket on ties says that a tied issue goes where its leader goes, and doesn'
 12. No agreement sends my issue to a book that it doesn't allow.
 13. A finding that says it followed an issue has that issue's outcome and path.
 14. Ties never change the finding for an issue that has no leader.
+15. No book refers away an issue that it reserves, and none of its agreements moves an issue that it shields, whatever that issue is tied to.
 
 ## Other rules
-The first ten were open questions, until the owner settled them.
+The first thirteen were open questions, until the owner settled them.
 - A reservation stops every referral from its book, and not just agreements.
 - There are four circle policies: the starting book keeps the issue, the first book that it referred to governs, the first book to be reached twice governs, or a named book does.
 - An issue is undecided if a missing fact could change its path, even if the same book would govern.
@@ -33,8 +32,11 @@ The first ten were open questions, until the owner settled them.
 - A fact isn't asked for if it could only change which rule a path cites.
 - A shielded agreement is listed as set aside even if its choice names several books.
 - A final and an ordinary rule that point to another book aren't alike, even if it isn't on the shelf or the issue has left it. So the fact that picks between them is asked for.
+- The starting book's reservation or shield of a tied issue holds, even where a shield sends it to a book that doesn't govern its leader.
+- A circle's policy can overrule an agreement, which isn't then listed as set aside.
+- The order of the missing facts counts in whether an issue followed its leader.
 - Names of books, issues and facts, and facts' values, are compared exactly, including case and spaces.
 - A blank choice is a book's name like any other. Only an empty list says that nothing was agreed.
 - An agreement's missing choice is asked for even if its list is empty, since a choice of several books would leave the issue undecided.
-- Only the starting book's reservation or shield of a tied issue counts. The later books on the path look at the leader alone.
+- Facts and ties are taken as given, so a misspelled value, or an entry that the caller's map dropped, isn't an error.
 - If several ties have the same kind of fault, the error is for the first of them, and names its follower before its leader.

@@ -102,12 +102,13 @@ A fact that's left out is missing. A fact that's given has to list all of its va
 ## Ties
 A tie says that one issue of a case follows another, its leader. `Ties` is a map from each tied issue to its leader, so an issue has one leader at most, and several may share one. A leader can't follow an issue, and needn't be asked about.
 
-A tied issue goes by the rules for its leader. Its finding has its own name, and the leader's `outcome`, `path`, `set_aside` and `all_missing`, so it's undecided if the leader is. But a tie doesn't get round the starting book's limits on the tied issue itself:
+A tied issue goes by the rules for its leader, with the leader's reservations and shields. Its own count too, at every book whose rules would be read:
 
-- **If the starting book reserves it,** it stays there, with the reason `:reserved`. It only counts as having followed a leader that's reserved there too.
-- **If the starting book shields it,** it goes by the rules for its leader with every agreement passed over. If that gives the leader's outcome, path and missing facts, it followed the leader as usual. Otherwise `followed` is none.
+- **A book that reserves it** keeps it, with the reason `:reserved`. No fact is asked for on account of that book's rules, or of books that could only be reached through it.
+- **A book that shields it** passes over its own agreements, and its other rules for the leader work as usual. Only the starting book's shield holds at other books.
+- **A book that it only comes to by a final referral or a circle policy** isn't read, as for any issue.
 
-The later books on the path look at the leader alone. Each start in `elsewhere` has the same ties, and its own limits.
+It followed its leader if the two have the same `outcome`, `path` and `all_missing`, with the facts in the same order. It then has the leader's `set_aside`. Otherwise `followed` is none, and it has its own. So an issue that a book reserves didn't follow a leader that the same book merely kept, and whether an issue followed may change as facts come in. Each start in `elsewhere` is worked out in the same way.
 
 ## Findings
 `decide(shelf, start, issues, facts, ties)` returns a finding for each issue, in order, and `ties` may be left out. It fails only for these faults, which it checks in this order. Every tie is checked, whether or not its issue is asked about.
@@ -132,7 +133,7 @@ A fact isn't asked for if its rule is ruled out or comes too late, or if the rul
 The time for an issue grows with the size of the shelf and of the finding, however long the paths are. With 10,000 books, in one circle or around a federation with a rule for each, it took 5 ms. With an agreement in each and a shield in every other, it took 10 ms. A tied issue takes about half as long again. A condition searches its fact's values one by one, so 10,000 conditions on a fact with 10,000 values took 0.2 s. Each entry of `elsewhere` has its own list of missing facts, so a finding is large if thousands of starts each wait for thousands of facts.
 
 ## What's proved
-All of this holds with any ties. A tied issue goes by its leader's rules, reservations and shields. Its own reservation or shield only counts in the starting book, so a later book that reserves or shields it may still hand it on.
+All of this holds with any ties. A tied issue goes by its leader's rules, and a book's reservation or shield of either issue counts.
 
 Below, a rule is *in play* unless its `issues`, a shield or a known fact rules it out, or an earlier rule of its book certainly applies. A rule *certainly applies* if it applies and reads no missing fact.
 
@@ -146,7 +147,7 @@ Below, a rule is *in play* unless its `issues`, a shield or a known fact rules i
 - Each referral in a path is the one that the book's first applicable rule makes, whatever the missing facts turn out to be. So is a book's decision to keep an issue, and whether a referral is final.
 - The `rule` that a referral cites is the first that certainly applies, and it points to the book that the issue went to.
 - A path that returns to a book ends there, and the starting book's policy picks who governs.
-- An issue that the starting book reserves is governed by that book.
+- An issue that the starting book reserves is governed by that book. So is one that a later book on its path reserves, unless it came there by a final referral. No book refers away an issue that it reserves.
 - A final referral is the last of its path. The book that it names governs, unless it closes a circle or isn't on the shelf. No other path ends with `:final_referral`.
 - Only a book on the shelf can govern.
 - `:several_books` is only reported if the deciding rule takes its book from that fact, and the fact names several.
@@ -154,14 +155,14 @@ Below, a rule is *in play* unless its `issues`, a shield or a known fact rules i
 
 **Agreements and shields**
 - No agreement refers an issue to a book that it doesn't allow.
-- No agreement refers an issue that the starting book shields, or an untied issue that the agreement's own book shields.
+- No agreement refers an issue that the starting book shields, or that the agreement's own book shields.
 - If the starting book shields an issue, swapping any agreements for any others leaves its path, its outcome and the facts that are asked for the same. The order of those facts is only tested.
 - `set_aside` has exactly the agreements and reasons that [Findings](#findings) describes, each once and in that order.
 
 **Ties**
-- A tied issue always follows its leader, unless the starting book reserves or shields the tied issue.
+- A tied issue always follows its leader, unless a book that the leader may reach, by rules that are in play and aren't final, reserves or shields the tied issue. The starting book is one of those.
 - `followed` is the issue's own leader or none. It's the leader just when the finding has the outcome, the path and the `all_missing` that the leader has without ties, with the facts in the same order. The finding then has the leader's `set_aside` too.
-- No tie takes away an issue that the starting book reserves.
+- No tie gets round a book's reservation or shield of the tied issue.
 - No tie lets an agreement change the path, the outcome or the missing facts of an issue that the starting book shields. The leader's other rules may still move it, even to a book that doesn't govern the leader.
 - An issue that has no leader gets the very finding that it would get without ties.
 
@@ -170,7 +171,7 @@ Below, a rule is *in play* unless its `issues`, a shield or a known fact rules i
 - The facts in `all_missing` are missing, and no other missing fact can change a referral from that start, or whether it's final.
 - `all_missing` has just the facts that would stop the path at some book that the issue may reach, by rules that are in play and aren't final. It lists each once, and begins with those that stopped the path. It's empty if the path didn't stop for a fact.
 - One round is enough. If you add the facts in an issue's `all_missing`, with any values, and call again, its outcome isn't `:missing_facts`. A start in `elsewhere` may still wait for facts.
-- Adding facts that were missing never undoes a referral, and only changes the outcome if it was `:missing_facts`. It may change `set_aside`, `elsewhere` and the `rule` that a referral cites. It may change `followed` too, if the starting book shields the tied issue.
+- Adding facts that were missing never undoes a referral, and only changes the outcome if it was `:missing_facts`. It may change `set_aside`, `elsewhere` and the `rule` that a referral cites. It may change `followed` too, if a book reserves or shields the tied issue.
 
 ## Where the proofs stop
 - It isn't proved, or true, that every fact that's asked for could change a referral, since each rule is judged alone.

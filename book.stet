@@ -59,9 +59,16 @@ pub data Book {
   shields: List<Text> = [],
 }
 
-// An issue, and whether it's shielded from agreement. A book is given one that has the starting
-// book's shield, and its rules are given one that has its own too.
-internal data Issue { name: Str, is_shielded: Bool }
+// An issue as it travels from book to book.
+internal data Issue {
+  // The issue whose rules are read. For a tied issue, that's its leader.
+  name: Str,
+  // The tied issue, if there is one. A book's reservation or shield of either issue counts.
+  follower: Str? = none,
+  // A book is given an issue that has the starting book's shield, and its rules are given one that
+  // has its own too.
+  is_shielded: Bool,
+}
 
 // What one book does with one issue.
 pub type Direction =
@@ -91,6 +98,13 @@ type Truth = yes | no | unknown
 // What a rule's target comes to in one case. Two rules are alike if they have the same one.
 type Destination = book(Text) | final_book(Text) | several_books(Text) | nowhere | unknown
 
+// Whether a book's list of reservations or shields covers the issue.
+fn Issue.is_in(self, issues: [Text]) -> Bool {
+  claim result == is_listed(self, issues)
+
+  issues.has(@name) or (@follower is some(follower) and issues.has(follower))
+}
+
 // Returns the issue as it travels from this book, if this is the start.
 internal fn Book.raise(self, issue: Str) -> Issue {
   claim result == raised_at(self, issue)
@@ -98,24 +112,22 @@ internal fn Book.raise(self, issue: Str) -> Issue {
   Issue { name: issue, is_shielded: @shields.has(issue) }
 }
 
-// The same, for an issue that may have a leader. It travels under the leader's name, unless this
-// book reserves it, and is shielded if this book shields either of them.
+// The same, for an issue that may have a leader.
 internal fn Book.raise_tied(self, issue: Str, leader: Str?) -> Issue {
   claim result == tied_at(self, issue, leader)
 
   name = leader else return @raise(issue)
-  if @reserves.has(issue) { return @raise(issue) }
-  Issue { name, is_shielded: @shields.has(issue) or @shields.has(name) }
+  Issue { name, follower: issue, is_shielded: @shields.has(issue) or @shields.has(name) }
 }
 
 fn Book.with_own_shield(self, issue: Issue) -> Issue {
   claim result == seen_by(self, issue)
 
-  Issue { name: issue.name, is_shielded: issue.is_shielded or @shields.has(issue.name) }
+  Issue { name: issue.name, is_shielded: issue.is_shielded or issue.is_in(@shields) }
 }
 
 internal fn Book.direction(self, issue: Issue, facts: Facts) -> Direction {
-  claim (result is :reserves) == @reserves.has(issue.name)
+  claim (result is :reserves) == is_listed(issue, @reserves)
 
   // Whatever the missing facts turn out to be, the book does as the result says.
   claim every world: Facts {
@@ -144,7 +156,7 @@ internal fn Book.direction(self, issue: Issue, facts: Facts) -> Direction {
     asked_for(result).has(fact) == needs(self, issue, facts, fact)
   }
 
-  if @reserves.has(issue.name) { return :reserves }
+  if issue.is_in(@reserves) { return :reserves }
 
   here = @with_own_shield(issue)
   certain = @rules.find_where(rule => rule.applies(here, facts) == :yes)
@@ -188,7 +200,7 @@ internal fn Book.possible_targets(self, issue: Issue, facts: Facts) -> List<Text
   }
 
   var targets = List<Text>()
-  if @reserves.has(issue.name) { return targets }
+  if issue.is_in(@reserves) { return targets }
 
   here = @with_own_shield(issue)
   for at, rule in @rules {
@@ -226,7 +238,7 @@ internal fn Book.set_aside(self, start: Str, issue: Issue, facts: Facts) -> List
   claim every i in 1..result.size { result[i - 1].rule < result[i].rule }
 
   var entries = List<SetAside>()
-  if @reserves.has(issue.name) or not @rules.any(rule => rule.is_agreement()) { return entries }
+  if issue.is_in(@reserves) or not @rules.any(rule => rule.is_agreement()) { return entries }
 
   here = @with_own_shield(issue)
   for at, rule in @rules {

@@ -18,12 +18,12 @@ internal spec fn raised_at(start: Book, name: Str) -> Issue {
   Issue { name, is_shielded: any each in start.shields { each == name } }
 }
 
-// A tied issue goes by the rules for its leader. But if the starting book reserves or shields the
-// issue itself, that still holds.
+// A tied issue goes by the rules for its leader, and the starting book's shield of either holds.
 internal spec fn tied_at(start: Book, name: Str, leader: Str?) -> Issue {
-  if leader is some(led_by) and not start.reserves.has(name) {
+  if leader is some(led_by) {
     Issue {
       name: led_by,
+      follower: name,
       is_shielded: any each in start.shields { each == name or each == led_by },
     }
   } else {
@@ -33,7 +33,12 @@ internal spec fn tied_at(start: Book, name: Str, leader: Str?) -> Issue {
 
 // Any other book's shield holds only for its own rules.
 internal spec fn seen_by(book: Book, issue: Issue) -> Issue {
-  if issue.is_shielded { issue } else { raised_at(book, issue.name) }
+  Issue { name: issue.name, is_shielded: issue.is_shielded or is_listed(issue, book.shields) }
+}
+
+// A book reserves or shields a tied issue if it lists the issue itself, or its leader.
+internal spec fn is_listed(issue: Issue, issues: [Text]) -> Bool {
+  any each in issues { each == issue.name or issue.follower == each }
 }
 
 // Whether the book does in this world what the direction says. Asking for facts says nothing.
@@ -62,7 +67,7 @@ internal spec fn always_sends(book: Book, issue: Issue, known: Facts, to: Str) -
 
 // Whether the book sends the issue to `to`. That's its own name if it keeps the issue.
 internal spec fn sends(book: Book, issue: Issue, world: Facts, to: Str) -> Bool {
-  if book.reserves.has(issue.name) { return to == book.name }
+  if is_listed(issue, book.reserves) { return to == book.name }
   first = book.rules.find_where(rule => fires(rule, seen_by(book, issue), world))
     else return to == book.name
   names_only(book.rules[first].refer_to, world, to)
@@ -83,7 +88,7 @@ internal spec fn is_an_agreement(rule: Rule) -> Bool {
 // Whether the rule that decides takes its book from this fact, and the fact names several.
 internal spec fn is_torn(book: Book, issue: Issue, world: Facts, fact: Str) -> Bool {
   first = book.rules.find_where(rule => fires(rule, seen_by(book, issue), world)) else return false
-  not book.reserves.has(issue.name)
+  not is_listed(issue, book.reserves)
     and choice_of(book.rules[first].refer_to) == fact
     and names_several(world, fact)
 }
@@ -269,7 +274,7 @@ spec fn are_alike(one: Rule, other: Rule, book: Book, known: Facts) -> Bool {
 internal spec fn needs(book: Book, issue: Issue, known: Facts, fact: Str) -> Bool {
   opaque
 
-  not book.reserves.has(issue.name) and not known.has(fact) and any at in 0..book.rules.size {
+  not is_listed(issue, book.reserves) and not known.has(fact) and any at in 0..book.rules.size {
     mentions(book.rules[at], fact)
       and not is_ruled_out(book.rules[at], seen_by(book, issue), known)
       and any later in at..book.rules.size { is_rival(later, book, issue, known) }
@@ -285,7 +290,7 @@ internal spec fn needs_nothing(book: Book, issue: Issue, known: Facts) -> Bool {
 internal spec fn may_refer(book: Book, issue: Issue, known: Facts, to: Str) -> Bool {
   opaque
 
-  not book.reserves.has(issue.name) and any at, rule in book.rules {
+  not is_listed(issue, book.reserves) and any at, rule in book.rules {
     at <= first_certain(book, issue, known)
       and not is_ruled_out(rule, seen_by(book, issue), known)
       and not is_final_rule(rule)
@@ -310,7 +315,7 @@ internal spec fn sets_aside(
 
   rule = book.rules.get(entry.rule) else return false
   entry.book == book.name
-    and not book.reserves.has(issue.name)
+    and not is_listed(issue, book.reserves)
     and entry.rule < first_certain(book, issue, known)
     and is_an_agreement(rule)
     and would_fire(rule, issue.name, known)
@@ -320,7 +325,7 @@ internal spec fn sets_aside(
         if issue.is_shielded {
           shield == start
         } else {
-          book.shields.has(issue.name) and shield == book.name
+          is_listed(issue, book.shields) and shield == book.name
         }
       }
       :not_allowed(choice) => {

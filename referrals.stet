@@ -4,8 +4,8 @@ part proofs/referrals
 
 import ./book {
   Book, Facts, Issue, Rule, always_sends, asked_for, choice_of, completes, has_one_way, is_about,
-  is_cited, is_final_rule, is_torn, may_refer, mentions, needs, needs_nothing, sends, sends_finally,
-  settles,
+  is_cited, is_final_rule, is_listed, is_torn, may_refer, mentions, needs, needs_nothing, sends,
+  sends_finally, settles,
 }
 import ./shelf { Shelf }
 
@@ -58,7 +58,7 @@ internal fn follow(shelf: Shelf, start: Book, issue: Issue, facts: Facts) -> Tra
 
   claim is_path(result.path, shelf, start.name, issue, facts)
   claim is_ending(result.outcome, result.path, shelf, start, issue, facts)
-  claim if start.reserves.has(issue.name) {
+  claim if is_listed(issue, start.reserves) {
     result.outcome == :governed(start.name, :reserved) and result.path.is_empty()
   }
 
@@ -71,7 +71,7 @@ internal fn follow(shelf: Shelf, start: Book, issue: Issue, facts: Facts) -> Tra
     invariant at == end_of(path, start.name) and is_path(path, shelf, start.name, issue, facts)
     invariant not ends_finally(path, shelf)
     invariant every name: Text { left.has(name) == has_left(path, name) }
-    invariant if start.reserves.has(issue.name) { path.is_empty() }
+    invariant if is_listed(issue, start.reserves) { path.is_empty() }
     invariant if is_clear_case(shelf, issue.name, facts) { shelf.book(at) is not none }
     invariant every referral in path { is_step(referral, shelf, issue, facts) }
     decreases shelf.names().size - path.size
@@ -180,7 +180,7 @@ internal spec fn is_ending(
     :governed(name, reason) => {
       name == end
         and always_sends(book, issue, known, end)
-        and reason == if book.reserves.has(issue.name) { :reserved } else { :kept }
+        and reason == if is_listed(issue, book.reserves) { :reserved } else { :kept }
     }
     :missing_facts(missing) => {
       missing.size > 0

@@ -6,7 +6,7 @@ pub module
 must only panic explicitly
 
 import ./book { Issue, is_cited, raised_at, tied_at }
-import ./missing { fits_outcome, is_wanted, missing_facts, settles_routes }
+import ./missing { fits_outcome, is_wanted, may_reach, missing_facts, settles_routes }
 import ./referrals { Trail, follow, has_left, is_clear_case, is_ending, is_path, was_read }
 import ./set_aside { is_in_path_order, lists_set_aside, set_aside }
 import ./shelf
@@ -34,7 +34,7 @@ pub type Ties = Map<Text, Text>
 pub data Finding {
   issue: Text,
   // The leader whose outcome, path, agreements set aside and missing facts these are. It's none if
-  // the issue has no leader, or the starting book's reservation or shield kept the two apart.
+  // the issue has no leader, or a book's reservation or shield of the issue kept the two apart.
   followed: Text? = none,
   outcome: Outcome,
   // The referrals that were followed, in order. It's empty if the issue never left the starting
@@ -109,13 +109,14 @@ pub fn decide(
 
   claim if succeeds { result.map(finding => finding.issue) == issues }
 
-  // A finding follows its own leader or none, and only the starting book's reservation or shield of
-  // the issue can keep it from doing so.
+  // A finding follows its own leader or none. Only a book that the leader may reach can keep it
+  // from doing so, by reserving or shielding the issue.
   claim if succeeds and shelf.book(start) is some(first) {
     every finding in result {
       finding.followed == ties.get(finding.issue)
         or (finding.followed is none
-          and (first.reserves.has(finding.issue) or first.shields.has(finding.issue)))
+          and ties.get(finding.issue) is some(leader)
+          and may_be_held(finding.issue, shelf, start, raised_at(first, leader), facts))
     }
   }
 
@@ -308,8 +309,8 @@ fn examine(shelf: Shelf, start: Book, name: Str, leader: Str?, facts: Facts) -> 
   }
 }
 
-// Whether the leader has the same trail and missing facts. It may not if the starting book reserves
-// or shields the issue that follows it.
+// Whether the leader has the same trail and missing facts. It may not if a book reserves or shields
+// the issue that follows it.
 fn is_also_found(
   trail: Trail,
   all_missing: [Text],
@@ -357,9 +358,10 @@ fn alternatives(
 
     invariant every is_shielded, survey in surveys {
       every first: Book {
-        if shelf.book(first.name) == first {
+        if shelf.book(first.name) == first
+            and tied_at(first, issue, leader).is_shielded == is_shielded {
           survey.outcome(first)
-            == follow(shelf, first, Issue { name: leader else issue, is_shielded }, facts).outcome
+            == follow(shelf, first, tied_at(first, issue, leader), facts).outcome
         }
       }
     }
@@ -369,15 +371,9 @@ fn alternatives(
     if name == start { continue }
     other = shelf.book(name) else panic("the shelf has a book for each of its names")
     raised = other.raise_tied(issue, leader)
-
-    // The surveys of a tied issue are of its leader, so they don't see who reserves the issue.
-    outcome: Outcome = if leader is not none and other.reserves.has(issue) {
-      :governed(name, :reserved)
-    } else {
-      surveys
-        .get_or_insert_by(raised.is_shielded, () => Survey(shelf, raised, facts))
-        .outcome(other)
-    }
+    outcome = surveys
+      .get_or_insert_by(raised.is_shielded, () => Survey(shelf, raised, facts))
+      .outcome(other)
 
     // Two undecided outcomes may still come apart once the facts are known.
     is_same = found.book() is not none and outcome.book() == found.book()
@@ -390,6 +386,15 @@ fn alternatives(
 // Returns what the books are asked about for this finding, from this start.
 spec fn issue_of(finding: Finding, start: Book, ties: Ties) -> Issue {
   tied_at(start, finding.issue, ties.get(finding.issue))
+}
+
+// Whether a book that the leader may reach reserves or shields the issue that follows it.
+spec fn may_be_held(issue: Str, shelf: Shelf, start: Str, leader: Issue, known: Facts) -> Bool {
+  any name: Text {
+    may_reach(name, shelf, start, leader, known)
+      and shelf.book(name) is some(book)
+      and (book.reserves.has(issue) or book.shields.has(issue))
+  }
 }
 
 spec fn is_leader(issue: Str, ties: Ties) -> Bool {
@@ -458,7 +463,6 @@ proof fn cited_rule_keeps_to_limits(
   leader: Str?,
   known: Facts,
 ) {
-  require not start.reserves.has(issue)
   require shelf.book(referral.from) is some(from)
     and is_cited(referral.rule, from, tied_at(start, issue, leader), known, referral.to)
 

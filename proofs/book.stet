@@ -25,7 +25,7 @@ spec fn has_no_rival(
   destination: Destination,
 ) -> Bool {
   0 <= from <= certain <= book.rules.size
-    and not book.reserves.has(issue.name)
+    and not is_listed(issue, book.reserves)
     and (every at in 0..certain { book.rules[at].applies(seen_by(book, issue), known) != :yes })
     and (every at in from..certain {
       book.rules[at].applies(seen_by(book, issue), known) == :no
@@ -337,7 +337,8 @@ internal proof fn twins_do_the_same(book: Book, twin: Book, issue: Issue, known:
   // The books only differ in rules that the shield rules out.
   prove every at, rule in book.rules {
     twin.rules[at] == rule
-      or (is_ruled_out(rule, issue, known) and is_ruled_out(twin.rules[at], issue, known))
+      or (is_ruled_out(rule, seen_by(book, issue), known)
+        and is_ruled_out(twin.rules[at], seen_by(book, issue), known))
   }
 
   prove every world: Facts {

@@ -77,26 +77,32 @@ test "so is a long chain that ends with an agreement, where only some books shie
 }
 
 test "so is a tied issue, where some books reserve it and some shield it" {
+  // The chain's first half has the reservations, so the paths from its second half reach the end.
+  middle = club_count / 2
   clubs = List.filled_by(club_count, n => {
     Book {
       ..club(n, :upward),
-      reserves: if n % 3 == 1 { ["costs"] } else { [] },
+      reserves: if n < middle and n % 3 == 1 { ["costs"] } else { [] },
       shields: if n % 3 == 2 { ["costs"] } else { [] },
     }
   })
 
   shelf = Shelf(["fees", "costs"], clubs + [book("federation", [agreement]), book("host")])
   ties: Ties = Map.of_pairs([("costs", "fees")])
-  costs = decide(shelf, "0", ["costs"], Map.of_pairs([("choice", ["host"])]), ties)[0]
+  facts: Facts = Map.of_pairs([("choice", ["host"])])
+  costs = decide(shelf, "{middle + 1}", ["costs"], facts, ties)[0]
   expect costs.outcome == :governed("host", :final_referral) and costs.followed == "fees"
-  expect costs.path.size == club_count + 1
-  expect costs.elsewhere == clubs.filter_map(club => {
-    if club.reserves.has("costs") {
-      Alternative { start: club.name, outcome: :governed(club.name, :reserved) }
-    } else if club.shields.has("costs") {
-      Alternative { start: club.name, outcome: :governed("federation", :kept) }
-    } else {
-      none
+  expect costs.path.size == club_count - middle
+
+  var expected = List<Alternative>()
+  for n in 0..club_count {
+    holder = (n + 1) / 3 * 3 + 1
+    if holder < middle {
+      expected.push(Alternative { start: "{n}", outcome: :governed("{holder}", :reserved) })
+    } else if n % 3 == 2 {
+      expected.push(Alternative { start: "{n}", outcome: :governed("federation", :kept) })
     }
-  })
+  }
+
+  expect costs.elsewhere == expected
 }

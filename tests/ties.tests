@@ -147,12 +147,11 @@ test "a tied issue follows a leader that the starting book reserves" {
   expect costs.outcome == :governed("Club", :reserved) and costs.followed == "fees"
 }
 
-test "another book's reservation of a tied issue only counts from that start" {
+test "another book's reservation of a tied issue counts from each start that leads there" {
   reserving = Book { ..book("League", [to("Host")]), reserves: ["costs"] }
   costs = tied_costs([book("Club", [to("League")]), reserving, host, book("Union", [to("League")])])
-  expect costs.outcome == :governed("Host", :kept) and costs.followed == "fees"
-  expect costs.elsewhere
-    == [Alternative { start: "League", outcome: :governed("League", :reserved) }]
+  expect costs.outcome == :governed("League", :reserved) and costs.followed is none
+  expect costs.elsewhere == [keeps("Host")]
 }
 
 fn shielding_costs(book: Book) -> Book { Book { ..book, shields: ["costs"] } }
@@ -197,13 +196,13 @@ test "a tied issue has its leader's shield" {
   expect costs.set_aside == [SetAside { book: "Club", rule: 0, reason: :shielded("Club") }]
 }
 
-test "another book's shield of a tied issue only counts from that start" {
+test "another book's shield of a tied issue counts from each start that leads there" {
   books: List<Book> = [
     book("Club", [to("League")]),
     shielding_costs(book("League", [agreement])),
     host,
   ]
   costs = tied_costs(books, [("choice", "Host")])
-  expect costs.outcome == :governed("Host", :final_referral) and costs.followed == "fees"
-  expect costs.elsewhere == [keeps("League")]
+  expect costs.outcome == :governed("League", :kept) and costs.followed is none
+  expect costs.elsewhere == [keeps("Host")]
 }
