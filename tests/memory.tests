@@ -1,8 +1,9 @@
 // A finding shows every other start, and thousands of them may wait for the same facts.
 
-import rulebook { Alternative, Book, Facts, Finding, Referral, Shelf, Ties, decide }
+import random
+import rulebook { Alternative, Book, Facts, Finding, Referral, Rule, Shelf, Ties, decide }
 import sim
-import ./helpers { book, to, to_if }
+import ./helpers { book, shielding, to, to_if }
 
 const megabyte = 1_000_000
 
@@ -46,4 +47,41 @@ test "an issue takes tens of megabytes where 10,000 starts wait for 10,000 facts
   expect waiting.elsewhere.size == count
   expect waiting.elsewhere[0]
     == Alternative { start: "club 0", outcome: :governed("club 0", :reserved) }
+}
+
+test "starts that wait take little more memory than decided ones, however they're linked" (
+  seed: u64,
+) {
+  // Each club refers to an earlier book, so every path ends at one of a few that read the facts.
+  var rng = random.new(seed)
+  wanted: List<Text> = List.filled_by(50, n => "fact {n}")
+  var books = List<Book>()
+  for n in 0..1 + rng.below(3) {
+    one_rule = Rule { ..to("host"), when: wanted.map(fact => :has(fact, "yes")) }
+    rules: List<Rule> = if rng.below(2) == 0 {
+      [one_rule]
+    } else {
+      wanted.map(fact => to_if("host", fact))
+    }
+
+    books.push(book("{n}", rules))
+  }
+
+  for n in books.size..500 {
+    club = book("{n}", [to("{rng.below(n)}")])
+    books.push(if rng.below(3) == 0 { shielding(club) } else { club })
+  }
+
+  // The host keeps the issue, and no other start leads to it, so they're all shown either way.
+  shelf = Shelf(["fees", "costs"], books + [book("host")])
+  ties: Ties = Map.of_pairs([("costs", "fees")])
+  issue: Text = if rng.below(2) == 0 { "fees" } else { "costs" }
+  (waiting, waiting_bytes) = measure(shelf, "host", issue, Facts(), ties)
+  (decided, decided_bytes) = measure(shelf, "host", issue, Map.of(wanted, fact => (fact, [])), ties)
+  expect waiting.elsewhere.size == books.size and decided.elsewhere.size == books.size
+  expect waiting.elsewhere.all(other => {
+    other.outcome is :missing_facts(needed) and needed[..] == wanted
+  })
+
+  expect waiting_bytes < decided_bytes * 3 / 2
 }
