@@ -19,6 +19,7 @@ None.
 13. A finding that says it followed an issue has that issue's outcome and path.
 14. Ties never change the finding for an issue that has no leader.
 15. No book refers away an issue that it reserves, and none of its agreements moves an issue that it shields, whatever that issue is tied to.
+16. Many starts that wait for the same facts take little more memory than as many that are decided.
 
 ## Other rules
 The first thirteen were open questions, until the owner settled them.

@@ -126,11 +126,22 @@ It followed its leader if the two have the same `outcome`, `path` and `all_missi
 | `all_missing` | The facts that stopped the path, and then those that the books beyond it may need. It leaves out those that only other starts need. |
 | `elsewhere` | Each other `start` with its `outcome` under its own shields and policy and with the same ties, unless the same book is known to govern from there. An undecided outcome means that it may differ. |
 
+The list in `:missing_facts` is a `Frozen<List<Text>>`, so that outcomes can share it. A loop, an index, a method or a pattern reads straight through it. To compare it with a list, write `.value`, and to make such an outcome yourself, write `:missing_facts(Frozen.of(list))`.
+
+```stet
+for other in finding.elsewhere {
+  if other.outcome is :missing_facts(facts) {
+    Console.print("{other.start} waits for {facts.join(", ")}")
+    if facts.value == finding.all_missing { Console.print("  which are just what you were asked for") }
+  }
+}
+```
+
 A fact isn't asked for if its rule is ruled out or comes too late, or if the rules that are left all point to one book. Keeping the issue counts as a last rule, which points to the book itself. Rules that point to one other book only count as alike if all are final or none is. Nor is a fact asked for on account of a shielded agreement, or of a book that only final referrals could reach. But each rule is judged alone, so a fact may be asked for when rules cancel out, as a `:has` and a `:lacks` with the same target do.
 
 `set_aside` is in path order and then rule order, and covers each book whose rules were read. That leaves out one that reserves the issue, or that the issue only came to by a final referral or a circle policy. An agreement is listed if it comes before the book's first rule that certainly applies, and the known facts show that it would apply but for a shield or its list. A shield is the reason before a list, and the starting book's before another's. No fact is asked for to complete this list, so more facts may change it.
 
-The time for an issue grows with the size of the shelf and of the finding, however long the paths are. With 10,000 books, in one circle or around a federation with a rule for each, it took 5 ms. With an agreement in each and a shield in every other, it took 10 ms. A tied issue takes about half as long again. A condition searches its fact's values one by one, so 10,000 conditions on a fact with 10,000 values took 0.2 s. Each entry of `elsewhere` has its own list of missing facts, so a finding is large if thousands of starts each wait for thousands of facts.
+The time for an issue grows with the size of the shelf and of the finding, however long the paths are. With 10,000 books, in one circle or around a federation with a rule for each, it took 5 ms. With an agreement in each and a shield in every other, it took 10 ms. A tied issue takes about half as long again. A condition searches its fact's values one by one, so 10,000 conditions on a fact with 10,000 values took 0.2 s. Starts that wait for the same facts share a list, so with 10,000 starts that each waited for 10,000 facts, an issue took 8 ms and the whole program 17 MB. Each issue reads the shelf afresh.
 
 ## What's proved
 All of this holds with any ties. A tied issue goes by its leader's rules, and a book's reservation or shield of either issue counts.
@@ -177,12 +188,12 @@ Below, a rule is *in play* unless its `issues`, a shield or a known fact rules i
 - It isn't proved, or true, that every fact that's asked for could change a referral, since each rule is judged alone.
 - Nor is it true that every start in `elsewhere` could change the answer. If either outcome is undecided, the start is shown even if the two would always agree.
 - What a book's rules mean is written out in meaning.stet, and the proofs take that as given.
-- The proofs assume that memory doesn't run out, and say nothing about speed. It can run out: with 10,000 starts that each waited for 10,000 facts, one issue took 5 GB and 6 s.
+- The proofs assume that memory doesn't run out, and say nothing about speed.
 
 ## What's only tested
 - The order of the facts within `:missing_facts`, which is that of the rules, and of the rest of `all_missing`, which has the nearest books' facts first.
 - Which fault an error names, if there are several of one kind.
-- That large shelves are decided quickly.
+- That large shelves are decided quickly, and that starts that wait for the same facts take little more memory than decided ones.
 - The wording of the errors, `outcome.book()` and the demo.
 - That meaning.stet says what's intended. The tests compare random shelves with a separate, plain model that tries each way of filling in the missing facts from a small set of values.
 

@@ -73,7 +73,7 @@ internal fn missing_facts(
     if direction is :missing_facts(needed) { add_in_order(edit missing, needed) }
     spec asked = asked_for(direction)
     prove if trail.outcome is :missing_facts(stopped) and name == end_of(trail.path, start) {
-      stopped == asked
+      stopped.value == asked
     }
 
     proof still_fits(book, asked, was_missing, missing, trail, shelf, first, issue, facts)

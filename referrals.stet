@@ -27,8 +27,9 @@ pub type Reason =
 // How a path ends. Every case but the first leaves the issue undecided.
 pub type Outcome =
   | governed(Text, Reason)
-  // The book at the end of the path can't tell where the issue goes without these facts.
-  | missing_facts(List<Text>)
+  // The book at the end of the path can't tell where the issue goes without these facts. The list
+  // is shared, since thousands of starts may wait for the same thousands of facts.
+  | missing_facts(Frozen<List<Text>>)
   // A fact sent the issue to a book of this name, and the shelf has none.
   | unknown_book(Text)
   // This fact should name one book, and names several.
@@ -105,7 +106,7 @@ internal fn step_from(book: Book, issue: Issue, facts: Facts) -> Step {
     :refers_finally(to, rule) => :refers_finally(to, rule)
     :reserves => :stops(:governed(book.name, :reserved))
     :keeps => :stops(:governed(book.name, :kept))
-    :missing_facts(missing) => :stops(:missing_facts(missing))
+    :missing_facts(missing) => :stops(:missing_facts(Frozen.of(missing)))
     :several_books(fact) => :stops(:several_books(fact))
   }
 }
@@ -205,7 +206,7 @@ internal spec fn keeps_order(
 ) -> Bool {
   if trail.outcome is :missing_facts(missing) {
     shelf.book(end_of(trail.path, start)) is some(last)
-      and asked_for(last.direction(issue, known)) == missing
+      and asked_for(last.direction(issue, known)) == missing.value
   }
 }
 

@@ -40,7 +40,11 @@ internal fn Survey.new(shelf: Shelf, issue: Issue, facts: Facts) -> Survey {
 
   names = shelf.names()
   var next = Links(), finals = Links(), stops = Map<Text, Outcome>()
+
+  // Books that wait for the same facts are all given the first one's outcome, to share its list.
+  var waits = Map<Outcome, Outcome>()
   for at, name in names {
+    invariant every outcome, first in waits { first == outcome }
     invariant every each: Text {
       if names[..at].has(each) {
         has_step(each, next, finals, stops, shelf, issue, facts)
@@ -55,6 +59,9 @@ internal fn Survey.new(shelf: Shelf, issue: Issue, facts: Facts) -> Survey {
       :refers_finally(to, _) => {
         finals[name] = to
         stops[name] = final_outcome(shelf, to)
+      }
+      :stops(outcome) if outcome is :missing_facts(_) => {
+        stops[name] = waits.get_or_insert(outcome, outcome)
       }
       :stops(outcome) => stops[name] = outcome
     }

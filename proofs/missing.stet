@@ -287,7 +287,7 @@ proof fn still_fits(
   require every fact: Text { asked.has(fact) == needs(book, issue, known, fact) }
   require if trail.outcome is :missing_facts(stopped)
       and book.name == end_of(trail.path, start.name) {
-    stopped == asked
+    stopped.value == asked
   }
 
   require if was_missing.is_empty() {

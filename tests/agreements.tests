@@ -1,5 +1,7 @@
 import rulebook { Alternative, Book, Referral, Rule, SetAside }
-import ./helpers { agreement, allowing, book, club_league_and_host, fees, stops, to, to_if }
+import ./helpers {
+  agreement, allowing, book, club_league_and_host, fees, stops, to, to_if, waits_for,
+}
 
 test "the book that was agreed on governs" {
   finding = fees(club_league_and_host(each(agreement, allowing(["League", "Host"]))), [
@@ -8,18 +10,18 @@ test "the book that was agreed on governs" {
   expect finding.outcome == :governed("Host", :final_referral) and finding.all_missing.is_empty()
   expect finding.path == [Referral { from: "Club", to: "Host", rule: 0 }]
     and finding.set_aside.is_empty()
-  expect finding.elsewhere == [Alternative { start: "Host", outcome: :missing_facts(["level"]) }]
+  expect finding.elsewhere == [Alternative { start: "Host", outcome: waits_for(["level"]) }]
 }
 
 test "another rule that takes its book from a fact isn't an agreement" {
   finding =
     fees(club_league_and_host(Rule { refer_to: :named_by("choice") }), [("choice", ["Host"])])
-  expect finding.outcome == :missing_facts(["level"]) and stops(finding) == ["Host"]
+  expect finding.outcome == waits_for(["level"]) and stops(finding) == ["Host"]
 }
 
 test "an agreement has a scope and conditions" {
   books: List<Book> = [book("a", [Rule { ..agreement, when: [:has("signed", "yes")] }]), book("b")]
-  expect fees(books, [("choice", ["b"])]).outcome == :missing_facts(["signed"])
+  expect fees(books, [("choice", ["b"])]).outcome == waits_for(["signed"])
   expect fees(books, [("signed", ["no"])]).outcome == :governed("a", :kept)
   expect fees([book("a", [Rule { ..agreement, issues: :all_but(["fees"]) }])]).outcome
     == :governed("a", :kept)
@@ -48,7 +50,7 @@ test "an empty choice is passed over, and one of several books is undecided, wha
   expect fees(books, [("choice", []), ("member", ["no"])]).outcome == :governed("Club", :kept)
   expect fees(books, [("choice", ["Host", "League"]), ("member", ["no"])]).outcome
     == :several_books("choice")
-  expect fees(books, [("member", ["no"])]).outcome == :missing_facts(["choice"])
+  expect fees(books, [("member", ["no"])]).outcome == waits_for(["choice"])
 }
 
 test "an agreement with no list may keep the issue, or name a book that isn't on the shelf" {
@@ -62,13 +64,13 @@ test "a missing choice adds no facts of the books that could be chosen" {
   expect fees(books, [("member", ["no"])]).all_missing == ["choice"]
 
   finding = fees(books)
-  expect finding.outcome == :missing_facts(["choice", "member"])
+  expect finding.outcome == waits_for(["choice", "member"])
   expect finding.all_missing == ["choice", "member", "venue", "level"]
 }
 
 test "an agreement isn't alike with an ordinary referral to the book that was chosen" {
   books: List<Book> = [book("a", [to_if("b", "far"), agreement]), book("b")]
-  expect fees(books, [("choice", ["b"])]).outcome == :missing_facts(["far"])
+  expect fees(books, [("choice", ["b"])]).outcome == waits_for(["far"])
 }
 
 test "a reservation stops its book's agreement, but isn't read in the book that was chosen" {

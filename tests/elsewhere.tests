@@ -1,6 +1,6 @@
 import random
 import rulebook { Alternative, Book, CirclePolicy, Facts, Rule, Shelf, decide }
-import ./helpers { agreement, book, fees, final, shielding, to, to_if }
+import ./helpers { agreement, book, fees, final, shielding, to, to_if, waits_for }
 
 test "a start that leads to the same book isn't shown, even if its reason differs" {
   books: List<Book> = [
@@ -33,13 +33,13 @@ test "a book that reserves the issue would keep it" {
 
 test "a start that lacks a fact is shown, since it may differ" {
   finding = fees([book("a"), book("b", [to_if("a", "far")])])
-  expect finding.elsewhere == [Alternative { start: "b", outcome: :missing_facts(["far"]) }]
+  expect finding.elsewhere == [Alternative { start: "b", outcome: waits_for(["far"]) }]
   expect finding.all_missing.is_empty()
 }
 
 test "two starts that wait for the same fact aren't taken to agree" {
   books: List<Book> = [book("a", [to("b")]), book("b", [to_if("a", "far")])]
-  expect fees(books).elsewhere == [Alternative { start: "b", outcome: :missing_facts(["far"]) }]
+  expect fees(books).elsewhere == [Alternative { start: "b", outcome: waits_for(["far"]) }]
   expect fees(books, [("far", ["yes"])]).elsewhere
     == [Alternative { start: "b", outcome: :governed("b", :circle) }]
 }

@@ -1,5 +1,5 @@
 import rulebook { Alternative, Book, CirclePolicy, Referral, Rule }
-import ./helpers { book, by_fact, fees, final, stops, to, to_if }
+import ./helpers { book, by_fact, fees, final, stops, to, to_if, waits_for }
 
 test "the book that a final referral names governs, whatever its rules and reservations" {
   named = each(book("b", [to("c")]), book("b", [to_if("c", "far")]), Book {
@@ -29,14 +29,13 @@ test "a final referral to a name that isn't on the shelf leaves the issue undeci
 test "two rules that point to one other book are alike only if both are final or neither is" {
   others: List<Book> = [book("B", [to("C")]), book("C")]
   books = [book("A", [final(to_if("B", "x")), to("B")])] + others
-  expect fees(books).outcome == :missing_facts(["x"])
+  expect fees(books).outcome == waits_for(["x"])
   expect fees(books, [("x", ["yes"])]).outcome == :governed("B", :final_referral)
 
   onward = fees(books, [("x", ["no"])])
   expect onward.outcome == :governed("C", :kept) and stops(onward) == ["B", "C"]
 
-  expect fees([book("A", [to_if("B", "x"), final(to("B"))])] + others).outcome
-    == :missing_facts(["x"])
+  expect fees([book("A", [to_if("B", "x"), final(to("B"))])] + others).outcome == waits_for(["x"])
 
   both = fees([book("A", [final(to_if("B", "x")), final(to("B"))])] + others)
   expect both.outcome == :governed("B", :final_referral) and both.all_missing.is_empty()

@@ -1,4 +1,4 @@
-import rulebook { Book, CirclePolicy, Finding, Rule, Shelf }
+import rulebook { Book, CirclePolicy, Finding, Outcome, Rule, Shelf }
 
 pub const by_fact = Rule { refer_to: :named_by("agreed") }
 pub const agreement = Rule { refer_to: :agreed("choice") }
@@ -33,6 +33,8 @@ pub fn club_league_and_host(first: Rule = agreement) -> List<Book> {
 pub fn fees(books: List<Book>, facts: List<(Text, List<Text>)> = []) -> Finding {
   rulebook.decide(Shelf(["fees"], books), books[0].name, ["fees"], Map.of_pairs(facts))[0]
 }
+
+pub fn waits_for(facts: List<Text>) -> Outcome { :missing_facts(Frozen.of(facts)) }
 
 // Returns the books that the issue was referred to, in order.
 pub fn stops(finding: Finding) -> List<Text> { finding.path.map(referral => referral.to) }

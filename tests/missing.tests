@@ -1,6 +1,6 @@
 import random
 import rulebook { Alternative, Book, Rule }
-import ./helpers { book, by_fact, fees, to, to_if }
+import ./helpers { book, by_fact, fees, to, to_if, waits_for }
 
 test "the facts that every branch may need are reported, nearest first" {
   finding = fees([
@@ -10,7 +10,7 @@ test "the facts that every branch may need are reported, nearest first" {
     book("d", [to_if("a", "paid")]),
   ])
 
-  expect finding.outcome == :missing_facts(["far"])
+  expect finding.outcome == waits_for(["far"])
   expect finding.all_missing == ["far", "member", "junior", "paid"]
 }
 
@@ -21,7 +21,7 @@ test "the facts that stopped the path come first, even if it stopped at a later 
     book("b", [to_if("c", "paid"), to_if("a", "far")]),
   ])
 
-  expect finding.outcome == :missing_facts(["paid", "far"])
+  expect finding.outcome == waits_for(["paid", "far"])
   expect finding.all_missing == ["paid", "far", "junior"]
 }
 
@@ -95,5 +95,5 @@ test "one round decides the issue, though another start may still wait for facts
 
   finding = fees(books, [("far", ["yes"])])
   expect finding.outcome == :governed("b", :kept)
-  expect finding.elsewhere == [Alternative { start: "c", outcome: :missing_facts(["paid"]) }]
+  expect finding.elsewhere == [Alternative { start: "c", outcome: waits_for(["paid"]) }]
 }

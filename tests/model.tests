@@ -224,7 +224,7 @@ fn check_finding(finding: Finding, books: [Book], start: Book, known: Facts, tie
 
   expect finding.all_missing.all(fact => not known.has(fact))
   if finding.outcome is :missing_facts(needed) {
-    expect not needed.is_empty() and finding.all_missing.first_items(needed.size) == needed
+    expect not needed.is_empty() and finding.all_missing.first_items(needed.size) == needed.value
   } else {
     expect finding.all_missing.is_empty()
   }

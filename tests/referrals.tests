@@ -1,5 +1,5 @@
 import rulebook { Book, CaseError, CirclePolicy, Referral, Rule, Shelf, decide }
-import ./helpers { book, by_fact, fees, stops, to, to_if }
+import ./helpers { book, by_fact, fees, stops, to, to_if, waits_for }
 
 test "the path has each referral, and the rule that made it" {
   books: List<Book> = [book("a", [to_if("c", "far"), to("b")]), book("b", [to("c")]), book("c")]
@@ -74,7 +74,7 @@ test "another book's reservation counts only if the issue reaches it" {
 
 test "a missing fact stops the path at the book that needs it" {
   finding = fees([book("a", [to("b")]), book("b", [to_if("a", "far")])])
-  expect finding.outcome == :missing_facts(["far"]) and stops(finding) == ["b"]
+  expect finding.outcome == waits_for(["far"]) and stops(finding) == ["b"]
   expect finding.outcome.book() is none
 }
 
@@ -100,7 +100,7 @@ test "names and values are compared exactly" {
   books: List<Book> = [book("a", [to_if("b", "far"), by_fact]), book("b"), book("B")]
   expect fees(books, [("far", ["Yes", "yes "]), ("agreed", [])]).outcome == :governed("a", :kept)
   expect fees(books, [("Far", ["yes"]), ("far ", ["yes"]), ("agreed", [])]).outcome
-    == :missing_facts(["far"])
+    == waits_for(["far"])
   expect fees(books, [("far", []), ("agreed", ["B"])]).outcome == :governed("B", :kept)
   expect fees(books, [("far", []), ("agreed", ["b", "B"])]).outcome == :several_books("agreed")
 
@@ -112,8 +112,7 @@ test "names and values are compared exactly" {
 test "one undecided issue doesn't hold up another" {
   rule = Rule { ..by_fact, issues: :only(["fees"]) }
   findings = decide(Shelf(["fees", "safety"], [book("a", [rule])]), "a", ["fees", "safety"], Map())
-  expect findings.map(finding => finding.outcome)
-    == [:missing_facts(["agreed"]), :governed("a", :kept)]
+  expect findings.map(finding => finding.outcome) == [waits_for(["agreed"]), :governed("a", :kept)]
 }
 
 test "a case has to name a book and issues that the shelf knows" {

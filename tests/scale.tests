@@ -2,7 +2,7 @@
 // of the other starts.
 
 import rulebook { Alternative, Book, CirclePolicy, Facts, Finding, Rule, Shelf, Ties, decide }
-import ./helpers { agreement, allowing, book, fees, final, shielding, to }
+import ./helpers { agreement, allowing, book, fees, final, shielding, to, waits_for }
 
 const club_count = 40_000
 const policies: List<CirclePolicy> = [:keep, :first_referred, :first_repeated, :fall_back_to("7")]
@@ -30,9 +30,9 @@ fn federation_and_clubs(layout: Layout) -> List<Book> {
 
 test "a federation with a rule for each of its clubs is decided quickly" {
   finding = fees(federation_and_clubs(:direct))
-  expect finding.outcome == :missing_facts(["club"])
+  expect finding.outcome == waits_for(["club"])
   expect finding.elsewhere.size == club_count
-  expect finding.elsewhere.all(other => other.outcome == :missing_facts(["club"]))
+  expect finding.elsewhere.all(other => other.outcome == waits_for(["club"]))
 }
 
 // Checks that each of these starts is shown just as a call from it turns out.

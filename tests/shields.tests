@@ -1,6 +1,6 @@
 import rulebook { Alternative, Book, Referral, SetAside, Shelf, decide }
 import ./helpers {
-  agreement, book, by_fact, club_league_and_host, fees, final, shielding, stops, to,
+  agreement, book, by_fact, club_league_and_host, fees, final, shielding, stops, to, waits_for,
 }
 
 fn with_shielding_club() -> List<Book> {
@@ -36,8 +36,8 @@ test "no fact is asked for on account of a shielded agreement" {
   expect finding.outcome == :governed("League", :kept) and finding.all_missing.is_empty()
   expect finding.path == [Referral { from: "Club", to: "League", rule: 1 }]
   expect finding.elsewhere == [
-    Alternative { start: "League", outcome: :missing_facts(["choice"]) },
-    Alternative { start: "Host", outcome: :missing_facts(["choice"]) },
+    Alternative { start: "League", outcome: waits_for(["choice"]) },
+    Alternative { start: "Host", outcome: waits_for(["choice"]) },
   ]
 
   expect finding.set_aside.is_empty()

@@ -1,5 +1,5 @@
 import rulebook { Alternative, Book, CaseError, Finding, Referral, Rule, SetAside, Shelf, decide }
-import ./helpers { agreement, allowing, book, shielding, stops, to, to_if }
+import ./helpers { agreement, allowing, book, shielding, stops, to, to_if, waits_for }
 
 const all_issues: List<Text> = ["fees", "discipline", "costs", "interest"]
 
@@ -64,11 +64,11 @@ test "several issues may share a leader that isn't asked about" {
 
 test "a tied issue waits for its leader's facts" {
   costs = ask(["costs"], [("costs", "discipline")])[0]
-  expect costs.outcome == :missing_facts(["member"]) and costs.path.is_empty()
+  expect costs.outcome == waits_for(["member"]) and costs.path.is_empty()
   expect costs.all_missing == ["member", "venue"] and costs.followed == "discipline"
   expect costs.elsewhere == [
-    Alternative { start: "League", outcome: :missing_facts(["venue"]) },
-    Alternative { start: "Host", outcome: :missing_facts(["venue"]) },
+    Alternative { start: "League", outcome: waits_for(["venue"]) },
+    Alternative { start: "Host", outcome: waits_for(["venue"]) },
   ]
 }
 
