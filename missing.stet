@@ -87,17 +87,7 @@ internal fn missing_facts(
       every target in targets { was_read(target, trail.path, shelf, start) }
     }
 
-    for at, target in targets {
-      invariant if missing.is_empty() {
-        every each in queue.items() { was_read(each, trail.path, shelf, start) }
-      }
-
-      invariant every each in queue.items() { may_reach(each, shelf, start, issue, facts) }
-      invariant every each in unseen { was_unseen.has(each) and not targets[..at].has(each) }
-
-      if unseen.swap_remove(target) { queue.push_back(target) }
-    }
-
+    queue_unseen(edit queue, edit unseen, targets)
     prove every each in done { is_explored(each, missing, unseen, shelf, issue, facts) } by {
       stays_explored(each, was_missing, was_unseen, missing, unseen, shelf, issue, facts)
     }
@@ -117,6 +107,20 @@ internal fn missing_facts(
   proof search_is_complete(missing, unseen, shelf, start, issue, facts)
   proof wants_what_stopped(trail, shelf, first, issue, facts)
   missing.keys()
+}
+
+fn queue_unseen(edit queue: Deque<Text>, edit unseen: Set<Text>, targets: [Text]) {
+  claim every name: Text {
+    unseen.has(name) == ((old unseen).has(name) and not targets.has(name))
+      and queue.items().has(name)
+        == ((old queue).items().has(name) or ((old unseen).has(name) and targets.has(name)))
+  }
+
+  claim queue.size + unseen.size == (old queue).size + (old unseen).size
+
+  for target in targets {
+    if unseen.swap_remove(target) { queue.push_back(target) }
+  }
 }
 
 // This is `Set.extend`, whose claims don't give the order of the new items.

@@ -101,6 +101,8 @@ internal fn follow(shelf: Shelf, start: Book, issue: Issue, facts: Facts) -> Tra
 }
 
 internal fn step_from(book: Book, issue: Issue, facts: Facts) -> Step {
+  claim (result is :stops(:missing_facts(_))) != needs_nothing(book, issue, facts)
+
   match book.direction(issue, facts) {
     :refers(to, rule) => :refers(to, rule)
     :refers_finally(to, rule) => :refers_finally(to, rule)

@@ -3,11 +3,17 @@
 
 pub module
 
+part proofs/rulebook
+
 must only panic explicitly
 
-import ./book { Issue, is_cited, raised_at, tied_at }
-import ./missing { fits_outcome, is_wanted, may_reach, missing_facts, settles_routes }
-import ./referrals { Trail, follow, has_left, is_clear_case, is_ending, is_path, was_read }
+import ./book { Issue, completes, ignores_follower, is_cited, may_refer, raised_at, tied_at }
+import ./missing {
+  fits_outcome, is_wanted, may_reach, missing_facts, reaches_next, reaches_start, settles_routes,
+}
+import ./referrals {
+  Trail, follow, has_left, is_clear_case, is_ending, is_path, reserving_books_govern, was_read,
+}
 import ./set_aside { is_in_path_order, lists_set_aside, set_aside }
 import ./shelf
 import ./survey { Survey }
@@ -283,6 +289,11 @@ fn examine(shelf: Shelf, start: Book, name: Str, leader: Str?, facts: Facts) -> 
   proved require shelf.book(start.name) == start
 
   claim every referral in result.path { keeps_to_limits(referral, shelf, start, name, leader) }
+  claim honors_reservations(result, shelf, start.name)
+  claim result.followed == leader
+    or (result.followed is none
+      and leader is some(led_by)
+      and may_be_held(name, shelf, start.name, raised_at(start, led_by), facts))
 
   issue = start.raise_tied(name, leader)
   trail = follow(shelf, start, issue, facts)
@@ -294,10 +305,20 @@ fn examine(shelf: Shelf, start: Book, name: Str, leader: Str?, facts: Facts) -> 
   leading = start.raise(leader else name)
   is_following =
     leader is not none and is_also_found(trail, all_missing, shelf, start, leading, facts)
+  prove if leader is not none and not may_be_held(name, shelf, start.name, leading, facts) {
+    is_following
+  } by {
+    reaches_start(shelf, start.name, leading, facts)
+    takes_the_same_trail(shelf, start, issue, leading, facts)
+    if follow(shelf, start, leading, facts) returns _ {
+      asks_for_the_same(shelf, start, issue, leading, facts, proof_only(trail))
+    }
+  }
 
   // A shield that made no difference to a tied issue isn't why an agreement was set aside.
   passed_over = set_aside(shelf, start, if is_following { leading } else { issue }, facts, trail)
   elsewhere = alternatives(shelf, start.name, name, leader, facts, trail.outcome)
+  proof reserving_books_govern(trail, shelf, start, issue, facts)
   Finding {
     issue: name,
     followed: if is_following { leader } else { none },
@@ -453,20 +474,6 @@ spec fn keeps_to_limits(
     :agreed(_) => is_open
     :agreed_among(_, allowed) => is_open and allowed.has(referral.to)
   }
-}
-
-proof fn cited_rule_keeps_to_limits(
-  referral: Referral,
-  shelf: Shelf,
-  start: Book,
-  issue: Str,
-  leader: Str?,
-  known: Facts,
-) {
-  require shelf.book(referral.from) is some(from)
-    and is_cited(referral.rule, from, tied_at(start, issue, leader), known, referral.to)
-
-  claim keeps_to_limits(referral, shelf, start, issue, leader)
 }
 
 spec fn cited_rule(referral: Referral, shelf: Shelf) -> Rule? {

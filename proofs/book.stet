@@ -353,3 +353,41 @@ internal proof fn twins_do_the_same(book: Book, twin: Book, issue: Issue, known:
     is_rival(at, book, issue, known) == is_rival(at, twin, issue, known)
   }
 }
+
+// A book that neither reserves nor shields a tied issue does with it what it does with its leader.
+internal proof fn ignores_follower(book: Book, tied: Issue, leader: Issue, known: Facts) {
+  require leader == Issue { ..tied, follower: none }
+  require tied.follower is some(name) and not book.reserves.has(name) and not book.shields.has(name)
+
+  claim book.direction(tied, known) == book.direction(leader, known)
+  claim book.possible_targets(tied, known) == book.possible_targets(leader, known)
+
+  prove seen_by(book, tied) == seen_by(book, leader)
+
+  if not is_listed(leader, book.reserves) {
+    lists_in_step(
+      Book.possible_targets.given(book, tied, known).passes(),
+      book,
+      tied,
+      leader,
+      known,
+    )
+    lists_in_step(
+      Book.possible_targets.given(book, leader, known).passes(),
+      book,
+      leader,
+      tied,
+      known,
+    )
+  }
+}
+
+proof fn lists_in_step(count: Int, book: Book, one: Issue, other: Issue, known: Facts) {
+  require seen_by(book, one) == seen_by(book, other), not is_listed(other, book.reserves)
+  require count >= 0, Book.possible_targets.given(book, one, known).reaches(count)
+
+  claim Book.possible_targets.given(book, other, known).after(count).targets
+    == Book.possible_targets.given(book, one, known).after(count).targets
+
+  if count > 0 { lists_in_step(count - 1, book, one, other, known) }
+}

@@ -200,11 +200,18 @@ internal proof fn reaches_in(
   claim may_reach(name, shelf, start, issue, known)
 }
 
-proof fn reaches_start(shelf: Shelf, start: Str, issue: Issue, known: Facts) {
+internal proof fn reaches_start(shelf: Shelf, start: Str, issue: Issue, known: Facts) {
   claim may_reach(start, shelf, start, issue, known)
 }
 
-proof fn reaches_next(from: Text, to: Str, shelf: Shelf, start: Str, issue: Issue, known: Facts) {
+internal proof fn reaches_next(
+  from: Text,
+  to: Str,
+  shelf: Shelf,
+  start: Str,
+  issue: Issue,
+  known: Facts,
+) {
   require may_reach(from, shelf, start, issue, known)
   require shelf.book(from) is some(book) and may_refer(book, issue, known, to)
 

@@ -41,3 +41,25 @@ internal proof fn keeps_to_path(
     has_one_way(book, issue, known, to)
   }
 }
+
+// A book that reserves the issue ends the path, if it's read.
+internal proof fn reserving_books_govern(
+  trail: Trail,
+  shelf: Shelf,
+  start: Book,
+  issue: Issue,
+  known: Facts,
+) {
+  require is_path(trail.path, shelf, start.name, issue, known)
+  require is_ending(trail.outcome, trail.path, shelf, start, issue, known)
+
+  claim every name: Text {
+    if shelf.book(name) is some(book)
+        and is_listed(issue, book.reserves)
+        and was_read(name, trail.path, shelf, start.name) {
+      trail.outcome == :governed(name, :reserved) and not has_left(trail.path, name)
+    }
+  }
+
+  prove completes(known, known)
+}
