@@ -3,7 +3,7 @@
 # that has never proved it. Run this from the package's folder. It takes a few minutes.
 #
 # The package's own proof doesn't show that they can be released. An importer proves the claims
-# again, without proofs/found/, and has to prove each lemma just as it's stated.
+# again, without proofs/found/, and may have to prove each lemma just as it's stated.
 set -eu
 
 package=$PWD
@@ -48,3 +48,6 @@ fn main() {
   Console.print("{count(shelf, ["fees"], Facts())}")
 }
 END
+
+echo Club > "$work/expected"
+sed 's|^import rulebook|import local/rulebook|' slow/importer/main.stet | release promises
