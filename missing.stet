@@ -21,10 +21,12 @@ internal fn missing_facts(
   facts: Facts,
   trail: ProofOnly<Trail>,
 ) -> List<Text> {
-  proved require shelf.book(first.name) == first
-  proved require is_path(trail.path, shelf, first.name, issue, facts)
-  proved require is_ending(trail.outcome, trail.path, shelf, first, issue, facts)
-  proved require keeps_order(trail, shelf, first.name, issue, facts)
+  proved require shelf.entry(first.name) == first
+
+  // This can't be a `proved require`. See `Shelf.entry`.
+  spec is_its_trail = is_path(trail.path, shelf, first.name, issue, facts)
+    and is_ending(trail.outcome, trail.path, shelf, first, issue, facts)
+    and keeps_order(trail, shelf, first.name, issue, facts)
 
   claim never panics
   claim every fact in result { not facts.has(fact) }
@@ -33,7 +35,7 @@ internal fn missing_facts(
     result.has(fact) == is_wanted(fact, shelf, first.name, issue, facts)
   }
 
-  claim fits_outcome(result, trail.outcome)
+  claim if is_its_trail { fits_outcome(result, trail.outcome) }
   claim result.all_distinct(fact => fact)
 
   start = first.name
@@ -59,10 +61,12 @@ internal fn missing_facts(
     invariant every fact in missing { is_wanted(fact, shelf, start, issue, facts) }
 
     // The search keeps to the path until it finds the first missing fact.
-    invariant if missing.is_empty() {
-      every each in queue.items() { was_read(each, trail.path, shelf, start) }
-    } else {
-      fits_outcome(missing.keys(), trail.outcome)
+    invariant if is_its_trail {
+      if missing.is_empty() {
+        every each in queue.items() { was_read(each, trail.path, shelf, start) }
+      } else {
+        fits_outcome(missing.keys(), trail.outcome)
+      }
     }
 
     book = shelf.book(name) else panic("only the shelf's books are queued")
@@ -72,18 +76,22 @@ internal fn missing_facts(
     direction = book.direction(issue, facts)
     if direction is :missing_facts(needed) { add_in_order(edit missing, needed) }
     spec asked = asked_for(direction)
-    prove if trail.outcome is :missing_facts(stopped) and name == end_of(trail.path, start) {
+    prove if is_its_trail
+        and trail.outcome is :missing_facts(stopped)
+        and name == end_of(trail.path, start) {
       stopped.value == asked
     }
 
-    proof still_fits(book, asked, was_missing, missing, trail, shelf, first, issue, facts)
+    proof if is_its_trail {
+      still_fits(book, asked, was_missing, missing, trail, shelf, first, issue, facts)
+    }
 
     targets = book.possible_targets(issue, facts) else unseen.keys()
     prove every target in targets { may_reach(target, shelf, start, issue, facts) } by {
       reaches_next(name, target, shelf, start, issue, facts)
     }
 
-    prove if missing.is_empty() {
+    prove if is_its_trail and missing.is_empty() {
       every target in targets { was_read(target, trail.path, shelf, start) }
     }
 
@@ -105,7 +113,7 @@ internal fn missing_facts(
 
   proof explored_books_settle(missing, unseen, shelf, start, issue, facts)
   proof search_is_complete(missing, unseen, shelf, start, issue, facts)
-  proof wants_what_stopped(trail, shelf, first, issue, facts)
+  proof if is_its_trail { wants_what_stopped(trail, shelf, first, issue, facts) }
   missing.keys()
 }
 
@@ -158,7 +166,7 @@ internal spec fn is_wanted(
 ) -> Bool {
   any name: Text {
     may_reach(name, shelf, start, issue, known)
-      and shelf.book(name) is some(book)
+      and shelf.entry(name) is some(book)
       and needs(book, issue, known, fact)
   }
 }
@@ -190,7 +198,7 @@ internal spec fn may_reach_in(
   if count <= 0 { return name == start }
   any from: Text {
     may_reach_in(count - 1, from, shelf, start, issue, known)
-      and shelf.book(from) is some(book)
+      and shelf.entry(from) is some(book)
       and may_refer(book, issue, known, name)
   }
 }
@@ -226,7 +234,7 @@ internal spec fn settles_routes(
 // itself.
 spec fn is_route(route: [Text], shelf: Shelf, issue: Issue, world: Facts) -> Bool {
   every i in 1..route.size {
-    shelf.book(route[i - 1]) is some(book)
+    shelf.entry(route[i - 1]) is some(book)
       and sends(book, issue, world, route[i])
       and not sends_finally(book, issue, world, route[i])
   }
@@ -234,7 +242,7 @@ spec fn is_route(route: [Text], shelf: Shelf, issue: Issue, world: Facts) -> Boo
 
 // Whether a final referral that the book makes in one world is also made in the other.
 spec fn ends_alike(name: Str, shelf: Shelf, issue: Issue, one: Facts, other: Facts) -> Bool {
-  book = shelf.book(name) else return true
+  book = shelf.entry(name) else return true
   every to: Text {
     if sends_finally(book, issue, one, to) { sends_finally(book, issue, other, to) }
   }

@@ -13,35 +13,37 @@ import ./referrals { Outcome, Referral, end_of, has_left, is_ending, is_final, i
 import ./rulebook { Alternative, Ties, decide }
 import ./shelf { Shelf }
 
-// A caller who supplies the facts in `all_missing` isn't asked for more, whatever their values.
-pub proof fn one_round_is_enough(
-  shelf: Shelf,
-  start: Str,
-  issues: [Text],
-  ties: Ties,
-  at: Size,
-  known: Facts,
-  more: Facts,
-) {
-  require completes(more, known), at < issues.size
+// What `decide` is asked. A lemma's own lists and strings have no limit, and a record's are those
+// that code can hold.
+pub data Case { start: Text, issues: List<Text>, ties: Ties }
 
-  claim if decide(shelf, start, issues, known, ties) returns before {
-    if decide(shelf, start, issues, more, ties) returns after {
+// A caller who supplies the facts in `all_missing` isn't asked for more, whatever their values.
+pub proof fn one_round_is_enough(shelf: Shelf, case: Case, at: Size, known: Facts, more: Facts) {
+  require completes(more, known), at < case.issues.size
+
+  claim if decide(shelf, case.start, case.issues, known, case.ties) returns before {
+    if decide(shelf, case.start, case.issues, more, case.ties) returns after {
       if every fact in before[at].all_missing { more.has(fact) } {
         after[at].outcome is not :missing_facts(_)
       }
     }
   }
 
-  if decide(shelf, start, issues, known, ties) returns before {
-    if decide(shelf, start, issues, more, ties) returns after {
+  if decide(shelf, case.start, case.issues, known, case.ties) returns before {
+    if decide(shelf, case.start, case.issues, more, case.ties) returns after {
       // Whatever the second call asks for was in the first call's list.
       if after[at].outcome is :missing_facts(asked) {
-        if shelf.book(start) is some(first) {
-          wants_less(shelf, start, tied_at(first, issues[at], ties.get(issues[at])), known, more)
+        if shelf.book(case.start) is some(first) {
+          wants_less(
+            shelf,
+            case.start,
+            tied_at(first, case.issues[at], case.ties.get(case.issues[at])),
+            known,
+            more,
+          )
         }
 
-        prove before[at].issue == issues[at] and after[at].issue == issues[at]
+        prove before[at].issue == case.issues[at] and after[at].issue == case.issues[at]
         prove after[at].all_missing.has(asked[0])
         prove before[at].all_missing.has(asked[0])
       }
@@ -50,19 +52,11 @@ pub proof fn one_round_is_enough(
 }
 
 // A fact that's found out later never changes an answer, or a referral that was already followed.
-pub proof fn answers_stand(
-  shelf: Shelf,
-  start: Str,
-  issues: [Text],
-  ties: Ties,
-  at: Size,
-  known: Facts,
-  more: Facts,
-) {
-  require completes(more, known), at < issues.size
+pub proof fn answers_stand(shelf: Shelf, case: Case, at: Size, known: Facts, more: Facts) {
+  require completes(more, known), at < case.issues.size
 
-  claim if decide(shelf, start, issues, known, ties) returns before {
-    if decide(shelf, start, issues, more, ties) returns after {
+  claim if decide(shelf, case.start, case.issues, known, case.ties) returns before {
+    if decide(shelf, case.start, case.issues, more, case.ties) returns after {
       retraces(after[at].path, before[at].path, before[at].path.size)
         and if before[at].outcome is not :missing_facts(_) {
           after[at].outcome == before[at].outcome and after[at].path.size == before[at].path.size
@@ -70,9 +64,9 @@ pub proof fn answers_stand(
     }
   }
 
-  if decide(shelf, start, issues, known, ties) returns before {
-    if decide(shelf, start, issues, more, ties) returns after {
-      if shelf.book(start) is some(first) {
+  if decide(shelf, case.start, case.issues, known, case.ties) returns before {
+    if decide(shelf, case.start, case.issues, more, case.ties) returns after {
+      if shelf.book(case.start) is some(first) {
         trails_agree(
           before[at].path,
           before[at].outcome,
@@ -80,7 +74,7 @@ pub proof fn answers_stand(
           after[at].outcome,
           shelf,
           first,
-          tied_at(first, issues[at], ties.get(issues[at])),
+          tied_at(first, case.issues[at], case.ties.get(case.issues[at])),
           known,
           more,
         )
@@ -93,17 +87,15 @@ pub proof fn answers_stand(
 // showed that start with this very outcome.
 pub proof fn other_starts_are_foretold(
   shelf: Shelf,
-  start: Str,
+  case: Case,
   other: Text,
-  issues: [Text],
-  ties: Ties,
   at: Size,
   known: Facts,
 ) {
-  require other != start, at < issues.size
+  require other.size <= Size.max_items(), other != case.start, at < case.issues.size
 
-  claim if decide(shelf, start, issues, known, ties) returns here {
-    if decide(shelf, other, issues, known, ties) returns there {
+  claim if decide(shelf, case.start, case.issues, known, case.ties) returns here {
+    if decide(shelf, other, case.issues, known, case.ties) returns there {
       here[at].elsewhere.has(Alternative { start: other, outcome: there[at].outcome })
         != (here[at].outcome is :governed(one, _)
           and there[at].outcome is :governed(same, _)
@@ -117,17 +109,15 @@ pub proof fn other_starts_are_foretold(
 pub proof fn shielded_agreements_do_nothing(
   shelf: Shelf,
   changed: Shelf,
-  start: Str,
-  issues: [Text],
-  ties: Ties,
+  case: Case,
   at: Size,
   known: Facts,
 ) {
-  require at < issues.size, differ_in_agreements(shelf, changed)
-  require shelf.book(start) is some(first) and first.shields.has(issues[at])
+  require at < case.issues.size, differ_in_agreements(shelf, changed)
+  require shelf.book(case.start) is some(first) and first.shields.has(case.issues[at])
 
-  claim if decide(shelf, start, issues, known, ties) returns before {
-    if decide(changed, start, issues, known, ties) returns after {
+  claim if decide(shelf, case.start, case.issues, known, case.ties) returns before {
+    if decide(changed, case.start, case.issues, known, case.ties) returns after {
       after[at].path == before[at].path
         and is_same_outcome(before[at].outcome, after[at].outcome)
         and every fact: Text {
@@ -136,11 +126,11 @@ pub proof fn shielded_agreements_do_nothing(
     }
   }
 
-  if decide(shelf, start, issues, known, ties) returns before {
-    if decide(changed, start, issues, known, ties) returns after {
-      if shelf.book(start) is some(first) and changed.book(start) is some(twin) {
-        spec issue = tied_at(first, issues[at], ties.get(issues[at]))
-        prove before[at].issue == issues[at] and after[at].issue == issues[at]
+  if decide(shelf, case.start, case.issues, known, case.ties) returns before {
+    if decide(changed, case.start, case.issues, known, case.ties) returns after {
+      if shelf.book(case.start) is some(first) and changed.book(case.start) is some(twin) {
+        spec issue = tied_at(first, case.issues[at], case.ties.get(case.issues[at]))
+        prove before[at].issue == case.issues[at] and after[at].issue == case.issues[at]
         keeps_trail(after[at].path, after[at].outcome, shelf, changed, first, twin, issue, known)
         has_one_trail(
           before[at].path,
@@ -152,7 +142,7 @@ pub proof fn shielded_agreements_do_nothing(
           issue,
           known,
         )
-        wants_the_same(shelf, changed, start, issue, known)
+        wants_the_same(shelf, changed, case.start, issue, known)
       }
     }
   }
@@ -162,17 +152,17 @@ pub proof fn shielded_agreements_do_nothing(
 // facts that the leader has without any ties. It then has the leader's agreements set aside too.
 pub proof fn followers_match_their_leaders(
   shelf: Shelf,
-  start: Str,
-  issues: [Text],
-  ties: Ties,
+  case: Case,
   at: Size,
   leader: Text,
   known: Facts,
 ) {
-  require at < issues.size, ties.get(issues[at]) == leader
+  require leader.size <= Size.max_items(),
+    at < case.issues.size,
+    case.ties.get(case.issues[at]) == leader
 
-  claim if decide(shelf, start, issues, known, ties) returns tied {
-    if decide(shelf, start, [leader], known) returns led {
+  claim if decide(shelf, case.start, case.issues, known, case.ties) returns tied {
+    if decide(shelf, case.start, [leader], known) returns led {
       (tied[at].followed == leader)
           == (tied[at].outcome == led[0].outcome
             and tied[at].path == led[0].path
@@ -183,18 +173,11 @@ pub proof fn followers_match_their_leaders(
 }
 
 // Ties never change the finding for an issue that has no leader, such as a leader itself.
-pub proof fn ties_leave_others_alone(
-  shelf: Shelf,
-  start: Str,
-  issues: [Text],
-  ties: Ties,
-  at: Size,
-  known: Facts,
-) {
-  require at < issues.size, not ties.has(issues[at])
+pub proof fn ties_leave_others_alone(shelf: Shelf, case: Case, at: Size, known: Facts) {
+  require at < case.issues.size, not case.ties.has(case.issues[at])
 
-  claim if decide(shelf, start, issues, known, ties) returns tied {
-    if decide(shelf, start, [issues[at]], known) returns alone { tied[at] == alone[0] }
+  claim if decide(shelf, case.start, case.issues, known, case.ties) returns tied {
+    if decide(shelf, case.start, [case.issues[at]], known) returns alone { tied[at] == alone[0] }
   }
 }
 

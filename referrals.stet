@@ -55,8 +55,10 @@ internal fn Trail.read_count(self) -> Int {
 internal type Step = refers(Text, Size) | refers_finally(Text, Size) | stops(Outcome)
 
 internal fn follow(shelf: Shelf, start: Book, issue: Issue, facts: Facts) -> Trail {
-  proved require shelf.book(start.name) == start
+  proved require shelf.entry(start.name) == start
 
+  claim terminates
+  claim never panics
   claim is_path(result.path, shelf, start.name, issue, facts)
   claim is_ending(result.outcome, result.path, shelf, start, issue, facts)
   claim if is_listed(issue, start.reserves) {
@@ -148,7 +150,7 @@ internal spec fn is_path(
     and path.all_distinct(referral => referral.from)
     and every referral in path {
       referral.to != referral.from
-        and shelf.book(referral.from) is some(book)
+        and shelf.entry(referral.from) is some(book)
         and always_sends(book, issue, known, referral.to)
         and needs_nothing(book, issue, known)
         and is_cited(referral.rule, book, issue, known, referral.to)
@@ -174,7 +176,7 @@ internal spec fn is_ending(
     }
   }
 
-  book = shelf.book(end) else return outcome is :unknown_book(name) and name == end
+  book = shelf.entry(end) else return outcome is :unknown_book(name) and name == end
   if ends_finally(path, shelf) {
     return outcome is :governed(name, :final_referral) and name == end
   }
@@ -207,7 +209,7 @@ internal spec fn keeps_order(
   known: Facts,
 ) -> Bool {
   if trail.outcome is :missing_facts(missing) {
-    shelf.book(end_of(trail.path, start)) is some(last)
+    shelf.entry(end_of(trail.path, start)) is some(last)
       and asked_for(last.direction(issue, known)) == missing.value
   }
 }
@@ -228,7 +230,7 @@ internal spec fn takes_steps(
       trail.outcome == circle_outcome(start, trail.path[0].to, end)
     } else if ends_finally(trail.path, shelf) {
       trail.outcome == final_outcome(shelf, end)
-    } else if shelf.book(end) is some(last) {
+    } else if shelf.entry(end) is some(last) {
       step_from(last, issue, known) == :stops(trail.outcome)
     } else {
       trail.outcome == :unknown_book(end)
@@ -236,7 +238,7 @@ internal spec fn takes_steps(
 }
 
 spec fn is_step(referral: Referral, shelf: Shelf, issue: Issue, known: Facts) -> Bool {
-  shelf.book(referral.from) is some(book)
+  shelf.entry(referral.from) is some(book)
     and step_from(book, issue, known)
       == if is_final(referral, shelf) {
         :refers_finally(referral.to, referral.rule)
@@ -247,7 +249,7 @@ spec fn is_step(referral: Referral, shelf: Shelf, issue: Issue, known: Facts) ->
 
 // Whether the rule that the referral cites is final.
 internal spec fn is_final(referral: Referral, shelf: Shelf) -> Bool {
-  shelf.book(referral.from) is some(book)
+  shelf.entry(referral.from) is some(book)
     and book.rules.get(referral.rule) is some(rule)
     and is_final_rule(rule)
 }
@@ -260,7 +262,7 @@ internal spec fn ends_finally(path: [Referral], shelf: Shelf) -> Bool {
 // book from names one book on the shelf at most.
 internal spec fn is_clear_case(shelf: Shelf, issue: Str, known: Facts) -> Bool {
   every name: Text {
-    if shelf.book(name) is some(book) {
+    if shelf.entry(name) is some(book) {
       every rule in book.rules {
         if is_about(rule, issue) { has_clear_facts(rule, shelf, known) }
       }
@@ -273,7 +275,7 @@ spec fn has_clear_facts(rule: Rule, shelf: Shelf, known: Facts) -> Bool {
     if mentions(rule, fact) { known.has(fact) }
   })
     and if choice_of(rule.refer_to) is some(choice) and known.get(choice) is some(names) {
-      every name in names { name == names[0] and shelf.book(name) is not none }
+      every name in names { name == names[0] and shelf.entry(name) is not none }
     }
 }
 

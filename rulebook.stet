@@ -286,7 +286,7 @@ fn check_ties(shelf: Shelf, ties: Ties) fails CaseError {
 }
 
 fn examine(shelf: Shelf, start: Book, name: Str, leader: Str?, facts: Facts) -> Finding {
-  proved require shelf.book(start.name) == start
+  proved require shelf.entry(start.name) == start
 
   claim every referral in result.path { keeps_to_limits(referral, shelf, start, name, leader) }
   claim honors_reservations(result, shelf, start.name)
@@ -298,7 +298,7 @@ fn examine(shelf: Shelf, start: Book, name: Str, leader: Str?, facts: Facts) -> 
   issue = start.raise_tied(name, leader)
   trail = follow(shelf, start, issue, facts)
   prove every referral in trail.path { keeps_to_limits(referral, shelf, start, name, leader) } by {
-    cited_rule_keeps_to_limits(referral, shelf, start, name, leader, facts)
+    cited_rule_keeps_to_limits(referral, shelf, start, name, leader, issue, facts)
   }
 
   all_missing = missing_facts(shelf, start, issue, facts, proof_only(trail))
@@ -310,9 +310,7 @@ fn examine(shelf: Shelf, start: Book, name: Str, leader: Str?, facts: Facts) -> 
   } by {
     reaches_start(shelf, start.name, leading, facts)
     takes_the_same_trail(shelf, start, issue, leading, facts)
-    if follow(shelf, start, leading, facts) returns _ {
-      asks_for_the_same(shelf, start, issue, leading, facts, proof_only(trail))
-    }
+    asks_for_the_same(shelf, start, issue, leading, facts, proof_only(trail))
   }
 
   // A shield that made no difference to a tied issue isn't why an agreement was set aside.
@@ -340,7 +338,7 @@ fn is_also_found(
   leader: Issue,
   facts: Facts,
 ) -> Bool {
-  proved require shelf.book(start.name) == start
+  proved require shelf.entry(start.name) == start
 
   follow(shelf, start, leader, facts) == trail
     and missing_facts(shelf, start, leader, facts, proof_only(trail)) == all_missing

@@ -11,28 +11,42 @@ internal fn set_aside(
   facts: Facts,
   trail: Trail,
 ) -> List<SetAside> {
-  proved require is_path(trail.path, shelf, start.name, issue, facts)
-  proved require is_ending(trail.outcome, trail.path, shelf, start, issue, facts)
+  proved require is_on_shelf(trail, shelf, start.name)
+
+  // This can't be a `proved require`. See `Shelf.entry`.
+  spec is_its_trail = is_path(trail.path, shelf, start.name, issue, facts)
+    and is_ending(trail.outcome, trail.path, shelf, start, issue, facts)
 
   claim never panics
-  claim lists_set_aside(result, trail.path, shelf, start.name, issue, facts)
-  claim is_in_path_order(result, trail.path)
+  claim if is_its_trail {
+    lists_set_aside(result, trail.path, shelf, start.name, issue, facts)
+  }
+
+  claim if is_its_trail { is_in_path_order(result, trail.path) }
 
   var entries = List<SetAside>()
   for at in 0..trail.read_count() {
-    invariant every entry: SetAside {
-      entries.has(entry)
-        == (place(entry.book, trail.path) < at
-          and was_read(entry.book, trail.path, shelf, start.name)
-          and shelf.book(entry.book) is some(its)
-          and sets_aside(its, entry, start.name, issue, facts))
+    invariant if is_its_trail {
+      every entry: SetAside {
+        entries.has(entry)
+          == (place(entry.book, trail.path) < at
+            and was_read(entry.book, trail.path, shelf, start.name)
+            and shelf.book(entry.book) is some(its)
+            and sets_aside(its, entry, start.name, issue, facts))
+      }
     }
 
-    invariant every entry in entries { place(entry.book, trail.path) < at }
-    invariant is_in_path_order(entries, trail.path)
+    invariant if is_its_trail {
+      every entry in entries { place(entry.book, trail.path) < at }
+    }
+
+    invariant if is_its_trail { is_in_path_order(entries, trail.path) }
 
     name = if at == 0 { start.name } else { trail.path[at - 1].to }
-    prove place(name, trail.path) == at and was_read(name, trail.path, shelf, start.name)
+    prove if is_its_trail {
+      place(name, trail.path) == at and was_read(name, trail.path, shelf, start.name)
+    }
+
     book = shelf.book(name) else panic("a book whose rules were read is on the shelf")
     entries.append(book.set_aside(start.name, issue, facts))
   }
@@ -41,6 +55,14 @@ internal fn set_aside(
 }
 
 // The claims are written in these terms.
+
+// Whether the trail's books are on the shelf, apart from one that ends it by being unknown.
+spec fn is_on_shelf(trail: Trail, shelf: Shelf, start: Str) -> Bool {
+  shelf.entry(start) is not none and every at, referral in trail.path {
+    shelf.entry(referral.to) is not none
+      or (at == trail.path.size - 1 and trail.outcome is :unknown_book(_))
+  }
+}
 
 // Whether the entries are just those that the books whose rules were read set aside.
 internal spec fn lists_set_aside(
@@ -54,7 +76,7 @@ internal spec fn lists_set_aside(
   every entry: SetAside {
     entries.has(entry)
       == (was_read(entry.book, path, shelf, start)
-        and shelf.book(entry.book) is some(book)
+        and shelf.entry(entry.book) is some(book)
         and sets_aside(book, entry, start, issue, known))
   }
 }

@@ -127,6 +127,11 @@ fn check_issues(book: Book, mentioned: [Text], issues: Set<Text>) fails ShelfErr
 
 // The claims are written in these terms.
 
+// This is `book`, for specs and lemmas. A `proved require` mustn't call ordinary code, or range
+// over every value of a Map. If it does, a program that imports the package and says `must not
+// panic` can't be released.
+internal spec fn Shelf.entry(self, name: Str) -> Book? { @books.get(name) }
+
 // Whether the book's circle policy, or one of its rules, points to or allows a book of this name.
 spec fn points_to(book: Book, name: Str) -> Bool {
   (book.on_circle is :fall_back_to(fallback) and fallback == name) or any rule in book.rules {

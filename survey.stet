@@ -186,10 +186,16 @@ spec fn leads_on(name: Text, ends: Links, finals: Links) -> Bool {
 spec fn has_right_ends(ends: Links, next: Links) -> Bool {
   opaque
 
-  every path: List<Referral> {
-    if path.size > 0 and is_whole(path, next) and ends.has(path[0].from) {
-      ends.get(path[0].from) == path[path.size - 1].to
-    }
+  every any_path: AnyPath { has_its_end(any_path.referrals, ends, next) }
+}
+
+// A path of any length. A lemma's paths have no limit, so `every path: List<Referral>`, which only
+// covers the lists that code can hold, would say nothing about them.
+spec data AnyPath { referrals: List<Referral> }
+
+spec fn has_its_end(path: [Referral], ends: Links, next: Links) -> Bool {
+  if path.size > 0 and is_whole(path, next) and ends.has(path[0].from) {
+    ends.get(path[0].from) == path[path.size - 1].to
   }
 }
 

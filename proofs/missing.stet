@@ -14,7 +14,7 @@ spec fn is_explored(
 ) -> Bool {
   opaque
 
-  book = shelf.book(name) else return true
+  book = shelf.entry(name) else return true
   (every one: Facts {
     every other: Facts {
       every to: Text {
@@ -119,7 +119,7 @@ proof fn now_explored(
   issue: Issue,
   known: Facts,
 ) {
-  require shelf.book(name) == book, settles(asked, book, issue, known)
+  require shelf.entry(name) == book, settles(asked, book, issue, known)
   require every fact in asked { missing.has(fact) }
   require every world: Facts {
     every to: Text {
@@ -144,7 +144,7 @@ spec fn is_searched(
 ) -> Bool {
   opaque
 
-  book = shelf.book(name) else return true
+  book = shelf.entry(name) else return true
   every each: Text {
     (if needs(book, issue, known, each) { missing.has(each) })
       and (if may_refer(book, issue, known, each) { not unseen.has(each) })
@@ -177,7 +177,7 @@ proof fn now_searched(
   issue: Issue,
   known: Facts,
 ) {
-  require shelf.book(name) == book
+  require shelf.entry(name) == book
   require every fact: Text {
     if needs(book, issue, known, fact) { missing.has(fact) }
   }
@@ -213,7 +213,7 @@ internal proof fn reaches_next(
   known: Facts,
 ) {
   require may_reach(from, shelf, start, issue, known)
-  require shelf.book(from) is some(book) and may_refer(book, issue, known, to)
+  require shelf.entry(from) is some(book) and may_refer(book, issue, known, to)
 
   claim may_reach(to, shelf, start, issue, known)
 
@@ -290,7 +290,7 @@ proof fn still_fits(
 ) {
   require is_path(trail.path, shelf, start.name, issue, known)
   require is_ending(trail.outcome, trail.path, shelf, start, issue, known)
-  require shelf.book(book.name) == book
+  require shelf.entry(book.name) == book
   require every fact: Text { asked.has(fact) == needs(book, issue, known, fact) }
   require if trail.outcome is :missing_facts(stopped)
       and book.name == end_of(trail.path, start.name) {

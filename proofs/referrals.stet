@@ -3,9 +3,9 @@
 part of referrals
 
 proof fn stays_on_shelf(shelf: Shelf, book: Book, rule: Int, issue: Issue, known: Facts, to: Str) {
-  require shelf.book(book.name) == book, is_cited(rule, book, issue, known, to)
+  require shelf.entry(book.name) == book, is_cited(rule, book, issue, known, to)
 
-  claim if is_clear_case(shelf, issue.name, known) { shelf.book(to) is not none }
+  claim if is_clear_case(shelf, issue.name, known) { shelf.entry(to) is not none }
 }
 
 // Unless it's the book that stopped the path, a book that was read needs no fact, and unless it's
@@ -20,7 +20,7 @@ internal proof fn keeps_to_path(
 ) {
   require is_path(trail.path, shelf, start.name, issue, known)
   require is_ending(trail.outcome, trail.path, shelf, start, issue, known)
-  require shelf.book(book.name) == book, was_read(book.name, trail.path, shelf, start.name)
+  require shelf.entry(book.name) == book, was_read(book.name, trail.path, shelf, start.name)
   require trail.outcome is not :missing_facts(_) or book.name != end_of(trail.path, start.name)
 
   claim needs_nothing(book, issue, known)
@@ -54,7 +54,7 @@ internal proof fn reserving_books_govern(
   require is_ending(trail.outcome, trail.path, shelf, start, issue, known)
 
   claim every name: Text {
-    if shelf.book(name) is some(book)
+    if shelf.entry(name) is some(book)
         and is_listed(issue, book.reserves)
         and was_read(name, trail.path, shelf, start.name) {
       trail.outcome == :governed(name, :reserved) and not has_left(trail.path, name)

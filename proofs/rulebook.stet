@@ -6,14 +6,17 @@ proof fn cited_rule_keeps_to_limits(
   referral: Referral,
   shelf: Shelf,
   start: Book,
-  issue: Str,
+  name: Str,
   leader: Str?,
+  issue: Issue,
   known: Facts,
 ) {
+  require issue.name == (leader else name), leader is none or issue.follower == name
+  require issue.is_shielded == (start.shields.has(name) or start.shields.has(issue.name))
   require shelf.book(referral.from) is some(from)
-    and is_cited(referral.rule, from, tied_at(start, issue, leader), known, referral.to)
+    and is_cited(referral.rule, from, issue, known, referral.to)
 
-  claim keeps_to_limits(referral, shelf, start, issue, leader)
+  claim keeps_to_limits(referral, shelf, start, name, leader)
 }
 
 // Whether `tied` is the leader with a follower, which no book that the leader may reach holds.
@@ -120,8 +123,6 @@ proof fn asks_for_the_same(
   trail: ProofOnly<Trail>,
 ) {
   require shelf.book(start.name) == start, is_free(tied, leader, shelf, start.name, known)
-  require follow(shelf, start, tied, known) == trail
-  require follow(shelf, start, leader, known) == trail
 
   claim if missing_facts(shelf, start, tied, known, trail) returns these {
     if missing_facts(shelf, start, leader, known, trail) returns those { these == those }

@@ -61,8 +61,16 @@ proof fn agrees_with_trail(
   } else {
     prove is_linked(trail.path, survey.next)
     prove survey.next.has(end) == has_left(trail.path, end)
-    if trail.path.size > 0 { prove survey.ends.get(start.name) == end }
+    if trail.path.size > 0 {
+      end_is_right(AnyPath { referrals: trail.path }, survey.ends, survey.next)
+    }
   }
+}
+
+proof fn end_is_right(path: AnyPath, ends: Links, next: Links) {
+  require has_right_ends(ends, next)
+
+  claim has_its_end(path.referrals, ends, next)
 }
 
 // The path leads up to a final referral to `named`. The cut links stop at that book just if the
@@ -102,6 +110,8 @@ proof fn ends_at_dead_end(path: [Referral], from: Int, to: Int, ends: Links, nex
   require has_right_ends(ends, next), ends.has(path[from].from)
 
   claim ends.get(path[from].from) == path[to - 1].to
+
+  end_is_right(AnyPath { referrals: path[from..to] }, ends, next)
 }
 
 // Whether a path from a recorded book only leaves books that are recorded.
@@ -182,6 +192,7 @@ proof fn ends_as_recorded(path: [Referral], from: Int, ends: Links, next: Links)
   stays_recorded(rest, rest.size - 1, ends, next)
 
   prove is_whole(rest, next)
+  end_is_right(AnyPath { referrals: rest }, ends, next)
 }
 
 // A path from within the walk's circle goes round it, and ends where it began.
@@ -270,12 +281,9 @@ proof fn ends_stay_right(
 
   claim has_right_ends(ends, next)
 
-  prove every path: List<Referral> {
-    if path.size > 0 and is_whole(path, next) and ends.has(path[0].from) {
-      ends.get(path[0].from) == path[path.size - 1].to
-    }
-  } by {
-    if walk.find(path[0].from) is some(at) {
+  prove every any_path: AnyPath { has_its_end(any_path.referrals, ends, next) } by {
+    spec path = any_path.referrals
+    if path.size > 0 and is_whole(path, next) and walk.find(path[0].from) is some(at) {
       ends_with_walk(path, walk, at, stop, circle, before, next)
     }
   }
