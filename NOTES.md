@@ -20,6 +20,7 @@ None.
 14. Ties never change the finding for an issue that has no leader.
 15. No book refers away an issue that it reserves, and none of its agreements moves an issue that it shields, whatever that issue is tied to.
 16. Many starts that wait for the same facts take little more memory than as many that are decided.
+17. My program can import the package, rely on what README.md calls proved, and be released.
 
 ## Other rules
 The first thirteen were open questions, until the owner settled them.

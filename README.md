@@ -132,7 +132,7 @@ The list in `:missing_facts` is a `Frozen<List<Text>>`, so that outcomes can sha
 for other in finding.elsewhere {
   if other.outcome is :missing_facts(facts) {
     Console.print("{other.start} waits for {facts.join(", ")}")
-    if facts.value == finding.all_missing { Console.print("  which are just what you were asked for") }
+    if facts.value == finding.all_missing { Console.print("  as this start does") }
   }
 }
 ```
@@ -173,7 +173,7 @@ Below, a rule is *in play* unless its `issues`, a shield or a known fact rules i
 **Ties**
 - A tied issue always follows its leader, unless a book that the leader may reach, by rules that are in play and aren't final, reserves or shields the tied issue. The starting book is one of those.
 - `followed` is the issue's own leader or none. It's the leader just when the finding has the outcome, the path and the `all_missing` that the leader has without ties, with the facts in the same order. The finding then has the leader's `set_aside` too.
-- No tie gets round a book's reservation or shield of the tied issue.
+- No tie lets a book refer away an issue that it reserves, or lets a book's agreement move an issue that it shields.
 - No tie lets an agreement change the path, the outcome or the missing facts of an issue that the starting book shields. The leader's other rules may still move it, even to a book that doesn't govern the leader.
 - An issue that has no leader gets the very finding that it would get without ties.
 
@@ -183,6 +183,11 @@ Below, a rule is *in play* unless its `issues`, a shield or a known fact rules i
 - `all_missing` has just the facts that would stop the path at some book that the issue may reach, by rules that are in play and aren't final. It lists each once, and begins with those that stopped the path. It's empty if the path didn't stop for a fact.
 - One round is enough. If you add the facts in an issue's `all_missing`, with any values, and call again, its outcome isn't `:missing_facts`. A start in `elsewhere` may still wait for facts.
 - Adding facts that were missing never undoes a referral, and only changes the outcome if it was `:missing_facts`. It may change `set_aside`, `elsewhere` and the `rule` that a referral cites. It may change `followed` too, if a book reserves or shields the tied issue.
+
+## Relying on the proofs
+Your program can say `must not panic`, and your own claims can rest on those of `Shelf` and `decide`. Its first release proves them again, which took about two minutes on four cores.
+
+What's proved about two calls, such as that one round is enough, is in proved.stet. To use one of those laws, `import local/rulebook/proved` and name it in a step, as in `proof proved.one_round_is_enough(shelf, case, 0, known, more)`. slow/importer/main.stet uses each of them.
 
 ## Where the proofs stop
 - It isn't proved, or true, that every fact that's asked for could change a referral, since each rule is judged alone.
@@ -194,6 +199,7 @@ Below, a rule is *in play* unless its `issues`, a shield or a known fact rules i
 - The order of the facts within `:missing_facts`, which is that of the rules, and of the rest of `all_missing`, which has the nearest books' facts first.
 - Which fault an error names, if there are several of one kind.
 - That large shelves are decided quickly, and that starts that wait for the same facts take little more memory than decided ones.
+- That a program that relies on the proofs can be released. slow/release.sh releases three with an empty cache. It takes several minutes, so `stet test` leaves it out. Run it after you change a claim, a lemma or a `proved require`.
 - The wording of the errors, `outcome.book()` and the demo.
 - That meaning.stet says what's intended. The tests compare random shelves with a separate, plain model that tries each way of filling in the missing facts from a small set of values.
 

@@ -1,5 +1,7 @@
 // What a caller can count on when it calls `decide` again, with more facts, from another start, or
-// with other agreements or ties. Each law is about the issue at position `at`.
+// with other agreements or ties. Each law is about the case's issue at position `at`.
+
+pub module
 
 part proofs/proved
 
@@ -182,7 +184,7 @@ pub proof fn ties_leave_others_alone(shelf: Shelf, case: Case, at: Size, known: 
 }
 
 // Whether the shelves have the same books, apart from what their agreements say.
-spec fn differ_in_agreements(shelf: Shelf, changed: Shelf) -> Bool {
+pub spec fn differ_in_agreements(shelf: Shelf, changed: Shelf) -> Bool {
   every name: Text {
     if shelf.book(name) is some(book) {
       changed.book(name) is some(twin) and are_twins(book, twin)

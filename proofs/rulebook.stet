@@ -19,7 +19,11 @@ proof fn cited_rule_keeps_to_limits(
   claim keeps_to_limits(referral, shelf, start, name, leader)
 }
 
-// Whether `tied` is the leader with a follower, which no book that the leader may reach holds.
+// The rest shows that a tied issue has its leader's trail and missing facts, if it's free of every
+// book that the leader may reach. No claim gives the facts' order, so it compares the two runs of
+// each loop, pass by pass.
+
+// Whether `tied` follows `leader`, and no book that the leader may reach reserves or shields it.
 spec fn is_free(tied: Issue, leader: Issue, shelf: Shelf, start: Str, known: Facts) -> Bool {
   tied.follower is some(follower)
     and leader == Issue { ..tied, follower: none }
