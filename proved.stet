@@ -132,7 +132,6 @@ pub proof fn shielded_agreements_do_nothing(
     if decide(changed, case.start, case.issues, known, case.ties) returns after {
       if shelf.book(case.start) is some(first) and changed.book(case.start) is some(twin) {
         spec issue = tied_at(first, case.issues[at], case.ties.get(case.issues[at]))
-        prove before[at].issue == case.issues[at] and after[at].issue == case.issues[at]
         keeps_trail(after[at].path, after[at].outcome, shelf, changed, first, twin, issue, known)
         has_one_trail(
           before[at].path,

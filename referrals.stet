@@ -95,7 +95,11 @@ internal fn follow(shelf: Shelf, start: Book, issue: Issue, facts: Facts) -> Tra
         if not left.has(to) { return Trail { path, outcome: final_outcome(shelf, to) } }
         return Trail { path, outcome: circle_outcome(start, path[0].to, to) }
       }
-      :stops(outcome) => return Trail { path, outcome }
+      :stops(outcome) => {
+        // This keeps the search short for an importer, which has no saved proofs.
+        proof stops_rightly(outcome, path, shelf, start, book, issue, facts)
+        return Trail { path, outcome }
+      }
     }
   }
 

@@ -8,6 +8,23 @@ proof fn stays_on_shelf(shelf: Shelf, book: Book, rule: Int, issue: Issue, known
   claim if is_clear_case(shelf, issue.name, known) { shelf.entry(to) is not none }
 }
 
+proof fn stops_rightly(
+  outcome: Outcome,
+  path: [Referral],
+  shelf: Shelf,
+  start: Book,
+  book: Book,
+  issue: Issue,
+  known: Facts,
+) {
+  require book.name == end_of(path, start.name), shelf.entry(book.name) == book
+  require not has_left(path, book.name), not ends_finally(path, shelf)
+  require step_from(book, issue, known) == :stops(outcome)
+
+  claim is_ending(outcome, path, shelf, start, issue, known)
+  claim if is_clear_case(shelf, issue.name, known) { outcome is :governed(_, _) }
+}
+
 // Unless it's the book that stopped the path, a book that was read needs no fact, and unless it's
 // finally, can only refer the issue to another that was read.
 internal proof fn keeps_to_path(

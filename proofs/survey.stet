@@ -111,6 +111,7 @@ proof fn ends_at_dead_end(path: [Referral], from: Int, to: Int, ends: Links, nex
 
   claim ends.get(path[from].from) == path[to - 1].to
 
+  // Without this step, it's only proved for paths that code can hold.
   end_is_right(AnyPath { referrals: path[from..to] }, ends, next)
 }
 
@@ -192,6 +193,8 @@ proof fn ends_as_recorded(path: [Referral], from: Int, ends: Links, next: Links)
   stays_recorded(rest, rest.size - 1, ends, next)
 
   prove is_whole(rest, next)
+
+  // Without this step, it's only proved for paths that code can hold.
   end_is_right(AnyPath { referrals: rest }, ends, next)
 }
 

@@ -103,6 +103,8 @@ fn ask_untied(shelf: Shelf, case: Case, facts: Facts) -> (Finding, Finding) {
   leader: Text = case.ties.get(case.issues[0]) else case.issues[0]
   tied = decide(shelf, case.start, case.issues, facts, case.ties)
   untied = decide(shelf, case.start, [leader], facts)
+
+  // The claims follow from `decide`'s alone, but this has a release prove these two laws as well.
   proof if case.ties.has(case.issues[0]) {
     proved.followers_match_their_leaders(shelf, case, 0, leader, facts)
   } else {
