@@ -1,4 +1,4 @@
-import rulebook { Book, CirclePolicy, Finding, Outcome, Rule, Shelf }
+import rulebook { Alternative, Book, CirclePolicy, Finding, Outcome, Rule, SetAside, Shelf }
 
 pub const by_fact = Rule { refer_to: :named_by("agreed") }
 pub const agreement = Rule { refer_to: :agreed("choice") }
@@ -18,7 +18,7 @@ pub fn book(name: Str, rules: List<Rule> = [], on_circle: CirclePolicy = :keep) 
   Book { name, on_circle, rules }
 }
 
-pub fn shielding(book: Book) -> Book { Book { ..book, shields: ["fees"] } }
+pub fn shielding(book: Book, issue: Text = "fees") -> Book { Book { ..book, shields: [issue] } }
 
 // Returns a club with this first rule, a league that has an agreement, and a host.
 pub fn club_league_and_host(first: Rule = agreement) -> List<Book> {
@@ -35,6 +35,14 @@ pub fn fees(books: List<Book>, facts: List<(Text, List<Text>)> = []) -> Finding 
 }
 
 pub fn waits_for(facts: List<Text>) -> Outcome { :missing_facts(Frozen.of(facts)) }
+
+// Returns the alternative for a start that keeps the issue.
+pub fn keeps(start: Str) -> Alternative { Alternative { start, outcome: :governed(start, :kept) } }
+
+// Returns the entry for a book's first rule, when it's set aside by the shield of the book `by`.
+pub fn shielded(book: Str, by: Str) -> SetAside {
+  SetAside { book, rule: 0, reason: :shielded(by) }
+}
 
 // Returns the books that the issue was referred to, in order.
 pub fn stops(finding: Finding) -> List<Text> { finding.path.map(referral => referral.to) }

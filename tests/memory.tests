@@ -9,7 +9,7 @@ const megabyte = 1_000_000
 
 // Returns clubs that refer to a federation, which has a rule and a fact for each. The first club
 // reserves the fees.
-fn clubs_and_federation(count: Size) -> List<Book> {
+fn federation_with_a_fact_per_club(count: Size) -> List<Book> {
   var clubs = List.filled_by(count, n => book("club {n}", [to("Federation")]))
   clubs[0].reserves.push("fees")
   clubs + [book("Federation", clubs.map(club => to_if(club.name, "in {club.name}")))]
@@ -24,7 +24,7 @@ fn measure(shelf: Shelf, start: Str, issue: Text, facts: Facts, ties: Ties) -> (
 
 test "an issue takes tens of megabytes where 10,000 starts wait for 10,000 facts" {
   count = 10_000
-  shelf = Shelf(["fees", "costs"], clubs_and_federation(count))
+  shelf = Shelf(["fees", "costs"], federation_with_a_fact_per_club(count))
   wanted: List<Text> = List.filled_by(count, n => "in club {n}")
   ties: Ties = Map.of_pairs([("costs", "fees")])
   issue: Text = each("fees", "costs")

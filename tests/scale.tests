@@ -21,15 +21,16 @@ fn club(n: Int, layout: Layout) -> Book {
   book("{n}", [to(target)], policies[n % policies.size])
 }
 
-// Returns a federation that refers each club's cases back to it, followed by the clubs.
-fn federation_and_clubs(layout: Layout) -> List<Book> {
+// Returns a federation that refers each case back to the club that one fact names, and then the
+// clubs.
+fn federation_with_one_fact(layout: Layout) -> List<Book> {
   clubs = List.filled_by(club_count, n => club(n, layout))
   rules = clubs.map(club => Rule { when: [:has("club", club.name)], refer_to: :book(club.name) })
   [book("federation", rules)] + clubs
 }
 
 test "a federation with a rule for each of its clubs is decided quickly" {
-  finding = fees(federation_and_clubs(:direct))
+  finding = fees(federation_with_one_fact(:direct))
   expect finding.outcome == waits_for(["club"])
   expect finding.elsewhere.size == club_count
   expect finding.elsewhere.all(other => other.outcome == waits_for(["club"]))
@@ -46,7 +47,7 @@ fn check_starts(finding: Finding, starts: [Int], shelf: Shelf, facts: Facts) {
 }
 
 test "so is any large shelf, however long its paths are and however they end" {
-  shelf = Shelf(["fees"], federation_and_clubs(each(Layout.all)))
+  shelf = Shelf(["fees"], federation_with_one_fact(each(Layout.all)))
 
   // The paths stop for a fact, end at the federation, or go round a circle through the middle club.
   middle = club_count / 2

@@ -1,16 +1,13 @@
-import rulebook { Alternative, Book, Referral, SetAside, Shelf, decide }
+import rulebook { Alternative, Book, Referral, Shelf, decide }
 import ./helpers {
-  agreement, book, by_fact, club_league_and_host, fees, final, shielding, stops, to, waits_for,
+  agreement, book, by_fact, club_league_and_host, fees, final, shielded, shielding, stops, to,
+  waits_for,
 }
 
 fn with_shielding_club() -> List<Book> {
   var books = club_league_and_host()
   books[0] = shielding(books[0])
   books
-}
-
-fn shielded(book: Str, shield: Str) -> SetAside {
-  SetAside { book, rule: 0, reason: :shielded(shield) }
 }
 
 const besides_choice: List<(Text, List<Text>)> = [
@@ -28,7 +25,7 @@ test "the starting book's shield holds at every book, and not for the other star
     Alternative { start: "Host", outcome: :governed("Host", :circle) },
   ]
 
-  expect finding.set_aside == [shielded("Club", "Club"), shielded("League", "Club")]
+  expect finding.set_aside == [shielded("Club", by: "Club"), shielded("League", by: "Club")]
 }
 
 test "no fact is asked for on account of a shielded agreement" {
@@ -60,11 +57,11 @@ test "any other book's shield holds only for its own rules" {
   finding = fees(books, [("choice", ["D"])])
   expect finding.outcome == :governed("D", :final_referral) and stops(finding) == ["B", "C", "D"]
   expect finding.elsewhere == [Alternative { start: "B", outcome: :governed("C", :kept) }]
-  expect finding.set_aside == [shielded("B", "B")]
+  expect finding.set_aside == [shielded("B", by: "B")]
 
   from_b = fees(books[1..] + books[..1], [("choice", ["D"])])
   expect from_b.outcome == :governed("C", :kept)
-  expect from_b.set_aside == [shielded("B", "B"), shielded("C", "B")]
+  expect from_b.set_aside == [shielded("B", by: "B"), shielded("C", by: "B")]
 }
 
 test "a shield leaves a book's other rules and other issues alone" {

@@ -1,17 +1,16 @@
 // A book after the start reserves or shields the costs, which follow the fees.
 
-import rulebook { Alternative, Book, Facts, Finding, Referral, Rule, SetAside, Shelf, decide }
-import ./helpers { agreement, book, stops, to_if }
+import rulebook { Book, Facts, Finding, Referral, Rule, Shelf, decide }
+import ./helpers { agreement, book, keeps, shielded, shielding, stops, to_if }
 
 const club = book("Club", [to_if("League", "member")])
 
 const league =
   book("League", [agreement, Rule { when: [:has("venue", "abroad")], refer_to: :book("Union") }])
 
-const reserving = Book { ..league, reserves: ["costs"] }
-const shielding = Book { ..league, shields: ["costs"] }
+const reserving_league = Book { ..league, reserves: ["costs"] }
+const shielding_league = shielding(league, "costs")
 const to_league = Referral { from: "Club", to: "League", rule: 0 }
-const shielded = SetAside { book: "League", rule: 0, reason: :shielded("League") }
 
 // Returns the findings for the costs and the fees, from Club.
 fn costs_and_fees(
@@ -25,10 +24,8 @@ fn costs_and_fees(
   (findings[0], findings[1])
 }
 
-fn keeps(start: Str) -> Alternative { Alternative { start, outcome: :governed(start, :kept) } }
-
 test "a book on the way keeps a tied issue that it reserves" {
-  (costs, fees) = costs_and_fees(reserving, [("member", ["yes"]), ("choice", ["Host"])])
+  (costs, fees) = costs_and_fees(reserving_league, [("member", ["yes"]), ("choice", ["Host"])])
   expect fees.outcome == :governed("Host", :final_referral)
   expect costs == Finding {
     issue: "costs",
@@ -40,56 +37,60 @@ test "a book on the way keeps a tied issue that it reserves" {
     elsewhere: [keeps("Host"), keeps("Union")],
   }
 
-  (same_costs, waiting_fees) = costs_and_fees(reserving, [("member", ["yes"])])
+  (same_costs, waiting_fees) = costs_and_fees(reserving_league, [("member", ["yes"])])
   expect same_costs == costs and waiting_fees.outcome is :missing_facts(["choice", "venue"])
 }
 
 test "no fact is asked for on account of that book's rules" {
-  (costs, fees) = costs_and_fees(reserving, [])
+  (costs, fees) = costs_and_fees(reserving_league, [])
   expect costs.outcome is :missing_facts(["member"]) and costs.all_missing == ["member"]
   expect fees.all_missing == ["member", "choice", "venue"] and costs.followed is none
 
-  (kept_costs, kept_fees) = costs_and_fees(reserving, [("member", ["no"])])
+  (kept_costs, kept_fees) = costs_and_fees(reserving_league, [("member", ["no"])])
   expect kept_costs.outcome == :governed("Club", :kept) and kept_fees.outcome == kept_costs.outcome
   expect kept_costs.followed == "fees"
 }
 
 test "nor of a book that could only be reached through it" {
-  middle = Book { ..reserving, rules: [to_if("Host", "far")] }
+  middle = Book { ..reserving_league, rules: [to_if("Host", "far")] }
   (costs, fees) = costs_and_fees(middle, [], book("Host", [to_if("Union", "pro")]))
   expect costs.all_missing == ["member"] and fees.all_missing == ["member", "far", "pro"]
 }
 
 test "a book on the way passes over its agreements for a tied issue that it shields" {
-  (costs, _) =
-    costs_and_fees(shielding, [("member", ["yes"]), ("choice", ["Host"]), ("venue", ["home"])])
+  (costs, _) = costs_and_fees(shielding_league, [
+    ("member", ["yes"]),
+    ("choice", ["Host"]),
+    ("venue", ["home"]),
+  ])
   expect costs.outcome == :governed("League", :kept) and costs.path == [to_league]
-  expect costs.set_aside == [shielded] and costs.followed is none
+  expect costs.set_aside == [shielded("League", by: "League")] and costs.followed is none
 }
 
 test "its other rules for the leader work as usual" {
   facts: List<(Text, List<Text>)> = [("member", ["yes"]), ("venue", ["abroad"])]
-  (costs, _) = costs_and_fees(shielding, facts + [("choice", ["Host"])])
+  (costs, _) = costs_and_fees(shielding_league, facts + [("choice", ["Host"])])
   expect costs == Finding {
     issue: "costs",
     followed: none,
     outcome: :governed("Union", :kept),
     path: [to_league, Referral { from: "League", to: "Union", rule: 1 }],
-    set_aside: [shielded],
+    set_aside: [shielded("League", by: "League")],
     all_missing: [],
     elsewhere: [keeps("Host")],
   }
 
-  (following, _) = costs_and_fees(shielding, facts + [("choice", [])])
+  (following, _) = costs_and_fees(shielding_league, facts + [("choice", [])])
   expect following == Finding { ..costs, followed: "fees", set_aside: [] }
 }
 
 test "its shield doesn't hold at the books after it" {
-  middle = Book { ..shielding, rules: [agreement, to_if("Host", "member")] }
+  middle = Book { ..shielding_league, rules: [agreement, to_if("Host", "member")] }
   (costs, _) =
     costs_and_fees(middle, [("member", ["yes"]), ("choice", ["Union"])], book("Host", [agreement]))
   expect costs.outcome == :governed("Union", :final_referral)
-  expect stops(costs) == ["League", "Host", "Union"] and costs.set_aside == [shielded]
+  expect stops(costs) == ["League", "Host", "Union"]
+    and costs.set_aside == [shielded("League", by: "League")]
 }
 
 test "a book that a tied issue only comes to by a final referral isn't read" {
@@ -101,7 +102,7 @@ test "a book that a tied issue only comes to by a final referral isn't read" {
 
 test "an issue didn't follow a leader that the same book governs for another reason" {
   (costs, fees) =
-    costs_and_fees(reserving, [("member", ["yes"]), ("choice", []), ("venue", ["home"])])
+    costs_and_fees(reserving_league, [("member", ["yes"]), ("choice", []), ("venue", ["home"])])
   expect costs.outcome == :governed("League", :reserved) and costs.followed is none
   expect fees.outcome == :governed("League", :kept)
 }

@@ -1,5 +1,7 @@
 import rulebook { Alternative, Book, CaseError, Finding, Referral, Rule, SetAside, Shelf, decide }
-import ./helpers { agreement, allowing, book, shielding, stops, to, to_if, waits_for }
+import ./helpers {
+  agreement, allowing, book, keeps, shielded, shielding, stops, to, to_if, waits_for,
+}
 
 const all_issues: List<Text> = ["fees", "discipline", "costs", "interest"]
 
@@ -24,8 +26,6 @@ fn ask(
   known: rulebook.Facts = Map.of(facts, ((fact, value)) => (fact, [value]))
   decide(Shelf(all_issues, books), "Club", issues, known, Map.of_pairs(ties))
 }
-
-fn keeps(start: Str) -> Alternative { Alternative { start, outcome: :governed(start, :kept) } }
 
 test "a tied issue goes where its leader goes" {
   fees = Finding {
@@ -154,10 +154,8 @@ test "another book's reservation of a tied issue counts from each start that lea
   expect costs.elsewhere == [keeps("Host")]
 }
 
-fn shielding_costs(book: Book) -> Book { Book { ..book, shields: ["costs"] } }
-
 test "no leader's agreement moves an issue that the starting book shields" {
-  books: List<Book> = [shielding_costs(club), league, host]
+  books: List<Book> = [shielding(club, "costs"), league, host]
   findings =
     ask(["costs", "fees"], [("costs", "fees")], [("choice", "Host"), ("member", "yes")], books)
   expect findings[1].outcome == :governed("Host", :final_referral)
@@ -168,38 +166,40 @@ test "no leader's agreement moves an issue that the starting book shields" {
     followed: none,
     outcome: :governed("League", :kept),
     path: [Referral { from: "Club", to: "League", rule: 1 }],
-    set_aside: [SetAside { book: "Club", rule: 0, reason: :shielded("Club") }],
+    set_aside: [shielded("Club", by: "Club")],
     all_missing: [],
     elsewhere: [keeps("Host")],
   }
 }
 
 test "nor does it make that issue ask for a choice" {
-  costs = tied_costs([shielding_costs(club), league, host], [("member", "no")])
+  costs = tied_costs([shielding(club, "costs"), league, host], [("member", "no")])
   expect costs.outcome == :governed("Club", :kept) and costs.followed is none
 
   // Here the two stop for the same fact, and only fees may need the choice after it.
-  waiting =
-    tied_costs([shielding_costs(book("Club", [to_if("Host", "far")])), book("Host", [agreement])])
+  waiting = tied_costs([
+    shielding(book("Club", [to_if("Host", "far")]), "costs"),
+    book("Host", [agreement]),
+  ])
   expect waiting.all_missing == ["far"] and waiting.followed is none
 }
 
 test "a shielded issue follows its leader where no agreement matters" {
   facts: List<(Text, Text)> = [("choice", "League"), ("member", "yes")]
-  costs = tied_costs([shielding_costs(club), league, host], facts)
+  costs = tied_costs([shielding(club, "costs"), league, host], facts)
   expect costs == tied_costs([club, league, host], facts) and costs.followed == "fees"
 }
 
 test "a tied issue has its leader's shield" {
   costs = tied_costs([shielding(club), league, host], [("choice", "Host"), ("member", "yes")])
   expect costs.outcome == :governed("League", :kept) and costs.followed == "fees"
-  expect costs.set_aside == [SetAside { book: "Club", rule: 0, reason: :shielded("Club") }]
+  expect costs.set_aside == [shielded("Club", by: "Club")]
 }
 
 test "another book's shield of a tied issue counts from each start that leads there" {
   books: List<Book> = [
     book("Club", [to("League")]),
-    shielding_costs(book("League", [agreement])),
+    shielding(book("League", [agreement]), "costs"),
     host,
   ]
   costs = tied_costs(books, [("choice", "Host")])
