@@ -29,9 +29,21 @@ pub fn club_league_and_host(first: Rule = agreement) -> List<Book> {
   ]
 }
 
-// Decides a dispute over fees, starting from the first of the books.
+// Decides the issues, starting from the first of the books. Each tie is an issue and its leader,
+// and the costs follow the fees unless other ties are given.
+pub fn ask(
+  books: List<Book>,
+  issues: List<Text>,
+  facts: List<(Text, List<Text>)> = [],
+  ties: List<(Text, Text)> = [("costs", "fees")],
+) -> List<Finding> {
+  shelf = Shelf(["fees", "costs", "discipline", "interest"], books)
+  rulebook.decide(shelf, books[0].name, issues, Map.of_pairs(facts), Map.of_pairs(ties))
+}
+
+// Decides a dispute over fees alone, with no ties.
 pub fn fees(books: List<Book>, facts: List<(Text, List<Text>)> = []) -> Finding {
-  rulebook.decide(Shelf(["fees"], books), books[0].name, ["fees"], Map.of_pairs(facts))[0]
+  ask(books, ["fees"], facts, ties: [])[0]
 }
 
 pub fn waits_for(facts: List<Text>) -> Outcome { :missing_facts(Frozen.of(facts)) }

@@ -1,7 +1,7 @@
 // A book after the start reserves or shields the costs, which follow the fees.
 
-import rulebook { Book, Facts, Finding, Referral, Rule, Shelf, decide }
-import ./helpers { agreement, book, keeps, shielded, shielding, stops, to_if }
+import rulebook { Book, Finding, Referral, Rule }
+import ./helpers { agreement, ask, book, keeps, shielded, shielding, stops, to, to_if }
 
 const club = book("Club", [to_if("League", "member")])
 
@@ -12,22 +12,16 @@ const reserving_league = Book { ..league, reserves: ["costs"] }
 const shielding_league = shielding(league, "costs")
 const to_league = Referral { from: "Club", to: "League", rule: 0 }
 
-// Returns the findings for the costs and the fees, from Club.
-fn costs_and_fees(
-  middle: Book,
-  facts: List<(Text, List<Text>)>,
-  host: Book = book("Host"),
-) -> (Finding, Finding) {
-  shelf = Shelf(["fees", "costs"], [club, middle, host, book("Union")])
-  known: Facts = Map.of_pairs(facts)
-  findings = decide(shelf, "Club", ["costs", "fees"], known, Map.of_pairs([("costs", "fees")]))
-  (findings[0], findings[1])
+// Returns the books for a path from Club through this one.
+fn through(middle: Book, host: Book = book("Host")) -> List<Book> {
+  [club, middle, host, book("Union")]
 }
 
 test "a book on the way keeps a tied issue that it reserves" {
-  (costs, fees) = costs_and_fees(reserving_league, [("member", ["yes"]), ("choice", ["Host"])])
-  expect fees.outcome == :governed("Host", :final_referral)
-  expect costs == Finding {
+  books = through(reserving_league)
+  agreed = ask(books, ["costs", "fees"], [("member", ["yes"]), ("choice", ["Host"])])
+  expect agreed[1].outcome == :governed("Host", :final_referral)
+  expect agreed[0] == Finding {
     issue: "costs",
     followed: none,
     outcome: :governed("League", :reserved),
@@ -37,39 +31,43 @@ test "a book on the way keeps a tied issue that it reserves" {
     elsewhere: [keeps("Host"), keeps("Union")],
   }
 
-  (same_costs, waiting_fees) = costs_and_fees(reserving_league, [("member", ["yes"])])
-  expect same_costs == costs and waiting_fees.outcome is :missing_facts(["choice", "venue"])
+  expect ask(books, ["costs", "fees"], [("member", ["yes"])]) is [costs, fees]
+    and costs == agreed[0]
+    and fees.outcome is :missing_facts(["choice", "venue"])
 }
 
 test "no fact is asked for on account of that book's rules" {
-  (costs, fees) = costs_and_fees(reserving_league, [])
-  expect costs.outcome is :missing_facts(["member"]) and costs.all_missing == ["member"]
-  expect fees.all_missing == ["member", "choice", "venue"] and costs.followed is none
+  books = through(reserving_league)
+  expect ask(books, ["costs", "fees"]) is [costs, fees]
+    and costs.outcome is :missing_facts(["member"])
+    and costs.all_missing == ["member"]
+    and fees.all_missing == ["member", "choice", "venue"]
+    and costs.followed is none
 
-  (kept_costs, kept_fees) = costs_and_fees(reserving_league, [("member", ["no"])])
-  expect kept_costs.outcome == :governed("Club", :kept) and kept_fees.outcome == kept_costs.outcome
-  expect kept_costs.followed == "fees"
+  expect ask(books, ["costs", "fees"], [("member", ["no"])]) is [costs, fees]
+    and costs.outcome == :governed("Club", :kept)
+    and fees.outcome == costs.outcome
+    and costs.followed == "fees"
 }
 
 test "nor of a book that could only be reached through it" {
   middle = Book { ..reserving_league, rules: [to_if("Host", "far")] }
-  (costs, fees) = costs_and_fees(middle, [], book("Host", [to_if("Union", "pro")]))
-  expect costs.all_missing == ["member"] and fees.all_missing == ["member", "far", "pro"]
+  books = through(middle, book("Host", [to_if("Union", "pro")]))
+  expect ask(books, ["costs", "fees"]) is [costs, fees]
+    and costs.all_missing == ["member"]
+    and fees.all_missing == ["member", "far", "pro"]
 }
 
 test "a book on the way passes over its agreements for a tied issue that it shields" {
-  (costs, _) = costs_and_fees(shielding_league, [
-    ("member", ["yes"]),
-    ("choice", ["Host"]),
-    ("venue", ["home"]),
-  ])
+  facts: List<(Text, List<Text>)> = [("member", ["yes"]), ("choice", ["Host"]), ("venue", ["home"])]
+  costs = ask(through(shielding_league), ["costs"], facts)[0]
   expect costs.outcome == :governed("League", :kept) and costs.path == [to_league]
   expect costs.set_aside == [shielded("League", by: "League")] and costs.followed is none
 }
 
 test "its other rules for the leader work as usual" {
   facts: List<(Text, List<Text>)> = [("member", ["yes"]), ("venue", ["abroad"])]
-  (costs, _) = costs_and_fees(shielding_league, facts + [("choice", ["Host"])])
+  costs = ask(through(shielding_league), ["costs"], facts + [("choice", ["Host"])])[0]
   expect costs == Finding {
     issue: "costs",
     followed: none,
@@ -80,14 +78,14 @@ test "its other rules for the leader work as usual" {
     elsewhere: [keeps("Host")],
   }
 
-  (following, _) = costs_and_fees(shielding_league, facts + [("choice", [])])
+  following = ask(through(shielding_league), ["costs"], facts + [("choice", [])])[0]
   expect following == Finding { ..costs, followed: "fees", set_aside: [] }
 }
 
 test "its shield doesn't hold at the books after it" {
   middle = Book { ..shielding_league, rules: [agreement, to_if("Host", "member")] }
-  (costs, _) =
-    costs_and_fees(middle, [("member", ["yes"]), ("choice", ["Union"])], book("Host", [agreement]))
+  books = through(middle, book("Host", [agreement]))
+  costs = ask(books, ["costs"], [("member", ["yes"]), ("choice", ["Union"])])[0]
   expect costs.outcome == :governed("Union", :final_referral)
   expect stops(costs) == ["League", "Host", "Union"]
     and costs.set_aside == [shielded("League", by: "League")]
@@ -95,14 +93,38 @@ test "its shield doesn't hold at the books after it" {
 
 test "a book that a tied issue only comes to by a final referral isn't read" {
   host = Book { ..book("Host"), reserves: ["costs"] }
-  (costs, _) = costs_and_fees(league, [("member", ["yes"]), ("choice", ["Host"])], host)
+  costs = ask(through(league, host), ["costs"], [("member", ["yes"]), ("choice", ["Host"])])[0]
   expect costs.outcome == :governed("Host", :final_referral) and stops(costs) == ["League", "Host"]
   expect costs.followed == "fees"
 }
 
 test "an issue didn't follow a leader that the same book governs for another reason" {
-  (costs, fees) =
-    costs_and_fees(reserving_league, [("member", ["yes"]), ("choice", []), ("venue", ["home"])])
+  facts: List<(Text, List<Text>)> = [("member", ["yes"]), ("choice", []), ("venue", ["home"])]
+  expect ask(through(reserving_league), ["costs", "fees"], facts) is [costs, fees]
+    and costs.outcome == :governed("League", :reserved)
+    and costs.followed is none
+    and fees.outcome == :governed("League", :kept)
+}
+
+test "another book's reservation of a tied issue counts from each start that leads there" {
+  books: List<Book> = [
+    book("Club", [to("League")]),
+    Book { ..book("League", [to("Host")]), reserves: ["costs"] },
+    book("Host"),
+    book("Union", [to("League")]),
+  ]
+  costs = ask(books, ["costs"])[0]
   expect costs.outcome == :governed("League", :reserved) and costs.followed is none
-  expect fees.outcome == :governed("League", :kept)
+  expect costs.elsewhere == [keeps("Host")]
+}
+
+test "another book's shield of a tied issue counts from each start that leads there" {
+  books: List<Book> = [
+    book("Club", [to("League")]),
+    shielding(book("League", [agreement]), "costs"),
+    book("Host"),
+  ]
+  costs = ask(books, ["costs"], [("choice", ["Host"])])[0]
+  expect costs.outcome == :governed("League", :kept) and costs.followed is none
+  expect costs.elsewhere == [keeps("Host")]
 }

@@ -1,9 +1,7 @@
 import rulebook { Alternative, Book, CaseError, Finding, Referral, Rule, SetAside, Shelf, decide }
 import ./helpers {
-  agreement, allowing, book, keeps, shielded, shielding, stops, to, to_if, waits_for,
+  agreement, allowing, ask, book, keeps, shielded, shielding, stops, to, to_if, waits_for,
 }
-
-const all_issues: List<Text> = ["fees", "discipline", "costs", "interest"]
 
 const club = book("Club", [
   Rule { ..allowing(["Club", "Host"]), issues: :only(["fees"]) },
@@ -15,17 +13,8 @@ const league = book("League", [
 ])
 
 const host = book("Host", [Rule { ..to("League"), issues: :only(["discipline"]) }])
-
-// Decides the issues from Club. Each tie is an issue and its leader, and each fact has one value.
-fn ask(
-  issues: List<Text>,
-  ties: List<(Text, Text)>,
-  facts: List<(Text, Text)> = [],
-  books: List<Book> = [club, league, host],
-) -> List<Finding> {
-  known: rulebook.Facts = Map.of(facts, ((fact, value)) => (fact, [value]))
-  decide(Shelf(all_issues, books), "Club", issues, known, Map.of_pairs(ties))
-}
+const books: List<Book> = [club, league, host]
+const with_shielded_costs: List<Book> = [shielding(club, "costs"), league, host]
 
 test "a tied issue goes where its leader goes" {
   fees = Finding {
@@ -38,10 +27,10 @@ test "a tied issue goes where its leader goes" {
     elsewhere: [keeps("League")],
   }
 
-  expect ask(["costs", "fees"], [("costs", "fees")], [("choice", "Host")])
+  expect ask(books, ["costs", "fees"], [("choice", ["Host"])])
     == [Finding { ..fees, issue: "costs", followed: "fees" }, fees]
 
-  untied = ask(["costs"], [], [("choice", "Host")])[0]
+  untied = ask(books, ["costs"], [("choice", ["Host"])], ties: [])[0]
   expect untied.outcome == :governed("Club", :kept) and untied.followed is none
   expect untied.elsewhere == [keeps("League"), keeps("Host")]
 }
@@ -58,12 +47,12 @@ test "several issues may share a leader that isn't asked about" {
   }
 
   ties: List<(Text, Text)> = [("costs", "fees"), ("interest", "fees")]
-  expect ask(["interest", "costs"], ties, [("choice", "League"), ("member", "yes")])
+  expect ask(books, ["interest", "costs"], [("choice", ["League"]), ("member", ["yes"])], ties)
     == [Finding { ..costs, issue: "interest" }, costs]
 }
 
 test "a tied issue waits for its leader's facts" {
-  costs = ask(["costs"], [("costs", "discipline")])[0]
+  costs = ask(books, ["costs"], ties: [("costs", "discipline")])[0]
   expect costs.outcome == waits_for(["member"]) and costs.path.is_empty()
   expect costs.all_missing == ["member", "venue"] and costs.followed == "discipline"
   expect costs.elsewhere == [
@@ -74,9 +63,10 @@ test "a tied issue waits for its leader's facts" {
 
 test "each tied issue has its own leader, even round a circle" {
   findings = ask(
+    books,
     ["costs", "interest"],
-    [("costs", "discipline"), ("interest", "fees")],
-    [("choice", "Host"), ("member", "yes"), ("venue", "abroad")],
+    [("choice", ["Host"]), ("member", ["yes"]), ("venue", ["abroad"])],
+    ties: [("costs", "discipline"), ("interest", "fees")],
   )
 
   expect findings.map(finding => finding.outcome)
@@ -89,48 +79,51 @@ test "each tied issue has its own leader, even round a circle" {
 }
 
 test "the rules for a tied issue itself aren't read" {
-  fees = ask(["fees"], [("fees", "costs")])[0]
+  fees = ask(books, ["fees"], ties: [("fees", "costs")])[0]
   expect fees.outcome == :governed("Club", :kept) and fees.path.is_empty()
   expect fees.all_missing.is_empty() and fees.followed == "costs"
 }
 
 test "every tie has to name listed issues, asked about or not" {
-  expect ask(["fees"], [("costs", "feez")]) fails CaseError.unknown_issue("feez")
-  expect ask(["fees"], [("kosts", "fees")]) fails CaseError.unknown_issue("kosts")
-  expect ask([], [("kosts", "feez"), ("interest", "feez")]) fails CaseError.unknown_issue("kosts")
+  expect ask(books, ["fees"], ties: [("costs", "feez")]) fails CaseError.unknown_issue("feez")
+  expect ask(books, ["fees"], ties: [("kosts", "fees")]) fails CaseError.unknown_issue("kosts")
+
+  ties: List<(Text, Text)> = [("kosts", "feez"), ("interest", "feez")]
+  expect ask(books, [], [], ties) fails CaseError.unknown_issue("kosts")
 }
 
 test "a leader can't follow an issue, even itself" {
-  expect ask(["fees"], [("interest", "costs"), ("costs", "fees")]) fails :tied_leader("costs")
-  expect ask(["fees"], [("costs", "fees"), ("interest", "costs")]) fails :tied_leader("costs")
-  expect ask(["fees"], [("costs", "costs")]) fails :tied_leader("costs")
-  expect ask([], [("costs", "fees"), ("fees", "costs")]) fails :tied_leader("fees")
+  ties: List<(Text, Text)> = each(
+    [("interest", "costs"), ("costs", "fees")],
+    [("costs", "fees"), ("interest", "costs")],
+    [("costs", "costs")],
+  )
+
+  expect ask(books, ["fees"], [], ties) fails :tied_leader("costs")
+  expect ask(books, [], ties: [("costs", "fees"), ("fees", "costs")]) fails :tied_leader("fees")
 }
 
 test "the start is checked first, then the issues, the ties' names and their leaders" {
   ties: List<(Text, Text)> = [("costs", "costs"), ("interest", "feez")]
-  expect ask(["z"], ties, books: [book("Union")]) fails :unknown_start("Club")
-  expect ask(["z"], ties) fails CaseError.unknown_issue("z")
-  expect ask(["fees"], ties) fails CaseError.unknown_issue("feez")
+  shelf = Shelf(["costs", "interest"], [book("Union")])
+  expect decide(shelf, "Club", ["z"], Map(), Map.of_pairs(ties)) fails :unknown_start("Club")
+  expect ask(books, ["z"], [], ties) fails CaseError.unknown_issue("z")
+  expect ask(books, ["fees"], [], ties) fails CaseError.unknown_issue("feez")
 }
 
 expect "{CaseError.tied_leader("costs")}" == `"costs" is a leader, so it can't follow an issue`
 
-// Decides costs, which follow fees.
-fn tied_costs(books: List<Book>, facts: List<(Text, Text)> = []) -> Finding {
-  ask(["costs"], [("costs", "fees")], facts, books)[0]
-}
-
 test "no tie takes away an issue that the starting book reserves" {
   // Fees are undecided, agreed away, referred away or kept.
-  facts: List<(Text, Text)> = each(
+  facts: List<(Text, List<Text>)> = each(
     [],
-    [("choice", "Host")],
-    [("choice", "League"), ("member", "yes")],
-    [("choice", "League"), ("member", "no")],
+    [("choice", ["Host"])],
+    [("choice", ["League"]), ("member", ["yes"])],
+    [("choice", ["League"]), ("member", ["no"])],
   )
 
-  expect tied_costs([Book { ..club, reserves: ["costs"] }, league, host], facts) == Finding {
+  costs = ask([Book { ..club, reserves: ["costs"] }, league, host], ["costs"], facts)[0]
+  expect costs == Finding {
     issue: "costs",
     followed: none,
     outcome: :governed("Club", :reserved),
@@ -143,21 +136,13 @@ test "no tie takes away an issue that the starting book reserves" {
 
 test "a tied issue follows a leader that the starting book reserves" {
   reserves: List<Text> = each(["fees"], ["fees", "costs"])
-  costs = tied_costs([Book { ..club, reserves }, league, host], [("choice", "Host")])
+  costs = ask([Book { ..club, reserves }, league, host], ["costs"], [("choice", ["Host"])])[0]
   expect costs.outcome == :governed("Club", :reserved) and costs.followed == "fees"
 }
 
-test "another book's reservation of a tied issue counts from each start that leads there" {
-  reserving = Book { ..book("League", [to("Host")]), reserves: ["costs"] }
-  costs = tied_costs([book("Club", [to("League")]), reserving, host, book("Union", [to("League")])])
-  expect costs.outcome == :governed("League", :reserved) and costs.followed is none
-  expect costs.elsewhere == [keeps("Host")]
-}
-
 test "no leader's agreement moves an issue that the starting book shields" {
-  books: List<Book> = [shielding(club, "costs"), league, host]
   findings =
-    ask(["costs", "fees"], [("costs", "fees")], [("choice", "Host"), ("member", "yes")], books)
+    ask(with_shielded_costs, ["costs", "fees"], [("choice", ["Host"]), ("member", ["yes"])])
   expect findings[1].outcome == :governed("Host", :final_referral)
 
   // Costs still go by the other rules for fees.
@@ -173,36 +158,24 @@ test "no leader's agreement moves an issue that the starting book shields" {
 }
 
 test "nor does it make that issue ask for a choice" {
-  costs = tied_costs([shielding(club, "costs"), league, host], [("member", "no")])
+  costs = ask(with_shielded_costs, ["costs"], [("member", ["no"])])[0]
   expect costs.outcome == :governed("Club", :kept) and costs.followed is none
 
   // Here the two stop for the same fact, and only fees may need the choice after it.
-  waiting = tied_costs([
-    shielding(book("Club", [to_if("Host", "far")]), "costs"),
-    book("Host", [agreement]),
-  ])
+  shielding_club = shielding(book("Club", [to_if("Host", "far")]), "costs")
+  waiting = ask([shielding_club, book("Host", [agreement])], ["costs"])[0]
   expect waiting.all_missing == ["far"] and waiting.followed is none
 }
 
 test "a shielded issue follows its leader where no agreement matters" {
-  facts: List<(Text, Text)> = [("choice", "League"), ("member", "yes")]
-  costs = tied_costs([shielding(club, "costs"), league, host], facts)
-  expect costs == tied_costs([club, league, host], facts) and costs.followed == "fees"
+  facts: List<(Text, List<Text>)> = [("choice", ["League"]), ("member", ["yes"])]
+  costs = ask(with_shielded_costs, ["costs"], facts)[0]
+  expect costs == ask(books, ["costs"], facts)[0] and costs.followed == "fees"
 }
 
 test "a tied issue has its leader's shield" {
-  costs = tied_costs([shielding(club), league, host], [("choice", "Host"), ("member", "yes")])
+  facts: List<(Text, List<Text>)> = [("choice", ["Host"]), ("member", ["yes"])]
+  costs = ask([shielding(club), league, host], ["costs"], facts)[0]
   expect costs.outcome == :governed("League", :kept) and costs.followed == "fees"
   expect costs.set_aside == [shielded("Club", by: "Club")]
-}
-
-test "another book's shield of a tied issue counts from each start that leads there" {
-  books: List<Book> = [
-    book("Club", [to("League")]),
-    shielding(book("League", [agreement]), "costs"),
-    host,
-  ]
-  costs = tied_costs(books, [("choice", "Host")])
-  expect costs.outcome == :governed("League", :kept) and costs.followed is none
-  expect costs.elsewhere == [keeps("Host")]
 }
