@@ -1,4 +1,4 @@
-const by_fact = Rule { refer_to: :named_by("agreed") }
+const by_fact = Rule { refer_to: :named_by("home book") }
 const abroad = Rule { when: [:lacks("venue", "home")], refer_to: :book("host") }
 const for_members = Rule { when: [:has("member of", "league")], refer_to: :book("league") }
 
@@ -20,7 +20,7 @@ test "a book keeps an issue that no rule refers" {
 }
 
 test "a rule that points to its own book keeps the issue, and hides the later rules" {
-  expect direction([by_fact, abroad], [("agreed", ["club"])]) == :keeps
+  expect direction([by_fact, abroad], [("home book", ["club"])]) == :keeps
 }
 
 test "a rule only covers the issues in its scope" {
@@ -31,28 +31,28 @@ test "a rule only covers the issues in its scope" {
   expect direction([Rule { ..abroad, issues: scope }], [("venue", ["away"])]) == :refers("host", 0)
 }
 
-test "an agreed choice has to name one book" {
-  expect direction([by_fact], [("agreed", ["host"])]) == :refers("host", 0)
-  expect direction([by_fact], [("agreed", ["host", "host"])]) == :refers("host", 0)
-  expect direction([by_fact], [("agreed", ["host", "league"])]) == :several_books("agreed")
+test "a fact that a rule takes its book from has to name one book" {
+  expect direction([by_fact], [("home book", ["host"])]) == :refers("host", 0)
+  expect direction([by_fact], [("home book", ["host", "host"])]) == :refers("host", 0)
+  expect direction([by_fact], [("home book", ["host", "league"])]) == :several_books("home book")
 }
 
-test "knowing that nothing was agreed isn't the same as not knowing" {
+test "knowing that a fact names no book isn't the same as not knowing" {
   rules: List<Rule> = [by_fact, abroad]
-  expect direction(rules, [("agreed", []), ("venue", ["away"])]) == :refers("host", 1)
-  expect direction(rules, [("venue", ["away"])]) == :missing_facts(["agreed"])
+  expect direction(rules, [("home book", []), ("venue", ["away"])]) == :refers("host", 1)
+  expect direction(rules, [("venue", ["away"])]) == :missing_facts(["home book"])
 }
 
 test "a reserved issue stays, and needs no facts" {
   book = Book { name: "club", on_circle: :keep, rules: [by_fact, abroad], reserves: ["safety"] }
 
-  expect book.direction(book.raise("safety"), Map.of_pairs([("agreed", ["host"])])) == :reserves
+  expect book.direction(book.raise("safety"), Map.of_pairs([("home book", ["host"])])) == :reserves
   expect book.direction(book.raise("safety"), Map()) == :reserves
 }
 
 test "each missing fact is reported once, in the order of the rules" {
   expect direction([abroad, by_fact, for_members, abroad], [])
-    == :missing_facts(["venue", "agreed", "member of"])
+    == :missing_facts(["venue", "home book", "member of"])
 }
 
 test "a fact isn't asked for if its rule is ruled out, or comes too late" {
@@ -61,13 +61,13 @@ test "a fact isn't asked for if its rule is ruled out, or comes too late" {
 }
 
 test "a fact isn't asked for if the issue goes to the same book either way" {
-  expect direction([abroad, by_fact], [("agreed", ["host"])]) == :refers("host", 1)
+  expect direction([abroad, by_fact], [("home book", ["host"])]) == :refers("host", 1)
   expect direction([Rule { ..abroad, refer_to: :book("club") }], []) == :keeps
-  expect direction([for_members, abroad, by_fact], [("agreed", ["host"])])
+  expect direction([for_members, abroad, by_fact], [("home book", ["host"])])
     == :missing_facts(["member of"])
 }
 
 test "but it is if its rule could hide one that leads elsewhere" {
-  expect direction([abroad, for_members, by_fact], [("agreed", ["host"])])
+  expect direction([abroad, for_members, by_fact], [("home book", ["host"])])
     == :missing_facts(["venue", "member of"])
 }

@@ -1,6 +1,6 @@
 import rulebook { Alternative, Book, Referral, Rule, SetAside }
 import ./helpers {
-  agreement, allowing, book, club_league_and_host, fees, stops, to, to_if, waits_for,
+  agreement, allowing, ask, book, club_league_and_host, fees, stops, to, to_if, waits_for,
 }
 
 test "the book that was agreed on governs" {
@@ -57,6 +57,9 @@ test "an agreement with no list may keep the issue, or name a book that isn't on
   books: List<Book> = [book("a", [agreement, to("b")]), book("b")]
   expect fees(books, [("choice", ["a"])]).outcome == :governed("a", :kept)
   expect fees(books, [("choice", ["z"])]).outcome == :unknown_book("z")
+
+  // A blank choice doesn't mean that nothing was agreed.
+  expect fees(books, [("choice", [""])]).outcome == :unknown_book("")
 }
 
 test "a missing choice adds no facts of the books that could be chosen" {
@@ -78,4 +81,17 @@ test "a reservation stops its book's agreement, but isn't read in the book that 
   expect fees([reserving, book("a")], [("choice", ["a"])]).outcome == :governed("b", :reserved)
   expect fees([book("a", [agreement]), reserving], [("choice", ["b"])]).outcome
     == :governed("b", :final_referral)
+}
+
+test "an agreement moves the other issues, but not a reserved one" {
+  books: List<Book> = [Book { ..book("a", [agreement]), reserves: ["discipline"] }, book("b")]
+  findings = ask(books, ["discipline", "fees"], [("choice", ["b"])])
+  expect findings[0].outcome == :governed("a", :reserved) and findings[0].path.is_empty()
+  expect findings[1].outcome == :governed("b", :final_referral)
+}
+
+test "a reserved issue can't reach an agreement by way of another book" {
+  reserving = Book { ..book("a", [to("b")]), reserves: ["fees"] }
+  finding = fees([reserving, book("b", [agreement]), book("c")], [("choice", ["c"])])
+  expect finding.outcome == :governed("a", :reserved)
 }

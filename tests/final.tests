@@ -22,7 +22,7 @@ test "a final rule that points to its own book keeps the issue" {
 }
 
 test "a final referral to a name that isn't on the shelf leaves the issue undecided" {
-  finding = fees([book("a", [final(by_fact)])], [("agreed", ["z"])])
+  finding = fees([book("a", [final(by_fact)])], [("home book", ["z"])])
   expect finding.outcome == :unknown_book("z") and stops(finding) == ["z"]
 }
 
@@ -45,7 +45,7 @@ test "two rules that point to one other book are alike only if both are final or
 test "no fact is asked for on account of a book that only final referrals could reach" {
   others: List<Book> = [book("b", [to_if("c", "paid")]), book("c")]
   expect fees([book("a", [final(to_if("b", "far"))])] + others).all_missing == ["far"]
-  expect fees([book("a", [final(by_fact)])] + others).all_missing == ["agreed"]
+  expect fees([book("a", [final(by_fact)])] + others).all_missing == ["home book"]
   expect fees([book("a", [final(to_if("b", "far")), to("b")])] + others).all_missing
     == ["far", "paid"]
 }

@@ -1,6 +1,8 @@
 import rulebook { Alternative, Book, CirclePolicy, Finding, Outcome, Rule, SetAside, Shelf }
 
-pub const by_fact = Rule { refer_to: :named_by("agreed") }
+// This takes its book from a fact, as an agreement does, but isn't one.
+pub const by_fact = Rule { refer_to: :named_by("home book") }
+
 pub const agreement = Rule { refer_to: :agreed("choice") }
 
 pub fn allowing(books: List<Text>) -> Rule { Rule { refer_to: :agreed_among("choice", books) } }

@@ -38,9 +38,9 @@ test "a book that the issue can't reach adds no facts" {
   expect finding.all_missing == ["far"]
 }
 
-test "a missing choice could name any book" {
+test "a missing fact that a rule takes its book from could name any book" {
   finding = fees([book("a", [by_fact]), book("b", [to_if("a", "paid")])])
-  expect finding.all_missing == ["agreed", "paid"]
+  expect finding.all_missing == ["home book", "paid"]
 }
 
 test "a decided issue needs no facts, even after a circle" {

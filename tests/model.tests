@@ -10,7 +10,7 @@ import ./helpers { stops }
 
 const names: List<Text> = ["a", "b", "c", "d"]
 const issues: List<Text> = ["fees", "safety"]
-const fact_names: List<Text> = ["venue", "member", "agreed"]
+const fact_names: List<Text> = ["venue", "member", "home book"]
 
 const fact_values: List<List<Text>> = [
   [],

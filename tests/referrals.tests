@@ -51,18 +51,18 @@ test "a long circle is followed all the way round, from every start" {
   expect finding.elsewhere.all(other => other.outcome == :governed(other.start, :circle))
 }
 
-test "an agreement moves the other issues, but not a reserved one" {
+test "a rule that takes its book from a fact moves the other issues, but not a reserved one" {
   reserving = Book { ..book("a", [by_fact]), reserves: ["safety"] }
   shelf = Shelf(["fees", "safety"], [reserving, book("b")])
-  findings = decide(shelf, "a", ["safety", "fees"], Map.of_pairs([("agreed", ["b"])]))
+  findings = decide(shelf, "a", ["safety", "fees"], Map.of_pairs([("home book", ["b"])]))
   expect findings.map(finding => finding.issue) == ["safety", "fees"]
   expect findings[0].outcome == :governed("a", :reserved) and findings[0].path.is_empty()
   expect findings[1].outcome == :governed("b", :kept)
 }
 
-test "a reserved issue can't reach an agreement by way of another book" {
+test "a reserved issue can't reach such a rule by way of another book" {
   reserving = Book { ..book("a", [to("b")]), reserves: ["fees"] }
-  finding = fees([reserving, book("b", [by_fact]), book("c")], [("agreed", ["c"])])
+  finding = fees([reserving, book("b", [by_fact]), book("c")], [("home book", ["c"])])
   expect finding.outcome == :governed("a", :reserved)
 }
 
@@ -78,10 +78,10 @@ test "a missing fact stops the path at the book that needs it" {
   expect finding.outcome.book() is none
 }
 
-test "an agreed choice that can't be followed leaves the issue undecided" {
+test "a fact that names an unknown book, or several, leaves the issue undecided" {
   books: List<Book> = [book("a", [by_fact, to("b")]), book("b")]
-  expect fees(books, [("agreed", ["z"])]).outcome == :unknown_book("z")
-  expect fees(books, [("agreed", ["a", "b"])]).outcome == :several_books("agreed")
+  expect fees(books, [("home book", ["z"])]).outcome == :unknown_book("z")
+  expect fees(books, [("home book", ["a", "b"])]).outcome == :several_books("home book")
 }
 
 test "a fact may have several values, unless the deciding rule takes its book from it" {
@@ -92,27 +92,29 @@ test "a fact may have several values, unless the deciding rule takes its book fr
     == :governed("b", :kept)
   expect fees(
     [book("a", [by_fact, for_members]), book("b")],
-    facts + [("agreed", ["b", "a"])],
-  ).outcome == :several_books("agreed")
+    facts + [("home book", ["b", "a"])],
+  ).outcome == :several_books("home book")
 }
 
 test "names and values are compared exactly" {
   books: List<Book> = [book("a", [to_if("b", "far"), by_fact]), book("b"), book("B")]
-  expect fees(books, [("far", ["Yes", "yes "]), ("agreed", [])]).outcome == :governed("a", :kept)
-  expect fees(books, [("Far", ["yes"]), ("far ", ["yes"]), ("agreed", [])]).outcome
+  expect fees(books, [("far", ["Yes", "yes "]), ("home book", [])]).outcome == :governed("a", :kept)
+  expect fees(books, [("Far", ["yes"]), ("far ", ["yes"]), ("home book", [])]).outcome
     == waits_for(["far"])
-  expect fees(books, [("far", []), ("agreed", ["B"])]).outcome == :governed("B", :kept)
-  expect fees(books, [("far", []), ("agreed", ["b", "B"])]).outcome == :several_books("agreed")
+  expect fees(books, [("far", []), ("home book", ["B"])]).outcome == :governed("B", :kept)
+  expect fees(books, [("far", []), ("home book", ["b", "B"])]).outcome
+    == :several_books("home book")
 
-  // A blank choice is a name like any other, and doesn't mean that nothing was agreed.
+  // A blank is a name like any other, and doesn't mean that the fact names no book.
   name: Text = each(" b", "")
-  expect fees(books, [("far", []), ("agreed", [name])]).outcome == :unknown_book(name)
+  expect fees(books, [("far", []), ("home book", [name])]).outcome == :unknown_book(name)
 }
 
 test "one undecided issue doesn't hold up another" {
   rule = Rule { ..by_fact, issues: :only(["fees"]) }
   findings = decide(Shelf(["fees", "safety"], [book("a", [rule])]), "a", ["fees", "safety"], Map())
-  expect findings.map(finding => finding.outcome) == [waits_for(["agreed"]), :governed("a", :kept)]
+  expect findings.map(finding => finding.outcome)
+    == [waits_for(["home book"]), :governed("a", :kept)]
 }
 
 test "a case has to name a book and issues that the shelf knows" {

@@ -66,7 +66,7 @@ test "any other book's shield holds only for its own rules" {
 
 test "a shield leaves a book's other rules and other issues alone" {
   books: List<Book> = [shielding(book("a", [agreement, final(by_fact)])), book("b"), book("c")]
-  facts = Map<Text, List<Text>>.of_pairs([("choice", ["b"]), ("agreed", ["c"])])
+  facts = Map<Text, List<Text>>.of_pairs([("choice", ["b"]), ("home book", ["c"])])
   findings = decide(Shelf(["fees", "safety"], books), "a", ["fees", "safety"], facts)
   expect findings.map(finding => finding.outcome)
     == [:governed("c", :final_referral), :governed("b", :final_referral)]
