@@ -1,4 +1,4 @@
-import rulebook { Alternative, Book, Referral, Rule, SetAside }
+import rulebook { Alternative, Book, Finding, Referral, Rule, SetAside }
 import ./helpers {
   agreement, allowing, ask, book, club_league_and_host, fees, stops, to, to_if, waits_for,
 }
@@ -94,4 +94,19 @@ test "a reserved issue can't reach an agreement by way of another book" {
   reserving = Book { ..book("a", [to("b")]), reserves: ["fees"] }
   finding = fees([reserving, book("b", [agreement]), book("c")], [("choice", ["c"])])
   expect finding.outcome == :governed("a", :reserved)
+}
+
+test "a circle's policy overrules an agreement, which isn't then listed as set aside" {
+  books: List<Book> = [book("Club", [to("League")], :first_referred), book("League", [agreement])]
+  expect fees(books, [("choice", ["Club"])]) == Finding {
+    issue: "fees",
+    outcome: :governed("League", :circle),
+    path: [
+      Referral { from: "Club", to: "League", rule: 0 },
+      Referral { from: "League", to: "Club", rule: 0 },
+    ],
+    set_aside: [],
+    all_missing: [],
+    elsewhere: [Alternative { start: "League", outcome: :governed("Club", :final_referral) }],
+  }
 }

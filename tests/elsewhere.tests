@@ -44,6 +44,22 @@ test "two starts that wait for the same fact aren't taken to agree" {
     == [Alternative { start: "b", outcome: :governed("b", :circle) }]
 }
 
+test "starts that wait for the same facts each have them in their own order" {
+  finding = fees([
+    book("Club"),
+    book("League", [to_if("Club", "member"), to_if("Club", "abroad")]),
+    book("Host", [to_if("Club", "abroad"), to_if("Club", "member")]),
+    book("Union", [to("Host")]),
+  ])
+
+  expect finding.outcome == :governed("Club", :kept) and finding.all_missing.is_empty()
+  expect finding.elsewhere == [
+    Alternative { start: "League", outcome: waits_for(["member", "abroad"]) },
+    Alternative { start: "Host", outcome: waits_for(["abroad", "member"]) },
+    Alternative { start: "Union", outcome: waits_for(["abroad", "member"]) },
+  ]
+}
+
 test "the other starts are in the shelf's order" {
   finding = fees([book("m"), book("z"), book("k", [to("m")]), book("a"), book("q")])
   expect finding.elsewhere.map(other => other.start) == ["z", "a", "q"]

@@ -1,5 +1,5 @@
 import rulebook { Book, CaseError, CirclePolicy, Referral, Rule, Shelf, decide }
-import ./helpers { book, by_fact, fees, stops, to, to_if, waits_for }
+import ./helpers { ask, book, by_fact, fees, keeps, stops, to, to_if, waits_for }
 
 test "the path has each referral, and the rule that made it" {
   books: List<Book> = [book("a", [to_if("c", "far"), to("b")]), book("b", [to("c")]), book("c")]
@@ -115,6 +115,16 @@ test "one undecided issue doesn't hold up another" {
   findings = decide(Shelf(["fees", "safety"], [book("a", [rule])]), "a", ["fees", "safety"], Map())
   expect findings.map(finding => finding.outcome)
     == [waits_for(["home book"]), :governed("a", :kept)]
+}
+
+test "an issue that's asked about twice has a finding each time" {
+  books: List<Book> = [Book { ..book("Club", [to("League")]), reserves: ["costs"] }, book("League")]
+  findings = ask(books, ["fees", "costs", "fees"], ties: [])
+  expect findings.map(finding => finding.issue) == ["fees", "costs", "fees"]
+  expect findings[0] == findings[2]
+  expect findings[0].outcome == :governed("League", :kept) and findings[0].elsewhere.is_empty()
+  expect findings[1].outcome == :governed("Club", :reserved)
+  expect findings[1].elsewhere == [keeps("League")]
 }
 
 test "a case has to name a book and issues that the shelf knows" {

@@ -1,7 +1,7 @@
-// A book after the start reserves or shields the costs, which follow the fees.
+// A book after the start reserves or shields the costs, or the fees that they follow.
 
-import rulebook { Book, Finding, Referral, Rule }
-import ./helpers { agreement, ask, book, keeps, shielded, shielding, stops, to, to_if }
+import rulebook { Alternative, Book, Finding, Referral, Rule, SetAside }
+import ./helpers { agreement, allowing, ask, book, keeps, shielded, shielding, stops, to, to_if }
 
 const club = book("Club", [to_if("League", "member")])
 
@@ -98,6 +98,24 @@ test "a book that a tied issue only comes to by a final referral isn't read" {
   expect costs.followed == "fees"
 }
 
+test "nor is one that a circle's policy picks" {
+  books: List<Book> = [
+    book("Club", [to("League")], :fall_back_to("Host")),
+    book("League", [to("Club")]),
+    Book { ..book("Host", [to("League")]), reserves: ["costs"] },
+  ]
+
+  expect ask(books, ["costs"])[0] == Finding {
+    issue: "costs",
+    followed: "fees",
+    outcome: :governed("Host", :circle),
+    path: [to_league, Referral { from: "League", to: "Club", rule: 0 }],
+    set_aside: [],
+    all_missing: [],
+    elsewhere: [Alternative { start: "League", outcome: :governed("League", :circle) }],
+  }
+}
+
 test "an issue didn't follow a leader that the same book governs for another reason" {
   facts: List<(Text, List<Text>)> = [("member", ["yes"]), ("choice", []), ("venue", ["home"])]
   expect ask(through(reserving_league), ["costs", "fees"], facts) is [costs, fees]
@@ -127,4 +145,42 @@ test "another book's shield of a tied issue counts from each start that leads th
   costs = ask(books, ["costs"], [("choice", ["Host"])])[0]
   expect costs.outcome == :governed("League", :kept) and costs.followed is none
   expect costs.elsewhere == [keeps("Host")]
+}
+
+test "a book on the way that reserves the leader alone keeps the tied issue too" {
+  books: List<Book> = [
+    book("Club", [to("League")]),
+    Book { ..book("League", [to("Host")]), reserves: ["fees"] },
+    book("Host"),
+  ]
+
+  expect ask(books, ["costs"])[0] == Finding {
+    issue: "costs",
+    followed: "fees",
+    outcome: :governed("League", :reserved),
+    path: [to_league],
+    set_aside: [],
+    all_missing: [],
+    elsewhere: [keeps("Host")],
+  }
+
+  untied = ask(books, ["costs"], ties: [])[0]
+  expect untied.outcome == :governed("Host", :kept) and stops(untied) == ["League", "Host"]
+  expect untied.elsewhere.is_empty()
+}
+
+test "an issue that followed has its leader's reason for setting an agreement aside" {
+  books: List<Book> = [
+    book("Club", [to("League")]),
+    shielding(book("League", [allowing(["Club"])]), "costs"),
+    book("Host"),
+  ]
+
+  tied = ask(books, ["costs"], [("choice", ["Host"])])[0]
+  expect tied.outcome == :governed("League", :kept) and tied.followed == "fees"
+  expect tied.set_aside == [SetAside { book: "League", rule: 0, reason: :not_allowed("Host") }]
+
+  untied = ask(books, ["costs"], [("choice", ["Host"])], ties: [])[0]
+  expect untied.outcome == :governed("League", :kept)
+  expect untied.set_aside == [shielded("League", by: "League")]
 }

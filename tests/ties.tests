@@ -179,3 +179,18 @@ test "a tied issue has its leader's shield" {
   expect costs.outcome == :governed("League", :kept) and costs.followed == "fees"
   expect costs.set_aside == [shielded("Club", by: "Club")]
 }
+
+test "an issue didn't follow a leader that waits for the same facts in another order" {
+  rules: List<Rule> = [
+    Rule { ..agreement, when: [:has("member", "yes")] },
+    Rule { refer_to: :named_by("choice") },
+    to_if("Host", "member"),
+  ]
+
+  findings = ask([shielding(book("Club", rules), "costs"), book("Host")], ["fees", "costs"])
+  expect findings.map(finding => finding.outcome)
+    == [waits_for(["member", "choice"]), waits_for(["choice", "member"])]
+  expect findings.map(finding => finding.all_missing)
+    == [["member", "choice"], ["choice", "member"]]
+  expect findings.all(finding => finding.followed is none and finding.path.is_empty())
+}
