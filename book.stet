@@ -71,13 +71,17 @@ internal data Issue {
 }
 
 // What one book does with one issue.
-pub type Direction =
-  | reserves
-  | keeps
+internal type Direction =
   // Names another book, and gives the position of a rule that certainly sends the issue there.
   | refers(Text, Size)
   // The same, for a final rule.
   | refers_finally(Text, Size)
+  | stops(Stop)
+
+// Why a book sends an issue to no other.
+internal type Stop =
+  | reserves
+  | keeps
   // Names the fact that should have picked one book.
   | several_books(Text)
   | missing_facts(List<Text>)
@@ -127,7 +131,7 @@ fn Book.with_own_shield(self, issue: Issue) -> Issue {
 }
 
 internal fn Book.direction(self, issue: Issue, facts: Facts) -> Direction {
-  claim (result is :reserves) == is_listed(issue, @reserves)
+  claim (result is :stops(:reserves)) == is_listed(issue, @reserves)
 
   // Whatever the missing facts turn out to be, the book does as the result says.
   claim every world: Facts {
@@ -142,7 +146,7 @@ internal fn Book.direction(self, issue: Issue, facts: Facts) -> Direction {
   claim settles(asked_for(result), self, issue, facts)
 
   // It only asks for facts that are missing, and that a rule on this issue reads.
-  claim if result is :missing_facts(missing) {
+  claim if result is :stops(:missing_facts(missing)) {
     missing.size > 0 and every fact in missing {
       not facts.has(fact)
         and any rule in @rules { is_about(rule, issue.name) and mentions(rule, fact) }
@@ -156,7 +160,9 @@ internal fn Book.direction(self, issue: Issue, facts: Facts) -> Direction {
     asked_for(result).has(fact) == needs(self, issue, facts, fact)
   }
 
-  if issue.is_in(@reserves) { return :reserves }
+  claim (result is :stops(:missing_facts(_))) != needs_nothing(self, issue, facts)
+
+  if issue.is_in(@reserves) { return :stops(:reserves) }
 
   here = @with_own_shield(issue)
   certain = @rules.find_where(rule => rule.applies(here, facts) == :yes)
@@ -176,16 +182,16 @@ internal fn Book.direction(self, issue: Issue, facts: Facts) -> Direction {
     missing = missing_from(@rules[..=last], here, facts)
     proof doubt_has_a_cause(@rules[last], here, facts)
     proof rivals_settle(self, issue, facts, last, earlier.size, destination, missing)
-    return :missing_facts(missing)
+    return :stops(:missing_facts(missing))
   }
 
   proof holds_in_every_world(self, issue, facts, earlier.size, destination)
 
-  at = certain else return :keeps
+  at = certain else return :stops(:keeps)
   match destination {
-    :book(name) => if name == @name { :keeps } else { :refers(name, at) }
+    :book(name) => if name == @name { :stops(:keeps) } else { :refers(name, at) }
     :final_book(name) => :refers_finally(name, at)
-    :several_books(fact) => :several_books(fact)
+    :several_books(fact) => :stops(:several_books(fact))
     :nowhere | :unknown => panic("a rule that certainly applies has a destination")
   }
 }

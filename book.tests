@@ -15,17 +15,18 @@ test "the first rule that applies decides" {
 }
 
 test "a book keeps an issue that no rule refers" {
-  expect direction([], []) == :keeps
-  expect direction([abroad, for_members], [("venue", ["home"]), ("member of", [])]) == :keeps
+  expect direction([], []) == :stops(:keeps)
+  expect direction([abroad, for_members], [("venue", ["home"]), ("member of", [])])
+    == :stops(:keeps)
 }
 
 test "a rule that points to its own book keeps the issue, and hides the later rules" {
-  expect direction([by_fact, abroad], [("home book", ["club"])]) == :keeps
+  expect direction([by_fact, abroad], [("home book", ["club"])]) == :stops(:keeps)
 }
 
 test "a rule only covers the issues in its scope" {
-  expect direction([Rule { ..abroad, issues: :only(["safety"]) }], []) == :keeps
-  expect direction([Rule { ..abroad, issues: :all_but(["fees"]) }], []) == :keeps
+  expect direction([Rule { ..abroad, issues: :only(["safety"]) }], []) == :stops(:keeps)
+  expect direction([Rule { ..abroad, issues: :all_but(["fees"]) }], []) == :stops(:keeps)
 
   scope: Scope = each(:only(["fees"]), :all_but(["safety"]))
   expect direction([Rule { ..abroad, issues: scope }], [("venue", ["away"])]) == :refers("host", 0)
@@ -34,25 +35,27 @@ test "a rule only covers the issues in its scope" {
 test "a fact that a rule takes its book from has to name one book" {
   expect direction([by_fact], [("home book", ["host"])]) == :refers("host", 0)
   expect direction([by_fact], [("home book", ["host", "host"])]) == :refers("host", 0)
-  expect direction([by_fact], [("home book", ["host", "league"])]) == :several_books("home book")
+  expect direction([by_fact], [("home book", ["host", "league"])])
+    == :stops(:several_books("home book"))
 }
 
 test "knowing that a fact names no book isn't the same as not knowing" {
   rules: List<Rule> = [by_fact, abroad]
   expect direction(rules, [("home book", []), ("venue", ["away"])]) == :refers("host", 1)
-  expect direction(rules, [("venue", ["away"])]) == :missing_facts(["home book"])
+  expect direction(rules, [("venue", ["away"])]) == :stops(:missing_facts(["home book"]))
 }
 
 test "a reserved issue stays, and needs no facts" {
   book = Book { name: "club", on_circle: :keep, rules: [by_fact, abroad], reserves: ["safety"] }
 
-  expect book.direction(book.raise("safety"), Map.of_pairs([("home book", ["host"])])) == :reserves
-  expect book.direction(book.raise("safety"), Map()) == :reserves
+  expect book.direction(book.raise("safety"), Map.of_pairs([("home book", ["host"])]))
+    == :stops(:reserves)
+  expect book.direction(book.raise("safety"), Map()) == :stops(:reserves)
 }
 
 test "each missing fact is reported once, in the order of the rules" {
   expect direction([abroad, by_fact, for_members, abroad], [])
-    == :missing_facts(["venue", "home book", "member of"])
+    == :stops(:missing_facts(["venue", "home book", "member of"]))
 }
 
 test "a fact isn't asked for if its rule is ruled out, or comes too late" {
@@ -62,12 +65,12 @@ test "a fact isn't asked for if its rule is ruled out, or comes too late" {
 
 test "a fact isn't asked for if the issue goes to the same book either way" {
   expect direction([abroad, by_fact], [("home book", ["host"])]) == :refers("host", 1)
-  expect direction([Rule { ..abroad, refer_to: :book("club") }], []) == :keeps
+  expect direction([Rule { ..abroad, refer_to: :book("club") }], []) == :stops(:keeps)
   expect direction([for_members, abroad, by_fact], [("home book", ["host"])])
-    == :missing_facts(["member of"])
+    == :stops(:missing_facts(["member of"]))
 }
 
 test "but it is if its rule could hide one that leads elsewhere" {
   expect direction([abroad, for_members, by_fact], [("home book", ["host"])])
-    == :missing_facts(["venue", "member of"])
+    == :stops(:missing_facts(["venue", "member of"]))
 }

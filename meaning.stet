@@ -44,7 +44,7 @@ internal spec fn is_listed(issue: Issue, issues: [Text]) -> Bool {
 // Whether the book does in this world what the direction says. Asking for facts says nothing.
 spec fn is_true_of(direction: Direction, book: Book, issue: Issue, world: Facts) -> Bool {
   match direction {
-    :reserves | :keeps => sends(book, issue, world, book.name)
+    :stops(:reserves | :keeps) => sends(book, issue, world, book.name)
     :refers(to, at) | :refers_finally(to, at) => {
       to != book.name
         and sends(book, issue, world, to)
@@ -53,8 +53,8 @@ spec fn is_true_of(direction: Direction, book: Book, issue: Issue, world: Facts)
         and fires(book.rules[at], seen_by(book, issue), world)
         and names_only(book.rules[at].refer_to, world, to)
     }
-    :several_books(fact) => is_torn(book, issue, world, fact)
-    :missing_facts(_) => true
+    :stops(:several_books(fact)) => is_torn(book, issue, world, fact)
+    :stops(:missing_facts(_)) => true
   }
 }
 

@@ -74,7 +74,7 @@ internal fn missing_facts(
     spec was_unseen = unseen
 
     direction = book.direction(issue, facts)
-    if direction is :missing_facts(needed) { add_in_order(edit missing, needed) }
+    if direction is :stops(:missing_facts(needed)) { add_in_order(edit missing, needed) }
     spec asked = asked_for(direction)
     prove if is_its_trail
         and trail.outcome is :missing_facts(stopped)

@@ -3,9 +3,9 @@
 part proofs/referrals
 
 import ./book {
-  Book, Facts, Issue, Rule, always_sends, asked_for, choice_of, completes, has_one_way, is_about,
-  is_cited, is_final_rule, is_listed, is_torn, may_refer, mentions, needs, needs_nothing, sends,
-  sends_finally, settles,
+  Book, Facts, Issue, Rule, Stop, always_sends, asked_for, choice_of, completes, has_one_way,
+  is_about, is_cited, is_final_rule, is_listed, is_torn, may_refer, mentions, needs, needs_nothing,
+  sends, sends_finally, settles,
 }
 import ./shelf { Shelf }
 
@@ -51,9 +51,6 @@ internal fn Trail.read_count(self) -> Int {
   }
 }
 
-// What happens to a path when it reaches a book for the first time.
-internal type Step = refers(Text, Size) | refers_finally(Text, Size) | stops(Outcome)
-
 internal fn follow(shelf: Shelf, start: Book, issue: Issue, facts: Facts) -> Trail {
   proved require shelf.entry(start.name) == start
 
@@ -81,7 +78,7 @@ internal fn follow(shelf: Shelf, start: Book, issue: Issue, facts: Facts) -> Tra
 
     proof pigeonhole(path, referral => referral.from, shelf.names())
     book = shelf.book(at) else return Trail { path, outcome: :unknown_book(at) }
-    match step_from(book, issue, facts) {
+    match book.direction(issue, facts) {
       :refers(to, rule) => {
         // A fixed target was checked with the shelf, so only a fact can name an unknown book.
         proof stays_on_shelf(shelf, book, rule, issue, facts, to)
@@ -95,10 +92,10 @@ internal fn follow(shelf: Shelf, start: Book, issue: Issue, facts: Facts) -> Tra
         if not left.has(to) { return Trail { path, outcome: final_outcome(shelf, to) } }
         return Trail { path, outcome: circle_outcome(start, path[0].to, to) }
       }
-      :stops(outcome) => {
+      :stops(stop) => {
         // This keeps the search short for an importer, which has no saved proofs.
-        proof stops_rightly(outcome, path, shelf, start, book, issue, facts)
-        return Trail { path, outcome }
+        proof stops_rightly(stop, path, shelf, start, book, issue, facts)
+        return Trail { path, outcome: stop_outcome(book, stop) }
       }
     }
   }
@@ -106,16 +103,13 @@ internal fn follow(shelf: Shelf, start: Book, issue: Issue, facts: Facts) -> Tra
   Trail { path, outcome: circle_outcome(start, path[0].to, at) }
 }
 
-internal fn step_from(book: Book, issue: Issue, facts: Facts) -> Step {
-  claim (result is :stops(:missing_facts(_))) != needs_nothing(book, issue, facts)
-
-  match book.direction(issue, facts) {
-    :refers(to, rule) => :refers(to, rule)
-    :refers_finally(to, rule) => :refers_finally(to, rule)
-    :reserves => :stops(:governed(book.name, :reserved))
-    :keeps => :stops(:governed(book.name, :kept))
-    :missing_facts(missing) => :stops(:missing_facts(Frozen.of(missing)))
-    :several_books(fact) => :stops(:several_books(fact))
+// Returns the outcome of a path that this book stops.
+internal fn stop_outcome(book: Book, take stop: Stop) -> Outcome {
+  match take stop {
+    :reserves => :governed(book.name, :reserved)
+    :keeps => :governed(book.name, :kept)
+    :missing_facts(missing) => :missing_facts(Frozen.of(missing))
+    :several_books(fact) => :several_books(fact)
   }
 }
 
@@ -235,7 +229,7 @@ internal spec fn takes_steps(
     } else if ends_finally(trail.path, shelf) {
       trail.outcome == final_outcome(shelf, end)
     } else if shelf.entry(end) is some(last) {
-      step_from(last, issue, known) == :stops(trail.outcome)
+      last.direction(issue, known) is :stops(stop) and trail.outcome == stop_outcome(last, stop)
     } else {
       trail.outcome == :unknown_book(end)
     }
@@ -243,7 +237,7 @@ internal spec fn takes_steps(
 
 spec fn is_step(referral: Referral, shelf: Shelf, issue: Issue, known: Facts) -> Bool {
   shelf.entry(referral.from) is some(book)
-    and step_from(book, issue, known)
+    and book.direction(issue, known)
       == if is_final(referral, shelf) {
         :refers_finally(referral.to, referral.rule)
       } else {

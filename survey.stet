@@ -7,7 +7,7 @@ part proofs/survey
 import ./book { Book, Facts, Issue }
 import ./referrals {
   Outcome, Referral, Trail, circle_outcome, end_of, ends_finally, final_outcome, follow, has_left,
-  is_final, is_path, step_from, takes_steps,
+  is_final, is_path, stop_outcome, takes_steps,
 }
 import ./shelf { Shelf }
 
@@ -54,16 +54,20 @@ internal fn Survey.new(shelf: Shelf, issue: Issue, facts: Facts) -> Survey {
     }
 
     book = shelf.book(name) else panic("the shelf has a book for each of its names")
-    match step_from(book, issue, facts) {
+    match book.direction(issue, facts) {
       :refers(to, _) => next[name] = to
       :refers_finally(to, _) => {
         finals[name] = to
         stops[name] = final_outcome(shelf, to)
       }
-      :stops(outcome) if outcome is :missing_facts(_) => {
-        stops[name] = waits.get_or_insert(outcome, outcome)
+      :stops(stop) => {
+        outcome = stop_outcome(book, stop)
+        stops[name] = if outcome is :missing_facts(_) {
+          waits.get_or_insert(outcome, outcome)
+        } else {
+          outcome
+        }
       }
-      :stops(outcome) => stops[name] = outcome
     }
   }
 

@@ -186,7 +186,7 @@ proof fn holds_in_every_world(
 }
 
 internal spec fn asked_for(direction: Direction) -> [Text] {
-  if direction is :missing_facts(missing) { missing } else { [] }
+  if direction is :stops(:missing_facts(missing)) { missing } else { [] }
 }
 
 // Whether the book can only keep the issue, make a final referral, or send it to a target.

@@ -9,7 +9,7 @@ proof fn stays_on_shelf(shelf: Shelf, book: Book, rule: Int, issue: Issue, known
 }
 
 proof fn stops_rightly(
-  outcome: Outcome,
+  stop: Stop,
   path: [Referral],
   shelf: Shelf,
   start: Book,
@@ -19,7 +19,9 @@ proof fn stops_rightly(
 ) {
   require book.name == end_of(path, start.name), shelf.entry(book.name) == book
   require not has_left(path, book.name), not ends_finally(path, shelf)
-  require step_from(book, issue, known) == :stops(outcome)
+  require book.direction(issue, known) == :stops(stop)
+
+  spec outcome = stop_outcome(book, stop)
 
   claim is_ending(outcome, path, shelf, start, issue, known)
   claim if is_clear_case(shelf, issue.name, known) { outcome is :governed(_, _) }

@@ -14,12 +14,14 @@ spec fn has_step(
 ) -> Bool {
   book =
     shelf.book(name) else return not next.has(name) and not finals.has(name) and not stops.has(name)
-  match step_from(book, issue, known) {
+  match book.direction(issue, known) {
     :refers(to, _) => next.get(name) == to and not finals.has(name) and not stops.has(name)
     :refers_finally(to, _) => {
       finals.get(name) == to and stops.get(name) == final_outcome(shelf, to) and not next.has(name)
     }
-    :stops(outcome) => stops.get(name) == outcome and not next.has(name) and not finals.has(name)
+    :stops(stop) => {
+      stops.get(name) == stop_outcome(book, stop) and not next.has(name) and not finals.has(name)
+    }
   }
 }
 
