@@ -99,8 +99,11 @@ pub type Objection =
 // Whether a rule applies, as far as the known facts can tell.
 type Truth = yes | no | unknown
 
-// What a rule's target comes to in one case. Two rules are alike if they have the same one.
-type Destination = book(Text) | final_book(Text) | several_books(Text) | nowhere | unknown
+// What a rule's target comes to in one case.
+type Destination = book(Text) | several_books(Text) | nowhere | unknown
+
+// What a rule does if it applies. Two rules of a book are alike if they have the same effect.
+data Effect { destination: Destination, is_final: Bool }
 
 // Whether a book's list of reservations or shields covers the issue.
 fn Issue.is_in(self, issues: [Text]) -> Bool {
@@ -166,31 +169,31 @@ internal fn Book.direction(self, issue: Issue, facts: Facts) -> Direction {
 
   here = @with_own_shield(issue)
   certain = @rules.find_where(rule => rule.applies(here, facts) == :yes)
-  destination: Destination = match certain {
-    some(at) => @destination(@rules[at], facts)
-    none => :book(@name)
+  effect = match certain {
+    some(at) => @effect_of(@rules[at], facts)
+    none => Effect { destination: :book(@name), is_final: false }
   }
 
   // An earlier rule that may apply only matters if it, or one after it, leads somewhere else.
   earlier = @rules[..(certain else @rules.size)]
   last_rival = earlier.find_last_where(rule => {
-    rule.applies(here, facts) == :unknown and @destination(rule, facts) != destination
+    rule.applies(here, facts) == :unknown and @effect_of(rule, facts) != effect
   })
 
-  proof rivals_are_in_doubt(self, issue, facts, earlier.size, destination)
+  proof rivals_are_in_doubt(self, issue, facts, earlier.size, effect)
   if last_rival is some(last) {
     missing = missing_from(@rules[..=last], here, facts)
     proof doubt_has_a_cause(@rules[last], here, facts)
-    proof rivals_settle(self, issue, facts, last, earlier.size, destination, missing)
+    proof rivals_settle(self, issue, facts, last, earlier.size, effect, missing)
     return :stops(:missing_facts(missing))
   }
 
-  proof holds_in_every_world(self, issue, facts, earlier.size, destination)
+  proof holds_in_every_world(self, issue, facts, earlier.size, effect)
 
   at = certain else return :stops(:keeps)
-  match destination {
+  match effect.destination {
+    :book(name) if effect.is_final => :refers_finally(name, at)
     :book(name) => if name == @name { :stops(:keeps) } else { :refers(name, at) }
-    :final_book(name) => :refers_finally(name, at)
     :several_books(fact) => :stops(:several_books(fact))
     :nowhere | :unknown => panic("a rule that certainly applies has a destination")
   }
@@ -220,7 +223,7 @@ internal fn Book.possible_targets(self, issue: Issue, facts: Facts) -> List<Text
       match rule.refer_to.destination(facts) {
         :book(name) => targets.push(name)
         :unknown => return none
-        :final_book(_) | :several_books(_) | :nowhere => {}
+        :several_books(_) | :nowhere => {}
       }
     }
 
@@ -272,10 +275,10 @@ internal fn Book.set_aside(self, start: Str, issue: Issue, facts: Facts) -> List
 }
 
 // A rule that points to its own book keeps the issue, whether or not it's final.
-fn Book.destination(self, rule: Rule, facts: Facts) -> Destination {
+fn Book.effect_of(self, rule: Rule, facts: Facts) -> Effect {
   destination = rule.refer_to.destination(facts)
-  if rule.ends_path() and destination is :book(name) and name != @name { return :final_book(name) }
-  destination
+  is_final = rule.ends_path() and destination is :book(name) and name != @name
+  Effect { destination, is_final }
 }
 
 // Returns the facts that leave these rules in doubt, each once.
@@ -326,7 +329,7 @@ fn Rule.would_apply(self, issue: Str, facts: Facts) -> Truth {
   match @refer_to.destination(facts) {
     :nowhere => :no
     :unknown => :unknown
-    :book(_) | :final_book(_) | :several_books(_) => {
+    :book(_) | :several_books(_) => {
       if @when.all(condition => condition.truth(facts) == :yes) { :yes } else { :unknown }
     }
   }

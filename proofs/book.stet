@@ -7,14 +7,15 @@ spec fn is_held_up_by(rule: Rule, issue: Issue, known: Facts, fact: Str) -> Bool
   rule.applies(issue, known) == :unknown and mentions(rule, fact) and not known.has(fact)
 }
 
-spec fn goes_to(destination: Destination, book: Book, issue: Issue, world: Facts) -> Bool {
+spec fn has_effect(effect: Effect, book: Book, issue: Issue, world: Facts) -> Bool {
   every to: Text {
-    sends(book, issue, world, to) == (destination is :book(name) | :final_book(name) and name == to)
-      and sends_finally(book, issue, world, to) == (destination is :final_book(name) and name == to)
+    is_named = effect.destination is :book(name) and name == to
+    sends(book, issue, world, to) == is_named
+      and sends_finally(book, issue, world, to) == (is_named and effect.is_final)
   }
 }
 
-// From `from` on, every rule that may apply leads to the destination, up to the first one that
+// From `from` on, every rule that may apply has this effect, up to the first one that
 // certainly applies. That one is at `certain`, which is past the end if there's none.
 spec fn has_no_rival(
   book: Book,
@@ -22,20 +23,20 @@ spec fn has_no_rival(
   known: Facts,
   from: Int,
   certain: Int,
-  destination: Destination,
+  effect: Effect,
 ) -> Bool {
   0 <= from <= certain <= book.rules.size
     and not is_listed(issue, book.reserves)
     and (every at in 0..certain { book.rules[at].applies(seen_by(book, issue), known) != :yes })
     and (every at in from..certain {
       book.rules[at].applies(seen_by(book, issue), known) == :no
-        or book.destination(book.rules[at], known) == destination
+        or book.effect_of(book.rules[at], known) == effect
     })
     and if certain < book.rules.size {
       book.rules[certain].applies(seen_by(book, issue), known) == :yes
-        and book.destination(book.rules[certain], known) == destination
+        and book.effect_of(book.rules[certain], known) == effect
     } else {
-      destination is :book(name) and name == book.name
+      effect.destination is :book(name) and name == book.name and not effect.is_final
     }
 }
 
@@ -46,28 +47,21 @@ proof fn doubt_has_a_cause(rule: Rule, issue: Issue, known: Facts) {
   claim any fact: Text { is_held_up_by(rule, issue, known, fact) }
 }
 
-proof fn rivals_are_in_doubt(
-  book: Book,
-  issue: Issue,
-  known: Facts,
-  certain: Int,
-  destination: Destination,
-) {
-  require has_no_rival(book, issue, known, certain, certain, destination)
+proof fn rivals_are_in_doubt(book: Book, issue: Issue, known: Facts, certain: Int, effect: Effect) {
+  require has_no_rival(book, issue, known, certain, certain, effect)
 
   claim first_certain(book, issue, known) == certain
   claim every at in 0..book.rules.size {
     is_rival(at, book, issue, known)
       == (at < certain
         and book.rules[at].applies(seen_by(book, issue), known) == :unknown
-        and book.destination(book.rules[at], known) != destination)
+        and book.effect_of(book.rules[at], known) != effect)
   }
 
   if certain < book.rules.size {
     prove every rule in book.rules {
       if rule.applies(seen_by(book, issue), known) != :no {
-        are_alike(rule, book.rules[certain], book, known)
-          == (book.destination(rule, known) == destination)
+        are_alike(rule, book.rules[certain], book, known) == (book.effect_of(rule, known) == effect)
       }
     } by {
       alike_rules_meet(rule, book.rules[certain], book, known)
@@ -79,7 +73,7 @@ proof fn alike_rules_meet(one: Rule, other: Rule, book: Book, known: Facts) {
   require one.refer_to.destination(known) != :nowhere, names_any(other.refer_to, known)
 
   claim are_alike(one, other, book, known)
-    == (book.destination(one, known) == book.destination(other, known))
+    == (book.effect_of(one, known) == book.effect_of(other, known))
 
   if one.refer_to.destination(known) is :book(name) { prove names_only(one.refer_to, known, name) }
 }
@@ -90,13 +84,13 @@ proof fn no_rival_wins(
   known: Facts,
   from: Int,
   certain: Int,
-  destination: Destination,
+  effect: Effect,
   world: Facts,
 ) {
-  require completes(world, known), has_no_rival(book, issue, known, from, certain, destination)
+  require completes(world, known), has_no_rival(book, issue, known, from, certain, effect)
   require every at in 0..from { not fires(book.rules[at], seen_by(book, issue), world) }
 
-  claim goes_to(destination, book, issue, world)
+  claim has_effect(effect, book, issue, world)
 }
 
 proof fn same_rule(
@@ -127,10 +121,10 @@ proof fn rivals_settle(
   known: Facts,
   last: Int,
   certain: Int,
-  destination: Destination,
+  effect: Effect,
   asked: [Text],
 ) {
-  require has_no_rival(book, issue, known, last + 1, certain, destination)
+  require has_no_rival(book, issue, known, last + 1, certain, effect)
   require every at in 0..last + 1 {
     every fact: Text {
       if is_held_up_by(book.rules[at], seen_by(book, issue), known, fact) { asked.has(fact) }
@@ -159,8 +153,8 @@ proof fn rivals_settle(
     // The doubtful rules do the same in both worlds. If none of them fires, no later one is a
     // rival.
     if every at in 0..last + 1 { not fires(book.rules[at], seen_by(book, issue), one) } {
-      no_rival_wins(book, issue, known, last + 1, certain, destination, one)
-      no_rival_wins(book, issue, known, last + 1, certain, destination, other)
+      no_rival_wins(book, issue, known, last + 1, certain, effect, one)
+      no_rival_wins(book, issue, known, last + 1, certain, effect, other)
     }
   }
 }
@@ -170,12 +164,12 @@ proof fn holds_in_every_world(
   issue: Issue,
   known: Facts,
   certain: Int,
-  destination: Destination,
+  effect: Effect,
 ) {
-  require has_no_rival(book, issue, known, 0, certain, destination)
+  require has_no_rival(book, issue, known, 0, certain, effect)
 
   claim every world: Facts {
-    if completes(world, known) { goes_to(destination, book, issue, world) }
+    if completes(world, known) { has_effect(effect, book, issue, world) }
   }
 
   claim every world: Facts {
@@ -207,7 +201,7 @@ spec fn lists_targets(targets: [Text], rules: [Rule], issue: Issue, known: Facts
       or match rule.refer_to.destination(known) {
         :book(name) => targets.has(name)
         :several_books(_) => true
-        :final_book(_) | :nowhere | :unknown => false
+        :nowhere | :unknown => false
       }
   }
 }
