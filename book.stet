@@ -65,9 +65,17 @@ internal data Issue {
   name: Str,
   // The tied issue, if there is one. A book's reservation or shield of either issue counts.
   follower: Str? = none,
-  // A book is given an issue that has the starting book's shield, and its rules are given one that
-  // has its own too.
-  is_shielded: Bool,
+  // The starting book's shield holds at every book, so it travels with the issue.
+  is_shielded_by_start: Bool,
+}
+
+// All that one book's rules need to know of an issue. A tied issue's own name isn't here, since
+// it only counts in the book's reservations and shields, which are looked at before its rules.
+data Reading {
+  // The issue that a rule's scope has to cover. For a tied issue, that's its leader.
+  topic: Str,
+  // Whether this book or the starting book shields the issue.
+  skips_agreements: Bool,
 }
 
 // What one book does with one issue.
@@ -116,7 +124,7 @@ fn Issue.is_in(self, issues: [Text]) -> Bool {
 internal fn Book.raise(self, issue: Str) -> Issue {
   claim result == raised_at(self, issue)
 
-  Issue { name: issue, is_shielded: @shields.has(issue) }
+  Issue { name: issue, is_shielded_by_start: @shields.has(issue) }
 }
 
 // The same, for an issue that may have a leader.
@@ -124,13 +132,16 @@ internal fn Book.raise_tied(self, issue: Str, leader: Str?) -> Issue {
   claim result == tied_at(self, issue, leader)
 
   name = leader else return @raise(issue)
-  Issue { name, follower: issue, is_shielded: @shields.has(issue) or @shields.has(name) }
+  Issue { name, follower: issue, is_shielded_by_start: @shields.has(issue) or @shields.has(name) }
 }
 
-fn Book.with_own_shield(self, issue: Issue) -> Issue {
+fn Book.reading_of(self, issue: Issue) -> Reading {
   claim result == seen_by(self, issue)
 
-  Issue { name: issue.name, is_shielded: issue.is_shielded or issue.is_in(@shields) }
+  Reading {
+    topic: issue.name,
+    skips_agreements: issue.is_shielded_by_start or issue.is_in(@shields),
+  }
 }
 
 internal fn Book.direction(self, issue: Issue, facts: Facts) -> Direction {
@@ -167,8 +178,8 @@ internal fn Book.direction(self, issue: Issue, facts: Facts) -> Direction {
 
   if issue.is_in(@reserves) { return :stops(:reserves) }
 
-  here = @with_own_shield(issue)
-  certain = @rules.find_where(rule => rule.applies(here, facts) == :yes)
+  reading = @reading_of(issue)
+  certain = @rules.find_where(rule => rule.applies(reading, facts) == :yes)
   effect = match certain {
     some(at) => @effect_of(@rules[at], facts)
     none => Effect { destination: :book(@name), is_final: false }
@@ -177,13 +188,13 @@ internal fn Book.direction(self, issue: Issue, facts: Facts) -> Direction {
   // An earlier rule that may apply only matters if it, or one after it, leads somewhere else.
   earlier = @rules[..(certain else @rules.size)]
   last_rival = earlier.find_last_where(rule => {
-    rule.applies(here, facts) == :unknown and @effect_of(rule, facts) != effect
+    rule.applies(reading, facts) == :unknown and @effect_of(rule, facts) != effect
   })
 
   proof rivals_are_in_doubt(self, issue, facts, earlier.size, effect)
   if last_rival is some(last) {
-    missing = missing_from(@rules[..=last], here, facts)
-    proof doubt_has_a_cause(@rules[last], here, facts)
+    missing = missing_from(@rules[..=last], reading, facts)
+    proof doubt_has_a_cause(@rules[last], reading, facts)
     proof rivals_settle(self, issue, facts, last, earlier.size, effect, missing)
     return :stops(:missing_facts(missing))
   }
@@ -211,13 +222,13 @@ internal fn Book.possible_targets(self, issue: Issue, facts: Facts) -> List<Text
   var targets = List<Text>()
   if issue.is_in(@reserves) { return targets }
 
-  here = @with_own_shield(issue)
+  reading = @reading_of(issue)
   for at, rule in @rules {
-    invariant lists_targets(targets, @rules[..at], here, facts)
+    invariant lists_targets(targets, @rules[..at], reading, facts)
     invariant at <= first_certain(self, issue, facts)
     invariant every to in targets { may_refer(self, issue, facts, to) }
 
-    truth = rule.applies(here, facts)
+    truth = rule.applies(reading, facts)
     if truth == :no { continue }
     if not rule.ends_path() {
       match rule.refer_to.destination(facts) {
@@ -249,7 +260,7 @@ internal fn Book.set_aside(self, start: Str, issue: Issue, facts: Facts) -> List
   var entries = List<SetAside>()
   if issue.is_in(@reserves) or not @rules.any(rule => rule.is_agreement()) { return entries }
 
-  here = @with_own_shield(issue)
+  reading = @reading_of(issue)
   for at, rule in @rules {
     invariant at <= first_certain(self, issue, facts)
     invariant every entry: SetAside {
@@ -259,9 +270,9 @@ internal fn Book.set_aside(self, start: Str, issue: Issue, facts: Facts) -> List
     invariant every entry in entries { entry.rule < at }
     invariant every i in 1..entries.size { entries[i - 1].rule < entries[i].rule }
 
-    if rule.would_apply(issue.name, facts) != :yes { continue }
-    reason: Objection = if rule.is_shielded(here) {
-      :shielded(if issue.is_shielded { start } else { @name })
+    if rule.would_apply(reading.topic, facts) != :yes { continue }
+    reason: Objection = if rule.is_shielded(reading) {
+      :shielded(if issue.is_shielded_by_start { start } else { @name })
     } else if rule.refer_to.refused_choice(facts) is some(choice) {
       :not_allowed(choice)
     } else {
@@ -282,19 +293,19 @@ fn Book.effect_of(self, rule: Rule, facts: Facts) -> Effect {
 }
 
 // Returns the facts that leave these rules in doubt, each once.
-fn missing_from(rules: [Rule], issue: Issue, facts: Facts) -> List<Text> {
+fn missing_from(rules: [Rule], reading: Reading, facts: Facts) -> List<Text> {
   claim result.all_distinct(fact => fact)
   claim every fact: Text {
-    result.has(fact) == any rule in rules { is_held_up_by(rule, issue, facts, fact) }
+    result.has(fact) == any rule in rules { is_held_up_by(rule, reading, facts, fact) }
   }
 
   var missing = Set<Text>()
   for at, rule in rules {
     invariant every fact: Text {
-      missing.has(fact) == any done in rules[..at] { is_held_up_by(done, issue, facts, fact) }
+      missing.has(fact) == any done in rules[..at] { is_held_up_by(done, reading, facts, fact) }
     }
 
-    if rule.applies(issue, facts) == :unknown { missing.extend(rule.missing_facts(facts)) }
+    if rule.applies(reading, facts) == :unknown { missing.extend(rule.missing_facts(facts)) }
   }
 
   missing.keys()
@@ -310,12 +321,12 @@ fn Rule.missing_facts(self, facts: Facts) -> List<Text> {
   mentioned.filter(fact => not facts.has(fact))
 }
 
-fn Rule.applies(self, issue: Issue, facts: Facts) -> Truth {
-  claim (result == :yes) == is_certain(self, issue, facts)
-  claim (result == :no) == is_ruled_out(self, issue, facts)
+fn Rule.applies(self, reading: Reading, facts: Facts) -> Truth {
+  claim (result == :yes) == is_certain(self, reading, facts)
+  claim (result == :no) == is_ruled_out(self, reading, facts)
 
-  if @is_shielded(issue) or @refer_to.refused_choice(facts) is not none { return :no }
-  @would_apply(issue.name, facts)
+  if @is_shielded(reading) or @refer_to.refused_choice(facts) is not none { return :no }
+  @would_apply(reading.topic, facts)
 }
 
 // Whether the rule applies, leaving aside any shield and its list.
@@ -337,7 +348,7 @@ fn Rule.would_apply(self, issue: Str, facts: Facts) -> Truth {
 
 fn Rule.is_agreement(self) -> Bool { @refer_to is :agreed(_) | :agreed_among(_, _) }
 
-fn Rule.is_shielded(self, issue: Issue) -> Bool { issue.is_shielded and @is_agreement() }
+fn Rule.is_shielded(self, reading: Reading) -> Bool { reading.skips_agreements and @is_agreement() }
 
 fn Rule.ends_path(self) -> Bool { @is_final or @is_agreement() }
 

@@ -15,7 +15,7 @@ internal spec fn completes(world: Facts, known: Facts) -> Bool {
 
 // The starting book's shield holds at every book.
 internal spec fn raised_at(start: Book, name: Str) -> Issue {
-  Issue { name, is_shielded: any each in start.shields { each == name } }
+  Issue { name, is_shielded_by_start: any each in start.shields { each == name } }
 }
 
 // A tied issue goes by the rules for its leader, and the starting book's shield of either holds.
@@ -24,7 +24,7 @@ internal spec fn tied_at(start: Book, name: Str, leader: Str?) -> Issue {
     Issue {
       name: led_by,
       follower: name,
-      is_shielded: any each in start.shields { each == name or each == led_by },
+      is_shielded_by_start: any each in start.shields { each == name or each == led_by },
     }
   } else {
     raised_at(start, name)
@@ -32,8 +32,11 @@ internal spec fn tied_at(start: Book, name: Str, leader: Str?) -> Issue {
 }
 
 // Any other book's shield holds only for its own rules.
-internal spec fn seen_by(book: Book, issue: Issue) -> Issue {
-  Issue { name: issue.name, is_shielded: issue.is_shielded or is_listed(issue, book.shields) }
+spec fn seen_by(book: Book, issue: Issue) -> Reading {
+  Reading {
+    topic: issue.name,
+    skips_agreements: issue.is_shielded_by_start or is_listed(issue, book.shields),
+  }
 }
 
 // A book reserves or shields a tied issue if it lists the issue itself, or its leader.
@@ -110,12 +113,12 @@ internal spec fn is_cited(at: Int, book: Book, issue: Issue, known: Facts, to: S
     }
 }
 
-spec fn fires(rule: Rule, issue: Issue, world: Facts) -> Bool {
-  would_fire(rule, issue.name, world) and not is_passed_over(rule, issue, world)
+spec fn fires(rule: Rule, reading: Reading, world: Facts) -> Bool {
+  would_fire(rule, reading.topic, world) and not is_passed_over(rule, reading, world)
 }
 
-spec fn is_passed_over(rule: Rule, issue: Issue, world: Facts) -> Bool {
-  is_an_agreement(rule) and (issue.is_shielded or is_disallowed(rule.refer_to, world))
+spec fn is_passed_over(rule: Rule, reading: Reading, world: Facts) -> Bool {
+  is_an_agreement(rule) and (reading.skips_agreements or is_disallowed(rule.refer_to, world))
 }
 
 // Whether the rule applies, or would if it weren't for a shield or its list.
@@ -211,8 +214,8 @@ internal spec fn are_twins(book: Book, twin: Book) -> Bool {
 // on the known facts.
 
 // Whether the rule applies, and reads no missing fact.
-spec fn is_certain(rule: Rule, issue: Issue, known: Facts) -> Bool {
-  fires(rule, issue, known) and reads_known_facts(rule, known)
+spec fn is_certain(rule: Rule, reading: Reading, known: Facts) -> Bool {
+  fires(rule, reading, known) and reads_known_facts(rule, known)
 }
 
 spec fn reads_known_facts(rule: Rule, known: Facts) -> Bool {
@@ -222,14 +225,14 @@ spec fn reads_known_facts(rule: Rule, known: Facts) -> Bool {
 }
 
 // Whether the rule's scope, a shield or a known fact keeps it from applying.
-spec fn is_ruled_out(rule: Rule, issue: Issue, known: Facts) -> Bool {
+spec fn is_ruled_out(rule: Rule, reading: Reading, known: Facts) -> Bool {
   has_no_target = choice_of(rule.refer_to) is some(fact)
     and known.has(fact)
     and not names_any(rule.refer_to, known)
 
   has_no_target
-    or is_passed_over(rule, issue, known)
-    or not is_about(rule, issue.name)
+    or is_passed_over(rule, reading, known)
+    or not is_about(rule, reading.topic)
     or any condition in rule.when {
       not is_met(condition, known) and match condition {
         :has(tested, _) | :lacks(tested, _) => known.has(tested)
@@ -322,14 +325,14 @@ internal spec fn sets_aside(
     and reads_known_facts(rule, known)
     and match entry.reason {
       :shielded(shield) => {
-        if issue.is_shielded {
+        if issue.is_shielded_by_start {
           shield == start
         } else {
           is_listed(issue, book.shields) and shield == book.name
         }
       }
       :not_allowed(choice) => {
-        not seen_by(book, issue).is_shielded
+        not seen_by(book, issue).skips_agreements
           and is_disallowed(rule.refer_to, known)
           and names_only(rule.refer_to, known, choice)
       }

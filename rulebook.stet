@@ -375,10 +375,10 @@ fn alternatives(
           and is_alternative(shown, start, found))
     }
 
-    invariant every is_shielded, survey in surveys {
+    invariant every is_shielded_by_start, survey in surveys {
       every first: Book {
         if shelf.book(first.name) == first
-            and tied_at(first, issue, leader).is_shielded == is_shielded {
+            and tied_at(first, issue, leader).is_shielded_by_start == is_shielded_by_start {
           survey.outcome(first)
             == follow(shelf, first, tied_at(first, issue, leader), facts).outcome
         }
@@ -391,7 +391,7 @@ fn alternatives(
     other = shelf.book(name) else panic("the shelf has a book for each of its names")
     raised = other.raise_tied(issue, leader)
     outcome = surveys
-      .get_or_insert_by(raised.is_shielded, () => Survey(shelf, raised, facts))
+      .get_or_insert_by(raised.is_shielded_by_start, () => Survey(shelf, raised, facts))
       .outcome(other)
 
     // Two undecided outcomes may still come apart once the facts are known.

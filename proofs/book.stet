@@ -3,8 +3,8 @@
 
 part of book
 
-spec fn is_held_up_by(rule: Rule, issue: Issue, known: Facts, fact: Str) -> Bool {
-  rule.applies(issue, known) == :unknown and mentions(rule, fact) and not known.has(fact)
+spec fn is_held_up_by(rule: Rule, reading: Reading, known: Facts, fact: Str) -> Bool {
+  rule.applies(reading, known) == :unknown and mentions(rule, fact) and not known.has(fact)
 }
 
 spec fn has_effect(effect: Effect, book: Book, issue: Issue, world: Facts) -> Bool {
@@ -40,11 +40,11 @@ spec fn has_no_rival(
     }
 }
 
-proof fn doubt_has_a_cause(rule: Rule, issue: Issue, known: Facts) {
-  require rule.applies(issue, known) == :unknown
+proof fn doubt_has_a_cause(rule: Rule, reading: Reading, known: Facts) {
+  require rule.applies(reading, known) == :unknown
 
-  claim is_about(rule, issue.name)
-  claim any fact: Text { is_held_up_by(rule, issue, known, fact) }
+  claim is_about(rule, reading.topic)
+  claim any fact: Text { is_held_up_by(rule, reading, known, fact) }
 }
 
 proof fn rivals_are_in_doubt(book: Book, issue: Issue, known: Facts, certain: Int, effect: Effect) {
@@ -95,20 +95,20 @@ proof fn no_rival_wins(
 
 proof fn same_rule(
   rule: Rule,
-  issue: Issue,
+  reading: Reading,
   known: Facts,
   asked: [Text],
   one: Facts,
   other: Facts,
 ) {
   require completes(one, known), completes(other, known), agree_on(asked, one, other)
-  require rule.applies(issue, known) != :yes
+  require rule.applies(reading, known) != :yes
   require every fact: Text {
-    if is_held_up_by(rule, issue, known, fact) { asked.has(fact) }
+    if is_held_up_by(rule, reading, known, fact) { asked.has(fact) }
   }
 
-  claim fires(rule, issue, one) == fires(rule, issue, other)
-  claim if fires(rule, issue, one) {
+  claim fires(rule, reading, one) == fires(rule, reading, other)
+  claim if fires(rule, reading, one) {
     every to: Text {
       names_only(rule.refer_to, one, to) == names_only(rule.refer_to, other, to)
     }
@@ -194,9 +194,9 @@ internal spec fn only_sends_to(targets: [Text], book: Book, issue: Issue, known:
   }
 }
 
-spec fn lists_targets(targets: [Text], rules: [Rule], issue: Issue, known: Facts) -> Bool {
+spec fn lists_targets(targets: [Text], rules: [Rule], reading: Reading, known: Facts) -> Bool {
   every rule in rules {
-    rule.applies(issue, known) == :no
+    rule.applies(reading, known) == :no
       or is_final_rule(rule)
       or match rule.refer_to.destination(known) {
         :book(name) => targets.has(name)
@@ -324,7 +324,7 @@ internal spec fn do_the_same(book: Book, twin: Book, issue: Issue, known: Facts)
 }
 
 internal proof fn twins_do_the_same(book: Book, twin: Book, issue: Issue, known: Facts) {
-  require are_twins(book, twin), issue.is_shielded
+  require are_twins(book, twin), issue.is_shielded_by_start
 
   claim do_the_same(book, twin, issue, known)
 

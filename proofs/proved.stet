@@ -172,7 +172,7 @@ proof fn keeps_trail(
   issue: Issue,
   known: Facts,
 ) {
-  require differ_in_agreements(shelf, changed), are_twins(start, twin), issue.is_shielded
+  require differ_in_agreements(shelf, changed), are_twins(start, twin), issue.is_shielded_by_start
   require is_trail(path, outcome, changed, twin, issue, known)
 
   claim is_trail(path, outcome, shelf, start, issue, known)
@@ -253,7 +253,7 @@ spec fn has_same_needs(
 }
 
 proof fn wants_the_same(shelf: Shelf, changed: Shelf, start: Str, issue: Issue, known: Facts) {
-  require differ_in_agreements(shelf, changed), issue.is_shielded
+  require differ_in_agreements(shelf, changed), issue.is_shielded_by_start
 
   claim every fact: Text {
     is_wanted(fact, shelf, start, issue, known) == is_wanted(fact, changed, start, issue, known)

@@ -12,7 +12,7 @@ proof fn cited_rule_keeps_to_limits(
   known: Facts,
 ) {
   require issue.name == (leader else name), leader is none or issue.follower == name
-  require issue.is_shielded == (start.shields.has(name) or start.shields.has(issue.name))
+  require issue.is_shielded_by_start == (start.shields.has(name) or start.shields.has(issue.name))
   require shelf.book(referral.from) is some(from)
     and is_cited(referral.rule, from, issue, known, referral.to)
 
