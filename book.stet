@@ -59,8 +59,8 @@ pub data Book {
   shields: List<Text> = [],
 }
 
-// An issue as it travels from book to book.
-internal data Issue {
+// An issue that was raised at a starting book, as it travels from book to book.
+internal data Raised {
   // The issue whose rules are read. For a tied issue, that's its leader.
   name: Str,
   // The tied issue, if there is one. A book's reservation or shield of either issue counts.
@@ -114,56 +114,56 @@ type Destination = book(Text) | several_books(Text) | nowhere | unknown
 data Effect { destination: Destination, is_final: Bool }
 
 // Whether a book's list of reservations or shields covers the issue.
-fn Issue.is_in(self, issues: [Text]) -> Bool {
+fn Raised.is_in(self, issues: [Text]) -> Bool {
   claim result == is_listed(self, issues)
 
   issues.has(@name) or (@follower is some(follower) and issues.has(follower))
 }
 
 // Returns the issue as it travels from this book, if this is the start.
-internal fn Book.raise(self, issue: Str) -> Issue {
+internal fn Book.raise(self, issue: Str) -> Raised {
   claim result == raised_at(self, issue)
 
-  Issue { name: issue, is_shielded_by_start: @shields.has(issue) }
+  Raised { name: issue, is_shielded_by_start: @shields.has(issue) }
 }
 
 // The same, for an issue that may have a leader.
-internal fn Book.raise_tied(self, issue: Str, leader: Str?) -> Issue {
+internal fn Book.raise_tied(self, issue: Str, leader: Str?) -> Raised {
   claim result == tied_at(self, issue, leader)
 
   name = leader else return @raise(issue)
-  Issue { name, follower: issue, is_shielded_by_start: @shields.has(issue) or @shields.has(name) }
+  Raised { name, follower: issue, is_shielded_by_start: @shields.has(issue) or @shields.has(name) }
 }
 
-fn Book.reading_of(self, issue: Issue) -> Reading {
-  claim result == seen_by(self, issue)
+fn Book.reading_of(self, raised: Raised) -> Reading {
+  claim result == seen_by(self, raised)
 
   Reading {
-    topic: issue.name,
-    skips_agreements: issue.is_shielded_by_start or issue.is_in(@shields),
+    topic: raised.name,
+    skips_agreements: raised.is_shielded_by_start or raised.is_in(@shields),
   }
 }
 
-internal fn Book.direction(self, issue: Issue, facts: Facts) -> Direction {
-  claim (result is :stops(:reserves)) == is_listed(issue, @reserves)
+internal fn Book.direction(self, raised: Raised, facts: Facts) -> Direction {
+  claim (result is :stops(:reserves)) == is_listed(raised, @reserves)
 
   // Whatever the missing facts turn out to be, the book does as the result says.
   claim every world: Facts {
-    if completes(world, facts) { is_true_of(result, self, issue, world) }
+    if completes(world, facts) { is_true_of(result, self, raised, world) }
   }
 
   claim if result is :refers(to, at) | :refers_finally(to, at) {
-    is_cited(at, self, issue, facts, to)
+    is_cited(at, self, raised, facts, to)
   }
 
   // It leaves out no fact that matters: those that it asks for settle where the issue goes.
-  claim settles(asked_for(result), self, issue, facts)
+  claim settles(asked_for(result), self, raised, facts)
 
   // It only asks for facts that are missing, and that a rule on this issue reads.
   claim if result is :stops(:missing_facts(missing)) {
     missing.size > 0 and every fact in missing {
       not facts.has(fact)
-        and any rule in @rules { is_about(rule, issue.name) and mentions(rule, fact) }
+        and any rule in @rules { is_about(rule, raised.name) and mentions(rule, fact) }
     }
   }
 
@@ -171,14 +171,14 @@ internal fn Book.direction(self, issue: Issue, facts: Facts) -> Direction {
 
   // More exactly, it asks for a fact just when a rule that's still in the running reads it.
   claim every fact: Text {
-    asked_for(result).has(fact) == needs(self, issue, facts, fact)
+    asked_for(result).has(fact) == needs(self, raised, facts, fact)
   }
 
-  claim (result is :stops(:missing_facts(_))) != needs_nothing(self, issue, facts)
+  claim (result is :stops(:missing_facts(_))) != needs_nothing(self, raised, facts)
 
-  if issue.is_in(@reserves) { return :stops(:reserves) }
+  if raised.is_in(@reserves) { return :stops(:reserves) }
 
-  reading = @reading_of(issue)
+  reading = @reading_of(raised)
   certain = @rules.find_where(rule => rule.applies(reading, facts) == :yes)
   effect = match certain {
     some(at) => @effect_of(@rules[at], facts)
@@ -191,15 +191,15 @@ internal fn Book.direction(self, issue: Issue, facts: Facts) -> Direction {
     rule.applies(reading, facts) == :unknown and @effect_of(rule, facts) != effect
   })
 
-  proof rivals_are_in_doubt(self, issue, facts, earlier.size, effect)
+  proof rivals_are_in_doubt(self, raised, facts, earlier.size, effect)
   if last_rival is some(last) {
     missing = missing_from(@rules[..=last], reading, facts)
     proof doubt_has_a_cause(@rules[last], reading, facts)
-    proof rivals_settle(self, issue, facts, last, earlier.size, effect, missing)
+    proof rivals_settle(self, raised, facts, last, earlier.size, effect, missing)
     return :stops(:missing_facts(missing))
   }
 
-  proof holds_in_every_world(self, issue, facts, earlier.size, effect)
+  proof holds_in_every_world(self, raised, facts, earlier.size, effect)
 
   at = certain else return :stops(:keeps)
   match effect.destination {
@@ -212,21 +212,21 @@ internal fn Book.direction(self, issue: Issue, facts: Facts) -> Direction {
 
 // Returns the books whose rules may be read next, or none if a missing fact could name any book.
 // That leaves out the books that only final rules point to.
-internal fn Book.possible_targets(self, issue: Issue, facts: Facts) -> List<Text>? {
-  claim if result is some(targets) { only_sends_to(targets, self, issue, facts) }
+internal fn Book.possible_targets(self, raised: Raised, facts: Facts) -> List<Text>? {
+  claim if result is some(targets) { only_sends_to(targets, self, raised, facts) }
   claim every to: Text {
-    may_refer(self, issue, facts, to)
+    may_refer(self, raised, facts, to)
       == if result is some(targets) { targets.has(to) } else { true }
   }
 
   var targets = List<Text>()
-  if issue.is_in(@reserves) { return targets }
+  if raised.is_in(@reserves) { return targets }
 
-  reading = @reading_of(issue)
+  reading = @reading_of(raised)
   for at, rule in @rules {
     invariant lists_targets(targets, @rules[..at], reading, facts)
-    invariant at <= first_certain(self, issue, facts)
-    invariant every to in targets { may_refer(self, issue, facts, to) }
+    invariant at <= first_certain(self, raised, facts)
+    invariant every to in targets { may_refer(self, raised, facts, to) }
 
     truth = rule.applies(reading, facts)
     if truth == :no { continue }
@@ -239,32 +239,32 @@ internal fn Book.possible_targets(self, issue: Issue, facts: Facts) -> List<Text
     }
 
     if truth == :yes {
-      proof targets_are_complete(self, issue, facts, targets, at + 1)
+      proof targets_are_complete(self, raised, facts, targets, at + 1)
       return targets
     }
   }
 
-  proof targets_are_complete(self, issue, facts, targets, @rules.size)
+  proof targets_are_complete(self, raised, facts, targets, @rules.size)
   targets
 }
 
 // Returns the agreements that the book passes over before its first rule that certainly applies,
 // if the known facts show that they would have applied.
-internal fn Book.set_aside(self, start: Str, issue: Issue, facts: Facts) -> List<SetAside> {
+internal fn Book.set_aside(self, start: Str, raised: Raised, facts: Facts) -> List<SetAside> {
   claim every entry: SetAside {
-    result.has(entry) == sets_aside(self, entry, start, issue, facts)
+    result.has(entry) == sets_aside(self, entry, start, raised, facts)
   }
 
   claim every i in 1..result.size { result[i - 1].rule < result[i].rule }
 
   var entries = List<SetAside>()
-  if issue.is_in(@reserves) or not @rules.any(rule => rule.is_agreement()) { return entries }
+  if raised.is_in(@reserves) or not @rules.any(rule => rule.is_agreement()) { return entries }
 
-  reading = @reading_of(issue)
+  reading = @reading_of(raised)
   for at, rule in @rules {
-    invariant at <= first_certain(self, issue, facts)
+    invariant at <= first_certain(self, raised, facts)
     invariant every entry: SetAside {
-      entries.has(entry) == (entry.rule < at and sets_aside(self, entry, start, issue, facts))
+      entries.has(entry) == (entry.rule < at and sets_aside(self, entry, start, raised, facts))
     }
 
     invariant every entry in entries { entry.rule < at }
@@ -272,7 +272,7 @@ internal fn Book.set_aside(self, start: Str, issue: Issue, facts: Facts) -> List
 
     if rule.would_apply(reading.topic, facts) != :yes { continue }
     reason: Objection = if rule.is_shielded(reading) {
-      :shielded(if issue.is_shielded_by_start { start } else { @name })
+      :shielded(if raised.is_shielded_by_start { start } else { @name })
     } else if rule.refer_to.refused_choice(facts) is some(choice) {
       :not_allowed(choice)
     } else {

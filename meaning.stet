@@ -14,14 +14,14 @@ internal spec fn completes(world: Facts, known: Facts) -> Bool {
 }
 
 // The starting book's shield holds at every book.
-internal spec fn raised_at(start: Book, name: Str) -> Issue {
-  Issue { name, is_shielded_by_start: any each in start.shields { each == name } }
+internal spec fn raised_at(start: Book, name: Str) -> Raised {
+  Raised { name, is_shielded_by_start: any each in start.shields { each == name } }
 }
 
 // A tied issue goes by the rules for its leader, and the starting book's shield of either holds.
-internal spec fn tied_at(start: Book, name: Str, leader: Str?) -> Issue {
+internal spec fn tied_at(start: Book, name: Str, leader: Str?) -> Raised {
   if leader is some(led_by) {
-    Issue {
+    Raised {
       name: led_by,
       follower: name,
       is_shielded_by_start: any each in start.shields { each == name or each == led_by },
@@ -32,54 +32,54 @@ internal spec fn tied_at(start: Book, name: Str, leader: Str?) -> Issue {
 }
 
 // Any other book's shield holds only for its own rules.
-spec fn seen_by(book: Book, issue: Issue) -> Reading {
+spec fn seen_by(book: Book, raised: Raised) -> Reading {
   Reading {
-    topic: issue.name,
-    skips_agreements: issue.is_shielded_by_start or is_listed(issue, book.shields),
+    topic: raised.name,
+    skips_agreements: raised.is_shielded_by_start or is_listed(raised, book.shields),
   }
 }
 
 // A book reserves or shields a tied issue if it lists the issue itself, or its leader.
-internal spec fn is_listed(issue: Issue, issues: [Text]) -> Bool {
-  any each in issues { each == issue.name or issue.follower == each }
+internal spec fn is_listed(raised: Raised, issues: [Text]) -> Bool {
+  any each in issues { each == raised.name or raised.follower == each }
 }
 
 // Whether the book does in this world what the direction says. Asking for facts says nothing.
-spec fn is_true_of(direction: Direction, book: Book, issue: Issue, world: Facts) -> Bool {
+spec fn is_true_of(direction: Direction, book: Book, raised: Raised, world: Facts) -> Bool {
   match direction {
-    :stops(:reserves | :keeps) => sends(book, issue, world, book.name)
+    :stops(:reserves | :keeps) => sends(book, raised, world, book.name)
     :refers(to, at) | :refers_finally(to, at) => {
       to != book.name
-        and sends(book, issue, world, to)
-        and sends_finally(book, issue, world, to) == (direction is :refers_finally(_, _))
+        and sends(book, raised, world, to)
+        and sends_finally(book, raised, world, to) == (direction is :refers_finally(_, _))
         and at < book.rules.size
-        and fires(book.rules[at], seen_by(book, issue), world)
+        and fires(book.rules[at], seen_by(book, raised), world)
         and names_only(book.rules[at].refer_to, world, to)
     }
-    :stops(:several_books(fact)) => is_torn(book, issue, world, fact)
+    :stops(:several_books(fact)) => is_torn(book, raised, world, fact)
     :stops(:missing_facts(_)) => true
   }
 }
 
 // Whether the book sends the issue to `to`, whatever the missing facts turn out to be.
-internal spec fn always_sends(book: Book, issue: Issue, known: Facts, to: Str) -> Bool {
+internal spec fn always_sends(book: Book, raised: Raised, known: Facts, to: Str) -> Bool {
   every world: Facts {
-    if completes(world, known) { sends(book, issue, world, to) }
+    if completes(world, known) { sends(book, raised, world, to) }
   }
 }
 
 // Whether the book sends the issue to `to`. That's its own name if it keeps the issue.
-internal spec fn sends(book: Book, issue: Issue, world: Facts, to: Str) -> Bool {
-  if is_listed(issue, book.reserves) { return to == book.name }
-  first = book.rules.find_where(rule => fires(rule, seen_by(book, issue), world))
+internal spec fn sends(book: Book, raised: Raised, world: Facts, to: Str) -> Bool {
+  if is_listed(raised, book.reserves) { return to == book.name }
+  first = book.rules.find_where(rule => fires(rule, seen_by(book, raised), world))
     else return to == book.name
   names_only(book.rules[first].refer_to, world, to)
 }
 
 // Whether the book sends the issue to `to` by a final referral. Keeping an issue isn't one.
-internal spec fn sends_finally(book: Book, issue: Issue, world: Facts, to: Str) -> Bool {
-  first = book.rules.find_where(rule => fires(rule, seen_by(book, issue), world)) else return false
-  sends(book, issue, world, to) and to != book.name and is_final_rule(book.rules[first])
+internal spec fn sends_finally(book: Book, raised: Raised, world: Facts, to: Str) -> Bool {
+  first = book.rules.find_where(rule => fires(rule, seen_by(book, raised), world)) else return false
+  sends(book, raised, world, to) and to != book.name and is_final_rule(book.rules[first])
 }
 
 internal spec fn is_final_rule(rule: Rule) -> Bool { rule.is_final or is_an_agreement(rule) }
@@ -89,9 +89,9 @@ internal spec fn is_an_agreement(rule: Rule) -> Bool {
 }
 
 // Whether the rule that decides takes its book from this fact, and the fact names several.
-internal spec fn is_torn(book: Book, issue: Issue, world: Facts, fact: Str) -> Bool {
-  first = book.rules.find_where(rule => fires(rule, seen_by(book, issue), world)) else return false
-  not is_listed(issue, book.reserves)
+internal spec fn is_torn(book: Book, raised: Raised, world: Facts, fact: Str) -> Bool {
+  first = book.rules.find_where(rule => fires(rule, seen_by(book, raised), world)) else return false
+  not is_listed(raised, book.reserves)
     and choice_of(book.rules[first].refer_to) == fact
     and names_several(world, fact)
 }
@@ -102,13 +102,13 @@ spec fn names_several(world: Facts, fact: Str) -> Bool {
 
 // Whether the rule at `at` is the first that certainly applies, and sends the issue to `to`
 // whatever the missing facts turn out to be. The referral is then final just if that rule is.
-internal spec fn is_cited(at: Int, book: Book, issue: Issue, known: Facts, to: Str) -> Bool {
-  book.rules.find_where(rule => is_certain(rule, seen_by(book, issue), known)) == at
+internal spec fn is_cited(at: Int, book: Book, raised: Raised, known: Facts, to: Str) -> Bool {
+  book.rules.find_where(rule => is_certain(rule, seen_by(book, raised), known)) == at
     and every world: Facts {
       if completes(world, known) {
-        fires(book.rules[at], seen_by(book, issue), world)
+        fires(book.rules[at], seen_by(book, raised), world)
           and names_only(book.rules[at].refer_to, world, to)
-          and sends_finally(book, issue, world, to) == is_final_rule(book.rules[at])
+          and sends_finally(book, raised, world, to) == is_final_rule(book.rules[at])
       }
     }
 }
@@ -188,13 +188,13 @@ internal spec fn agree_on(facts: [Text], one: Facts, other: Facts) -> Bool {
 
 // Whether these facts, together with the known ones, leave no doubt where the book sends the issue,
 // or whether that's final.
-internal spec fn settles(asked: [Text], book: Book, issue: Issue, known: Facts) -> Bool {
+internal spec fn settles(asked: [Text], book: Book, raised: Raised, known: Facts) -> Bool {
   every one: Facts {
     every other: Facts {
       every to: Text {
         if completes(one, known) and completes(other, known) and agree_on(asked, one, other) {
-          sends(book, issue, one, to) == sends(book, issue, other, to)
-            and sends_finally(book, issue, one, to) == sends_finally(book, issue, other, to)
+          sends(book, raised, one, to) == sends(book, raised, other, to)
+            and sends_finally(book, raised, one, to) == sends_finally(book, raised, other, to)
         }
       }
     }
@@ -241,16 +241,16 @@ spec fn is_ruled_out(rule: Rule, reading: Reading, known: Facts) -> Bool {
 }
 
 // Returns the position of the first rule that certainly applies, or the end if there's none.
-spec fn first_certain(book: Book, issue: Issue, known: Facts) -> Int {
-  book.rules.find_where(rule => is_certain(rule, seen_by(book, issue), known)) else book.rules.size
+spec fn first_certain(book: Book, raised: Raised, known: Facts) -> Int {
+  book.rules.find_where(rule => is_certain(rule, seen_by(book, raised), known)) else book.rules.size
 }
 
 // Whether the rule at `at` may apply, and isn't alike with the first certain rule. If no rule is
 // certain, it has to be able to lead anywhere but the book itself.
-spec fn is_rival(at: Int, book: Book, issue: Issue, known: Facts) -> Bool {
-  certain = first_certain(book, issue, known)
+spec fn is_rival(at: Int, book: Book, raised: Raised, known: Facts) -> Bool {
+  certain = first_certain(book, raised, known)
   0 <= at < certain
-    and not is_ruled_out(book.rules[at], seen_by(book, issue), known)
+    and not is_ruled_out(book.rules[at], seen_by(book, raised), known)
     and not if certain < book.rules.size {
       are_alike(book.rules[at], book.rules[certain], book, known)
     } else {
@@ -274,28 +274,28 @@ spec fn are_alike(one: Rule, other: Rule, book: Book, known: Facts) -> Bool {
 
 // Whether the fact is missing, and is read by a rule that may apply, and that's a rival or could
 // hide one.
-internal spec fn needs(book: Book, issue: Issue, known: Facts, fact: Str) -> Bool {
+internal spec fn needs(book: Book, raised: Raised, known: Facts, fact: Str) -> Bool {
   opaque
 
-  not is_listed(issue, book.reserves) and not known.has(fact) and any at in 0..book.rules.size {
+  not is_listed(raised, book.reserves) and not known.has(fact) and any at in 0..book.rules.size {
     mentions(book.rules[at], fact)
-      and not is_ruled_out(book.rules[at], seen_by(book, issue), known)
-      and any later in at..book.rules.size { is_rival(later, book, issue, known) }
+      and not is_ruled_out(book.rules[at], seen_by(book, raised), known)
+      and any later in at..book.rules.size { is_rival(later, book, raised, known) }
   }
 }
 
-internal spec fn needs_nothing(book: Book, issue: Issue, known: Facts) -> Bool {
-  every fact: Text { not needs(book, issue, known, fact) }
+internal spec fn needs_nothing(book: Book, raised: Raised, known: Facts) -> Bool {
+  every fact: Text { not needs(book, raised, known, fact) }
 }
 
 // Whether a rule that may apply, doesn't come too late and isn't final may point to `to`. A missing
 // choice could name any book.
-internal spec fn may_refer(book: Book, issue: Issue, known: Facts, to: Str) -> Bool {
+internal spec fn may_refer(book: Book, raised: Raised, known: Facts, to: Str) -> Bool {
   opaque
 
-  not is_listed(issue, book.reserves) and any at, rule in book.rules {
-    at <= first_certain(book, issue, known)
-      and not is_ruled_out(rule, seen_by(book, issue), known)
+  not is_listed(raised, book.reserves) and any at, rule in book.rules {
+    at <= first_certain(book, raised, known)
+      and not is_ruled_out(rule, seen_by(book, raised), known)
       and not is_final_rule(rule)
       and may_name(rule.refer_to, known, to)
   }
@@ -311,28 +311,28 @@ internal spec fn sets_aside(
   book: Book,
   entry: SetAside,
   start: Str,
-  issue: Issue,
+  raised: Raised,
   known: Facts,
 ) -> Bool {
   opaque
 
   rule = book.rules.get(entry.rule) else return false
   entry.book == book.name
-    and not is_listed(issue, book.reserves)
-    and entry.rule < first_certain(book, issue, known)
+    and not is_listed(raised, book.reserves)
+    and entry.rule < first_certain(book, raised, known)
     and is_an_agreement(rule)
-    and would_fire(rule, issue.name, known)
+    and would_fire(rule, raised.name, known)
     and reads_known_facts(rule, known)
     and match entry.reason {
       :shielded(shield) => {
-        if issue.is_shielded_by_start {
+        if raised.is_shielded_by_start {
           shield == start
         } else {
-          is_listed(issue, book.shields) and shield == book.name
+          is_listed(raised, book.shields) and shield == book.name
         }
       }
       :not_allowed(choice) => {
-        not seen_by(book, issue).skips_agreements
+        not seen_by(book, raised).skips_agreements
           and is_disallowed(rule.refer_to, known)
           and names_only(rule.refer_to, known, choice)
       }

@@ -3,7 +3,7 @@
 part proofs/missing
 
 import ./book {
-  Book, Facts, Issue, agree_on, asked_for, completes, may_refer, needs, needs_nothing, sends,
+  Book, Facts, Raised, agree_on, asked_for, completes, may_refer, needs, needs_nothing, sends,
   sends_finally, settles,
 }
 import ./referrals {
@@ -17,22 +17,22 @@ import ./shelf { Shelf }
 internal fn missing_facts(
   shelf: Shelf,
   first: Book,
-  issue: Issue,
+  raised: Raised,
   facts: Facts,
   trail: ProofOnly<Trail>,
 ) -> List<Text> {
   proved require shelf.entry(first.name) == first
 
   // This can't be a `proved require`. See `Shelf.entry`.
-  spec is_its_trail = is_path(trail.path, shelf, first.name, issue, facts)
-    and is_ending(trail.outcome, trail.path, shelf, first, issue, facts)
-    and keeps_order(trail, shelf, first.name, issue, facts)
+  spec is_its_trail = is_path(trail.path, shelf, first.name, raised, facts)
+    and is_ending(trail.outcome, trail.path, shelf, first, raised, facts)
+    and keeps_order(trail, shelf, first.name, raised, facts)
 
   claim never panics
   claim every fact in result { not facts.has(fact) }
-  claim settles_routes(result, shelf, first.name, issue, facts)
+  claim settles_routes(result, shelf, first.name, raised, facts)
   claim every fact: Text {
-    result.has(fact) == is_wanted(fact, shelf, first.name, issue, facts)
+    result.has(fact) == is_wanted(fact, shelf, first.name, raised, facts)
   }
 
   claim if is_its_trail { fits_outcome(result, trail.outcome) }
@@ -41,7 +41,7 @@ internal fn missing_facts(
   start = first.name
   var unseen = Set.of(shelf.names()), queue = Deque<Text>(), missing = Set<Text>()
   spec var done: [Text] = []
-  proof reaches_start(shelf, start, issue, facts)
+  proof reaches_start(shelf, start, raised, facts)
   unseen.swap_remove(start)
   queue.push_back(start)
   while queue.pop_front() is some(name) {
@@ -55,10 +55,10 @@ internal fn missing_facts(
       }
     }
 
-    invariant every each in done { is_explored(each, missing, unseen, shelf, issue, facts) }
-    invariant every each in done { is_searched(each, missing, unseen, shelf, issue, facts) }
-    invariant every each in queue.items() { may_reach(each, shelf, start, issue, facts) }
-    invariant every fact in missing { is_wanted(fact, shelf, start, issue, facts) }
+    invariant every each in done { is_explored(each, missing, unseen, shelf, raised, facts) }
+    invariant every each in done { is_searched(each, missing, unseen, shelf, raised, facts) }
+    invariant every each in queue.items() { may_reach(each, shelf, start, raised, facts) }
+    invariant every fact in missing { is_wanted(fact, shelf, start, raised, facts) }
 
     // The search keeps to the path until it finds the first missing fact.
     invariant if is_its_trail {
@@ -73,7 +73,7 @@ internal fn missing_facts(
     spec was_missing = missing
     spec was_unseen = unseen
 
-    direction = book.direction(issue, facts)
+    direction = book.direction(raised, facts)
     if direction is :stops(:missing_facts(needed)) { add_in_order(edit missing, needed) }
     spec asked = asked_for(direction)
     prove if is_its_trail
@@ -83,12 +83,12 @@ internal fn missing_facts(
     }
 
     proof if is_its_trail {
-      still_fits(book, asked, was_missing, missing, trail, shelf, first, issue, facts)
+      still_fits(book, asked, was_missing, missing, trail, shelf, first, raised, facts)
     }
 
-    targets = book.possible_targets(issue, facts) else unseen.keys()
-    prove every target in targets { may_reach(target, shelf, start, issue, facts) } by {
-      reaches_next(name, target, shelf, start, issue, facts)
+    targets = book.possible_targets(raised, facts) else unseen.keys()
+    prove every target in targets { may_reach(target, shelf, start, raised, facts) } by {
+      reaches_next(name, target, shelf, start, raised, facts)
     }
 
     prove if is_its_trail and missing.is_empty() {
@@ -96,24 +96,24 @@ internal fn missing_facts(
     }
 
     queue_unseen(edit queue, edit unseen, targets)
-    prove every each in done { is_explored(each, missing, unseen, shelf, issue, facts) } by {
-      stays_explored(each, was_missing, was_unseen, missing, unseen, shelf, issue, facts)
+    prove every each in done { is_explored(each, missing, unseen, shelf, raised, facts) } by {
+      stays_explored(each, was_missing, was_unseen, missing, unseen, shelf, raised, facts)
     }
 
-    prove every each in done { is_searched(each, missing, unseen, shelf, issue, facts) } by {
-      stays_searched(each, was_missing, was_unseen, missing, unseen, shelf, issue, facts)
+    prove every each in done { is_searched(each, missing, unseen, shelf, raised, facts) } by {
+      stays_searched(each, was_missing, was_unseen, missing, unseen, shelf, raised, facts)
     }
 
     prove every each in unseen { not targets.has(each) and was_unseen.has(each) }
-    prove every each in unseen { not may_refer(book, issue, facts, each) }
-    proof now_searched(name, book, missing, unseen, shelf, issue, facts)
-    proof now_explored(name, book, asked, missing, unseen, shelf, issue, facts)
+    prove every each in unseen { not may_refer(book, raised, facts, each) }
+    proof now_searched(name, book, missing, unseen, shelf, raised, facts)
+    proof now_explored(name, book, asked, missing, unseen, shelf, raised, facts)
     spec done = done + [name]
   }
 
-  proof explored_books_settle(missing, unseen, shelf, start, issue, facts)
-  proof search_is_complete(missing, unseen, shelf, start, issue, facts)
-  proof if is_its_trail { wants_what_stopped(trail, shelf, first, issue, facts) }
+  proof explored_books_settle(missing, unseen, shelf, start, raised, facts)
+  proof search_is_complete(missing, unseen, shelf, start, raised, facts)
+  proof if is_its_trail { wants_what_stopped(trail, shelf, first, raised, facts) }
   missing.keys()
 }
 
@@ -161,13 +161,13 @@ internal spec fn is_wanted(
   fact: Str,
   shelf: Shelf,
   start: Str,
-  issue: Issue,
+  raised: Raised,
   known: Facts,
 ) -> Bool {
   any name: Text {
-    may_reach(name, shelf, start, issue, known)
+    may_reach(name, shelf, start, raised, known)
       and shelf.entry(name) is some(book)
-      and needs(book, issue, known, fact)
+      and needs(book, raised, known, fact)
   }
 }
 
@@ -179,12 +179,12 @@ internal spec fn may_reach(
   name: Str,
   shelf: Shelf,
   start: Str,
-  issue: Issue,
+  raised: Raised,
   known: Facts,
 ) -> Bool {
   opaque
 
-  any steps: Steps { may_reach_in(steps.count, name, shelf, start, issue, known) }
+  any steps: Steps { may_reach_in(steps.count, name, shelf, start, raised, known) }
 }
 
 internal spec fn may_reach_in(
@@ -192,14 +192,14 @@ internal spec fn may_reach_in(
   name: Str,
   shelf: Shelf,
   start: Str,
-  issue: Issue,
+  raised: Raised,
   known: Facts,
 ) -> Bool {
   if count <= 0 { return name == start }
   any from: Text {
-    may_reach_in(count - 1, from, shelf, start, issue, known)
+    may_reach_in(count - 1, from, shelf, start, raised, known)
       and shelf.entry(from) is some(book)
-      and may_refer(book, issue, known, name)
+      and may_refer(book, raised, known, name)
   }
 }
 
@@ -210,7 +210,7 @@ internal spec fn settles_routes(
   asked: [Text],
   shelf: Shelf,
   start: Str,
-  issue: Issue,
+  raised: Raised,
   known: Facts,
 ) -> Bool {
   every one: Facts {
@@ -221,9 +221,9 @@ internal spec fn settles_routes(
             and agree_on(asked, one, other)
             and route.size > 0
             and route[0] == start
-            and is_route(route, shelf, issue, one) {
-          is_route(route, shelf, issue, other)
-            and ends_alike(route[route.size - 1], shelf, issue, one, other)
+            and is_route(route, shelf, raised, one) {
+          is_route(route, shelf, raised, other)
+            and ends_alike(route[route.size - 1], shelf, raised, one, other)
         }
       }
     }
@@ -232,18 +232,18 @@ internal spec fn settles_routes(
 
 // Whether each book sends the issue to the next, and not finally. A book that keeps it sends it to
 // itself.
-spec fn is_route(route: [Text], shelf: Shelf, issue: Issue, world: Facts) -> Bool {
+spec fn is_route(route: [Text], shelf: Shelf, raised: Raised, world: Facts) -> Bool {
   every i in 1..route.size {
     shelf.entry(route[i - 1]) is some(book)
-      and sends(book, issue, world, route[i])
-      and not sends_finally(book, issue, world, route[i])
+      and sends(book, raised, world, route[i])
+      and not sends_finally(book, raised, world, route[i])
   }
 }
 
 // Whether a final referral that the book makes in one world is also made in the other.
-spec fn ends_alike(name: Str, shelf: Shelf, issue: Issue, one: Facts, other: Facts) -> Bool {
+spec fn ends_alike(name: Str, shelf: Shelf, raised: Raised, one: Facts, other: Facts) -> Bool {
   book = shelf.entry(name) else return true
   every to: Text {
-    if sends_finally(book, issue, one, to) { sends_finally(book, issue, other, to) }
+    if sends_finally(book, raised, one, to) { sends_finally(book, raised, other, to) }
   }
 }

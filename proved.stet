@@ -6,7 +6,7 @@ pub module
 part proofs/proved
 
 import ./book {
-  Book, Facts, Issue, always_sends, are_twins, completes, do_the_same, is_cited, is_final_rule,
+  Book, Facts, Raised, always_sends, are_twins, completes, do_the_same, is_cited, is_final_rule,
   settles, twins_do_the_same, is_torn, may_refer, needs, needs_less, needs_nothing, refers_less,
   sends, tied_at,
 }
@@ -131,8 +131,8 @@ pub proof fn shielded_agreements_do_nothing(
   if decide(shelf, case.start, case.issues, known, case.ties) returns before {
     if decide(changed, case.start, case.issues, known, case.ties) returns after {
       if shelf.book(case.start) is some(first) and changed.book(case.start) is some(twin) {
-        spec issue = tied_at(first, case.issues[at], case.ties.get(case.issues[at]))
-        keeps_trail(after[at].path, after[at].outcome, shelf, changed, first, twin, issue, known)
+        spec raised = tied_at(first, case.issues[at], case.ties.get(case.issues[at]))
+        keeps_trail(after[at].path, after[at].outcome, shelf, changed, first, twin, raised, known)
         has_one_trail(
           before[at].path,
           before[at].outcome,
@@ -140,10 +140,10 @@ pub proof fn shielded_agreements_do_nothing(
           after[at].outcome,
           shelf,
           first,
-          issue,
+          raised,
           known,
         )
-        wants_the_same(shelf, changed, case.start, issue, known)
+        wants_the_same(shelf, changed, case.start, raised, known)
       }
     }
   }

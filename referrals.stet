@@ -3,7 +3,7 @@
 part proofs/referrals
 
 import ./book {
-  Book, Facts, Issue, Rule, Stop, always_sends, asked_for, choice_of, completes, has_one_way,
+  Book, Facts, Raised, Rule, Stop, always_sends, asked_for, choice_of, completes, has_one_way,
   is_about, is_cited, is_final_rule, is_listed, is_torn, may_refer, mentions, needs, needs_nothing,
   sends, sends_finally, settles,
 }
@@ -51,50 +51,50 @@ internal fn Trail.read_count(self) -> Int {
   }
 }
 
-internal fn follow(shelf: Shelf, start: Book, issue: Issue, facts: Facts) -> Trail {
+internal fn follow(shelf: Shelf, start: Book, raised: Raised, facts: Facts) -> Trail {
   proved require shelf.entry(start.name) == start
 
   claim terminates
   claim never panics
-  claim is_path(result.path, shelf, start.name, issue, facts)
-  claim is_ending(result.outcome, result.path, shelf, start, issue, facts)
-  claim if is_listed(issue, start.reserves) {
+  claim is_path(result.path, shelf, start.name, raised, facts)
+  claim is_ending(result.outcome, result.path, shelf, start, raised, facts)
+  claim if is_listed(raised, start.reserves) {
     result.outcome == :governed(start.name, :reserved) and result.path.is_empty()
   }
 
-  claim if is_clear_case(shelf, issue.name, facts) { result.outcome is :governed(_, _) }
-  claim keeps_order(result, shelf, start.name, issue, facts)
-  claim takes_steps(result, shelf, start, issue, facts)
+  claim if is_clear_case(shelf, raised.name, facts) { result.outcome is :governed(_, _) }
+  claim keeps_order(result, shelf, start.name, raised, facts)
+  claim takes_steps(result, shelf, start, raised, facts)
 
   var path = List<Referral>(), left = Set<Text>(), at = start.name
   while not left.has(at) {
-    invariant at == end_of(path, start.name) and is_path(path, shelf, start.name, issue, facts)
+    invariant at == end_of(path, start.name) and is_path(path, shelf, start.name, raised, facts)
     invariant not ends_finally(path, shelf)
     invariant every name: Text { left.has(name) == has_left(path, name) }
-    invariant if is_listed(issue, start.reserves) { path.is_empty() }
-    invariant if is_clear_case(shelf, issue.name, facts) { shelf.book(at) is not none }
-    invariant every referral in path { is_step(referral, shelf, issue, facts) }
+    invariant if is_listed(raised, start.reserves) { path.is_empty() }
+    invariant if is_clear_case(shelf, raised.name, facts) { shelf.book(at) is not none }
+    invariant every referral in path { is_step(referral, shelf, raised, facts) }
     decreases shelf.names().size - path.size
 
     proof pigeonhole(path, referral => referral.from, shelf.names())
     book = shelf.book(at) else return Trail { path, outcome: :unknown_book(at) }
-    match book.direction(issue, facts) {
+    match book.direction(raised, facts) {
       :refers(to, rule) => {
         // A fixed target was checked with the shelf, so only a fact can name an unknown book.
-        proof stays_on_shelf(shelf, book, rule, issue, facts, to)
+        proof stays_on_shelf(shelf, book, rule, raised, facts, to)
         left.add(at)
         path.push(Referral { from: at, to, rule })
         at = to
       }
       :refers_finally(to, rule) => {
-        proof stays_on_shelf(shelf, book, rule, issue, facts, to)
+        proof stays_on_shelf(shelf, book, rule, raised, facts, to)
         path.push(Referral { from: at, to, rule })
         if not left.has(to) { return Trail { path, outcome: final_outcome(shelf, to) } }
         return Trail { path, outcome: circle_outcome(start, path[0].to, to) }
       }
       :stops(stop) => {
         // This keeps the search short for an importer, which has no saved proofs.
-        proof stops_rightly(stop, path, shelf, start, book, issue, facts)
+        proof stops_rightly(stop, path, shelf, start, book, raised, facts)
         return Trail { path, outcome: stop_outcome(book, stop) }
       }
     }
@@ -138,7 +138,7 @@ internal spec fn is_path(
   path: [Referral],
   shelf: Shelf,
   start: Str,
-  issue: Issue,
+  raised: Raised,
   known: Facts,
 ) -> Bool {
   (path.size == 0 or path[0].from == start)
@@ -149,9 +149,9 @@ internal spec fn is_path(
     and every referral in path {
       referral.to != referral.from
         and shelf.entry(referral.from) is some(book)
-        and always_sends(book, issue, known, referral.to)
-        and needs_nothing(book, issue, known)
-        and is_cited(referral.rule, book, issue, known, referral.to)
+        and always_sends(book, raised, known, referral.to)
+        and needs_nothing(book, raised, known)
+        and is_cited(referral.rule, book, raised, known, referral.to)
     }
 }
 
@@ -161,7 +161,7 @@ internal spec fn is_ending(
   path: [Referral],
   shelf: Shelf,
   start: Book,
-  issue: Issue,
+  raised: Raised,
   known: Facts,
 ) -> Bool {
   end = end_of(path, start.name)
@@ -179,20 +179,20 @@ internal spec fn is_ending(
     return outcome is :governed(name, :final_referral) and name == end
   }
 
-  (outcome is :missing_facts(_)) != needs_nothing(book, issue, known) and match outcome {
+  (outcome is :missing_facts(_)) != needs_nothing(book, raised, known) and match outcome {
     :governed(name, reason) => {
       name == end
-        and always_sends(book, issue, known, end)
-        and reason == if is_listed(issue, book.reserves) { :reserved } else { :kept }
+        and always_sends(book, raised, known, end)
+        and reason == if is_listed(raised, book.reserves) { :reserved } else { :kept }
     }
     :missing_facts(missing) => {
       missing.size > 0
-        and settles(missing, book, issue, known)
+        and settles(missing, book, raised, known)
         and (every fact in missing { not known.has(fact) })
-        and every fact: Text { missing.has(fact) == needs(book, issue, known, fact) }
+        and every fact: Text { missing.has(fact) == needs(book, raised, known, fact) }
     }
     :several_books(fact) => every world: Facts {
-      if completes(world, known) { is_torn(book, issue, world, fact) }
+      if completes(world, known) { is_torn(book, raised, world, fact) }
     }
     :unknown_book(_) => false
   }
@@ -203,12 +203,12 @@ internal spec fn keeps_order(
   trail: Trail,
   shelf: Shelf,
   start: Text,
-  issue: Issue,
+  raised: Raised,
   known: Facts,
 ) -> Bool {
   if trail.outcome is :missing_facts(missing) {
     shelf.entry(end_of(trail.path, start)) is some(last)
-      and asked_for(last.direction(issue, known)) == missing.value
+      and asked_for(last.direction(raised, known)) == missing.value
   }
 }
 
@@ -217,27 +217,27 @@ internal spec fn takes_steps(
   trail: Trail,
   shelf: Shelf,
   start: Book,
-  issue: Issue,
+  raised: Raised,
   known: Facts,
 ) -> Bool {
   opaque
 
   end = end_of(trail.path, start.name)
-  (every referral in trail.path { is_step(referral, shelf, issue, known) })
+  (every referral in trail.path { is_step(referral, shelf, raised, known) })
     and if has_left(trail.path, end) {
       trail.outcome == circle_outcome(start, trail.path[0].to, end)
     } else if ends_finally(trail.path, shelf) {
       trail.outcome == final_outcome(shelf, end)
     } else if shelf.entry(end) is some(last) {
-      last.direction(issue, known) is :stops(stop) and trail.outcome == stop_outcome(last, stop)
+      last.direction(raised, known) is :stops(stop) and trail.outcome == stop_outcome(last, stop)
     } else {
       trail.outcome == :unknown_book(end)
     }
 }
 
-spec fn is_step(referral: Referral, shelf: Shelf, issue: Issue, known: Facts) -> Bool {
+spec fn is_step(referral: Referral, shelf: Shelf, raised: Raised, known: Facts) -> Bool {
   shelf.entry(referral.from) is some(book)
-    and book.direction(issue, known)
+    and book.direction(raised, known)
       == if is_final(referral, shelf) {
         :refers_finally(referral.to, referral.rule)
       } else {

@@ -7,7 +7,7 @@ part proofs/rulebook
 
 must only panic explicitly
 
-import ./book { Issue, completes, ignores_follower, is_cited, may_refer, raised_at, tied_at }
+import ./book { Raised, completes, ignores_follower, is_cited, may_refer, raised_at, tied_at }
 import ./missing {
   fits_outcome, is_wanted, may_reach, missing_facts, reaches_next, reaches_start, settles_routes,
 }
@@ -295,13 +295,13 @@ fn examine(shelf: Shelf, start: Book, name: Str, leader: Str?, facts: Facts) -> 
       and leader is some(led_by)
       and may_be_held(name, shelf, start.name, raised_at(start, led_by), facts))
 
-  issue = start.raise_tied(name, leader)
-  trail = follow(shelf, start, issue, facts)
+  raised = start.raise_tied(name, leader)
+  trail = follow(shelf, start, raised, facts)
   prove every referral in trail.path { keeps_to_limits(referral, shelf, start, name, leader) } by {
-    cited_rule_keeps_to_limits(referral, shelf, start, name, leader, issue, facts)
+    cited_rule_keeps_to_limits(referral, shelf, start, name, leader, raised, facts)
   }
 
-  all_missing = missing_facts(shelf, start, issue, facts, proof_only(trail))
+  all_missing = missing_facts(shelf, start, raised, facts, proof_only(trail))
   leading = start.raise(leader else name)
   is_following =
     leader is not none and is_also_found(trail, all_missing, shelf, start, leading, facts)
@@ -309,14 +309,14 @@ fn examine(shelf: Shelf, start: Book, name: Str, leader: Str?, facts: Facts) -> 
     is_following
   } by {
     reaches_start(shelf, start.name, leading, facts)
-    takes_the_same_trail(shelf, start, issue, leading, facts)
-    asks_for_the_same(shelf, start, issue, leading, facts, proof_only(trail))
+    takes_the_same_trail(shelf, start, raised, leading, facts)
+    asks_for_the_same(shelf, start, raised, leading, facts, proof_only(trail))
   }
 
   // A shield that made no difference to a tied issue isn't why an agreement was set aside.
-  passed_over = set_aside(shelf, start, if is_following { leading } else { issue }, facts, trail)
+  passed_over = set_aside(shelf, start, if is_following { leading } else { raised }, facts, trail)
   elsewhere = alternatives(shelf, start.name, name, leader, facts, trail.outcome)
-  proof reserving_books_govern(trail, shelf, start, issue, facts)
+  proof reserving_books_govern(trail, shelf, start, raised, facts)
   Finding {
     issue: name,
     followed: if is_following { leader } else { none },
@@ -335,7 +335,7 @@ fn is_also_found(
   all_missing: [Text],
   shelf: Shelf,
   start: Book,
-  leader: Issue,
+  leader: Raised,
   facts: Facts,
 ) -> Bool {
   proved require shelf.entry(start.name) == start
@@ -403,12 +403,12 @@ fn alternatives(
 }
 
 // Returns what the books are asked about for this finding, from this start.
-spec fn issue_of(finding: Finding, start: Book, ties: Ties) -> Issue {
+spec fn issue_of(finding: Finding, start: Book, ties: Ties) -> Raised {
   tied_at(start, finding.issue, ties.get(finding.issue))
 }
 
 // Whether a book that the leader may reach reserves or shields the issue that follows it.
-spec fn may_be_held(issue: Str, shelf: Shelf, start: Str, leader: Issue, known: Facts) -> Bool {
+spec fn may_be_held(issue: Str, shelf: Shelf, start: Str, leader: Raised, known: Facts) -> Bool {
   any name: Text {
     may_reach(name, shelf, start, leader, known)
       and shelf.book(name) is some(book)

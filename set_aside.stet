@@ -1,25 +1,25 @@
 // Collects the agreements that were set aside along a path.
 
-import ./book { Book, Facts, Issue, SetAside, sets_aside }
+import ./book { Book, Facts, Raised, SetAside, sets_aside }
 import ./referrals { Referral, Trail, is_ending, is_path, was_read }
 import ./shelf { Shelf }
 
 internal fn set_aside(
   shelf: Shelf,
   start: Book,
-  issue: Issue,
+  raised: Raised,
   facts: Facts,
   trail: Trail,
 ) -> List<SetAside> {
   proved require is_on_shelf(trail, shelf, start.name)
 
   // This can't be a `proved require`. See `Shelf.entry`.
-  spec is_its_trail = is_path(trail.path, shelf, start.name, issue, facts)
-    and is_ending(trail.outcome, trail.path, shelf, start, issue, facts)
+  spec is_its_trail = is_path(trail.path, shelf, start.name, raised, facts)
+    and is_ending(trail.outcome, trail.path, shelf, start, raised, facts)
 
   claim never panics
   claim if is_its_trail {
-    lists_set_aside(result, trail.path, shelf, start.name, issue, facts)
+    lists_set_aside(result, trail.path, shelf, start.name, raised, facts)
   }
 
   claim if is_its_trail { is_in_path_order(result, trail.path) }
@@ -32,7 +32,7 @@ internal fn set_aside(
           == (place(entry.book, trail.path) < at
             and was_read(entry.book, trail.path, shelf, start.name)
             and shelf.book(entry.book) is some(its)
-            and sets_aside(its, entry, start.name, issue, facts))
+            and sets_aside(its, entry, start.name, raised, facts))
       }
     }
 
@@ -48,7 +48,7 @@ internal fn set_aside(
     }
 
     book = shelf.book(name) else panic("a book whose rules were read is on the shelf")
-    entries.append(book.set_aside(start.name, issue, facts))
+    entries.append(book.set_aside(start.name, raised, facts))
   }
 
   entries
@@ -70,14 +70,14 @@ internal spec fn lists_set_aside(
   path: [Referral],
   shelf: Shelf,
   start: Text,
-  issue: Issue,
+  raised: Raised,
   known: Facts,
 ) -> Bool {
   every entry: SetAside {
     entries.has(entry)
       == (was_read(entry.book, path, shelf, start)
         and shelf.entry(entry.book) is some(book)
-        and sets_aside(book, entry, start, issue, known))
+        and sets_aside(book, entry, start, raised, known))
   }
 }
 

@@ -4,7 +4,7 @@
 
 part proofs/survey
 
-import ./book { Book, Facts, Issue }
+import ./book { Book, Facts, Raised }
 import ./referrals {
   Outcome, Referral, Trail, circle_outcome, end_of, ends_finally, final_outcome, follow, has_left,
   is_final, is_path, stop_outcome, takes_steps,
@@ -30,11 +30,11 @@ internal type Survey {
   claim every name: Text { @ends.has(name) == @next.has(name) }
   claim has_right_ends(@ends, @next)
 
-internal fn Survey.new(shelf: Shelf, issue: Issue, facts: Facts) -> Survey {
+internal fn Survey.new(shelf: Shelf, raised: Raised, facts: Facts) -> Survey {
   claim never panics
   claim every start: Book {
     if shelf.book(start.name) == start {
-      result.outcome(start) == follow(shelf, start, issue, facts).outcome
+      result.outcome(start) == follow(shelf, start, raised, facts).outcome
     }
   }
 
@@ -47,14 +47,14 @@ internal fn Survey.new(shelf: Shelf, issue: Issue, facts: Facts) -> Survey {
     invariant every outcome, first in waits { first == outcome }
     invariant every each: Text {
       if names[..at].has(each) {
-        has_step(each, next, finals, stops, shelf, issue, facts)
+        has_step(each, next, finals, stops, shelf, raised, facts)
       } else {
         not next.has(each) and not finals.has(each) and not stops.has(each)
       }
     }
 
     book = shelf.book(name) else panic("the shelf has a book for each of its names")
-    match book.direction(issue, facts) {
+    match book.direction(raised, facts) {
       :refers(to, _) => next[name] = to
       :refers_finally(to, _) => {
         finals[name] = to
@@ -77,10 +77,10 @@ internal fn Survey.new(shelf: Shelf, issue: Issue, facts: Facts) -> Survey {
   survey = Survey { next, ends, stops, finals, cut_ends }
   prove every start: Book {
     if shelf.book(start.name) == start {
-      survey.outcome(start) == follow(shelf, start, issue, facts).outcome
+      survey.outcome(start) == follow(shelf, start, raised, facts).outcome
     }
   } by {
-    agrees_with_trail(survey, cut, follow(shelf, start, issue, facts), shelf, start, issue, facts)
+    agrees_with_trail(survey, cut, follow(shelf, start, raised, facts), shelf, start, raised, facts)
   }
 
   survey

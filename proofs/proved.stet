@@ -6,51 +6,51 @@ proof fn reaches_less(
   count: Int,
   shelf: Shelf,
   start: Str,
-  issue: Issue,
+  raised: Raised,
   known: Facts,
   more: Facts,
 ) {
   require completes(more, known)
 
   claim every name: Text {
-    if may_reach_in(count, name, shelf, start, issue, more) {
-      may_reach_in(count, name, shelf, start, issue, known)
+    if may_reach_in(count, name, shelf, start, raised, more) {
+      may_reach_in(count, name, shelf, start, raised, known)
     }
   }
 
-  if count > 0 { reaches_less(count - 1, shelf, start, issue, known, more) }
+  if count > 0 { reaches_less(count - 1, shelf, start, raised, known, more) }
   prove every book: Book {
     every to: Text {
-      if may_refer(book, issue, more, to) { may_refer(book, issue, known, to) }
+      if may_refer(book, raised, more, to) { may_refer(book, raised, known, to) }
     }
   } by {
-    refers_less(book, issue, known, more, to)
+    refers_less(book, raised, known, more, to)
   }
 }
 
-proof fn wants_less(shelf: Shelf, start: Str, issue: Issue, known: Facts, more: Facts) {
+proof fn wants_less(shelf: Shelf, start: Str, raised: Raised, known: Facts, more: Facts) {
   require completes(more, known)
 
   claim every fact: Text {
-    if is_wanted(fact, shelf, start, issue, more) { is_wanted(fact, shelf, start, issue, known) }
+    if is_wanted(fact, shelf, start, raised, more) { is_wanted(fact, shelf, start, raised, known) }
   }
 
   prove every name: Text {
     every steps: Steps {
-      if may_reach_in(steps.count, name, shelf, start, issue, more) {
-        may_reach(name, shelf, start, issue, known)
+      if may_reach_in(steps.count, name, shelf, start, raised, more) {
+        may_reach(name, shelf, start, raised, known)
       }
     }
   } by {
-    reaches_less(steps.count, shelf, start, issue, known, more)
+    reaches_less(steps.count, shelf, start, raised, known, more)
   }
 
   prove every book: Book {
     every fact: Text {
-      if needs(book, issue, more, fact) { needs(book, issue, known, fact) }
+      if needs(book, raised, more, fact) { needs(book, raised, known, fact) }
     }
   } by {
-    needs_less(book, issue, known, more, fact)
+    needs_less(book, raised, known, more, fact)
   }
 }
 
@@ -60,11 +60,11 @@ spec fn is_trail(
   outcome: Outcome,
   shelf: Shelf,
   start: Book,
-  issue: Issue,
+  raised: Raised,
   known: Facts,
 ) -> Bool {
-  is_path(path, shelf, start.name, issue, known)
-    and is_ending(outcome, path, shelf, start, issue, known)
+  is_path(path, shelf, start.name, raised, known)
+    and is_ending(outcome, path, shelf, start, raised, known)
 }
 
 proof fn paths_agree(
@@ -74,23 +74,23 @@ proof fn paths_agree(
   outcome: Outcome,
   shelf: Shelf,
   start: Book,
-  issue: Issue,
+  raised: Raised,
   known: Facts,
   more: Facts,
 ) {
   require completes(more, known), 0 <= count <= earlier.size
-  require is_path(earlier, shelf, start.name, issue, known)
-  require is_trail(later, outcome, shelf, start, issue, more)
+  require is_path(earlier, shelf, start.name, raised, known)
+  require is_trail(later, outcome, shelf, start, raised, more)
 
   claim retraces(later, earlier, count)
 
   if count > 0 {
-    paths_agree(count - 1, earlier, later, outcome, shelf, start, issue, known, more)
+    paths_agree(count - 1, earlier, later, outcome, shelf, start, raised, known, more)
     spec step = earlier[count - 1]
     if shelf.book(step.from) is some(book) {
-      prove completes(more, more) and sends(book, issue, more, step.to)
-      has_one_fate(book, issue, more)
-      still_needs_nothing(book, issue, known, more)
+      prove completes(more, more) and sends(book, raised, more, step.to)
+      has_one_fate(book, raised, more)
+      still_needs_nothing(book, raised, known, more)
 
       // The later path can't end at this book, which needs no fact and still sends the issue on.
       prove later.size >= count
@@ -106,24 +106,24 @@ proof fn trails_agree(
   outcome: Outcome,
   shelf: Shelf,
   start: Book,
-  issue: Issue,
+  raised: Raised,
   known: Facts,
   more: Facts,
 ) {
   require completes(more, known)
-  require is_trail(earlier, found, shelf, start, issue, known)
-  require is_trail(later, outcome, shelf, start, issue, more)
+  require is_trail(earlier, found, shelf, start, raised, known)
+  require is_trail(later, outcome, shelf, start, raised, more)
 
   claim retraces(later, earlier, earlier.size)
   claim if found is not :missing_facts(_) { outcome == found and later.size == earlier.size }
 
-  paths_agree(earlier.size, earlier, later, outcome, shelf, start, issue, known, more)
+  paths_agree(earlier.size, earlier, later, outcome, shelf, start, raised, known, more)
   if found is not :missing_facts(_) {
     spec end = end_of(earlier, start.name)
     prove completes(more, more)
     if shelf.book(end) is some(book) {
-      has_one_fate(book, issue, more)
-      still_needs_nothing(book, issue, known, more)
+      has_one_fate(book, raised, more)
+      still_needs_nothing(book, raised, known, more)
     }
 
     if later.size > earlier.size {
@@ -134,27 +134,27 @@ proof fn trails_agree(
   }
 }
 
-proof fn still_needs_nothing(book: Book, issue: Issue, known: Facts, more: Facts) {
+proof fn still_needs_nothing(book: Book, raised: Raised, known: Facts, more: Facts) {
   require completes(more, known)
 
-  claim if needs_nothing(book, issue, known) { needs_nothing(book, issue, more) }
+  claim if needs_nothing(book, raised, known) { needs_nothing(book, raised, more) }
 
   prove every fact: Text {
-    if needs(book, issue, more, fact) { needs(book, issue, known, fact) }
+    if needs(book, raised, more, fact) { needs(book, raised, known, fact) }
   } by {
-    needs_less(book, issue, known, more, fact)
+    needs_less(book, raised, known, more, fact)
   }
 }
 
 // In one world, a book sends the issue to one book, or is torn by one fact.
-proof fn has_one_fate(book: Book, issue: Issue, world: Facts) {
+proof fn has_one_fate(book: Book, raised: Raised, world: Facts) {
   claim every one: Text {
     every other: Text {
-      not (sends(book, issue, world, one) and is_torn(book, issue, world, other))
-        and (if sends(book, issue, world, one) and sends(book, issue, world, other) {
+      not (sends(book, raised, world, one) and is_torn(book, raised, world, other))
+        and (if sends(book, raised, world, one) and sends(book, raised, world, other) {
           one == other
         })
-        and (if is_torn(book, issue, world, one) and is_torn(book, issue, world, other) {
+        and (if is_torn(book, raised, world, one) and is_torn(book, raised, world, other) {
           one == other
         })
     }
@@ -169,29 +169,29 @@ proof fn keeps_trail(
   changed: Shelf,
   start: Book,
   twin: Book,
-  issue: Issue,
+  raised: Raised,
   known: Facts,
 ) {
-  require differ_in_agreements(shelf, changed), are_twins(start, twin), issue.is_shielded_by_start
-  require is_trail(path, outcome, changed, twin, issue, known)
+  require differ_in_agreements(shelf, changed), are_twins(start, twin), raised.is_shielded_by_start
+  require is_trail(path, outcome, changed, twin, raised, known)
 
-  claim is_trail(path, outcome, shelf, start, issue, known)
+  claim is_trail(path, outcome, shelf, start, raised, known)
 
   prove every referral in path {
     is_final(referral, shelf) == is_final(referral, changed)
       and shelf.book(referral.from) is some(book)
-      and always_sends(book, issue, known, referral.to)
-      and needs_nothing(book, issue, known)
-      and is_cited(referral.rule, book, issue, known, referral.to)
+      and always_sends(book, raised, known, referral.to)
+      and needs_nothing(book, raised, known)
+      and is_cited(referral.rule, book, raised, known, referral.to)
   } by {
     if shelf.book(referral.from) is some(book) and changed.book(referral.from) is some(other) {
-      twins_do_the_same(book, other, issue, known)
+      twins_do_the_same(book, other, raised, known)
     }
   }
 
   spec end = end_of(path, start.name)
   if shelf.book(end) is some(book) and changed.book(end) is some(other) {
-    twins_do_the_same(book, other, issue, known)
+    twins_do_the_same(book, other, raised, known)
   }
 }
 
@@ -202,16 +202,16 @@ proof fn has_one_trail(
   its_outcome: Outcome,
   shelf: Shelf,
   start: Book,
-  issue: Issue,
+  raised: Raised,
   known: Facts,
 ) {
-  require is_trail(path, outcome, shelf, start, issue, known)
-  require is_trail(other, its_outcome, shelf, start, issue, known)
+  require is_trail(path, outcome, shelf, start, raised, known)
+  require is_trail(other, its_outcome, shelf, start, raised, known)
 
   claim other == path and is_same_outcome(outcome, its_outcome)
 
-  trails_agree(path, outcome, other, its_outcome, shelf, start, issue, known, known)
-  trails_agree(other, its_outcome, path, outcome, shelf, start, issue, known, known)
+  trails_agree(path, outcome, other, its_outcome, shelf, start, raised, known, known)
+  trails_agree(other, its_outcome, path, outcome, shelf, start, raised, known, known)
 }
 
 proof fn reaches_the_same(
@@ -219,58 +219,58 @@ proof fn reaches_the_same(
   shelf: Shelf,
   changed: Shelf,
   start: Str,
-  issue: Issue,
+  raised: Raised,
   known: Facts,
 ) {
-  require have_same_needs(shelf, changed, issue, known)
+  require have_same_needs(shelf, changed, raised, known)
 
   claim every name: Text {
-    may_reach_in(count, name, shelf, start, issue, known)
-      == may_reach_in(count, name, changed, start, issue, known)
+    may_reach_in(count, name, shelf, start, raised, known)
+      == may_reach_in(count, name, changed, start, raised, known)
   }
 
   if count > 0 {
-    reaches_the_same(count - 1, shelf, changed, start, issue, known)
+    reaches_the_same(count - 1, shelf, changed, start, raised, known)
   }
 }
 
-spec fn have_same_needs(shelf: Shelf, changed: Shelf, issue: Issue, known: Facts) -> Bool {
-  every name: Text { has_same_needs(name, shelf, changed, issue, known) }
+spec fn have_same_needs(shelf: Shelf, changed: Shelf, raised: Raised, known: Facts) -> Bool {
+  every name: Text { has_same_needs(name, shelf, changed, raised, known) }
 }
 
 spec fn has_same_needs(
   name: Text,
   shelf: Shelf,
   changed: Shelf,
-  issue: Issue,
+  raised: Raised,
   known: Facts,
 ) -> Bool {
   book = shelf.book(name) else return changed.book(name) is none
   changed.book(name) is some(twin) and every each: Text {
-    needs(book, issue, known, each) == needs(twin, issue, known, each)
-      and may_refer(book, issue, known, each) == may_refer(twin, issue, known, each)
+    needs(book, raised, known, each) == needs(twin, raised, known, each)
+      and may_refer(book, raised, known, each) == may_refer(twin, raised, known, each)
   }
 }
 
-proof fn wants_the_same(shelf: Shelf, changed: Shelf, start: Str, issue: Issue, known: Facts) {
-  require differ_in_agreements(shelf, changed), issue.is_shielded_by_start
+proof fn wants_the_same(shelf: Shelf, changed: Shelf, start: Str, raised: Raised, known: Facts) {
+  require differ_in_agreements(shelf, changed), raised.is_shielded_by_start
 
   claim every fact: Text {
-    is_wanted(fact, shelf, start, issue, known) == is_wanted(fact, changed, start, issue, known)
+    is_wanted(fact, shelf, start, raised, known) == is_wanted(fact, changed, start, raised, known)
   }
 
-  prove every name: Text { has_same_needs(name, shelf, changed, issue, known) } by {
+  prove every name: Text { has_same_needs(name, shelf, changed, raised, known) } by {
     if shelf.book(name) is some(book) and changed.book(name) is some(twin) {
-      twins_do_the_same(book, twin, issue, known)
+      twins_do_the_same(book, twin, raised, known)
     }
   }
 
   prove every steps: Steps {
     every name: Text {
-      may_reach_in(steps.count, name, shelf, start, issue, known)
-        == may_reach_in(steps.count, name, changed, start, issue, known)
+      may_reach_in(steps.count, name, shelf, start, raised, known)
+        == may_reach_in(steps.count, name, changed, start, raised, known)
     }
   } by {
-    reaches_the_same(steps.count, shelf, changed, start, issue, known)
+    reaches_the_same(steps.count, shelf, changed, start, raised, known)
   }
 }

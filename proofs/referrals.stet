@@ -2,10 +2,17 @@
 
 part of referrals
 
-proof fn stays_on_shelf(shelf: Shelf, book: Book, rule: Int, issue: Issue, known: Facts, to: Str) {
-  require shelf.entry(book.name) == book, is_cited(rule, book, issue, known, to)
+proof fn stays_on_shelf(
+  shelf: Shelf,
+  book: Book,
+  rule: Int,
+  raised: Raised,
+  known: Facts,
+  to: Str,
+) {
+  require shelf.entry(book.name) == book, is_cited(rule, book, raised, known, to)
 
-  claim if is_clear_case(shelf, issue.name, known) { shelf.entry(to) is not none }
+  claim if is_clear_case(shelf, raised.name, known) { shelf.entry(to) is not none }
 }
 
 proof fn stops_rightly(
@@ -14,17 +21,17 @@ proof fn stops_rightly(
   shelf: Shelf,
   start: Book,
   book: Book,
-  issue: Issue,
+  raised: Raised,
   known: Facts,
 ) {
   require book.name == end_of(path, start.name), shelf.entry(book.name) == book
   require not has_left(path, book.name), not ends_finally(path, shelf)
-  require book.direction(issue, known) == :stops(stop)
+  require book.direction(raised, known) == :stops(stop)
 
   spec outcome = stop_outcome(book, stop)
 
-  claim is_ending(outcome, path, shelf, start, issue, known)
-  claim if is_clear_case(shelf, issue.name, known) { outcome is :governed(_, _) }
+  claim is_ending(outcome, path, shelf, start, raised, known)
+  claim if is_clear_case(shelf, raised.name, known) { outcome is :governed(_, _) }
 }
 
 // Unless it's the book that stopped the path, a book that was read needs no fact, and unless it's
@@ -33,18 +40,18 @@ internal proof fn keeps_to_path(
   trail: Trail,
   shelf: Shelf,
   start: Book,
-  issue: Issue,
+  raised: Raised,
   known: Facts,
   book: Book,
 ) {
-  require is_path(trail.path, shelf, start.name, issue, known)
-  require is_ending(trail.outcome, trail.path, shelf, start, issue, known)
+  require is_path(trail.path, shelf, start.name, raised, known)
+  require is_ending(trail.outcome, trail.path, shelf, start, raised, known)
   require shelf.entry(book.name) == book, was_read(book.name, trail.path, shelf, start.name)
   require trail.outcome is not :missing_facts(_) or book.name != end_of(trail.path, start.name)
 
-  claim needs_nothing(book, issue, known)
+  claim needs_nothing(book, raised, known)
   claim every to: Text {
-    if may_refer(book, issue, known, to) { was_read(to, trail.path, shelf, start.name) }
+    if may_refer(book, raised, known, to) { was_read(to, trail.path, shelf, start.name) }
   }
 
   prove completes(known, known)
@@ -55,9 +62,9 @@ internal proof fn keeps_to_path(
   }
 
   prove every to: Text {
-    if may_refer(book, issue, known, to) { was_read(to, trail.path, shelf, start.name) }
+    if may_refer(book, raised, known, to) { was_read(to, trail.path, shelf, start.name) }
   } by {
-    has_one_way(book, issue, known, to)
+    has_one_way(book, raised, known, to)
   }
 }
 
@@ -66,15 +73,15 @@ internal proof fn reserving_books_govern(
   trail: Trail,
   shelf: Shelf,
   start: Book,
-  issue: Issue,
+  raised: Raised,
   known: Facts,
 ) {
-  require is_path(trail.path, shelf, start.name, issue, known)
-  require is_ending(trail.outcome, trail.path, shelf, start, issue, known)
+  require is_path(trail.path, shelf, start.name, raised, known)
+  require is_ending(trail.outcome, trail.path, shelf, start, raised, known)
 
   claim every name: Text {
     if shelf.entry(name) is some(book)
-        and is_listed(issue, book.reserves)
+        and is_listed(raised, book.reserves)
         and was_read(name, trail.path, shelf, start.name) {
       trail.outcome == :governed(name, :reserved) and not has_left(trail.path, name)
     }

@@ -8,13 +8,13 @@ proof fn cited_rule_keeps_to_limits(
   start: Book,
   name: Str,
   leader: Str?,
-  issue: Issue,
+  raised: Raised,
   known: Facts,
 ) {
-  require issue.name == (leader else name), leader is none or issue.follower == name
-  require issue.is_shielded_by_start == (start.shields.has(name) or start.shields.has(issue.name))
+  require raised.name == (leader else name), leader is none or raised.follower == name
+  require raised.is_shielded_by_start == (start.shields.has(name) or start.shields.has(raised.name))
   require shelf.book(referral.from) is some(from)
-    and is_cited(referral.rule, from, issue, known, referral.to)
+    and is_cited(referral.rule, from, raised, known, referral.to)
 
   claim keeps_to_limits(referral, shelf, start, name, leader)
 }
@@ -24,9 +24,9 @@ proof fn cited_rule_keeps_to_limits(
 // each loop, pass by pass.
 
 // Whether `tied` follows `leader`, and no book that the leader may reach reserves or shields it.
-spec fn is_free(tied: Issue, leader: Issue, shelf: Shelf, start: Str, known: Facts) -> Bool {
+spec fn is_free(tied: Raised, leader: Raised, shelf: Shelf, start: Str, known: Facts) -> Bool {
   tied.follower is some(follower)
-    and leader == Issue { ..tied, follower: none }
+    and leader == Raised { ..tied, follower: none }
     and not may_be_held(follower, shelf, start, leader, known)
 }
 
@@ -34,8 +34,8 @@ proof fn walks_in_step(
   count: Int,
   shelf: Shelf,
   start: Book,
-  tied: Issue,
-  leader: Issue,
+  tied: Raised,
+  leader: Raised,
   known: Facts,
 ) {
   require shelf.book(start.name) == start,
@@ -78,8 +78,8 @@ proof fn searches_in_step(
   count: Int,
   shelf: Shelf,
   start: Book,
-  tied: Issue,
-  leader: Issue,
+  tied: Raised,
+  leader: Raised,
   known: Facts,
   trail: ProofOnly<Trail>,
 ) {
@@ -121,8 +121,8 @@ proof fn searches_in_step(
 proof fn asks_for_the_same(
   shelf: Shelf,
   start: Book,
-  tied: Issue,
-  leader: Issue,
+  tied: Raised,
+  leader: Raised,
   known: Facts,
   trail: ProofOnly<Trail>,
 ) {
@@ -142,7 +142,13 @@ proof fn asks_for_the_same(
   }
 }
 
-proof fn takes_the_same_trail(shelf: Shelf, start: Book, tied: Issue, leader: Issue, known: Facts) {
+proof fn takes_the_same_trail(
+  shelf: Shelf,
+  start: Book,
+  tied: Raised,
+  leader: Raised,
+  known: Facts,
+) {
   require shelf.book(start.name) == start, is_free(tied, leader, shelf, start.name, known)
 
   claim follow(shelf, start, tied, known) == follow(shelf, start, leader, known)

@@ -9,12 +9,12 @@ spec fn has_step(
   finals: Links,
   stops: Map<Text, Outcome>,
   shelf: Shelf,
-  issue: Issue,
+  raised: Raised,
   known: Facts,
 ) -> Bool {
   book =
     shelf.book(name) else return not next.has(name) and not finals.has(name) and not stops.has(name)
-  match book.direction(issue, known) {
+  match book.direction(raised, known) {
     :refers(to, _) => next.get(name) == to and not finals.has(name) and not stops.has(name)
     :refers_finally(to, _) => {
       finals.get(name) == to and stops.get(name) == final_outcome(shelf, to) and not next.has(name)
@@ -31,17 +31,17 @@ proof fn agrees_with_trail(
   trail: Trail,
   shelf: Shelf,
   start: Book,
-  issue: Issue,
+  raised: Raised,
   known: Facts,
 ) {
   require every name: Text {
-    has_step(name, survey.next, survey.finals, survey.stops, shelf, issue, known)
+    has_step(name, survey.next, survey.finals, survey.stops, shelf, raised, known)
   }
 
   require is_cut(cut, survey.next, survey.ends, survey.finals), has_right_ends(survey.cut_ends, cut)
   require every name: Text { survey.cut_ends.has(name) == cut.has(name) }
-  require is_path(trail.path, shelf, start.name, issue, known)
-  require takes_steps(trail, shelf, start, issue, known)
+  require is_path(trail.path, shelf, start.name, raised, known)
+  require takes_steps(trail, shelf, start, raised, known)
 
   claim survey.outcome(start) == trail.outcome
 
