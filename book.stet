@@ -59,12 +59,16 @@ pub data Book {
   shields: List<Text> = [],
 }
 
+// An issue that a caller asked about.
+internal data Issue {
+  name: Str,
+  // The issue that it follows, if it's tied to one.
+  leader: Str? = none,
+}
+
 // An issue that was raised at a starting book, as it travels from book to book.
 internal data Raised {
-  // The issue whose rules are read. For a tied issue, that's its leader.
-  name: Str,
-  // The tied issue, if there is one. A book's reservation or shield of either issue counts.
-  follower: Str? = none,
+  issue: Issue,
   // The starting book's shield holds at every book, so it travels with the issue.
   is_shielded_by_start: Bool,
 }
@@ -113,39 +117,31 @@ type Destination = book(Text) | several_books(Text) | nowhere | unknown
 // What a rule does if it applies. Two rules of a book are alike if they have the same effect.
 data Effect { destination: Destination, is_final: Bool }
 
-// Whether a book's list of reservations or shields covers the issue.
-fn Raised.is_in(self, issues: [Text]) -> Bool {
+// Whether a book's list of reservations or shields has the issue or its leader.
+fn Issue.is_in(self, issues: [Text]) -> Bool {
   claim result == is_listed(self, issues)
 
-  issues.has(@name) or (@follower is some(follower) and issues.has(follower))
+  issues.has(@name) or (@leader is some(leader) and issues.has(leader))
 }
 
 // Returns the issue as it travels from this book, if this is the start.
-internal fn Book.raise(self, issue: Str) -> Raised {
+internal fn Book.raise(self, issue: Issue) -> Raised {
   claim result == raised_at(self, issue)
 
-  Raised { name: issue, is_shielded_by_start: @shields.has(issue) }
-}
-
-// The same, for an issue that may have a leader.
-internal fn Book.raise_tied(self, issue: Str, leader: Str?) -> Raised {
-  claim result == tied_at(self, issue, leader)
-
-  name = leader else return @raise(issue)
-  Raised { name, follower: issue, is_shielded_by_start: @shields.has(issue) or @shields.has(name) }
+  Raised { issue, is_shielded_by_start: issue.is_in(@shields) }
 }
 
 fn Book.reading_of(self, raised: Raised) -> Reading {
   claim result == seen_by(self, raised)
 
   Reading {
-    topic: raised.name,
-    skips_agreements: raised.is_shielded_by_start or raised.is_in(@shields),
+    topic: raised.issue.leader else raised.issue.name,
+    skips_agreements: raised.is_shielded_by_start or raised.issue.is_in(@shields),
   }
 }
 
 internal fn Book.direction(self, raised: Raised, facts: Facts) -> Direction {
-  claim (result is :stops(:reserves)) == is_listed(raised, @reserves)
+  claim (result is :stops(:reserves)) == is_listed(raised.issue, @reserves)
 
   // Whatever the missing facts turn out to be, the book does as the result says.
   claim every world: Facts {
@@ -162,8 +158,9 @@ internal fn Book.direction(self, raised: Raised, facts: Facts) -> Direction {
   // It only asks for facts that are missing, and that a rule on this issue reads.
   claim if result is :stops(:missing_facts(missing)) {
     missing.size > 0 and every fact in missing {
-      not facts.has(fact)
-        and any rule in @rules { is_about(rule, raised.name) and mentions(rule, fact) }
+      not facts.has(fact) and any rule in @rules {
+        is_about(rule, topic_of(raised.issue)) and mentions(rule, fact)
+      }
     }
   }
 
@@ -176,7 +173,7 @@ internal fn Book.direction(self, raised: Raised, facts: Facts) -> Direction {
 
   claim (result is :stops(:missing_facts(_))) != needs_nothing(self, raised, facts)
 
-  if raised.is_in(@reserves) { return :stops(:reserves) }
+  if raised.issue.is_in(@reserves) { return :stops(:reserves) }
 
   reading = @reading_of(raised)
   certain = @rules.find_where(rule => rule.applies(reading, facts) == :yes)
@@ -220,7 +217,7 @@ internal fn Book.possible_targets(self, raised: Raised, facts: Facts) -> List<Te
   }
 
   var targets = List<Text>()
-  if raised.is_in(@reserves) { return targets }
+  if raised.issue.is_in(@reserves) { return targets }
 
   reading = @reading_of(raised)
   for at, rule in @rules {
@@ -258,7 +255,7 @@ internal fn Book.set_aside(self, start: Str, raised: Raised, facts: Facts) -> Li
   claim every i in 1..result.size { result[i - 1].rule < result[i].rule }
 
   var entries = List<SetAside>()
-  if raised.is_in(@reserves) or not @rules.any(rule => rule.is_agreement()) { return entries }
+  if raised.issue.is_in(@reserves) or not @rules.any(rule => rule.is_agreement()) { return entries }
 
   reading = @reading_of(raised)
   for at, rule in @rules {

@@ -5,7 +5,7 @@ const for_members = Rule { when: [:has("member of", "league")], refer_to: :book(
 // Returns what a club with these rules does with a dispute over fees.
 fn direction(rules: List<Rule>, facts: List<(Text, List<Text>)>) -> Direction {
   book = Book { name: "club", on_circle: :keep, rules }
-  book.direction(book.raise("fees"), Map.of_pairs(facts))
+  book.direction(book.raise(Issue { name: "fees" }), Map.of_pairs(facts))
 }
 
 test "the first rule that applies decides" {
@@ -47,10 +47,10 @@ test "knowing that a fact names no book isn't the same as not knowing" {
 
 test "a reserved issue stays, and needs no facts" {
   book = Book { name: "club", on_circle: :keep, rules: [by_fact, abroad], reserves: ["safety"] }
+  safety = book.raise(Issue { name: "safety" })
 
-  expect book.direction(book.raise("safety"), Map.of_pairs([("home book", ["host"])]))
-    == :stops(:reserves)
-  expect book.direction(book.raise("safety"), Map()) == :stops(:reserves)
+  expect book.direction(safety, Map.of_pairs([("home book", ["host"])])) == :stops(:reserves)
+  expect book.direction(safety, Map()) == :stops(:reserves)
 }
 
 test "each missing fact is reported once, in the order of the rules" {

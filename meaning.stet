@@ -13,35 +13,25 @@ internal spec fn completes(world: Facts, known: Facts) -> Bool {
   }
 }
 
-// The starting book's shield holds at every book.
-internal spec fn raised_at(start: Book, name: Str) -> Raised {
-  Raised { name, is_shielded_by_start: any each in start.shields { each == name } }
+// A tied issue goes by the rules for its leader.
+internal spec fn topic_of(issue: Issue) -> Str { issue.leader else issue.name }
+
+// A book reserves or shields a tied issue if it lists the issue itself, or its leader.
+internal spec fn is_listed(issue: Issue, issues: [Text]) -> Bool {
+  any each in issues { each == issue.name or issue.leader == each }
 }
 
-// A tied issue goes by the rules for its leader, and the starting book's shield of either holds.
-internal spec fn tied_at(start: Book, name: Str, leader: Str?) -> Raised {
-  if leader is some(led_by) {
-    Raised {
-      name: led_by,
-      follower: name,
-      is_shielded_by_start: any each in start.shields { each == name or each == led_by },
-    }
-  } else {
-    raised_at(start, name)
-  }
+// The starting book's shield holds at every book.
+internal spec fn raised_at(start: Book, issue: Issue) -> Raised {
+  Raised { issue, is_shielded_by_start: is_listed(issue, start.shields) }
 }
 
 // Any other book's shield holds only for its own rules.
 spec fn seen_by(book: Book, raised: Raised) -> Reading {
   Reading {
-    topic: raised.name,
-    skips_agreements: raised.is_shielded_by_start or is_listed(raised, book.shields),
+    topic: topic_of(raised.issue),
+    skips_agreements: raised.is_shielded_by_start or is_listed(raised.issue, book.shields),
   }
-}
-
-// A book reserves or shields a tied issue if it lists the issue itself, or its leader.
-internal spec fn is_listed(raised: Raised, issues: [Text]) -> Bool {
-  any each in issues { each == raised.name or raised.follower == each }
 }
 
 // Whether the book does in this world what the direction says. Asking for facts says nothing.
@@ -70,7 +60,7 @@ internal spec fn always_sends(book: Book, raised: Raised, known: Facts, to: Str)
 
 // Whether the book sends the issue to `to`. That's its own name if it keeps the issue.
 internal spec fn sends(book: Book, raised: Raised, world: Facts, to: Str) -> Bool {
-  if is_listed(raised, book.reserves) { return to == book.name }
+  if is_listed(raised.issue, book.reserves) { return to == book.name }
   first = book.rules.find_where(rule => fires(rule, seen_by(book, raised), world))
     else return to == book.name
   names_only(book.rules[first].refer_to, world, to)
@@ -91,7 +81,7 @@ internal spec fn is_an_agreement(rule: Rule) -> Bool {
 // Whether the rule that decides takes its book from this fact, and the fact names several.
 internal spec fn is_torn(book: Book, raised: Raised, world: Facts, fact: Str) -> Bool {
   first = book.rules.find_where(rule => fires(rule, seen_by(book, raised), world)) else return false
-  not is_listed(raised, book.reserves)
+  not is_listed(raised.issue, book.reserves)
     and choice_of(book.rules[first].refer_to) == fact
     and names_several(world, fact)
 }
@@ -277,11 +267,13 @@ spec fn are_alike(one: Rule, other: Rule, book: Book, known: Facts) -> Bool {
 internal spec fn needs(book: Book, raised: Raised, known: Facts, fact: Str) -> Bool {
   opaque
 
-  not is_listed(raised, book.reserves) and not known.has(fact) and any at in 0..book.rules.size {
-    mentions(book.rules[at], fact)
-      and not is_ruled_out(book.rules[at], seen_by(book, raised), known)
-      and any later in at..book.rules.size { is_rival(later, book, raised, known) }
-  }
+  not is_listed(raised.issue, book.reserves)
+    and not known.has(fact)
+    and any at in 0..book.rules.size {
+      mentions(book.rules[at], fact)
+        and not is_ruled_out(book.rules[at], seen_by(book, raised), known)
+        and any later in at..book.rules.size { is_rival(later, book, raised, known) }
+    }
 }
 
 internal spec fn needs_nothing(book: Book, raised: Raised, known: Facts) -> Bool {
@@ -293,7 +285,7 @@ internal spec fn needs_nothing(book: Book, raised: Raised, known: Facts) -> Bool
 internal spec fn may_refer(book: Book, raised: Raised, known: Facts, to: Str) -> Bool {
   opaque
 
-  not is_listed(raised, book.reserves) and any at, rule in book.rules {
+  not is_listed(raised.issue, book.reserves) and any at, rule in book.rules {
     at <= first_certain(book, raised, known)
       and not is_ruled_out(rule, seen_by(book, raised), known)
       and not is_final_rule(rule)
@@ -318,17 +310,17 @@ internal spec fn sets_aside(
 
   rule = book.rules.get(entry.rule) else return false
   entry.book == book.name
-    and not is_listed(raised, book.reserves)
+    and not is_listed(raised.issue, book.reserves)
     and entry.rule < first_certain(book, raised, known)
     and is_an_agreement(rule)
-    and would_fire(rule, raised.name, known)
+    and would_fire(rule, topic_of(raised.issue), known)
     and reads_known_facts(rule, known)
     and match entry.reason {
       :shielded(shield) => {
         if raised.is_shielded_by_start {
           shield == start
         } else {
-          is_listed(raised, book.shields) and shield == book.name
+          is_listed(raised.issue, book.shields) and shield == book.name
         }
       }
       :not_allowed(choice) => {

@@ -8,11 +8,11 @@ part proofs/proved
 import ./book {
   Book, Facts, Raised, always_sends, are_twins, completes, do_the_same, is_cited, is_final_rule,
   settles, twins_do_the_same, is_torn, may_refer, needs, needs_less, needs_nothing, refers_less,
-  sends, tied_at,
+  sends, raised_at,
 }
 import ./missing { Steps, is_wanted, may_reach, may_reach_in, reaches_in }
 import ./referrals { Outcome, Referral, end_of, has_left, is_ending, is_final, is_path }
-import ./rulebook { Alternative, Ties, decide }
+import ./rulebook { Alternative, Ties, decide, issue_of }
 import ./shelf { Shelf }
 
 // What `decide` is asked. A lemma's own lists and strings have no limit, and a record's are those
@@ -39,7 +39,7 @@ pub proof fn one_round_is_enough(shelf: Shelf, case: Case, at: Size, known: Fact
           wants_less(
             shelf,
             case.start,
-            tied_at(first, case.issues[at], case.ties.get(case.issues[at])),
+            raised_at(first, issue_of(case.issues[at], case.ties)),
             known,
             more,
           )
@@ -76,7 +76,7 @@ pub proof fn answers_stand(shelf: Shelf, case: Case, at: Size, known: Facts, mor
           after[at].outcome,
           shelf,
           first,
-          tied_at(first, case.issues[at], case.ties.get(case.issues[at])),
+          raised_at(first, issue_of(case.issues[at], case.ties)),
           known,
           more,
         )
@@ -131,7 +131,7 @@ pub proof fn shielded_agreements_do_nothing(
   if decide(shelf, case.start, case.issues, known, case.ties) returns before {
     if decide(changed, case.start, case.issues, known, case.ties) returns after {
       if shelf.book(case.start) is some(first) and changed.book(case.start) is some(twin) {
-        spec raised = tied_at(first, case.issues[at], case.ties.get(case.issues[at]))
+        spec raised = raised_at(first, issue_of(case.issues[at], case.ties))
         keeps_trail(after[at].path, after[at].outcome, shelf, changed, first, twin, raised, known)
         has_one_trail(
           before[at].path,

@@ -5,7 +5,7 @@ part proofs/referrals
 import ./book {
   Book, Facts, Raised, Rule, Stop, always_sends, asked_for, choice_of, completes, has_one_way,
   is_about, is_cited, is_final_rule, is_listed, is_torn, may_refer, mentions, needs, needs_nothing,
-  sends, sends_finally, settles,
+  sends, sends_finally, settles, topic_of,
 }
 import ./shelf { Shelf }
 
@@ -58,11 +58,11 @@ internal fn follow(shelf: Shelf, start: Book, raised: Raised, facts: Facts) -> T
   claim never panics
   claim is_path(result.path, shelf, start.name, raised, facts)
   claim is_ending(result.outcome, result.path, shelf, start, raised, facts)
-  claim if is_listed(raised, start.reserves) {
+  claim if is_listed(raised.issue, start.reserves) {
     result.outcome == :governed(start.name, :reserved) and result.path.is_empty()
   }
 
-  claim if is_clear_case(shelf, raised.name, facts) { result.outcome is :governed(_, _) }
+  claim if is_clear_case(shelf, topic_of(raised.issue), facts) { result.outcome is :governed(_, _) }
   claim keeps_order(result, shelf, start.name, raised, facts)
   claim takes_steps(result, shelf, start, raised, facts)
 
@@ -71,8 +71,8 @@ internal fn follow(shelf: Shelf, start: Book, raised: Raised, facts: Facts) -> T
     invariant at == end_of(path, start.name) and is_path(path, shelf, start.name, raised, facts)
     invariant not ends_finally(path, shelf)
     invariant every name: Text { left.has(name) == has_left(path, name) }
-    invariant if is_listed(raised, start.reserves) { path.is_empty() }
-    invariant if is_clear_case(shelf, raised.name, facts) { shelf.book(at) is not none }
+    invariant if is_listed(raised.issue, start.reserves) { path.is_empty() }
+    invariant if is_clear_case(shelf, topic_of(raised.issue), facts) { shelf.book(at) is not none }
     invariant every referral in path { is_step(referral, shelf, raised, facts) }
     decreases shelf.names().size - path.size
 
@@ -183,7 +183,7 @@ internal spec fn is_ending(
     :governed(name, reason) => {
       name == end
         and always_sends(book, raised, known, end)
-        and reason == if is_listed(raised, book.reserves) { :reserved } else { :kept }
+        and reason == if is_listed(raised.issue, book.reserves) { :reserved } else { :kept }
     }
     :missing_facts(missing) => {
       missing.size > 0

@@ -7,7 +7,7 @@ part proofs/rulebook
 
 must only panic explicitly
 
-import ./book { Raised, completes, ignores_follower, is_cited, may_refer, raised_at, tied_at }
+import ./book { Issue, Raised, completes, ignores_tie, is_cited, is_led_by, may_refer, raised_at }
 import ./missing {
   fits_outcome, is_wanted, may_reach, missing_facts, reaches_next, reaches_start, settles_routes,
 }
@@ -121,16 +121,15 @@ pub fn decide(
     every finding in result {
       finding.followed == ties.get(finding.issue)
         or (finding.followed is none
-          and ties.get(finding.issue) is some(leader)
-          and may_be_held(finding.issue, shelf, start, raised_at(first, leader), facts))
+          and may_be_held(issue_of(finding.issue, ties), shelf, first, facts))
     }
   }
 
   // A finding depends on no tie but its own issue's, nor on what else was asked about.
   claim if succeeds and shelf.book(start) is some(first) {
-    every at, issue in issues {
-      examine(shelf, first, issue, ties.get(issue), facts) returns _
-        and result[at] == examine(shelf, first, issue, ties.get(issue), facts)
+    every at, name in issues {
+      examine(shelf, first, issue_of(name, ties), facts) returns _
+        and result[at] == examine(shelf, first, issue_of(name, ties), facts)
     }
   }
 
@@ -138,13 +137,13 @@ pub fn decide(
   // policy, whatever the missing facts turn out to be.
   claim if succeeds and shelf.book(start) is some(first) {
     every finding in result {
-      is_path(finding.path, shelf, start, issue_of(finding, first, ties), facts)
+      is_path(finding.path, shelf, start, raised_for(finding, first, ties), facts)
         and is_ending(
           finding.outcome,
           finding.path,
           shelf,
           first,
-          issue_of(finding, first, ties),
+          raised_for(finding, first, ties),
           facts,
         )
     }
@@ -159,9 +158,9 @@ pub fn decide(
         shelf,
         start,
         if finding.followed is some(leader) {
-          raised_at(first, leader)
+          raised_at(first, Issue { name: leader })
         } else {
-          issue_of(finding, first, ties)
+          raised_for(finding, first, ties)
         },
         facts,
       ) and is_in_path_order(finding.set_aside, finding.path)
@@ -198,7 +197,7 @@ pub fn decide(
   claim if succeeds and shelf.book(start) is some(first) {
     every finding in result {
       every referral in finding.path {
-        keeps_to_limits(referral, shelf, first, finding.issue, ties.get(finding.issue))
+        keeps_to_limits(referral, shelf, first, issue_of(finding.issue, ties))
       }
     }
   }
@@ -206,7 +205,7 @@ pub fn decide(
   // The facts that are reported are missing, and no other missing fact can change a referral.
   claim if succeeds and shelf.book(start) is some(first) {
     every finding in result {
-      settles_routes(finding.all_missing, shelf, start, issue_of(finding, first, ties), facts)
+      settles_routes(finding.all_missing, shelf, start, raised_for(finding, first, ties), facts)
         and every fact in finding.all_missing { not facts.has(fact) }
     }
   }
@@ -216,7 +215,7 @@ pub fn decide(
     every finding in result {
       every fact: Text {
         finding.all_missing.has(fact)
-          == is_wanted(fact, shelf, start, issue_of(finding, first, ties), facts)
+          == is_wanted(fact, shelf, start, raised_for(finding, first, ties), facts)
       }
     }
   }
@@ -229,8 +228,8 @@ pub fn decide(
   // An outcome is what `follow` gives, so an alternative's is what a call with that start gives.
   claim if succeeds and shelf.book(start) is some(first) {
     every finding in result {
-      follow(shelf, first, issue_of(finding, first, ties), facts) returns _
-        and finding.outcome == follow(shelf, first, issue_of(finding, first, ties), facts).outcome
+      follow(shelf, first, raised_for(finding, first, ties), facts) returns _
+        and finding.outcome == follow(shelf, first, raised_for(finding, first, ties), facts).outcome
     }
   }
 
@@ -239,7 +238,7 @@ pub fn decide(
     every finding in result {
       every shown: Alternative {
         if shelf.book(shown.start) is some(other) {
-          if follow(shelf, other, issue_of(finding, other, ties), facts) returns trail {
+          if follow(shelf, other, raised_for(finding, other, ties), facts) returns trail {
             finding.elsewhere.has(shown)
               == (shown.outcome == trail.outcome and is_alternative(shown, start, finding.outcome))
           }
@@ -271,7 +270,7 @@ pub fn decide(
   }
 
   check_ties(shelf, ties)
-  issues.map(issue => examine(shelf, first, issue, ties.get(issue), facts))
+  issues.map(name => examine(shelf, first, Issue { name, leader: ties.get(name) }, facts))
 }
 
 fn check_ties(shelf: Shelf, ties: Ties) fails CaseError {
@@ -285,27 +284,25 @@ fn check_ties(shelf: Shelf, ties: Ties) fails CaseError {
   }
 }
 
-fn examine(shelf: Shelf, start: Book, name: Str, leader: Str?, facts: Facts) -> Finding {
+fn examine(shelf: Shelf, start: Book, issue: Issue, facts: Facts) -> Finding {
   proved require shelf.entry(start.name) == start
 
-  claim every referral in result.path { keeps_to_limits(referral, shelf, start, name, leader) }
+  claim every referral in result.path { keeps_to_limits(referral, shelf, start, issue) }
   claim honors_reservations(result, shelf, start.name)
-  claim result.followed == leader
-    or (result.followed is none
-      and leader is some(led_by)
-      and may_be_held(name, shelf, start.name, raised_at(start, led_by), facts))
+  claim result.followed == issue.leader
+    or (result.followed is none and may_be_held(issue, shelf, start, facts))
 
-  raised = start.raise_tied(name, leader)
+  raised = start.raise(issue)
   trail = follow(shelf, start, raised, facts)
-  prove every referral in trail.path { keeps_to_limits(referral, shelf, start, name, leader) } by {
-    cited_rule_keeps_to_limits(referral, shelf, start, name, leader, raised, facts)
+  prove every referral in trail.path { keeps_to_limits(referral, shelf, start, issue) } by {
+    cited_rule_keeps_to_limits(referral, shelf, start, raised, facts)
   }
 
   all_missing = missing_facts(shelf, start, raised, facts, proof_only(trail))
-  leading = start.raise(leader else name)
+  leading = start.raise(Issue { name: issue.leader else issue.name })
   is_following =
-    leader is not none and is_also_found(trail, all_missing, shelf, start, leading, facts)
-  prove if leader is not none and not may_be_held(name, shelf, start.name, leading, facts) {
+    issue.leader is not none and is_also_found(trail, all_missing, shelf, start, leading, facts)
+  prove if issue.leader is not none and not may_be_held(issue, shelf, start, facts) {
     is_following
   } by {
     reaches_start(shelf, start.name, leading, facts)
@@ -315,11 +312,11 @@ fn examine(shelf: Shelf, start: Book, name: Str, leader: Str?, facts: Facts) -> 
 
   // A shield that made no difference to a tied issue isn't why an agreement was set aside.
   passed_over = set_aside(shelf, start, if is_following { leading } else { raised }, facts, trail)
-  elsewhere = alternatives(shelf, start.name, name, leader, facts, trail.outcome)
+  elsewhere = alternatives(shelf, start.name, issue, facts, trail.outcome)
   proof reserving_books_govern(trail, shelf, start, raised, facts)
   Finding {
-    issue: name,
-    followed: if is_following { leader } else { none },
+    issue: issue.name,
+    followed: if is_following { issue.leader } else { none },
     outcome: trail.outcome,
     path: trail.path,
     set_aside: passed_over,
@@ -335,27 +332,26 @@ fn is_also_found(
   all_missing: [Text],
   shelf: Shelf,
   start: Book,
-  leader: Raised,
+  leading: Raised,
   facts: Facts,
 ) -> Bool {
   proved require shelf.entry(start.name) == start
 
-  follow(shelf, start, leader, facts) == trail
-    and missing_facts(shelf, start, leader, facts, proof_only(trail)) == all_missing
+  follow(shelf, start, leading, facts) == trail
+    and missing_facts(shelf, start, leading, facts, proof_only(trail)) == all_missing
 }
 
 fn alternatives(
   shelf: Shelf,
   start: Str,
-  issue: Str,
-  leader: Str?,
+  issue: Issue,
   facts: Facts,
   found: Outcome,
 ) -> List<Alternative> {
   claim every shown: Alternative {
     result.has(shown)
       == (shelf.book(shown.start) is some(other)
-        and shown.outcome == follow(shelf, other, tied_at(other, issue, leader), facts).outcome
+        and shown.outcome == follow(shelf, other, raised_at(other, issue), facts).outcome
         and is_alternative(shown, start, found))
   }
 
@@ -371,16 +367,15 @@ fn alternatives(
       different.has(shown)
         == (names[..at].has(shown.start)
           and shelf.book(shown.start) is some(first)
-          and shown.outcome == follow(shelf, first, tied_at(first, issue, leader), facts).outcome
+          and shown.outcome == follow(shelf, first, raised_at(first, issue), facts).outcome
           and is_alternative(shown, start, found))
     }
 
     invariant every is_shielded_by_start, survey in surveys {
       every first: Book {
         if shelf.book(first.name) == first
-            and tied_at(first, issue, leader).is_shielded_by_start == is_shielded_by_start {
-          survey.outcome(first)
-            == follow(shelf, first, tied_at(first, issue, leader), facts).outcome
+            and raised_at(first, issue).is_shielded_by_start == is_shielded_by_start {
+          survey.outcome(first) == follow(shelf, first, raised_at(first, issue), facts).outcome
         }
       }
     }
@@ -389,7 +384,7 @@ fn alternatives(
 
     if name == start { continue }
     other = shelf.book(name) else panic("the shelf has a book for each of its names")
-    raised = other.raise_tied(issue, leader)
+    raised = other.raise(issue)
     outcome = surveys
       .get_or_insert_by(raised.is_shielded_by_start, () => Survey(shelf, raised, facts))
       .outcome(other)
@@ -402,17 +397,20 @@ fn alternatives(
   different
 }
 
+internal spec fn issue_of(name: Str, ties: Ties) -> Issue { Issue { name, leader: ties.get(name) } }
+
 // Returns what the books are asked about for this finding, from this start.
-spec fn issue_of(finding: Finding, start: Book, ties: Ties) -> Raised {
-  tied_at(start, finding.issue, ties.get(finding.issue))
+spec fn raised_for(finding: Finding, start: Book, ties: Ties) -> Raised {
+  raised_at(start, issue_of(finding.issue, ties))
 }
 
-// Whether a book that the leader may reach reserves or shields the issue that follows it.
-spec fn may_be_held(issue: Str, shelf: Shelf, start: Str, leader: Raised, known: Facts) -> Bool {
+// Whether the issue is tied, and a book that its leader may reach reserves or shields it.
+spec fn may_be_held(issue: Issue, shelf: Shelf, start: Book, known: Facts) -> Bool {
+  leader = issue.leader else return false
   any name: Text {
-    may_reach(name, shelf, start, leader, known)
+    may_reach(name, shelf, start.name, raised_at(start, Issue { name: leader }), known)
       and shelf.book(name) is some(book)
-      and (book.reserves.has(issue) or book.shields.has(issue))
+      and (book.reserves.has(issue.name) or book.shields.has(issue.name))
   }
 }
 
@@ -453,20 +451,14 @@ spec fn honors_final_referrals(finding: Finding, shelf: Shelf) -> Bool {
 }
 
 // Whether the referral isn't by an agreement, or else is one that its list and the shields allow.
-spec fn keeps_to_limits(
-  referral: Referral,
-  shelf: Shelf,
-  start: Book,
-  issue: Str,
-  leader: Str?,
-) -> Bool {
+spec fn keeps_to_limits(referral: Referral, shelf: Shelf, start: Book, issue: Issue) -> Bool {
   from = shelf.book(referral.from) else return false
   rule = cited_rule(referral, shelf) else return false
-  name = leader else issue
-  is_open = not start.shields.has(issue)
-    and not start.shields.has(name)
-    and not from.shields.has(issue)
-    and not from.shields.has(name)
+  topic = issue.leader else issue.name
+  is_open = not start.shields.has(issue.name)
+    and not start.shields.has(topic)
+    and not from.shields.has(issue.name)
+    and not from.shields.has(topic)
   match rule.refer_to {
     :book(_) | :named_by(_) => true
     :agreed(_) => is_open

@@ -26,7 +26,7 @@ spec fn has_no_rival(
   effect: Effect,
 ) -> Bool {
   0 <= from <= certain <= book.rules.size
-    and not is_listed(raised, book.reserves)
+    and not is_listed(raised.issue, book.reserves)
     and (every at in 0..certain { book.rules[at].applies(seen_by(book, raised), known) != :yes })
     and (every at in from..certain {
       book.rules[at].applies(seen_by(book, raised), known) == :no
@@ -360,28 +360,33 @@ internal proof fn twins_do_the_same(book: Book, twin: Book, raised: Raised, know
   }
 }
 
+// Whether `leading` is the tied issue's leader, and the start shields both or neither.
+internal spec fn is_led_by(tied: Raised, leading: Raised) -> Bool {
+  tied.issue.leader is some(name) and leading == Raised { ..tied, issue: Issue { name } }
+}
+
 // A book that neither reserves nor shields a tied issue does with it what it does with its leader.
-internal proof fn ignores_follower(book: Book, tied: Raised, leader: Raised, known: Facts) {
-  require leader == Raised { ..tied, follower: none }
-  require tied.follower is some(name) and not book.reserves.has(name) and not book.shields.has(name)
+internal proof fn ignores_tie(book: Book, tied: Raised, leading: Raised, known: Facts) {
+  require is_led_by(tied, leading)
+  require not book.reserves.has(tied.issue.name), not book.shields.has(tied.issue.name)
 
-  claim book.direction(tied, known) == book.direction(leader, known)
-  claim book.possible_targets(tied, known) == book.possible_targets(leader, known)
+  claim book.direction(tied, known) == book.direction(leading, known)
+  claim book.possible_targets(tied, known) == book.possible_targets(leading, known)
 
-  prove seen_by(book, tied) == seen_by(book, leader)
+  prove seen_by(book, tied) == seen_by(book, leading)
 
-  if not is_listed(leader, book.reserves) {
+  if not is_listed(leading.issue, book.reserves) {
     lists_in_step(
       Book.possible_targets.given(book, tied, known).passes(),
       book,
       tied,
-      leader,
+      leading,
       known,
     )
     lists_in_step(
-      Book.possible_targets.given(book, leader, known).passes(),
+      Book.possible_targets.given(book, leading, known).passes(),
       book,
-      leader,
+      leading,
       tied,
       known,
     )
@@ -389,7 +394,7 @@ internal proof fn ignores_follower(book: Book, tied: Raised, leader: Raised, kno
 }
 
 proof fn lists_in_step(count: Int, book: Book, one: Raised, other: Raised, known: Facts) {
-  require seen_by(book, one) == seen_by(book, other), not is_listed(other, book.reserves)
+  require seen_by(book, one) == seen_by(book, other), not is_listed(other.issue, book.reserves)
   require count >= 0, Book.possible_targets.given(book, one, known).reaches(count)
 
   claim Book.possible_targets.given(book, other, known).after(count).targets

@@ -12,7 +12,7 @@ proof fn stays_on_shelf(
 ) {
   require shelf.entry(book.name) == book, is_cited(rule, book, raised, known, to)
 
-  claim if is_clear_case(shelf, raised.name, known) { shelf.entry(to) is not none }
+  claim if is_clear_case(shelf, topic_of(raised.issue), known) { shelf.entry(to) is not none }
 }
 
 proof fn stops_rightly(
@@ -31,7 +31,7 @@ proof fn stops_rightly(
   spec outcome = stop_outcome(book, stop)
 
   claim is_ending(outcome, path, shelf, start, raised, known)
-  claim if is_clear_case(shelf, raised.name, known) { outcome is :governed(_, _) }
+  claim if is_clear_case(shelf, topic_of(raised.issue), known) { outcome is :governed(_, _) }
 }
 
 // Unless it's the book that stopped the path, a book that was read needs no fact, and unless it's
@@ -81,7 +81,7 @@ internal proof fn reserving_books_govern(
 
   claim every name: Text {
     if shelf.entry(name) is some(book)
-        and is_listed(raised, book.reserves)
+        and is_listed(raised.issue, book.reserves)
         and was_read(name, trail.path, shelf, start.name) {
       trail.outcome == :governed(name, :reserved) and not has_left(trail.path, name)
     }
