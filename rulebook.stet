@@ -3,20 +3,15 @@
 
 pub module
 
-part proofs/rulebook
+part findings, elsewhere, promises, proofs/rulebook
 
 must only panic explicitly
 
-import ./book { Issue, Raised, completes, ignores_tie, is_cited, is_led_by, may_refer, raised_at }
-import ./missing {
-  fits_outcome, is_wanted, may_reach, missing_facts, reaches_next, reaches_start, settles_routes,
-}
-import ./referrals {
-  Trail, follow, has_left, is_clear_case, is_ending, is_path, reserving_books_govern, was_read,
-}
-import ./set_aside { is_in_path_order, lists_set_aside, set_aside }
+import ./book { Issue, raised_at }
+import ./missing { fits_outcome, is_wanted, settles_routes }
+import ./referrals { follow, is_clear_case, is_ending, is_path }
+import ./set_aside { is_in_path_order, lists_set_aside }
 import ./shelf
-import ./survey { Survey }
 
 pub type Book = book.Book
 pub type CirclePolicy = book.CirclePolicy
@@ -282,208 +277,4 @@ fn check_ties(shelf: Shelf, ties: Ties) fails CaseError {
   for _, leader in ties {
     if ties.has(leader) { fail :tied_leader(leader) }
   }
-}
-
-fn examine(shelf: Shelf, start: Book, issue: Issue, facts: Facts) -> Finding {
-  proved require shelf.entry(start.name) == start
-
-  claim every referral in result.path { keeps_to_limits(referral, shelf, start, issue) }
-  claim honors_reservations(result, shelf, start.name)
-  claim result.followed == issue.leader
-    or (result.followed is none and may_be_held(issue, shelf, start, facts))
-
-  raised = start.raise(issue)
-  trail = follow(shelf, start, raised, facts)
-  prove every referral in trail.path { keeps_to_limits(referral, shelf, start, issue) } by {
-    cited_rule_keeps_to_limits(referral, shelf, start, raised, facts)
-  }
-
-  all_missing = missing_facts(shelf, start, raised, facts, proof_only(trail))
-  leading = start.raise(Issue { name: issue.leader else issue.name })
-  is_following =
-    issue.leader is not none and is_also_found(trail, all_missing, shelf, start, leading, facts)
-  prove if issue.leader is not none and not may_be_held(issue, shelf, start, facts) {
-    is_following
-  } by {
-    reaches_start(shelf, start.name, leading, facts)
-    takes_the_same_trail(shelf, start, raised, leading, facts)
-    asks_for_the_same(shelf, start, raised, leading, facts, proof_only(trail))
-  }
-
-  // A shield that made no difference to a tied issue isn't why an agreement was set aside.
-  passed_over = set_aside(shelf, start, if is_following { leading } else { raised }, facts, trail)
-  elsewhere = alternatives(shelf, start.name, issue, facts, trail.outcome)
-  proof reserving_books_govern(trail, shelf, start, raised, facts)
-  Finding {
-    issue: issue.name,
-    followed: if is_following { issue.leader } else { none },
-    outcome: trail.outcome,
-    path: trail.path,
-    set_aside: passed_over,
-    all_missing,
-    elsewhere,
-  }
-}
-
-// Whether the leader has the same trail and missing facts. It may not if a book reserves or shields
-// the issue that follows it.
-fn is_also_found(
-  trail: Trail,
-  all_missing: [Text],
-  shelf: Shelf,
-  start: Book,
-  leading: Raised,
-  facts: Facts,
-) -> Bool {
-  proved require shelf.entry(start.name) == start
-
-  follow(shelf, start, leading, facts) == trail
-    and missing_facts(shelf, start, leading, facts, proof_only(trail)) == all_missing
-}
-
-fn alternatives(
-  shelf: Shelf,
-  start: Str,
-  issue: Issue,
-  facts: Facts,
-  found: Outcome,
-) -> List<Alternative> {
-  claim every shown: Alternative {
-    result.has(shown)
-      == (shelf.book(shown.start) is some(other)
-        and shown.outcome == follow(shelf, other, raised_at(other, issue), facts).outcome
-        and is_alternative(shown, start, found))
-  }
-
-  claim is_in_order(result, shelf.names())
-
-  // A start's shield changes what every book does, so the starts that have one need a survey of
-  // their own. Each of the two is only made if some start needs it.
-  var surveys = Map<Bool, Survey>()
-  names = shelf.names()
-  var different = List<Alternative>()
-  for at, name in names {
-    invariant every shown: Alternative {
-      different.has(shown)
-        == (names[..at].has(shown.start)
-          and shelf.book(shown.start) is some(first)
-          and shown.outcome == follow(shelf, first, raised_at(first, issue), facts).outcome
-          and is_alternative(shown, start, found))
-    }
-
-    invariant every is_shielded_by_start, survey in surveys {
-      every first: Book {
-        if shelf.book(first.name) == first
-            and raised_at(first, issue).is_shielded_by_start == is_shielded_by_start {
-          survey.outcome(first) == follow(shelf, first, raised_at(first, issue), facts).outcome
-        }
-      }
-    }
-
-    invariant every shown in different { position(shown.start, names) < at }
-
-    if name == start { continue }
-    other = shelf.book(name) else panic("the shelf has a book for each of its names")
-    raised = other.raise(issue)
-    outcome = surveys
-      .get_or_insert_by(raised.is_shielded_by_start, () => Survey(shelf, raised, facts))
-      .outcome(other)
-
-    // Two undecided outcomes may still come apart once the facts are known.
-    is_same = found.book() is not none and outcome.book() == found.book()
-    if not is_same { different.push(Alternative { start: name, outcome }) }
-  }
-
-  different
-}
-
-internal spec fn issue_of(name: Str, ties: Ties) -> Issue { Issue { name, leader: ties.get(name) } }
-
-// Returns what the books are asked about for this finding, from this start.
-spec fn raised_for(finding: Finding, start: Book, ties: Ties) -> Raised {
-  raised_at(start, issue_of(finding.issue, ties))
-}
-
-// Whether the issue is tied, and a book that its leader may reach reserves or shields it.
-spec fn may_be_held(issue: Issue, shelf: Shelf, start: Book, known: Facts) -> Bool {
-  leader = issue.leader else return false
-  any name: Text {
-    may_reach(name, shelf, start.name, raised_at(start, Issue { name: leader }), known)
-      and shelf.book(name) is some(book)
-      and (book.reserves.has(issue.name) or book.shields.has(issue.name))
-  }
-}
-
-spec fn is_leader(issue: Str, ties: Ties) -> Bool {
-  any _, leader in ties { leader == issue }
-}
-
-// Whether a book that reserves the issue governs it, if the path goes through that book or ends
-// there other than by a final referral. The issue's leader plays no part in this.
-spec fn honors_reservations(finding: Finding, shelf: Shelf, start: Text) -> Bool {
-  every name: Text {
-    if shelf.book(name) is some(book)
-        and book.reserves.has(finding.issue)
-        and was_read(name, finding.path, shelf, start) {
-      finding.outcome == :governed(name, :reserved) and not has_left(finding.path, name)
-    }
-  }
-}
-
-// Whether a referral by a final rule or an agreement ends the path, and a book only governs by a
-// final referral if the path ends with one.
-spec fn honors_final_referrals(finding: Finding, shelf: Shelf) -> Bool {
-  is_governed_finally = finding.outcome is :governed(_, :final_referral)
-  if finding.path.size == 0 { return not is_governed_finally }
-  every at, referral in finding.path {
-    is_last = at == finding.path.size - 1
-    cited_rule(referral, shelf) is some(rule)
-      and if not rule.is_final and rule.refer_to is :book(_) | :named_by(_) {
-        not (is_last and is_governed_finally)
-      } else if has_left(finding.path, referral.to) {
-        is_last and finding.outcome is :governed(_, :circle)
-      } else if shelf.book(referral.to) is none {
-        is_last and finding.outcome == :unknown_book(referral.to)
-      } else {
-        is_last and finding.outcome == :governed(referral.to, :final_referral)
-      }
-  }
-}
-
-// Whether the referral isn't by an agreement, or else is one that its list and the shields allow.
-spec fn keeps_to_limits(referral: Referral, shelf: Shelf, start: Book, issue: Issue) -> Bool {
-  from = shelf.book(referral.from) else return false
-  rule = cited_rule(referral, shelf) else return false
-  topic = issue.leader else issue.name
-  is_open = not start.shields.has(issue.name)
-    and not start.shields.has(topic)
-    and not from.shields.has(issue.name)
-    and not from.shields.has(topic)
-  match rule.refer_to {
-    :book(_) | :named_by(_) => true
-    :agreed(_) => is_open
-    :agreed_among(_, allowed) => is_open and allowed.has(referral.to)
-  }
-}
-
-spec fn cited_rule(referral: Referral, shelf: Shelf) -> Rule? {
-  from = try shelf.book(referral.from)
-  from.rules.get(referral.rule)
-}
-
-// Whether this is another start, and its outcome isn't known to have the same governing book as the
-// one that was found.
-spec fn is_alternative(shown: Alternative, start: Str, found: Outcome) -> Bool {
-  is_same = found is :governed(here, _) and shown.outcome is :governed(there, _) and here == there
-  shown.start != start and not is_same
-}
-
-spec fn is_in_order(shown: [Alternative], names: [Text]) -> Bool {
-  every i in 1..shown.size {
-    position(shown[i - 1].start, names) < position(shown[i].start, names)
-  }
-}
-
-spec fn position(name: Str, names: [Text]) -> Int {
-  names.find_where(each => each == name) else names.size
 }

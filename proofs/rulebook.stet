@@ -2,6 +2,10 @@
 
 part of rulebook
 
+import ../book { completes, ignores_tie, is_cited, is_led_by, may_refer }
+import ../missing { reaches_next, reaches_start }
+import ../referrals { reserving_books_govern }
+
 proof fn cited_rule_keeps_to_limits(
   referral: Referral,
   shelf: Shelf,
