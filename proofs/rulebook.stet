@@ -2,27 +2,54 @@
 
 part of rulebook
 
-import ../book { completes, ignores_tie, is_cited, is_led_by, may_refer }
+import ../book { completes, ignores_tie, is_led_by, may_refer }
 import ../missing { reaches_next, reaches_start }
-import ../referrals { reserving_books_govern }
 
-proof fn cited_rule_keeps_to_limits(
-  referral: Referral,
+proof fn path_keeps_to_limits(
+  path: [Referral],
   shelf: Shelf,
   start: Book,
-  raised: Raised,
+  issue: Issue,
   known: Facts,
 ) {
-  require raised == raised_at(start, raised.issue)
-  require shelf.book(referral.from) is some(from)
-    and is_cited(referral.rule, from, raised, known, referral.to)
+  require is_path(path, shelf, start.name, raised_at(start, issue), known)
 
-  claim keeps_to_limits(referral, shelf, start, raised.issue)
+  claim every referral in path { keeps_to_limits(referral, shelf, start, issue) }
 }
 
 // The rest shows that a tied issue has its leader's trail and missing facts, if it's free of every
 // book that the leader may reach. No claim gives the facts' order, so it compares the two runs of
 // each loop, pass by pass.
+
+proof fn free_issue_follows(
+  shelf: Shelf,
+  start: Book,
+  issue: Issue,
+  leading: Raised,
+  known: Facts,
+  trail: ProofOnly<Trail>,
+) {
+  require shelf.book(start.name) == start
+  require issue.leader is some(name) and leading == raised_at(start, Issue { name })
+
+  spec tied = raised_at(start, issue)
+
+  claim if not may_be_held(issue, shelf, start, known) {
+    follow(shelf, start, tied, known) == follow(shelf, start, leading, known)
+  }
+
+  claim if not may_be_held(issue, shelf, start, known) {
+    if missing_facts(shelf, start, tied, known, trail) returns these {
+      if missing_facts(shelf, start, leading, known, trail) returns those { these == those }
+    }
+  }
+
+  if not may_be_held(issue, shelf, start, known) {
+    reaches_start(shelf, start.name, leading, known)
+    takes_the_same_trail(shelf, start, tied, leading, known)
+    asks_for_the_same(shelf, start, tied, leading, known, trail)
+  }
+}
 
 // Whether `tied` follows `leading`, and no book that the leader may reach reserves or shields it.
 spec fn is_free(tied: Raised, leading: Raised, shelf: Shelf, start: Book, known: Facts) -> Bool {
