@@ -7,7 +7,7 @@ import ./book {
   sends_finally, settles,
 }
 import ./referrals {
-  Outcome, Referral, Trail, end_of, ends_finally, keeps_order, is_ending, is_path, keeps_to_path,
+  Outcome, Referral, Trail, end_of, ends_finally, keeps_order, is_path, is_trail, keeps_to_path,
   was_read,
 }
 import ./shelf { Shelf }
@@ -23,9 +23,7 @@ internal fn missing_facts(
 ) -> List<Text> {
   proved require shelf.entry(first.name) == first
 
-  // This can't be a `proved require`. See `Shelf.entry`.
-  spec is_its_trail = is_path(trail.path, shelf, first.name, raised, facts)
-    and is_ending(trail.outcome, trail.path, shelf, first, raised, facts)
+  spec is_ordered_trail = is_trail(trail, shelf, first, raised, facts)
     and keeps_order(trail, shelf, first.name, raised, facts)
 
   claim never panics
@@ -35,7 +33,7 @@ internal fn missing_facts(
     result.has(fact) == is_wanted(fact, shelf, first.name, raised, facts)
   }
 
-  claim if is_its_trail { fits_outcome(result, trail.outcome) }
+  claim if is_ordered_trail { fits_outcome(result, trail.outcome) }
   claim result.all_distinct(fact => fact)
 
   start = first.name
@@ -61,7 +59,7 @@ internal fn missing_facts(
     invariant every fact in missing { is_wanted(fact, shelf, start, raised, facts) }
 
     // The search keeps to the path until it finds the first missing fact.
-    invariant if is_its_trail {
+    invariant if is_ordered_trail {
       if missing.is_empty() {
         every each in queue.items() { was_read(each, trail.path, shelf, start) }
       } else {
@@ -76,13 +74,13 @@ internal fn missing_facts(
     direction = book.direction(raised, facts)
     if direction is :stops(:missing_facts(needed)) { add_in_order(edit missing, needed) }
     spec asked = asked_for(direction)
-    prove if is_its_trail
+    prove if is_ordered_trail
         and trail.outcome is :missing_facts(stopped)
         and name == end_of(trail.path, start) {
       stopped.value == asked
     }
 
-    proof if is_its_trail {
+    proof if is_ordered_trail {
       still_fits(book, asked, was_missing, missing, trail, shelf, first, raised, facts)
     }
 
@@ -91,7 +89,7 @@ internal fn missing_facts(
       reaches_next(name, target, shelf, start, raised, facts)
     }
 
-    prove if is_its_trail and missing.is_empty() {
+    prove if is_ordered_trail and missing.is_empty() {
       every target in targets { was_read(target, trail.path, shelf, start) }
     }
 
@@ -113,7 +111,7 @@ internal fn missing_facts(
 
   proof explored_books_settle(missing, unseen, shelf, start, raised, facts)
   proof search_is_complete(missing, unseen, shelf, start, raised, facts)
-  proof if is_its_trail { wants_what_stopped(trail, shelf, first, raised, facts) }
+  proof if is_ordered_trail { wants_what_stopped(trail, shelf, first, raised, facts) }
   missing.keys()
 }
 

@@ -11,8 +11,8 @@ import ./book {
   sends, raised_at,
 }
 import ./missing { Steps, is_wanted, may_reach, may_reach_in, reaches_in }
-import ./referrals { Outcome, Referral, end_of, has_left, is_ending, is_final, is_path }
-import ./rulebook { Alternative, Ties, decide, issue_of }
+import ./referrals { Outcome, Referral, Trail, end_of, has_left, is_final, is_path, is_trail }
+import ./rulebook { Alternative, Finding, Ties, decide, issue_of }
 import ./shelf { Shelf }
 
 // What `decide` is asked. A lemma's own lists and strings have no limit, and a record's are those
@@ -70,10 +70,8 @@ pub proof fn answers_stand(shelf: Shelf, case: Case, at: Size, known: Facts, mor
     if decide(shelf, case.start, case.issues, more, case.ties) returns after {
       if shelf.book(case.start) is some(first) {
         trails_agree(
-          before[at].path,
-          before[at].outcome,
-          after[at].path,
-          after[at].outcome,
+          trail_of(before[at]),
+          trail_of(after[at]),
           shelf,
           first,
           raised_at(first, issue_of(case.issues[at], case.ties)),
@@ -132,17 +130,8 @@ pub proof fn shielded_agreements_do_nothing(
     if decide(changed, case.start, case.issues, known, case.ties) returns after {
       if shelf.book(case.start) is some(first) and changed.book(case.start) is some(twin) {
         spec raised = raised_at(first, issue_of(case.issues[at], case.ties))
-        keeps_trail(after[at].path, after[at].outcome, shelf, changed, first, twin, raised, known)
-        has_one_trail(
-          before[at].path,
-          before[at].outcome,
-          after[at].path,
-          after[at].outcome,
-          shelf,
-          first,
-          raised,
-          known,
-        )
+        keeps_trail(trail_of(after[at]), shelf, changed, first, twin, raised, known)
+        has_one_trail(trail_of(before[at]), trail_of(after[at]), shelf, first, raised, known)
         wants_the_same(shelf, changed, case.start, raised, known)
       }
     }

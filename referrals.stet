@@ -56,8 +56,7 @@ internal fn follow(shelf: Shelf, start: Book, raised: Raised, facts: Facts) -> T
 
   claim terminates
   claim never panics
-  claim is_path(result.path, shelf, start.name, raised, facts)
-  claim is_ending(result.outcome, result.path, shelf, start, raised, facts)
+  claim is_trail(result, shelf, start, raised, facts)
   claim if is_listed(raised.issue, start.reserves) {
     result.outcome == :governed(start.name, :reserved) and result.path.is_empty()
   }
@@ -130,6 +129,18 @@ internal fn circle_outcome(start: Book, first_referred: Str, first_repeated: Str
 }
 
 // The claims are written in these terms.
+
+// Whether both the trail's path and its outcome are right for the issue, from this start.
+internal spec fn is_trail(
+  trail: Trail,
+  shelf: Shelf,
+  start: Book,
+  raised: Raised,
+  known: Facts,
+) -> Bool {
+  is_path(trail.path, shelf, start.name, raised, known)
+    and is_ending(trail.outcome, trail.path, shelf, start, raised, known)
+}
 
 // Whether the referrals lead on from the start, leave no book twice, and are each what that book's
 // rules say, whatever the missing facts turn out to be. Each also has to cite the right rule, and

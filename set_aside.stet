@@ -1,7 +1,7 @@
 // Collects the agreements that were set aside along a path.
 
 import ./book { Book, Facts, Raised, SetAside, sets_aside }
-import ./referrals { Referral, Trail, is_ending, is_path, was_read }
+import ./referrals { Referral, Trail, is_trail, was_read }
 import ./shelf { Shelf }
 
 internal fn set_aside(
@@ -13,20 +13,16 @@ internal fn set_aside(
 ) -> List<SetAside> {
   proved require is_on_shelf(trail, shelf, start.name)
 
-  // This can't be a `proved require`. See `Shelf.entry`.
-  spec is_its_trail = is_path(trail.path, shelf, start.name, raised, facts)
-    and is_ending(trail.outcome, trail.path, shelf, start, raised, facts)
-
   claim never panics
-  claim if is_its_trail {
+  claim if is_trail(trail, shelf, start, raised, facts) {
     lists_set_aside(result, trail.path, shelf, start.name, raised, facts)
   }
 
-  claim if is_its_trail { is_in_path_order(result, trail.path) }
+  claim if is_trail(trail, shelf, start, raised, facts) { is_in_path_order(result, trail.path) }
 
   var entries = List<SetAside>()
   for at in 0..trail.read_count() {
-    invariant if is_its_trail {
+    invariant if is_trail(trail, shelf, start, raised, facts) {
       every entry: SetAside {
         entries.has(entry)
           == (place(entry.book, trail.path) < at
@@ -36,14 +32,16 @@ internal fn set_aside(
       }
     }
 
-    invariant if is_its_trail {
+    invariant if is_trail(trail, shelf, start, raised, facts) {
       every entry in entries { place(entry.book, trail.path) < at }
     }
 
-    invariant if is_its_trail { is_in_path_order(entries, trail.path) }
+    invariant if is_trail(trail, shelf, start, raised, facts) {
+      is_in_path_order(entries, trail.path)
+    }
 
     name = if at == 0 { start.name } else { trail.path[at - 1].to }
-    prove if is_its_trail {
+    prove if is_trail(trail, shelf, start, raised, facts) {
       place(name, trail.path) == at and was_read(name, trail.path, shelf, start.name)
     }
 

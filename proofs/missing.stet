@@ -288,8 +288,7 @@ proof fn still_fits(
   raised: Raised,
   known: Facts,
 ) {
-  require is_path(trail.path, shelf, start.name, raised, known)
-  require is_ending(trail.outcome, trail.path, shelf, start, raised, known)
+  require is_trail(trail, shelf, start, raised, known)
   require shelf.entry(book.name) == book
   require every fact: Text { asked.has(fact) == needs(book, raised, known, fact) }
   require if trail.outcome is :missing_facts(stopped)
@@ -332,8 +331,7 @@ proof fn reaches_end(path: [Referral], shelf: Shelf, start: Text, raised: Raised
 }
 
 proof fn wants_what_stopped(trail: Trail, shelf: Shelf, start: Book, raised: Raised, known: Facts) {
-  require is_path(trail.path, shelf, start.name, raised, known)
-  require is_ending(trail.outcome, trail.path, shelf, start, raised, known)
+  require is_trail(trail, shelf, start, raised, known)
 
   claim if trail.outcome is :missing_facts(stopped) {
     is_wanted(stopped[0], shelf, start.name, raised, known)

@@ -54,24 +54,14 @@ proof fn wants_less(shelf: Shelf, start: Str, raised: Raised, known: Facts, more
   }
 }
 
-// Whether the path and its outcome meet the claims of `decide`.
-spec fn is_trail(
-  path: [Referral],
-  outcome: Outcome,
-  shelf: Shelf,
-  start: Book,
-  raised: Raised,
-  known: Facts,
-) -> Bool {
-  is_path(path, shelf, start.name, raised, known)
-    and is_ending(outcome, path, shelf, start, raised, known)
+spec fn trail_of(finding: Finding) -> Trail {
+  Trail { path: finding.path, outcome: finding.outcome }
 }
 
 proof fn paths_agree(
   count: Int,
   earlier: [Referral],
-  later: [Referral],
-  outcome: Outcome,
+  later: Trail,
   shelf: Shelf,
   start: Book,
   raised: Raised,
@@ -80,12 +70,12 @@ proof fn paths_agree(
 ) {
   require completes(more, known), 0 <= count <= earlier.size
   require is_path(earlier, shelf, start.name, raised, known)
-  require is_trail(later, outcome, shelf, start, raised, more)
+  require is_trail(later, shelf, start, raised, more)
 
-  claim retraces(later, earlier, count)
+  claim retraces(later.path, earlier, count)
 
   if count > 0 {
-    paths_agree(count - 1, earlier, later, outcome, shelf, start, raised, known, more)
+    paths_agree(count - 1, earlier, later, shelf, start, raised, known, more)
     spec step = earlier[count - 1]
     if shelf.book(step.from) is some(book) {
       prove completes(more, more) and sends(book, raised, more, step.to)
@@ -93,17 +83,15 @@ proof fn paths_agree(
       still_needs_nothing(book, raised, known, more)
 
       // The later path can't end at this book, which needs no fact and still sends the issue on.
-      prove later.size >= count
-      prove later[count - 1].from == step.from
+      prove later.path.size >= count
+      prove later.path[count - 1].from == step.from
     }
   }
 }
 
 proof fn trails_agree(
-  earlier: [Referral],
-  found: Outcome,
-  later: [Referral],
-  outcome: Outcome,
+  earlier: Trail,
+  later: Trail,
   shelf: Shelf,
   start: Book,
   raised: Raised,
@@ -111,24 +99,26 @@ proof fn trails_agree(
   more: Facts,
 ) {
   require completes(more, known)
-  require is_trail(earlier, found, shelf, start, raised, known)
-  require is_trail(later, outcome, shelf, start, raised, more)
+  require is_trail(earlier, shelf, start, raised, known)
+  require is_trail(later, shelf, start, raised, more)
 
-  claim retraces(later, earlier, earlier.size)
-  claim if found is not :missing_facts(_) { outcome == found and later.size == earlier.size }
+  claim retraces(later.path, earlier.path, earlier.path.size)
+  claim if earlier.outcome is not :missing_facts(_) {
+    later.outcome == earlier.outcome and later.path.size == earlier.path.size
+  }
 
-  paths_agree(earlier.size, earlier, later, outcome, shelf, start, raised, known, more)
-  if found is not :missing_facts(_) {
-    spec end = end_of(earlier, start.name)
+  paths_agree(earlier.path.size, earlier.path, later, shelf, start, raised, known, more)
+  if earlier.outcome is not :missing_facts(_) {
+    spec end = end_of(earlier.path, start.name)
     prove completes(more, more)
     if shelf.book(end) is some(book) {
       has_one_fate(book, raised, more)
       still_needs_nothing(book, raised, known, more)
     }
 
-    if later.size > earlier.size {
-      prove later[earlier.size].from == end
-      prove not has_left(earlier, end)
+    if later.path.size > earlier.path.size {
+      prove later.path[earlier.path.size].from == end
+      prove not has_left(earlier.path, end)
       prove false
     }
   }
@@ -163,8 +153,7 @@ proof fn has_one_fate(book: Book, raised: Raised, world: Facts) {
 
 // A shielded issue's trail on the changed shelf is also right for the first one.
 proof fn keeps_trail(
-  path: [Referral],
-  outcome: Outcome,
+  trail: Trail,
   shelf: Shelf,
   changed: Shelf,
   start: Book,
@@ -173,11 +162,11 @@ proof fn keeps_trail(
   known: Facts,
 ) {
   require differ_in_agreements(shelf, changed), are_twins(start, twin), raised.is_shielded_by_start
-  require is_trail(path, outcome, changed, twin, raised, known)
+  require is_trail(trail, changed, twin, raised, known)
 
-  claim is_trail(path, outcome, shelf, start, raised, known)
+  claim is_trail(trail, shelf, start, raised, known)
 
-  prove every referral in path {
+  prove every referral in trail.path {
     is_final(referral, shelf) == is_final(referral, changed)
       and shelf.book(referral.from) is some(book)
       and always_sends(book, raised, known, referral.to)
@@ -189,29 +178,27 @@ proof fn keeps_trail(
     }
   }
 
-  spec end = end_of(path, start.name)
+  spec end = end_of(trail.path, start.name)
   if shelf.book(end) is some(book) and changed.book(end) is some(other) {
     twins_do_the_same(book, other, raised, known)
   }
 }
 
 proof fn has_one_trail(
-  path: [Referral],
-  outcome: Outcome,
-  other: [Referral],
-  its_outcome: Outcome,
+  one: Trail,
+  other: Trail,
   shelf: Shelf,
   start: Book,
   raised: Raised,
   known: Facts,
 ) {
-  require is_trail(path, outcome, shelf, start, raised, known)
-  require is_trail(other, its_outcome, shelf, start, raised, known)
+  require is_trail(one, shelf, start, raised, known)
+  require is_trail(other, shelf, start, raised, known)
 
-  claim other == path and is_same_outcome(outcome, its_outcome)
+  claim other.path == one.path and is_same_outcome(one.outcome, other.outcome)
 
-  trails_agree(path, outcome, other, its_outcome, shelf, start, raised, known, known)
-  trails_agree(other, its_outcome, path, outcome, shelf, start, raised, known, known)
+  trails_agree(one, other, shelf, start, raised, known, known)
+  trails_agree(other, one, shelf, start, raised, known, known)
 }
 
 proof fn reaches_the_same(

@@ -44,8 +44,7 @@ internal proof fn keeps_to_path(
   known: Facts,
   book: Book,
 ) {
-  require is_path(trail.path, shelf, start.name, raised, known)
-  require is_ending(trail.outcome, trail.path, shelf, start, raised, known)
+  require is_trail(trail, shelf, start, raised, known)
   require shelf.entry(book.name) == book, was_read(book.name, trail.path, shelf, start.name)
   require trail.outcome is not :missing_facts(_) or book.name != end_of(trail.path, start.name)
 
@@ -76,8 +75,7 @@ internal proof fn reserving_books_govern(
   raised: Raised,
   known: Facts,
 ) {
-  require is_path(trail.path, shelf, start.name, raised, known)
-  require is_ending(trail.outcome, trail.path, shelf, start, raised, known)
+  require is_trail(trail, shelf, start, raised, known)
 
   claim every name: Text {
     if shelf.entry(name) is some(book)
