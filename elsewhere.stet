@@ -14,7 +14,7 @@ fn alternatives(
 ) -> List<Alternative> {
   claim every shown: Alternative {
     result.has(shown)
-      == (shelf.book(shown.start) is some(other)
+      == (shelf.entry(shown.start) is some(other)
         and shown.outcome == follow(shelf, other, raised_at(other, issue), facts).outcome
         and is_alternative(shown, start, found))
   }
@@ -30,14 +30,14 @@ fn alternatives(
     invariant every shown: Alternative {
       different.has(shown)
         == (names[..at].has(shown.start)
-          and shelf.book(shown.start) is some(first)
+          and shelf.entry(shown.start) is some(first)
           and shown.outcome == follow(shelf, first, raised_at(first, issue), facts).outcome
           and is_alternative(shown, start, found))
     }
 
     invariant every is_shielded_by_start, survey in surveys {
       every first: Book {
-        if shelf.book(first.name) == first
+        if shelf.entry(first.name) == first
             and raised_at(first, issue).is_shielded_by_start == is_shielded_by_start {
           survey.outcome(first) == follow(shelf, first, raised_at(first, issue), facts).outcome
         }

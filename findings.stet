@@ -13,6 +13,7 @@ fn examine(shelf: Shelf, start: Book, issue: Issue, facts: Facts) -> Finding {
 
   claim every referral in result.path { keeps_to_limits(referral, shelf, start, issue) }
   claim honors_reservations(result, shelf, start.name)
+  claim if result.outcome is :governed(name, _) { shelf.entry(name) is not none }
   claim result.followed == issue.leader
     or (result.followed is none and may_be_held(issue, shelf, start, facts))
 

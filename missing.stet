@@ -23,6 +23,7 @@ internal fn missing_facts(
 ) -> List<Text> {
   proved require shelf.entry(first.name) == first
 
+  // This isn't a `proved require`. See proofs/README.md.
   spec is_ordered_trail = is_trail(trail, shelf, first, raised, facts)
     and keeps_order(trail, shelf, first.name, raised, facts)
 
@@ -45,10 +46,10 @@ internal fn missing_facts(
   while queue.pop_front() is some(name) {
     decreases queue.size + unseen.size
     invariant not unseen.has(start) and every each in queue.items() { not unseen.has(each) }
-    invariant every each in unseen { shelf.book(each) is not none }
-    invariant every each in queue.items() { shelf.book(each) is not none }
+    invariant every each in unseen { shelf.entry(each) is not none }
+    invariant every each in queue.items() { shelf.entry(each) is not none }
     invariant every each: Text {
-      if shelf.book(each) is not none {
+      if shelf.entry(each) is not none {
         unseen.has(each) or queue.items().has(each) or done.has(each)
       }
     }
@@ -169,7 +170,7 @@ internal spec fn is_wanted(
   }
 }
 
-// A count with no limit, unlike an Int's.
+// A count of any size, even one that code couldn't hold. See proofs/README.md.
 internal spec data Steps { count: Int }
 
 // Whether a chain of possible referrals, none of them final, leads from the start to this book.

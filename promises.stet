@@ -17,7 +17,7 @@ spec fn may_be_held(issue: Issue, shelf: Shelf, start: Book, known: Facts) -> Bo
   leader = issue.leader else return false
   any name: Text {
     may_reach(name, shelf, start.name, raised_at(start, Issue { name: leader }), known)
-      and shelf.book(name) is some(book)
+      and shelf.entry(name) is some(book)
       and (book.reserves.has(issue.name) or book.shields.has(issue.name))
   }
 }
@@ -30,7 +30,7 @@ spec fn is_leader(issue: Str, ties: Ties) -> Bool {
 // there other than by a final referral. The issue's leader plays no part in this.
 spec fn honors_reservations(finding: Finding, shelf: Shelf, start: Text) -> Bool {
   every name: Text {
-    if shelf.book(name) is some(book)
+    if shelf.entry(name) is some(book)
         and book.reserves.has(finding.issue)
         and was_read(name, finding.path, shelf, start) {
       finding.outcome == :governed(name, :reserved) and not has_left(finding.path, name)
@@ -50,7 +50,7 @@ spec fn honors_final_referrals(finding: Finding, shelf: Shelf) -> Bool {
         not (is_last and is_governed_finally)
       } else if has_left(finding.path, referral.to) {
         is_last and finding.outcome is :governed(_, :circle)
-      } else if shelf.book(referral.to) is none {
+      } else if shelf.entry(referral.to) is none {
         is_last and finding.outcome == :unknown_book(referral.to)
       } else {
         is_last and finding.outcome == :governed(referral.to, :final_referral)
@@ -60,7 +60,7 @@ spec fn honors_final_referrals(finding: Finding, shelf: Shelf) -> Bool {
 
 // Whether the referral isn't by an agreement, or else is one that its list and the shields allow.
 spec fn keeps_to_limits(referral: Referral, shelf: Shelf, start: Book, issue: Issue) -> Bool {
-  from = shelf.book(referral.from) else return false
+  from = shelf.entry(referral.from) else return false
   rule = cited_rule(referral, shelf) else return false
   topic = issue.leader else issue.name
   is_open = not start.shields.has(issue.name)
@@ -75,6 +75,6 @@ spec fn keeps_to_limits(referral: Referral, shelf: Shelf, start: Book, issue: Is
 }
 
 spec fn cited_rule(referral: Referral, shelf: Shelf) -> Rule? {
-  from = try shelf.book(referral.from)
+  from = try shelf.entry(referral.from)
   from.rules.get(referral.rule)
 }

@@ -11,12 +11,14 @@ import ./book {
   sends, raised_at,
 }
 import ./missing { Steps, is_wanted, may_reach, may_reach_in, reaches_in }
-import ./referrals { Outcome, Referral, Trail, end_of, has_left, is_final, is_path, is_trail }
+import ./referrals {
+  Outcome, Referral, Trail, end_of, ends_finally, has_left, is_final, is_path, is_trail,
+}
 import ./rulebook { Alternative, Finding, Ties, decide, issue_of }
 import ./shelf { Shelf }
 
-// What `decide` is asked. A lemma's own lists and strings have no limit, and a record's are those
-// that code can hold.
+// What `decide` is asked. proofs/README.md says why it's a record, and why a law that takes another
+// name requires it to be within `Size.max_items()`.
 pub data Case { start: Text, issues: List<Text>, ties: Ties }
 
 // A caller who supplies the facts in `all_missing` isn't asked for more, whatever their values.

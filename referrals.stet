@@ -71,7 +71,7 @@ internal fn follow(shelf: Shelf, start: Book, raised: Raised, facts: Facts) -> T
     invariant not ends_finally(path, shelf)
     invariant every name: Text { left.has(name) == has_left(path, name) }
     invariant if is_listed(raised.issue, start.reserves) { path.is_empty() }
-    invariant if is_clear_case(shelf, topic_of(raised.issue), facts) { shelf.book(at) is not none }
+    invariant if is_clear_case(shelf, topic_of(raised.issue), facts) { shelf.entry(at) is not none }
     invariant every referral in path { is_step(referral, shelf, raised, facts) }
     decreases shelf.names().size - path.size
 
@@ -92,7 +92,7 @@ internal fn follow(shelf: Shelf, start: Book, raised: Raised, facts: Facts) -> T
         return Trail { path, outcome: circle_outcome(start, path[0].to, to) }
       }
       :stops(stop) => {
-        // This keeps the search short for an importer, which has no saved proofs.
+        // This keeps an importer's search short. See proofs/README.md.
         proof stops_rightly(stop, path, shelf, start, book, raised, facts)
         return Trail { path, outcome: stop_outcome(book, stop) }
       }

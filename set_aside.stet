@@ -14,6 +14,8 @@ internal fn set_aside(
   proved require is_on_shelf(trail, shelf, start.name)
 
   claim never panics
+
+  // `is_trail` isn't a `proved require`. See proofs/README.md.
   claim if is_trail(trail, shelf, start, raised, facts) {
     lists_set_aside(result, trail.path, shelf, start.name, raised, facts)
   }
@@ -27,7 +29,7 @@ internal fn set_aside(
         entries.has(entry)
           == (place(entry.book, trail.path) < at
             and was_read(entry.book, trail.path, shelf, start.name)
-            and shelf.book(entry.book) is some(its)
+            and shelf.entry(entry.book) is some(its)
             and sets_aside(its, entry, start.name, raised, facts))
       }
     }

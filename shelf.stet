@@ -127,9 +127,7 @@ fn check_issues(book: Book, mentioned: [Text], issues: Set<Text>) fails ShelfErr
 
 // The claims are written in these terms.
 
-// This is `book`, for specs and lemmas. A `proved require` mustn't call ordinary code, or range
-// over every value of a Map. If it does, a program that imports the package and says `must not
-// panic` can't be released.
+// This is `book` for the package's own proofs. proofs/README.md says when to use which, and why.
 internal spec fn Shelf.entry(self, name: Str) -> Book? { @books.get(name) }
 
 // Whether the book's circle policy, or one of its rules, points to or allows a book of this name.

@@ -33,7 +33,7 @@ internal type Survey {
 internal fn Survey.new(shelf: Shelf, raised: Raised, facts: Facts) -> Survey {
   claim never panics
   claim every start: Book {
-    if shelf.book(start.name) == start {
+    if shelf.entry(start.name) == start {
       result.outcome(start) == follow(shelf, start, raised, facts).outcome
     }
   }
@@ -76,7 +76,7 @@ internal fn Survey.new(shelf: Shelf, raised: Raised, facts: Facts) -> Survey {
   cut_ends = path_ends(cut)
   survey = Survey { next, ends, stops, finals, cut_ends }
   prove every start: Book {
-    if shelf.book(start.name) == start {
+    if shelf.entry(start.name) == start {
       survey.outcome(start) == follow(shelf, start, raised, facts).outcome
     }
   } by {
@@ -193,8 +193,7 @@ spec fn has_right_ends(ends: Links, next: Links) -> Bool {
   every any_path: AnyPath { has_its_end(any_path.referrals, ends, next) }
 }
 
-// A path of any length. A lemma's paths have no limit, so `every path: List<Referral>`, which only
-// covers the lists that code can hold, would say nothing about them.
+// A path of any length, even one that code couldn't hold. See proofs/README.md.
 spec data AnyPath { referrals: List<Referral> }
 
 spec fn has_its_end(path: [Referral], ends: Links, next: Links) -> Bool {

@@ -77,7 +77,7 @@ proof fn paths_agree(
   if count > 0 {
     paths_agree(count - 1, earlier, later, shelf, start, raised, known, more)
     spec step = earlier[count - 1]
-    if shelf.book(step.from) is some(book) {
+    if shelf.entry(step.from) is some(book) {
       prove completes(more, more) and sends(book, raised, more, step.to)
       has_one_fate(book, raised, more)
       still_needs_nothing(book, raised, known, more)
@@ -111,7 +111,7 @@ proof fn trails_agree(
   if earlier.outcome is not :missing_facts(_) {
     spec end = end_of(earlier.path, start.name)
     prove completes(more, more)
-    if shelf.book(end) is some(book) {
+    if shelf.entry(end) is some(book) {
       has_one_fate(book, raised, more)
       still_needs_nothing(book, raised, known, more)
     }
@@ -121,6 +121,11 @@ proof fn trails_agree(
       prove not has_left(earlier.path, end)
       prove false
     }
+
+    // This keeps an importer's search short. See proofs/README.md.
+    prove end_of(later.path, start.name) == end
+      and has_left(later.path, end) == has_left(earlier.path, end)
+      and ends_finally(later.path, shelf) == ends_finally(earlier.path, shelf)
   }
 }
 
@@ -168,18 +173,18 @@ proof fn keeps_trail(
 
   prove every referral in trail.path {
     is_final(referral, shelf) == is_final(referral, changed)
-      and shelf.book(referral.from) is some(book)
+      and shelf.entry(referral.from) is some(book)
       and always_sends(book, raised, known, referral.to)
       and needs_nothing(book, raised, known)
       and is_cited(referral.rule, book, raised, known, referral.to)
   } by {
-    if shelf.book(referral.from) is some(book) and changed.book(referral.from) is some(other) {
+    if shelf.entry(referral.from) is some(book) and changed.entry(referral.from) is some(other) {
       twins_do_the_same(book, other, raised, known)
     }
   }
 
   spec end = end_of(trail.path, start.name)
-  if shelf.book(end) is some(book) and changed.book(end) is some(other) {
+  if shelf.entry(end) is some(book) and changed.entry(end) is some(other) {
     twins_do_the_same(book, other, raised, known)
   }
 }
@@ -232,8 +237,8 @@ spec fn has_same_needs(
   raised: Raised,
   known: Facts,
 ) -> Bool {
-  book = shelf.book(name) else return changed.book(name) is none
-  changed.book(name) is some(twin) and every each: Text {
+  book = shelf.entry(name) else return changed.entry(name) is none
+  changed.entry(name) is some(twin) and every each: Text {
     needs(book, raised, known, each) == needs(twin, raised, known, each)
       and may_refer(book, raised, known, each) == may_refer(twin, raised, known, each)
   }
@@ -247,7 +252,7 @@ proof fn wants_the_same(shelf: Shelf, changed: Shelf, start: Str, raised: Raised
   }
 
   prove every name: Text { has_same_needs(name, shelf, changed, raised, known) } by {
-    if shelf.book(name) is some(book) and changed.book(name) is some(twin) {
+    if shelf.entry(name) is some(book) and changed.entry(name) is some(twin) {
       twins_do_the_same(book, twin, raised, known)
     }
   }

@@ -29,7 +29,7 @@ proof fn free_issue_follows(
   known: Facts,
   trail: ProofOnly<Trail>,
 ) {
-  require shelf.book(start.name) == start
+  require shelf.entry(start.name) == start
   require issue.leader is some(name) and leading == raised_at(start, Issue { name })
 
   spec tied = raised_at(start, issue)
@@ -66,7 +66,7 @@ proof fn walks_in_step(
   leading: Raised,
   known: Facts,
 ) {
-  require shelf.book(start.name) == start, is_free(tied, leading, shelf, start, known), count >= 0
+  require shelf.entry(start.name) == start, is_free(tied, leading, shelf, start, known), count >= 0
   require follow.given(shelf, start, leading, known).reaches(count)
   require follow.given(shelf, start, tied, known).reaches(count)
 
@@ -92,7 +92,7 @@ proof fn walks_in_step(
     walks_in_step(count - 1, shelf, start, tied, leading, known)
     spec from = follow.given(shelf, start, leading, known).after(count - 1).at
     spec to = follow.given(shelf, start, leading, known).after(count).at
-    if shelf.book(from) is some(book) {
+    if shelf.entry(from) is some(book) {
       ignores_tie(book, tied, leading, known)
       prove completes(known, known)
       reaches_next(from, to, shelf, start.name, leading, known)
@@ -109,7 +109,7 @@ proof fn searches_in_step(
   known: Facts,
   trail: ProofOnly<Trail>,
 ) {
-  require shelf.book(start.name) == start, is_free(tied, leading, shelf, start, known), count >= 0
+  require shelf.entry(start.name) == start, is_free(tied, leading, shelf, start, known), count >= 0
   require missing_facts.given(shelf, start, leading, known, trail).reaches(count)
   require missing_facts.given(shelf, start, tied, known, trail).reaches(count)
 
@@ -131,7 +131,7 @@ proof fn searches_in_step(
     searches_in_step(count - 1, shelf, start, tied, leading, known, trail)
     spec from =
       missing_facts.given(shelf, start, leading, known, trail).after(count - 1).queue.items()[0]
-    if shelf.book(from) is some(book) {
+    if shelf.entry(from) is some(book) {
       ignores_tie(book, tied, leading, known)
       prove every to: Text {
         if may_refer(book, leading, known, to) { may_reach(to, shelf, start.name, leading, known) }
@@ -150,7 +150,7 @@ proof fn asks_for_the_same(
   known: Facts,
   trail: ProofOnly<Trail>,
 ) {
-  require shelf.book(start.name) == start, is_free(tied, leading, shelf, start, known)
+  require shelf.entry(start.name) == start, is_free(tied, leading, shelf, start, known)
 
   claim if missing_facts(shelf, start, tied, known, trail) returns these {
     if missing_facts(shelf, start, leading, known, trail) returns those { these == those }
@@ -173,7 +173,7 @@ proof fn takes_the_same_trail(
   leading: Raised,
   known: Facts,
 ) {
-  require shelf.book(start.name) == start, is_free(tied, leading, shelf, start, known)
+  require shelf.entry(start.name) == start, is_free(tied, leading, shelf, start, known)
 
   claim follow(shelf, start, tied, known) == follow(shelf, start, leading, known)
 
@@ -182,7 +182,7 @@ proof fn takes_the_same_trail(
     follow.given(shelf, start, tied, known).passes(),
   )
   walks_in_step(count, shelf, start, tied, leading, known)
-  if shelf.book(follow.given(shelf, start, leading, known).after(count).at) is some(book) {
+  if shelf.entry(follow.given(shelf, start, leading, known).after(count).at) is some(book) {
     ignores_tie(book, tied, leading, known)
   }
 }

@@ -12,8 +12,8 @@ spec fn has_step(
   raised: Raised,
   known: Facts,
 ) -> Bool {
-  book =
-    shelf.book(name) else return not next.has(name) and not finals.has(name) and not stops.has(name)
+  book = shelf.entry(name)
+    else return not next.has(name) and not finals.has(name) and not stops.has(name)
   match book.direction(raised, known) {
     :refers(to, _) => next.get(name) == to and not finals.has(name) and not stops.has(name)
     :refers_finally(to, _) => {
@@ -113,7 +113,7 @@ proof fn ends_at_dead_end(path: [Referral], from: Int, to: Int, ends: Links, nex
 
   claim ends.get(path[from].from) == path[to - 1].to
 
-  // Without this step, it's only proved for paths that code can hold.
+  // An importer needs this step. See proofs/README.md.
   end_is_right(AnyPath { referrals: path[from..to] }, ends, next)
 }
 
@@ -196,7 +196,7 @@ proof fn ends_as_recorded(path: [Referral], from: Int, ends: Links, next: Links)
 
   prove is_whole(rest, next)
 
-  // Without this step, it's only proved for paths that code can hold.
+  // An importer needs this step. See proofs/README.md.
   end_is_right(AnyPath { referrals: rest }, ends, next)
 }
 

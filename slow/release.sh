@@ -1,9 +1,7 @@
 #!/bin/sh
 # Releases programs that import the package and rely on its claims, as a user would on a machine
 # that has never proved it. Run this from the package's folder. It takes a few minutes.
-#
-# The package's own proof doesn't show that they can be released. An importer proves the claims
-# again, without proofs/found/, and may have to prove each lemma just as it's stated.
+# proofs/README.md says why the package's own proof isn't enough.
 set -eu
 
 package=$PWD
