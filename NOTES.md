@@ -28,4 +28,3 @@ None.
 - For another start that waits, `elsewhere` shows just the facts that stop it first.
 - A shielded agreement is listed as set aside even if its choice names several books.
 - A circle's policy can overrule an agreement, which isn't then listed as set aside.
-- If several ties have the same kind of fault, the error is for the first of them, and names its follower before its leader.

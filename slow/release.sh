@@ -23,9 +23,9 @@ release() {
   echo "$1: released"
 }
 
-# Prints the README's block of code at this position, counting from 1.
+# The README's example with a tie, which is followed there by what it prints.
 readme_block() {
-  awk -v wanted="$1" '/^```/ { fences += 1; next } fences == 2 * wanted - 1' README.md
+  awk -v heading="An example with a tie" -v wanted="$1" -f test/readme_block.awk README.md
 }
 
 readme_block 2 > "$work/expected"
