@@ -375,6 +375,7 @@ internal proof fn ignores_tie(book: Book, tied: Raised, leading: Raised, known: 
 
   prove seen_by(book, tied) == seen_by(book, leading)
 
+  // Each run of the loop keeps up with the other, so neither ends first.
   if not is_listed(leading.issue, book.reserves) {
     lists_in_step(
       Book.possible_targets.given(book, tied, known).passes(),

@@ -202,6 +202,7 @@ proof fn has_one_trail(
 
   claim other.path == one.path and is_same_outcome(one.outcome, other.outcome)
 
+  // Each trail retraces the other.
   trails_agree(one, other, shelf, start, raised, known, known)
   trails_agree(other, one, shelf, start, raised, known, known)
 }

@@ -45,6 +45,7 @@ proof fn free_issue_follows(
   }
 
   if not may_be_held(issue, shelf, start, known) {
+    // The leader reaches the start, so the start shields both issues or neither.
     reaches_start(shelf, start.name, leading, known)
     takes_the_same_trail(shelf, start, tied, leading, known)
     asks_for_the_same(shelf, start, tied, leading, known, trail)
@@ -87,6 +88,7 @@ proof fn walks_in_step(
   )
 
   if count == 0 {
+    // Both runs begin at the start, which the leader reaches.
     reaches_start(shelf, start.name, leading, known)
   } else {
     walks_in_step(count - 1, shelf, start, tied, leading, known)
@@ -126,6 +128,7 @@ proof fn searches_in_step(
   claim every name in queue.items() { may_reach(name, shelf, start.name, leading, known) }
 
   if count == 0 {
+    // Both runs begin at the start, which the leader reaches.
     reaches_start(shelf, start.name, leading, known)
   } else {
     searches_in_step(count - 1, shelf, start, tied, leading, known, trail)

@@ -50,7 +50,6 @@ proof fn agrees_with_trail(
     spec last = trail.path[trail.path.size - 1]
     spec lead = trail.path[..trail.path.size - 1]
     prove survey.finals.get(last.from) == end and not survey.next.has(last.from)
-    prove survey.stops.get(last.from) == final_outcome(shelf, end)
     prove every i in 0..lead.size {
       not is_final(lead[i], shelf) and lead[i].to == trail.path[i + 1].from
     }
@@ -193,8 +192,6 @@ proof fn ends_as_recorded(path: [Referral], from: Int, ends: Links, next: Links)
 
   spec rest = path[from..]
   stays_recorded(rest, rest.size - 1, ends, next)
-
-  prove is_whole(rest, next)
 
   // An importer needs this step. See proofs/README.md.
   end_is_right(AnyPath { referrals: rest }, ends, next)
